@@ -1,0 +1,73 @@
+// Combines the rounds' sightings of an address, and decides which of them were true at one time.
+
+pub type Port = u32
+
+// `switch` is a position in the list of switches.
+pub data Socket { switch: Size, port: Port }
+pub Socket is Ordered
+
+// A table never says exactly when an address was heard, only that it was between these times. They
+// count from the start of the visit, and are negative for an entry that was there already.
+pub data Window { earliest: Duration, latest: Duration }
+
+// One row of a switch's table. `page` counts the pages of that table through all the rounds.
+pub data Sighting { socket: Socket, round: Size, page: Size, heard: Window }
+
+// An unbroken run of sightings of one address on one socket.
+pub data Trail { first: Sighting, last: Sighting }
+
+pub fn Trail.socket(self) -> Socket { @last.socket }
+
+// Adds a sighting to an address's trails. Sightings have to come one switch at a time, each
+// switch's in the order that they were read.
+pub fn record(edit trails: List<Trail>, sighting: Sighting) {
+  if edit trails.last() is some(trail) and trail.socket() == sighting.socket {
+    trail.last = sighting
+  } else {
+    trails.push(Trail { first: sighting, last: sighting })
+  }
+}
+
+// Whether some switch has heard the address on more than one socket.
+pub fn changed_socket(trails: [Trail]) -> Bool {
+  trails.any(
+    a => trails.any(b => a.socket().switch == b.socket().switch and a.socket() != b.socket())
+  )
+}
+
+// Whether the address was certainly heard here after it was last heard on `other`.
+pub fn Trail.is_after(self, other: Trail) -> Bool {
+  @last.heard.earliest > other.last.heard.latest
+    or (@socket().switch == other.socket().switch and @last.round > other.last.round)
+}
+
+// Whether the switch listed both addresses at once. A switch forgets a socket's addresses when its
+// plug is pulled, so two that took turns on a socket are never listed together.
+pub fn Trail.was_listed_with(self, other: Trail) -> Bool {
+  @first.page <= other.last.page and other.first.page <= @last.page
+}
+
+// A laptop can move without any table contradicting itself, and an old entry stays in a table for
+// minutes. So it isn't enough that no move was noticed, or that two rows are from the same round.
+// Each trail has to have certainly begun before the other one ended.
+fn overlap(a: Trail, b: Trail) -> Bool {
+  a.first.heard.latest <= b.last.heard.earliest and b.first.heard.latest <= a.last.heard.earliest
+}
+
+// Picks trails that no move can have come between, preferring those that come first.
+pub fn simultaneous(trails: [Trail]) -> List<Trail> {
+  var picked = List<Trail>()
+  for trail in trails {
+    if picked.all(other => overlap(trail, other)) { picked.push(trail) }
+  }
+
+  picked
+}
+
+// The sockets that all heard the address at one time, as evidence for cables. An address that's
+// known to have moved gives none, since it may also have gone away and come back between sightings.
+pub fn evidence(trails: [Trail]) -> List<Socket> {
+  if changed_socket(trails) { return [] }
+  longest_first = trails.sorted_by(trail => trail.first.heard.latest - trail.last.heard.earliest)
+  simultaneous(longest_first).map(trail => trail.socket())
+}

@@ -1,0 +1,53 @@
+// A row that was read in this round, and heard within a second after `at`.
+fn seen(switch: Size, port: Port, round: Size, at: Duration) -> Sighting {
+  Sighting {
+    socket: Socket { switch, port },
+    round,
+    page: round,
+    heard: Window { earliest: at, latest: at + 1s },
+  }
+}
+
+fn trails_of(sightings: [Sighting]) -> List<Trail> {
+  var trails = List<Trail>()
+  for sighting in sightings { record(edit trails, sighting) }
+  trails
+}
+
+fn switches_in_evidence(sightings: [Sighting]) -> List<Size> {
+  evidence(trails_of(sightings)).map(socket => socket.switch).sorted()
+}
+
+test "an entry that ages out and comes back is one trail" {
+  trails = trails_of([seen(0, 3, 0, 0s), seen(0, 3, 2, 60s)])
+  expect trails == [Trail { first: seen(0, 3, 0, 0s), last: seen(0, 3, 2, 60s) }]
+}
+
+test "a laptop that goes away and comes back leaves three trails" {
+  trails = trails_of([seen(0, 3, 0, 0s), seen(0, 4, 1, 30s), seen(0, 3, 2, 60s)])
+  expect trails.size == 3 and changed_socket(trails)
+  expect trails[2].is_after(trails[1]) and not trails[1].is_after(trails[2])
+}
+
+test "switches that both kept hearing an address are evidence together" {
+  sightings = [seen(0, 3, 0, 0s), seen(0, 3, 1, 30s), seen(1, 5, 0, 2s), seen(1, 5, 1, 32s)]
+  expect switches_in_evidence(sightings) == [0, 1]
+}
+
+test "one sighting counts if the other switch heard the address before and after it" {
+  expect switches_in_evidence([seen(0, 3, 1, 30s), seen(1, 5, 0, 0s), seen(1, 5, 2, 60s)]) == [0, 1]
+}
+
+test "sightings from different times aren't combined, though no move was noticed" {
+  expect switches_in_evidence([seen(0, 3, 0, 0s), seen(1, 5, 1, 30s)]).size == 1
+}
+
+test "an old entry isn't combined with a new one, though both are in every round" {
+  sightings = [seen(0, 3, 0, -90s), seen(0, 3, 1, -90s), seen(1, 5, 0, 0s), seen(1, 5, 1, 30s)]
+  expect switches_in_evidence(sightings) == [1]
+}
+
+test "an address that's known to have moved is no evidence" {
+  sightings = [seen(0, 3, 0, 0s), seen(0, 4, 1, 30s), seen(1, 5, 0, 0s), seen(1, 5, 1, 30s)]
+  expect switches_in_evidence(sightings).is_empty()
+}
