@@ -35,10 +35,11 @@ pub fn changed_socket(trails: [Trail]) -> Bool {
   )
 }
 
-// Whether the address was certainly heard here after it was last heard on `other`.
+// Whether the address was certainly heard here after it was last heard on `other`. One table can
+// list an address on two sockets, for different VLANs, and then neither replaces the other.
 pub fn Trail.is_after(self, other: Trail) -> Bool {
+  if @socket().switch == other.socket().switch { return @last.round > other.last.round }
   @last.heard.earliest > other.last.heard.latest
-    or (@socket().switch == other.socket().switch and @last.round > other.last.round)
 }
 
 // Whether the switch listed both addresses at once. A switch forgets a socket's addresses when its

@@ -1,0 +1,95 @@
+// In these tests, socket 7 of switch 0 has a cable to socket 8 of switch 1.
+import ./bearings { deduce }
+import ./links { find }
+import ./trails { Port, Sighting, Window }
+
+fn at(switch: Size, port: Port) -> Socket { Socket { switch, port } }
+
+fn sighting(socket: Socket, round: Size) -> Sighting {
+  Sighting {
+    socket,
+    round,
+    page: round,
+    heard: Window { earliest: 30s * round, latest: 30s * round + 1s },
+  }
+}
+
+// Heard afresh in each round from `first` to `last`.
+fn heard(switch: Size, port: Port, first: Size = 0, last: Size = 2) -> Trail {
+  Trail { first: sighting(at(switch, port), first), last: sighting(at(switch, port), last) }
+}
+
+fn placed(devices: [List<Trail>], witnesses: [List<Socket>] = []) -> Placements {
+  var addresses = Map<Mac, List<Trail>>()
+  for index, trails in devices { addresses[Mac { bits: index + 1 }] = trails }
+  known = deduce([[at(1, 8)], [at(0, 7)]], witnesses)
+  place_all(addresses, known, find(known))
+}
+
+fn location(trails: List<Trail>) -> Location { placed([trails]).devices[0].location }
+
+test "a device is on the socket that leads to no other switch" {
+  expect location([heard(0, 7), heard(1, 2)]) == :located(:socket(at(1, 2)))
+}
+
+test "a device that was only heard passing through is given its possible places" {
+  expect location([heard(0, 7)]) == :possible([:unlisted(at(0, 7)), :switch(1)])
+}
+
+test "a device's socket is remembered after its entry ages out" {
+  expect location([heard(0, 7), heard(1, 2, 0, 0)]) == :located(:socket(at(1, 2)))
+}
+
+test "a socket that may lead to a switch locates nothing" {
+  known = deduce([[], []], [])
+  addresses = Map.of_pairs([(Mac { bits: 1 }, List.filled(1, heard(0, 3)))])
+  expect place_all(addresses, known, []).devices[0].location
+    == :possible([:socket(at(0, 3)), :unlisted(at(0, 3)), :switch(1)])
+}
+
+test "devices that share a socket are on an unlisted switch" {
+  found = placed([[heard(1, 2)], [heard(1, 2, 1, 1)]])
+  expect found.unlisted == [at(1, 2)]
+  expect found.devices.all(device => device.location == :located(:unlisted(at(1, 2))))
+}
+
+test "devices that were never listed together may have taken turns" {
+  found = placed([[heard(1, 2, 0, 0)], [heard(1, 2, 1, 2)]])
+  expect found.unlisted.is_empty()
+  expect found.devices[1].location == :possible([:socket(at(1, 2)), :unlisted(at(1, 2))])
+}
+
+test "a laptop that takes the socket that another has left is on it" {
+  found = placed([[heard(1, 2, 0, 0), heard(1, 3, 1, 2)], [heard(1, 2, 1, 2)]])
+  expect found.unlisted.is_empty() and found.devices[1].location == :located(:socket(at(1, 2)))
+}
+
+test "a device in the middle of a cable is on the unlisted switch there" {
+  found = placed([[heard(0, 7), heard(1, 8)]], [[at(0, 7), at(1, 8)]])
+  expect found.devices[0].location == :located(:unlisted(at(0, 7)))
+}
+
+test "a laptop that crossed a cable unnoticed isn't put in the middle of it" {
+  expect location([heard(0, 7, 0, 0), heard(1, 8, 2, 2)])
+    == :possible([:switch(0), :unlisted(at(0, 7))])
+}
+
+test "a laptop that moved is where it was heard last" {
+  device = placed([[heard(0, 3, 1, 2), heard(1, 2, 0, 0)]]).devices[0]
+  expect device.location == :located(:socket(at(0, 3)))
+  expect device.has_moved and device.moved_from == at(1, 2)
+}
+
+test "a laptop isn't left on its old socket when its new one is unknown" {
+  device = placed([[heard(0, 3, 0, 0), heard(0, 7, 1, 2)]]).devices[0]
+  expect device.has_moved and device.location == :possible([:unlisted(at(0, 7)), :switch(1)])
+}
+
+test "an address on two sockets at once may be on either" {
+  expect location([heard(0, 3), heard(1, 2)]) == :possible([:socket(at(0, 3)), :socket(at(1, 2))])
+  device = placed([
+    [heard(0, 3, 0, 0), heard(0, 4, 0, 0), heard(0, 3, 1, 1), heard(0, 4, 1, 1)],
+  ]).devices[0]
+  expect device.location == :possible([:socket(at(0, 3)), :socket(at(0, 4))])
+  expect not device.has_moved
+}
