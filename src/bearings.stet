@@ -127,6 +127,11 @@ fn Facing.only(self) -> Port? {
   port
 }
 
+// Bearings that rule nothing out.
+pub fn Bearings.unknown(count: Size) -> Bearings {
+  Bearings { rows: [], facings: List.filled(count, List.filled(count, Facing.any_port)) }
+}
+
 pub fn Bearings.switch_count(self) -> Size { @facings.size }
 
 // Whether this other switch may be somewhere behind the socket.

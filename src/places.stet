@@ -46,7 +46,7 @@ pub fn place_all(
 fn history_of(mac: Mac, trails: [Trail], bearings: Bearings) -> History {
   var current = List<Trail>(), past = List<Trail>()
   for trail in trails {
-    if trails.any(later => later.is_after(trail) and disagree(later, trail, bearings)) {
+    if trails.any(later => replaces(later, trail, bearings)) {
       past.push(trail)
     } else {
       current.push(trail)
@@ -58,6 +58,28 @@ fn history_of(mac: Mac, trails: [Trail], bearings: Bearings) -> History {
 
   past.retain(trail => current.all(other => other.socket() != trail.socket()))
   History { mac, current, past }
+}
+
+// A current trail may still be from before a move that other switches noticed. This returns those
+// that are known to come after the most past trails.
+fn History.since_moving(self, bearings: Bearings) -> List<Trail> {
+  counts = @current.map(trail => @past.count(left => @is_since(trail, left, bearings)))
+  var since = List<Trail>()
+  for at, trail in @current {
+    if counts[at] == counts.max() { since.push(trail) }
+  }
+
+  since
+}
+
+fn History.is_since(self, trail: Trail, left: Trail, bearings: Bearings) -> Bool {
+  disagree(trail, left, bearings) or @current.any(arrival => {
+    replaces(arrival, left, bearings) and arrival.first.heard.latest <= trail.last.heard.earliest
+  })
+}
+
+fn replaces(later: Trail, trail: Trail, bearings: Bearings) -> Bool {
+  later.is_after(trail) and disagree(later, trail, bearings)
 }
 
 fn disagree(a: Trail, b: Trail, bearings: Bearings) -> Bool {
@@ -100,7 +122,7 @@ fn place(history: History, wiring: Wiring) -> Placement {
   left = history.past.filter(trail => wiring.bearings.is_edge(trail.socket()))
   Placement {
     mac: history.mac,
-    location: wiring.location_among(wiring.places_of(history.current)),
+    location: wiring.location_among(wiring.places_of(history.since_moving(wiring.bearings))),
     has_moved: not history.past.is_empty(),
     moved_from: left.max_by(trail => trail.last.heard.latest)?.socket(),
   }

@@ -85,6 +85,15 @@ test "a laptop isn't left on its old socket when its new one is unknown" {
   expect device.has_moved and device.location == :possible([:unlisted(at(0, 7)), :switch(1)])
 }
 
+test "a laptop that moved isn't put on a socket that it may have had before" {
+  // Nothing shows whether socket 5 or 6 of switch 0 leads to switch 1.
+  known = deduce([[at(1, 8)], []], [])
+  trails: List<Trail> = [heard(0, 5, 0, 0), heard(1, 2, 1, 1), heard(0, 6, 2, 2)]
+  device = place_all(Map.of_pairs([(Mac { bits: 1 }, trails)]), known, []).devices[0]
+  expect device.has_moved
+  expect device.location == :possible([:socket(at(0, 6)), :unlisted(at(0, 6)), :switch(1)])
+}
+
 test "an address on two sockets at once may be on either" {
   expect location([heard(0, 3), heard(1, 2)]) == :possible([:socket(at(0, 3)), :socket(at(1, 2))])
   device = placed([

@@ -18,10 +18,10 @@ pub data Trail { first: Sighting, last: Sighting }
 
 pub fn Trail.socket(self) -> Socket { @last.socket }
 
-// Adds a sighting to an address's trails. Sightings have to come one switch at a time, each
-// switch's in the order that they were read.
+// Adds a sighting to an address's trails. Each switch's have to come in the order they were read.
 pub fn record(edit trails: List<Trail>, sighting: Sighting) {
-  if edit trails.last() is some(trail) and trail.socket() == sighting.socket {
+  if edit trails.last_where(each => each.socket().switch == sighting.socket.switch) is some(trail)
+      and trail.socket() == sighting.socket {
     trail.last = sighting
   } else {
     trails.push(Trail { first: sighting, last: sighting })

@@ -1,0 +1,134 @@
+// These tests chart made-up offices, and compare each chart with the real wiring.
+import random
+import ./links { End }
+import ./office { Jack, Office, random_office }
+import ./places { Location, Place }
+import ./survey { Switch }
+import ./trails { Sighting, Window }
+
+fn jack_of(socket: Socket) -> Jack { Jack { box: socket.switch, port: socket.port } }
+
+// The unlisted box that's plugged into this socket.
+fn box_on(office: Office, socket: Socket) -> Size? {
+  box = (try office.far_end(jack_of(socket))).box
+  if box >= office.listed { box } else { none }
+}
+
+fn are_cabled(office: Office, a: Size, b: Size) -> Bool {
+  office.cables.any(((x, y)) => (x.box, y.box) == (a, b) or (x.box, y.box) == (b, a))
+}
+
+fn is_at(office: Office, jack: Jack, place: Place) -> Bool {
+  match place {
+    :socket(socket) => jack == jack_of(socket)
+    :unlisted(socket) => box_on(office, socket) == jack.box
+    :switch(box) =>
+      jack.box == box or (jack.box >= office.listed and are_cabled(office, box, jack.box))
+  }
+}
+
+fn includes(office: Office, location: Location, jack: Jack) -> Bool {
+  match location {
+    :located(place) => is_at(office, jack, place)
+    :possible(places) => places.any(place => is_at(office, jack, place))
+  }
+}
+
+fn reaches(office: Office, end: End, box: Size) -> Bool {
+  socket = end.socket() else return are_cabled(office, end.switch, box)
+  office.far_end(jack_of(socket))?.box == box
+}
+
+// An unlisted box may go unnoticed on a cable, but one that's reported has to be there.
+fn is_real(office: Office, link: Link) -> Bool {
+  for box in office.listed..office.free_ports.size {
+    if link.ends.all(end => reaches(office, end, box)) { return true }
+  }
+
+  [a, b] = link.ends else return false
+  not link.has_unlisted and reaches(office, a, b.switch) and reaches(office, b, a.switch)
+}
+
+// An unlisted box can't be seen while only one of its devices is heard, since the tables are then
+// just what they'd be with that device on the socket. So the model takes such a box away.
+fn apparent(office: Office, survey: Survey, mac: Mac, jack: Jack) -> Jack {
+  trails = survey.addresses[mac]
+  own = trails.first_where(trail => box_on(office, trail.socket()) == jack.box) else return jack
+  for other in office.devices {
+    if other.mac == mac { continue }
+    for trail in survey.addresses.get(other.mac) else continue {
+      took_turns = other.before != other.after
+        and (trail.last.round < own.first.round or own.last.round < trail.first.round)
+      if trail.socket() == own.socket() and not took_turns { return jack }
+    }
+  }
+
+  jack_of(own.socket())
+}
+
+fn allows(office: Office, survey: Survey, found: Placement, jack: Jack) -> Bool {
+  includes(office, found.location, jack)
+    or includes(office, found.location, apparent(office, survey, found.mac, jack))
+}
+
+fn expect_nothing_false(office: Office, survey: Survey, chart: Chart) {
+  expect chart.contradiction is none
+  expect chart.links.all(link => is_real(office, link))
+  expect chart.unlisted.all(socket => box_on(office, socket) is not none)
+
+  heard = office.devices.filter(device => survey.addresses.has(device.mac))
+  expect chart.devices.size == heard.size
+  for device in heard {
+    found = chart.devices.first_where(each => each.mac == device.mac) else panic("it's left out")
+    is_there = allows(office, survey, found, device.after)
+    expect is_there or allows(office, survey, found, device.before)
+    if found.has_moved { expect device.before != device.after and is_there }
+  }
+}
+
+fn check_busy_offices(seed: u32) {
+  var rng = random.new(seed)
+  for chance in [0.03, 0.2, 0.9] {
+    office = random_office(edit rng, has_laptops: true)
+    survey = office.read(edit rng, chance, has_ages: rng.chance(0.7), rounds: rng.between(1, 4))
+    expect_nothing_false(office, survey, draw(survey))
+  }
+}
+
+test "whatever ages out and whoever moves, the chart says nothing false" (seed: u32) {
+  check_busy_offices(seed)
+}
+
+// 59 and 2015 have a laptop whose stale entry looks current. 240 has a box that can't be seen.
+test "offices that have been hard" { check_busy_offices(each(59, 240, 2015)) }
+
+test "with full tables, every cable, box and device is found" (seed: u32) {
+  var rng = random.new(seed)
+  office = random_office(edit rng, has_laptops: false)
+  survey = office.read(edit rng, 1.0, has_ages: true, rounds: 3)
+  chart = draw(survey)
+  expect_nothing_false(office, survey, chart)
+
+  expect chart.devices.size == office.devices.size
+  expect chart.devices.all(device => device.location is :located(_))
+  expect chart.links.sum(link => link.ends.size - 1) == office.listed - 1
+  expect chart.links.all(link => link.sockets().size == link.ends.size)
+  expect chart.unlisted.size + chart.links.count(link => link.has_unlisted)
+    == office.free_ports.size - office.listed
+}
+
+test "if a switch is moved during the visit, no cable is drawn and no device located" {
+  switches = [1, 2].map(bits => Switch { id: "{bits}", name: "{bits}", macs: [Mac { bits }] })
+  var survey = Survey { switches }
+  for (bits, port, round) in [(2, u32(7), 0), (9, 3, 0), (2, 6, 1)] {
+    heard = Window { earliest: 30s * round, latest: 30s * round }
+    survey.add(
+      Mac { bits },
+      Sighting { socket: Socket { switch: 0, port }, round, page: round, heard },
+    )
+  }
+
+  chart = draw(survey)
+  expect chart.contradiction == Contradiction { a: 0, b: 1 } and chart.links.is_empty()
+  expect chart.devices is [only] and only.location is :possible(_)
+}

@@ -1,0 +1,136 @@
+// A made-up office whose real wiring is known, and whose switches learn and forget as real ones do.
+// It uses none of the program's reasoning.
+import random
+import ./mac { Mac }
+import ./survey { Survey, Switch }
+import ./trails { Port, Sighting, Socket, Window }
+
+// A socket of any box, listed or not. The listed boxes have the lowest numbers.
+pub data Jack { box: Size, port: Port }
+
+// It's plugged in at `before` until second `moves_at`, and then at `after`.
+pub data Device { mac: Mac, before: Jack, after: Jack, moves_at: Int }
+
+pub data Office {
+  listed: Size,
+  // For each box, the next port that's free.
+  free_ports: List<Port>,
+  cables: List<(Jack, Jack)> = [],
+  // The first is the router.
+  devices: List<Device> = [],
+}
+
+const ageing = 300
+
+fn Office.free_jack(edit self, box: Size) -> Jack {
+  @free_ports[box] += 1
+  Jack { box, port: @free_ports[box] - 1 }
+}
+
+fn Office.add_device(edit self, edit rng: random.Rng, box: Size, moves: Bool) {
+  before = @free_jack(box)
+  after = if moves { @free_jack(rng.below(@free_ports.size)) } else { before }
+  mac = Mac { bits: 0x1000 + @devices.size }
+  @devices.push(Device { mac, before, after, moves_at: rng.between(-100, 70) })
+}
+
+// Each unlisted box gets two devices that stay put, since nothing could reveal one with fewer.
+pub fn random_office(edit rng: random.Rng, has_laptops: Bool) -> Office {
+  listed = rng.between(1, 6)
+  boxes = listed + rng.below(4)
+  var office = Office { listed, free_ports: List.filled(boxes, 1) }
+  var order = List.filled_by(boxes, box => box)
+  rng.shuffle(edit order)
+  for at in 1..boxes {
+    // Two unlisted boxes in a row look like one.
+    parents = order[..at].filter(box => box < listed or order[at] < listed)
+    if rng.choice(parents) is some(parent) {
+      cable = (office.free_jack(parent), office.free_jack(order[at]))
+      office.cables.push(cable)
+    } else {
+      return random_office(edit rng, has_laptops)
+    }
+  }
+
+  office.add_device(edit rng, rng.below(boxes), false)
+  for box in listed..boxes {
+    for _ in 0..2 { office.add_device(edit rng, box, false) }
+  }
+
+  for _ in 0..rng.below(16) {
+    office.add_device(edit rng, rng.below(boxes), has_laptops and rng.chance(0.5))
+  }
+
+  office
+}
+
+// The jack at the other end of this one's cable, if that's a box's.
+pub fn Office.far_end(self, jack: Jack) -> Jack? {
+  for (a, b) in @cables {
+    if a == jack { return b }
+    if b == jack { return a }
+  }
+
+  none
+}
+
+// The port by which a frame from `source` comes into `box`.
+fn Office.port_for(self, box: Size, source: Jack) -> Port {
+  var arrivals: List<Jack> = [source]
+  while arrivals.pop() is some(arrival) {
+    if arrival.box == box { return arrival.port }
+    for port in 1..@free_ports[arrival.box] {
+      if port != arrival.port and @far_end(Jack { box: arrival.box, port }) is some(next) {
+        arrivals.push(next)
+      }
+    }
+  }
+
+  panic("the office is in one piece")
+}
+
+// `chance` is how likely a switch is to hear an address in any ten seconds. At 1, tables are full.
+pub fn Office.read(
+  self,
+  edit rng: random.Rng,
+  chance: F64,
+  has_ages: Bool,
+  rounds: Size,
+) -> Survey {
+  macs = List.filled_by(@listed, box => Mac { bits: box + 1 })
+  var survey = Survey {
+    switches: macs.map(mac => Switch { id: "{mac}", name: "{mac}", macs: [mac] }),
+    router: @devices[0].mac,
+  }
+
+  own = List.filled_by(@listed, box => {
+    jack = Jack { box, port: 0 }
+    Device { mac: macs[box], before: jack, after: jack, moves_at: 0 }
+  })
+
+  for device in @devices + own {
+    for box in 0..@listed {
+      if chance < 1.0 and rng.chance(0.2) { continue }
+      odds = if chance < 1.0 and rng.chance(0.5) { chance / 8.0 } else { chance }
+      offset = rng.below(10)
+      frames = List.filled_by(80, i => i * 10 - 400 + offset).filter(_ => rng.chance(odds))
+      for round in 0..rounds {
+        now = round * 30 + box
+        last = frames.last_where(frame => now - ageing < frame <= now) else continue
+        jack = if last < device.moves_at { device.before } else { device.after }
+        was_unplugged = jack.box == box and jack != device.after and now >= device.moves_at
+        if was_unplugged { continue }
+
+        heard = if has_ages { (last - 1, last + 1) } else { (now - ageing, now) }
+        survey.add(device.mac, Sighting {
+          socket: Socket { switch: box, port: @port_for(box, jack) },
+          round,
+          page: round,
+          heard: Window { earliest: 1s * heard.0, latest: 1s * heard.1 },
+        })
+      }
+    }
+  }
+
+  survey
+}

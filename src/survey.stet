@@ -1,0 +1,24 @@
+// All that was read during one visit.
+import ./mac { Mac }
+import ./trails { Sighting, Trail, record }
+
+pub data Switch { id: Text, name: Text, macs: List<Mac> }
+
+// What the router knows of a device.
+pub data Label { name: Text?, ip: Text? }
+
+pub data Survey {
+  switches: List<Switch>,
+  // The controller has lost touch with these, so they have no tables, and count as unlisted.
+  offline: List<Switch> = [],
+  addresses: Map<Mac, List<Trail>> = Map(),
+  router: Mac? = none,
+  labels: Map<Mac, Label> = Map(),
+}
+
+// Some switches list their own address, on a port that isn't a socket.
+pub fn Survey.add(edit self, mac: Mac, sighting: Sighting) {
+  if mac.is_device() and not @switches[sighting.socket.switch].macs.has(mac) {
+    record(edit @addresses.get_or_insert(mac, []), sighting)
+  }
+}
