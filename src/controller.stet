@@ -1,0 +1,51 @@
+// The controller that manages the office's switches.
+import json { Json }
+import web
+import ./api { Exchange, each_page }
+import ./mac { Mac }
+import ./survey { Survey, Switch }
+import ./trails { Port, Window }
+
+pub data Controller { api: web.Client }
+
+data Listing is Json { id: Id, name: Text?, macs: List<Mac> = [], online: Bool = true }
+type Id = Text where not it.is_empty(), "can't be empty"
+
+// `age` is how many whole seconds ago the switch last heard the address.
+pub data Entry { mac: Mac, port: Port, age: u32? }
+pub Entry is Json
+
+// Starts a survey of the switches that the controller lists.
+pub fn Controller.switches(self) -> Survey {
+  // Pages can shift while they're read, so one switch may come twice.
+  var listings = Map<Text, Listing>()
+  each_page<Listing>(@api, "/switches", (items, _) => {
+    for listing in items { listings[listing.id] = listing }
+  })
+
+  var survey = Survey { switches: [] }
+  for id, listing in listings {
+    name = if listing.name is some(given) and not given.is_blank() { given } else { id }
+    switch = Switch { id, name, macs: listing.macs }
+    if listing.online { survey.switches.push(switch) } else { survey.offline.push(switch) }
+  }
+
+  survey
+}
+
+// Passes on each page of a switch's table.
+pub fn Controller.read_table(self, switch: Switch, handle: fn([Entry], Exchange)) {
+  each_page<Entry>(@api, "/switches/{switch.id}/addresses", handle)
+}
+
+// When the address was last heard, counting from `start`. An entry with no age may be as old as
+// `ageing`, which is how long a switch keeps one.
+pub fn Entry.heard(self, exchange: Exchange, start: MonotonicTime, ageing: Duration) -> Window {
+  (youngest, oldest) = if @age is some(age) {
+    (1s * Int(age), 1s * (Int(age) + 1))
+  } else {
+    (0s, ageing)
+  }
+
+  Window { earliest: exchange.asked - start - oldest, latest: exchange.answered - start - youngest }
+}
