@@ -60,3 +60,7 @@ fn leads_to(switch: Size, known: Bearings, cables: [Link]) -> List<Socket> {
 
   sockets
 }
+
+pub fn Chart.link_at(self, socket: Socket) -> read Link? {
+  @links.first_where(link => link.has(socket))
+}

@@ -1,0 +1,52 @@
+// Lays out what the technician reads.
+import printf
+import unicode
+import ./chart { Chart }
+import ./places { Placement }
+import ./survey { Survey }
+import ./tree
+import ./wording { device_name, socket_name, whereabouts }
+
+pub fn wiring(survey: Survey, chart: Chart) -> List<Text> {
+  var sections: List<Text> = [section("Switches", tree.lines(survey, chart))]
+  located = chart.devices.filter(device => device.location is :located(_))
+  others = chart.devices.filter(device => device.location is not :located(_))
+  sections.push(section("Devices", device_lines(survey, chart, located)))
+  if not others.is_empty() {
+    sections.push(section("Devices that couldn't be located", device_lines(survey, chart, others)))
+  }
+
+  sections
+}
+
+// Any device on the network can choose its own name, so no line may control the terminal.
+pub fn section(title: Str, lines: [Text]) -> Text {
+  var text = "{title}\n"
+  for line in lines { text += "  {printf.replace_control_chars(line)}\n" }
+  if lines.is_empty() { text += "  none\n" }
+  text
+}
+
+fn device_lines(survey: Survey, chart: Chart, devices: [Placement]) -> List<Text> {
+  rows = devices.sorted_by(device => order_of(device)).map(device => row(survey, chart, device))
+  unicode.format_table(rows, []).lines().map(line => copy line)
+}
+
+fn order_of(device: Placement) -> (Int, Int, Int) {
+  match device.location {
+    :located(:socket(socket) | :unlisted(socket)) => (socket.switch, socket.port, device.mac.bits)
+    else => (0, 0, device.mac.bits)
+  }
+}
+
+fn row(survey: Survey, chart: Chart, device: Placement) -> List<Text> {
+  var place = whereabouts(survey, chart, device.location)
+  if device.moved_from is some(socket) {
+    place += " (moved from {socket_name(survey, socket)} during this visit)"
+  } else if device.has_moved {
+    place += " (moved during this visit)"
+  }
+
+  ip = survey.labels.get(device.mac)?.ip
+  [device_name(survey, device.mac) else "(no name)", "{device.mac}", ip else "-", place]
+}

@@ -1,0 +1,95 @@
+import random
+import ./chart { draw }
+import ./mac { Mac }
+import ./office { random_office }
+import ./survey { Label, Switch }
+import ./trails { Port, Sighting, Socket, Window }
+
+// Switch n has the address n + 1. Each row is an address, and the sockets that keep hearing it.
+fn survey_of(names: [Str], rows: [(u8, List<(Size, Port)>)]) -> Survey {
+  var survey = Survey {
+    switches: List.filled_by(names.size, at => Switch {
+      id: "s{at}",
+      name: names[at],
+      macs: [Mac { bits: at + 1 }],
+    }),
+  }
+
+  for round in 0..2 {
+    for (bits, sockets) in rows {
+      for (switch, port) in sockets {
+        heard = Window { earliest: 30s * round, latest: 30s * round + 1s }
+        survey.add(
+          Mac { bits },
+          Sighting { socket: Socket { switch, port }, round, page: round, heard },
+        )
+      }
+    }
+  }
+
+  survey
+}
+
+fn printed(survey: Survey) -> Text { wiring(survey, draw(survey)).join("\n") }
+
+test "the tree starts at the router's switch, and shows an unlisted switch between listed ones" {
+  var survey = survey_of(
+    ["Lab", "Store", "Core"],
+    [
+      (1, [(1, 8), (2, 7)]),
+      (2, [(0, 5), (2, 7)]),
+      (16, [(0, 5), (1, 8), (2, 1)]),
+      (17, [(0, 5), (1, 8), (2, 7)]),
+      (18, [(2, 1)]),
+    ],
+  )
+  survey.router = Mac { bits: 16 }
+  expect printed(survey) == """
+    Switches
+      Core (00:00:00:00:00:03)
+      ├─ socket 1 ── PROBABLE UNLISTED SWITCH with 2 devices, which may be the router itself
+      └─ socket 7 ── PROBABLE UNLISTED SWITCH with 1 device
+         ├─ socket 5 of Lab (00:00:00:00:00:01)
+         └─ socket 8 of Store (00:00:00:00:00:02)
+
+    Devices
+      (no name)  00:00:00:00:00:11  -  the unlisted switch between Lab socket 5, Store socket 8 and Core socket 7
+      router     00:00:00:00:00:10  -  the unlisted switch on Core socket 1
+      (no name)  00:00:00:00:00:12  -  the unlisted switch on Core socket 1
+
+    """
+}
+
+test "switches in an unknown order are drawn apart, and ids tell namesakes apart" {
+  expect printed(
+    survey_of(["Core", "Desk", "Desk"], [(2, [(0, 7)]), (3, [(0, 7)]), (16, [(0, 7)])])
+  ) == """
+    Switches
+      Core (00:00:00:00:00:01)
+      Desk [s1] (00:00:00:00:00:02), somewhere behind Core socket 7
+      Desk [s2] (00:00:00:00:00:03), somewhere behind Core socket 7
+
+    Devices
+      none
+
+    Devices that couldn't be located
+      (no name)  00:00:00:00:00:10  -  perhaps an unlisted switch on Core socket 7, somewhere on Desk [s1] or somewhere on Desk [s2]
+
+    """
+}
+
+test "a name can't add a line or control the terminal" {
+  var survey = survey_of(["Co\nre\u{1b}[2J"], [(16, [(0, 2)])])
+  survey.labels[Mac { bits: 16 }] = Label { name: "a\nb\u{1b}[2J", ip: "\r" }
+  text = printed(survey)
+  expect text.lines().size == 5 and not text.contains("\u{1b}") and not text.contains("\r")
+}
+
+test "each address is printed once" (seed: u32) {
+  var rng = random.new(seed)
+  var survey =
+    random_office(edit rng, has_laptops: true).read(edit rng, 0.2, has_ages: true, rounds: 3)
+  for at, edit switch in survey.switches { switch.name = "s{at}" }
+  text = printed(survey)
+  for mac, _ in survey.addresses { expect text.count("{mac}") == 1 }
+}

@@ -1,0 +1,59 @@
+// Names for switches, sockets, devices and places, as the technician reads them.
+import ./chart { Chart }
+import ./links { End, Link }
+import ./mac { Mac }
+import ./places { Location, Place }
+import ./survey { Survey }
+import ./trails { Socket }
+
+// Two switches may have one name, and then their ids tell them apart.
+pub fn switch_name(survey: Survey, at: Size) -> Text {
+  switch = survey.switches[at]
+  is_shared = survey.switches.count(other => other.name == switch.name) > 1
+  if is_shared { "{switch.name} [{switch.id}]" } else { switch.name }
+}
+
+pub fn device_name(survey: Survey, mac: Mac) -> Text? {
+  if survey.labels.get(mac)?.name is some(name) { return name }
+  if mac == survey.router { return "router" }
+  survey.offline.first_where(switch => switch.macs.has(mac))?.name
+}
+
+pub fn socket_name(survey: Survey, socket: Socket) -> Text {
+  "{switch_name(survey, socket.switch)} socket {socket.port}"
+}
+
+pub fn end_name(survey: Survey, end: End) -> Text {
+  socket = end.socket() else return "{switch_name(survey, end.switch)} (socket unknown)"
+  socket_name(survey, socket)
+}
+
+pub fn between(survey: Survey, link: Link) -> Text {
+  "between {listed(link.ends.map(end => end_name(survey, end)), "and")}"
+}
+
+pub fn whereabouts(survey: Survey, chart: Chart, location: Location) -> Text {
+  match location {
+    :located(place) => place_name(survey, chart, place, "the")
+    :possible(places) =>
+      "perhaps {listed(places.map(place => place_name(survey, chart, place, "an")), "or")}"
+  }
+}
+
+pub fn place_name(survey: Survey, chart: Chart, place: Place, article: Str) -> Text {
+  match place {
+    :socket(socket) => socket_name(survey, socket)
+    :switch(switch) => "somewhere on {switch_name(survey, switch)}"
+    :unlisted(socket) => {
+      link = chart.link_at(socket)
+        else return "{article} unlisted switch on {socket_name(survey, socket)}"
+      "{article} unlisted switch {between(survey, link)}"
+    }
+  }
+}
+
+// Returns "a", "a and b" or "a, b and c".
+pub fn listed(items: [Text], conjunction: Str) -> Text {
+  if items.size < 2 { return items.join("") }
+  "{items[..items.size - 1].join(", ")} {conjunction} {items[items.size - 1]}"
+}
