@@ -4,10 +4,15 @@ import ./controller { Controller }
 import ./survey { Survey }
 import ./trails { Sighting, Socket }
 
-pub data Plan { rounds: Size, pause: Duration, ageing: Duration }
+pub data Plan { rounds: Int, pause: Duration, ageing: Duration }
 
 // How the reading of one switch's table went. `problem` is the last thing that went wrong.
-pub data Reading { pages: Size = 0, complete_rounds: Size = 0, problem: Text? = none }
+pub data Reading {
+  pages: Size = 0,
+  entries: Size = 0,
+  complete_rounds: Size = 0,
+  problem: Text? = none,
+}
 
 // Adds the sightings to the survey, and returns a Reading for each switch. The pages that came
 // before a failure are kept, since nothing is ever concluded from a row that's missing.
@@ -33,6 +38,7 @@ pub fn read_tables(
         }
 
         reading.pages += 1
+        reading.entries += entries.size
       }) catch e {
         reading.problem = e.operator_message()
         continue

@@ -34,7 +34,7 @@ test "every page is read, and an age becomes a time" {
   ])
   (survey, readings) = read(edit http, 1)
   expect http.sent[2].url == "https://office.example/switches/a/addresses?cursor=b%26c"
-  expect readings == [Reading { pages: 3, complete_rounds: 1 }]
+  expect readings == [Reading { pages: 3, entries: 2, complete_rounds: 1 }]
   expect survey.addresses[Mac { bits: 10 }][0].last.heard == Window { earliest: -21s, latest: -20s }
   expect survey.addresses[Mac { bits: 11 }][0].last.heard == Window { earliest: -5m, latest: 0s }
 }

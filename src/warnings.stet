@@ -1,0 +1,56 @@
+// What the technician should know before trusting a chart.
+import ./chart { Chart }
+import ./rounds { Reading }
+import ./survey { Survey }
+import ./wording { switch_name }
+
+// A gap means that the chart lacks something that another try might find.
+pub data Warning { text: Text, is_gap: Bool }
+
+pub fn all(
+  survey: Survey,
+  chart: Chart,
+  readings: [Reading],
+  router_problem: Text?,
+) -> List<Warning> {
+  var warnings = List<Warning>()
+  if chart.contradiction is some(found) {
+    text = "No cables are drawn, because the tables of {switch_name(survey, found.a)} and "
+      + "{switch_name(survey, found.b)} contradict each other. A switch may have been moved "
+      + "meanwhile, or there's a loop, or two devices have one address."
+    warnings.push(Warning { text, is_gap: true })
+  }
+
+  for at, reading in readings {
+    if about_table(switch_name(survey, at), reading) is some(warning) { warnings.push(warning) }
+  }
+
+  if router_problem is some(problem) {
+    text = "Names are missing, because the router couldn't be read: {problem}"
+    warnings.push(Warning { text, is_gap: true })
+  }
+
+  for switch in survey.offline {
+    text = "{switch.name} is offline, so it's treated as if it weren't listed."
+    warnings.push(Warning { text, is_gap: false })
+  }
+
+  warnings
+}
+
+fn about_table(name: Str, reading: Reading) -> Warning? {
+  if reading.problem is some(problem) and reading.complete_rounds == 0 {
+    return Warning { text: "The table of {name} was never read in full: {problem}", is_gap: true }
+  }
+
+  // A switch that's online has at least heard the controller.
+  if reading.entries == 0 {
+    return Warning { text: "The table of {name} was empty.", is_gap: true }
+  }
+
+  rounds = reading.complete_rounds.with_noun("round", "rounds")
+  Warning {
+    text: "The table of {name} was read in full in only {rounds}: {try reading.problem}",
+    is_gap: false,
+  }
+}
