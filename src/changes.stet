@@ -1,0 +1,100 @@
+// Compares two visits.
+import ./visit { Joint, KnownDevice, Spot, Visit }
+
+pub fn between(before: Visit, now: Visit) -> List<Text> {
+  switch_changes(before, now) + joint_changes(before, now) + device_changes(before, now)
+}
+
+fn switch_changes(before: Visit, now: Visit) -> List<Text> {
+  var lines = List<Text>()
+  for switch in now.switches {
+    was = before.switches.first_where(each => each.id == switch.id) else {
+      lines.push("New switch: {switch.name}")
+      continue
+    }
+
+    if was.name != switch.name {
+      lines.push("Renamed switch: {was.name} is now {switch.name}")
+    }
+
+    if was.is_online != switch.is_online {
+      lines.push(
+        "Switch {if switch.is_online { "back online" } else { "now offline" }}: {switch.name}"
+      )
+    }
+  }
+
+  for was in before.switches {
+    if now.switches.all(each => each.id != was.id) {
+      lines.push("Switch no longer listed: {was.name}")
+    }
+  }
+
+  lines
+}
+
+// A cable that isn't found may still be there, so these lines only say what was found.
+fn joint_changes(before: Visit, now: Visit) -> List<Text> {
+  unmatched(now.cables, before.cables, "Newly found: a link")
+    + unmatched(before.cables, now.cables, "No longer found: the link")
+    + unmatched(now.unlisted, before.unlisted, "Newly found: a probable unlisted switch")
+    + unmatched(before.unlisted, now.unlisted, "No longer found: the probable unlisted switch")
+}
+
+fn unmatched(joints: [Joint], others: [Joint], heading: Str) -> List<Text> {
+  joints
+    .filter(joint => not others.any(other => may_be_same_joint(joint, other)))
+    .map(joint => "{heading} {joint.text}")
+}
+
+fn may_be_same_joint(a: Joint, b: Joint) -> Bool {
+  a.spots.size == b.spots.size and a.spots.all(x => b.spots.any(y => may_be_same(x, y)))
+}
+
+fn may_be_same(a: Spot, b: Spot) -> Bool {
+  a.switch == b.switch and (a.port is none or b.port is none or a.port == b.port)
+}
+
+fn device_changes(before: Visit, now: Visit) -> List<Text> {
+  earlier = Map.of(before.devices, device => (device.mac, device))
+  var lines = List<Text>()
+  for device in now.devices.sorted_by(each => each.mac) {
+    was = earlier.get(device.mac) else {
+      lines.push("New: {title(device)}: {device.text}")
+      continue
+    }
+
+    if has_moved(was.spots, device.spots) {
+      // A switch that was unlisted or offline at one visit hid what was behind it.
+      is_sure =
+        (was.spots + device.spots).all(spot => was_read(before, spot) and was_read(now, spot))
+      heading = if is_sure { "Moved" } else { "Perhaps moved" }
+      lines.push("{heading}: {title(device)}: was {was.text}; now {device.text}")
+    }
+
+    if was.name is some(name) and device.name is not none and device.name != name {
+      lines.push("Renamed: {title(device)}: was {name}")
+    }
+  }
+
+  present = Set.of(now.devices.map(device => device.mac))
+  for was in before.devices.sorted_by(each => each.mac) {
+    if not present.has(was.mac) {
+      lines.push("Not heard this time: {title(was)}: was {was.text}")
+    }
+  }
+
+  lines
+}
+
+fn has_moved(before: [Spot], now: [Spot]) -> Bool {
+  not before.any(a => now.any(b => may_be_same(a, b)))
+}
+
+fn was_read(visit: Visit, spot: Spot) -> Bool {
+  visit.switches.any(switch => switch.id == spot.switch and switch.is_online)
+}
+
+fn title(device: KnownDevice) -> Text {
+  if device.name is some(name) { "{name} ({device.mac})" } else { "{device.mac}" }
+}
