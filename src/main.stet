@@ -4,27 +4,36 @@
 import cli
 import error
 import io
+import json
 import settings
 import system
+import time
 import web
 import ./api
+import ./changes
 import ./chart { draw }
 import ./controller { Controller }
 import ./report
 import ./rounds { Plan, read_tables }
 import ./router { Router }
+import ./visit { Visit }
 import ./warnings
 
 // Shows what is plugged in where. CONTROLLER_URL and ROUTER_URL say where to ask, and
 // CONTROLLER_TOKEN and ROUTER_TOKEN hold their tokens, if they need any.
 data Options {
-  rounds: Rounds = 3,  // read every table this many times
-  pause: Span = 30s,   // wait this long between rounds
-  ageing: Span = 5m,   // how long a switch keeps an entry, for tables that give no ages
-  trust: cli.File?,    // also trust the certificates in this PEM file
+  visit: cli.File?,        // the record of this office's last visit (last-visit.json by default)
+  save: Save = :complete,  // when to replace that record with this visit's
+  rounds: Rounds = 3,      // read every table this many times
+  pause: Span = 30s,       // wait this long between rounds
+  ageing: Span = 5m,       // how long a switch keeps an entry, for tables that give no ages
+  trust: cli.File?,        // also trust the certificates in this PEM file
 }
 
-Options is cli.Cli
+Options is cli.Cli { save as "--save" }
+
+// `complete` saves unless the chart has gaps.
+type Save = complete | always | no
 
 type Rounds = Int where it >= 1, "must be at least 1"
 type Span = Duration where it >= 0s, "can't be negative"
@@ -69,7 +78,21 @@ fn bad_token(service: Literal) -> error.Error {
   )
 }
 
+fn last_visit(file: Path) -> Visit? {
+  saved = io.read(file) catch e {
+    if e.reason is :missing { return none }
+    fail Failure { outcome: :bad_setup, message: "can't read the last visit: {e.text()}" }
+  }
+
+  json.decode_saved<Visit>(saved) catch e {
+    message = "the record of the last visit is damaged, so move it away or name another: {e}"
+    fail Failure { outcome: :bad_setup, message }
+  }
+}
+
 fn run(options: Options) -> Outcome {
+  file: Path = if options.visit is some(named) { named.path() } else { "last-visit.json" }
+  before = last_visit(file)
   (controller, router) = connect(options.trust) catch e {
     message = match e {
       error.Error(reason) => reason.operator_message()
@@ -99,16 +122,36 @@ fn run(options: Options) -> Outcome {
 
   chart = draw(survey)
   found = warnings.all(survey, chart, readings, router_problem)
+  now = visit.of(survey, chart, Clock.now())
+  has_gaps = found.any(warning => warning.is_gap)
   var sections = report.wiring(survey, chart)
+  if before is some(last) {
+    sections.push(report.section("Changes since {time.date(last.at)}", changes.between(last, now)))
+  }
+
   if not found.is_empty() {
     sections.push(report.section("Warnings", found.map(each => each.text)))
   }
 
-  io.write_stdout(sections.join("\n")) catch e {
+  finish(sections.join("\n"), now, file, options.save, has_gaps)
+  if has_gaps { :has_gaps } else { :complete }
+}
+
+// Saving comes last, since the changes can't be worked out again once the old record is gone.
+fn finish(text: Str, now: Visit, file: Path, save: Save, has_gaps: Bool) {
+  io.write_stdout(text) catch e {
     fail Failure { outcome: :output_failed, message: "the report is incomplete: {e.text()}" }
   }
 
-  if found.any(warning => warning.is_gap) { :has_gaps } else { :complete }
+  match save {
+    :no => {}
+    :complete if has_gaps => io.print_error(
+      "This visit wasn't saved, because it has gaps. To save it anyway, use --save always."
+    )
+    :complete | :always => io.save(file, json.encode(now)) catch e {
+      fail Failure { outcome: :output_failed, message: "can't save this visit: {e.text()}" }
+    }
+  }
 }
 
 fn main() -> u8 {

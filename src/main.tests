@@ -1,7 +1,8 @@
 // These tests run the real main against a fake controller and router, on a simulated clock.
+import tasks
 import server/scenarios {
   Behavior, FakeResponse, PeerRequest, Peers, checkpoint, peer_address, run_command, set_peer,
-  set_peer_behavior,
+  set_peer_behavior, read_file, write_file, start_command,
 }
 
 with scenarios
@@ -52,6 +53,8 @@ Services is Peers {
     }
   }
 }
+
+fn Services.change_host(edit self, at: Size, take host: Host) { @hosts[at] = host }
 
 with Peers = Services {}
 
@@ -160,5 +163,93 @@ test "a bad option or setting is refused before anything is asked" {
     arguments =
       each("--rounds 0", "--pause=-1s", "ROUTER_URL=nonsense", "CONTROLLER_URL=http://192.0.2.1")
     expect run_command(arguments).exit_code == 2 and since.outgoing_calls("GET").is_empty()
+  })
+}
+
+// ## From one visit to the next
+
+fn changes_in(report: Str) -> Str { report.cut_text("Changes since 2027-03-01\n").1 else "" }
+
+fn move_the_nas() {
+  Peers.change_host(2, Host { id: "11", name: "nas", core: 3, sales: none })
+}
+
+const nas_moved = "  Moved: nas (02:00:00:00:00:11): was Core socket 2; now Core socket 3\n"
+
+test "the next visit lists what has changed" {
+  in_office(() => {
+    expect run_command("").stdout == wiring
+    expect changes_in(run_command("").stdout) == "  none\n"
+
+    move_the_nas()
+    Peers.change_host(4, Host { id: "16", name: "phone", core: 4, sales: none })
+    expect changes_in(run_command("").stdout)
+      == "  No longer found: the probable unlisted switch on Sales socket 3\n"
+        + nas_moved
+        + "  New: phone (02:00:00:00:00:16): Core socket 4\n"
+        + "  Not heard this time: 02:00:00:00:00:13: was the unlisted switch on Sales socket 3\n"
+  })
+}
+
+test "each office can have its own record, and --save no leaves it alone" {
+  in_office(() => {
+    expect run_command("--visit shop.json").exit_code == 0 and read_file("last-visit.json") is none
+    move_the_nas()
+    for _ in 0..2 {
+      expect changes_in(run_command("--visit shop.json --save no").stdout) == nas_moved
+    }
+  })
+}
+
+test "a visit with gaps replaces the record only if that's asked for" {
+  in_office(() => {
+    _ = run_command("")
+    saved = read_file("last-visit.json")
+    set_peer("router", :down)
+    run = run_command("")
+    expect run.exit_code == 1 and run.stderr.contains("wasn't saved")
+    expect read_file("last-visit.json") == saved
+    expect run_command("--save always").exit_code == 1 and read_file("last-visit.json") != saved
+  })
+}
+
+test "a damaged record is left as it is" {
+  in_office(() => {
+    write_file("last-visit.json", "my notes")
+    expect run_command("").exit_code == 2 and read_file("last-visit.json") == "my notes"
+  })
+}
+
+test "a visit whose report is lost isn't saved" {
+  in_office(() => {
+    process = start_command("")
+    process.close_output()
+    expect process.wait_for_exit(5m) == 4 and read_file("last-visit.json") is none
+  })
+}
+
+test "a record that can't be saved is reported" {
+  in_office(() => {
+    run = run_command("--visit missing/shop.json")
+    expect run.exit_code == 4 and run.stdout == wiring
+  })
+}
+
+test "whatever fails during a visit, a change is reported by it or by the next" {
+  in_office(() => {
+    _ = run_command("--rounds 2")
+    move_the_nas()
+    broken = simulate(() => run_command("--rounds 2"))
+    next = run_command("--rounds 2")
+    expect next.exit_code == 0
+    expect changes_in(next.stdout) == nas_moved or changes_in(broken.stdout).contains("nas (")
+  })
+}
+
+test "two visits at once leave a whole record" {
+  in_office(() => {
+    runs = simulate(only: [], () => tasks.map_index(2, _ => run_command("--rounds 2")))
+    expect runs.all(run => run.exit_code == 0)
+    expect changes_in(run_command("").stdout) == "  none\n"
   })
 }

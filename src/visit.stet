@@ -79,7 +79,7 @@ fn spot_of(survey: Survey, end: End) -> Spot {
 
 fn spots_of(survey: Survey, chart: Chart, place: Place) -> List<Spot> {
   ends: List<End> = match place {
-    :unlisted(socket) if chart.link_at(socket) is some(link) => link.ends
+    :unlisted(socket) if chart.link_at(socket) is some(link) => copy link.ends
     :socket(socket) | :unlisted(socket) => [End { switch: socket.switch, port: socket.port }]
     :switch(switch) => [End { switch, port: none }]
   }
