@@ -146,6 +146,8 @@ pub fn Bearings.port_towards(self, a: Size, b: Size) -> Port? {
 
 // Whether there's certainly no listed switch behind the socket.
 pub fn Bearings.is_edge(self, socket: Socket) -> Bool {
+  claim result == every switch in 0..@switch_count() { not @may_lead_to(socket, switch) }
+
   for switch in 0..@switch_count() {
     if @may_lead_to(socket, switch) { return false }
   }

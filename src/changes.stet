@@ -1,4 +1,5 @@
 // Compares two visits.
+import ./trails { Port }
 import ./visit { Joint, KnownDevice, Spot, Visit }
 
 pub fn between(before: Visit, now: Visit) -> List<Text> {
@@ -88,7 +89,26 @@ fn device_changes(before: Visit, now: Visit) -> List<Text> {
 }
 
 fn has_moved(before: [Spot], now: [Spot]) -> Bool {
+  // It's a move just when there's no socket where the device may have been both times.
+  claim if result {
+    every switch: Text, port: Port {
+      not (covers(before, switch, port) and covers(now, switch, port))
+    }
+  }
+
+  claim result or any a in before {
+    any b in now {
+      a.switch == b.switch and not (a.port is some(x) and b.port is some(y) and x != y)
+    }
+  }
+
   not before.any(a => now.any(b => may_be_same(a, b)))
+}
+
+spec fn covers(spots: [Spot], switch: Str, port: Port) -> Bool {
+  any spot in spots {
+    spot.switch == switch and (spot.port is none or spot.port == port)
+  }
 }
 
 fn was_read(visit: Visit, spot: Spot) -> Bool {

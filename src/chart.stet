@@ -48,7 +48,7 @@ fn sockets_of(survey: Survey, mac: Mac) -> List<Socket> {
 // The router is taken to stay put, as the switches are, so its sightings needn't be from one time.
 fn witness(survey: Survey, mac: Mac, trails: [Trail]) -> List<Socket> {
   if mac == survey.router and not changed_socket(trails) { return sockets_of(survey, mac) }
-  evidence(trails)
+  evidence(trails).map(trail => trail.socket())
 }
 
 fn leads_to(switch: Size, known: Bearings, cables: [Link]) -> List<Socket> {

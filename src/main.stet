@@ -48,6 +48,9 @@ table Outcome   | exit_code: u8 {
 
 data Failure { outcome: Outcome, message: Text }
 
+// No other code changes a file.
+claim never uses files except [files.read, finish]
+
 fn connect(trust: cli.File?) -> (Controller, Router) {
   var network = web.Network {}
   if trust is some(file) { network.add_roots(file.path()) }
@@ -139,6 +142,9 @@ fn run(options: Options) -> Outcome {
 
 // Saving comes last, since the changes can't be worked out again once the old record is gone.
 fn finish(text: Str, now: Visit, file: Path, save: Save, has_gaps: Bool) {
+  claim before io.save(_, _, _) { io.write_stdout returned _ }
+  claim if save is :no or (has_gaps and save is not :always) { io.save never called }
+
   io.write_stdout(text) catch e {
     fail Failure { outcome: :output_failed, message: "the report is incomplete: {e.text()}" }
   }

@@ -9,7 +9,9 @@ pub type Place =
   | unlisted(Socket)  // on an unlisted switch that's plugged into it
   | switch(Size)      // on some socket of this switch, or on an unlisted switch there
 
-pub type Location = located(Place) | possible(List<Place>)
+pub type Location = located(Place) | possible(Places)
+
+pub type Places = List<Place> where not it.is_empty()
 
 // `moved_from` is the socket that it left during the visit, if that's known.
 pub data Placement { mac: Mac, location: Location, has_moved: Bool, moved_from: Socket? }
@@ -33,6 +35,14 @@ pub fn place_all(
   bearings: Bearings,
   links: [Link],
 ) -> Placements {
+  // Each address comes once.
+  claim result.devices.map(device => device.mac) == addresses.keys()
+
+  // A device is only put on a socket that can't lead to any listed switch.
+  claim every device in result.devices {
+    if device.location is :located(:socket(socket)) { bearings.is_edge(socket) }
+  }
+
   histories = addresses.map((mac, trails) => history_of(mac, trails, bearings))
   wiring = Wiring { bearings, links, crowds: crowds_of(histories, bearings) }
   Placements {
@@ -44,6 +54,8 @@ pub fn place_all(
 // ## Noticing moves
 
 fn history_of(mac: Mac, trails: [Trail], bearings: Bearings) -> History {
+  claim result.mac == mac
+
   var current = List<Trail>(), past = List<Trail>()
   for trail in trails {
     if trails.any(later => replaces(later, trail, bearings)) {
@@ -119,6 +131,9 @@ fn crowd_of(occupants: [Occupant]) -> Crowd {
 // ## Placing one device
 
 fn place(history: History, wiring: Wiring) -> Placement {
+  claim result.mac == history.mac
+  claim if result.location is :located(:socket(socket)) { wiring.bearings.is_edge(socket) }
+
   left = history.past.filter(trail => wiring.bearings.is_edge(trail.socket()))
   Placement {
     mac: history.mac,

@@ -55,8 +55,23 @@ fn overlap(a: Trail, b: Trail) -> Bool {
   a.first.heard.latest <= b.last.heard.earliest and b.first.heard.latest <= a.last.heard.earliest
 }
 
+// Whenever a move was, no trail may be wholly from before it while another is wholly from after.
+spec fn no_move_splits(trails: [Trail]) -> Bool {
+  every i in 0..trails.size {
+    every j in 0..trails.size {
+      every move: Duration {
+        i == j or not (trails[i].last.heard.earliest < move <= trails[j].first.heard.latest)
+      }
+    }
+  }
+}
+
 // Picks trails that no move can have come between, preferring those that come first.
 pub fn simultaneous(trails: [Trail]) -> List<Trail> {
+  claim every trail in result { trails.has(trail) }
+  claim if not trails.is_empty() { result.first() == trails[0] }
+  claim no_move_splits(result)
+
   var picked = List<Trail>()
   for trail in trails {
     if picked.all(other => overlap(trail, other)) { picked.push(trail) }
@@ -65,10 +80,14 @@ pub fn simultaneous(trails: [Trail]) -> List<Trail> {
   picked
 }
 
-// The sockets that all heard the address at one time, as evidence for cables. An address that's
+// The trails that were all true at one time, as evidence for cables. An address that's
 // known to have moved gives none, since it may also have gone away and come back between sightings.
-pub fn evidence(trails: [Trail]) -> List<Socket> {
+pub fn evidence(trails: [Trail]) -> List<Trail> {
+  claim every trail in result { trails.has(trail) }
+  claim no_move_splits(result)
+  claim result.is_empty() == (trails.is_empty() or changed_socket(trails))
+
   if changed_socket(trails) { return [] }
   longest_first = trails.sorted_by(trail => trail.first.heard.latest - trail.last.heard.earliest)
-  simultaneous(longest_first).map(trail => trail.socket())
+  simultaneous(longest_first)
 }

@@ -15,7 +15,7 @@ fn trails_of(sightings: [Sighting]) -> List<Trail> {
 }
 
 fn switches_in_evidence(sightings: [Sighting]) -> List<Size> {
-  evidence(trails_of(sightings)).map(socket => socket.switch).sorted()
+  evidence(trails_of(sightings)).map(trail => trail.socket().switch).sorted()
 }
 
 test "an entry that ages out and comes back is one trail" {
