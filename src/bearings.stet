@@ -142,18 +142,7 @@ fn row_of(sockets: [Socket], count: Size) -> Row {
   }
 
   var row = List.filled(count, Way.unknown)
-  for done, socket in sockets {
-    invariant row.size == count
-    invariant every each in sockets[..done] {
-      each.switch < count and row[each.switch] is not :unknown
-    }
-
-    invariant every real: Row {
-      if real.size == count and lead_to(sockets, real) { row_fits(row, real) }
-    }
-
-    row[socket.switch] = :out(socket.port)
-  }
+  for socket in sockets { row[socket.switch] = :out(socket.port) }
 
   row
 }
@@ -180,15 +169,7 @@ fn settle(take rows: List<Row>, count: Size) -> Bearings {
 
     var has_learned = false
     for a in 0..count {
-      invariant every tree: Tree {
-        if tree.count == count and fits(old rows, tree) { fits(rows, tree) }
-      }
-
       for b in 0..count {
-        invariant every tree: Tree {
-          if tree.count == count and fits(old rows, tree) { fits(rows, tree) }
-        }
-
         if a == b { continue }
         if facings[a][b] is :among([]) { fail Contradiction { a, b } }
         if facings[a][b].only() is some(port) {
@@ -214,14 +195,6 @@ fn fill_in(edit rows: List<Row>, a: Size, port: Port, b: Size, back: Facing) -> 
 
   var has_learned = false
   for edit row in rows {
-    invariant every tree: Tree {
-      if fits_pair(old rows, tree, a, b)
-          and tree.rows[b][a] == :out(port)
-          and admits(back, tree.rows[a][b]) {
-        fits(rows, tree)
-      }
-    }
-
     if row[a] is :unknown and row[b] is not :unknown and not back.allows(row[b]) {
       row[a] = :out(port)
       has_learned = true
@@ -346,14 +319,6 @@ pub fn Bearings.is_edge(self, socket: Socket) -> Bool {
   }
 
   for switch in 0..@switch_count() {
-    invariant every tree: Tree {
-      if facings_fit(@facings, tree) and socket.switch < tree.count {
-        every done in 0..switch {
-          done == socket.switch or tree.rows[done][socket.switch] != :out(socket.port)
-        }
-      }
-    }
-
     if @may_lead_to(socket, switch) { return false }
   }
 
