@@ -1,0 +1,44 @@
+#!/usr/bin/env python3
+# Visits the demo's office twice with the built program, over real sockets and in real time.
+import os
+import pathlib
+import sys
+
+sys.path.insert(0, str(pathlib.Path(__file__).resolve().parent.parent / "demo"))
+from office import Demo
+
+
+def visit(is_later):
+    command = [os.environ["PROGRAM"], "--pause", "2s"]
+    return Demo(is_later).run(command, check=True, capture_output=True, encoding="utf-8").stdout
+
+
+first = visit(is_later=False)
+assert first == """\
+Switches
+  Core (02:00:00:01:00:00)
+  ├─ socket 5 ── socket 8 of Sales (02:00:00:01:00:01)
+  │  └─ socket 3 ── PROBABLE UNLISTED SWITCH with 2 devices
+  └─ socket 7 ── PROBABLE UNLISTED SWITCH with 1 device
+     ├─ socket 1 of Lab (02:00:00:01:00:02)
+     └─ socket 16 of Store (02:00:00:01:00:03)
+
+Devices
+  gateway      02:00:00:00:00:01  10.0.0.1  Core socket 1
+  nas          02:00:00:00:00:02  10.0.0.2  Core socket 2
+  camera       02:00:00:00:00:05  10.0.0.5  the unlisted switch between Core socket 7, Lab socket 1 and Store socket 16
+  till         02:00:00:00:00:03  10.0.0.3  the unlisted switch on Sales socket 3
+  (no name)    02:00:00:00:00:04  10.0.0.4  the unlisted switch on Sales socket 3
+  anns-laptop  02:00:00:00:00:06  10.0.0.6  Lab socket 2 (moved from Sales socket 4 during this visit)
+  fax          02:00:00:00:00:08  10.0.0.8  Store socket 2
+
+Devices that couldn't be located
+  printer  02:00:00:00:00:07  10.0.0.7  perhaps an unlisted switch between Core socket 5 and Sales socket 8 or somewhere on Sales
+""", first
+
+second = visit(is_later=True)
+assert second.split("Changes since ")[1].splitlines()[1:] == [
+    "  Moved: nas (02:00:00:00:00:02): was Core socket 2; now Lab socket 6",
+    "  New: scanner (02:00:00:00:00:09): Store socket 2",
+    "  Not heard this time: fax (02:00:00:00:00:08): was Store socket 2",
+], second
