@@ -54,16 +54,10 @@ fn is_real(office: Office, link: Link) -> Bool {
 fn apparent(office: Office, survey: Survey, mac: Mac, jack: Jack) -> Jack {
   trails = survey.addresses[mac]
   own = trails.first_where(trail => box_on(office, trail.socket()) == jack.box) else return jack
-  for other in office.devices {
-    if other.mac == mac { continue }
-    for trail in survey.addresses.get(other.mac) else continue {
-      took_turns = other.before != other.after
-        and (trail.last.round < own.first.round or own.last.round < trail.first.round)
-      if trail.socket() == own.socket() and not took_turns { return jack }
-    }
-  }
-
-  jack_of(own.socket())
+  is_shared = survey.addresses.any(
+    (other, theirs) => other != mac and theirs.any(trail => trail.socket() == own.socket())
+  )
+  if is_shared { jack } else { jack_of(own.socket()) }
 }
 
 fn allows(office: Office, survey: Survey, found: Placement, jack: Jack) -> Bool {
@@ -82,6 +76,10 @@ fn expect_nothing_false(office: Office, survey: Survey, chart: Chart) {
     found = chart.devices.first_where(each => each.mac == device.mac) else panic("it's left out")
     is_there = allows(office, survey, found, device.after)
     expect is_there or allows(office, survey, found, device.before)
+    if found.moved_from is some(left) {
+      expect allows(office, survey, Placement { ..found, location: :located(left) }, device.before)
+    }
+
     if found.has_moved { expect device.before != device.after and is_there }
   }
 }
@@ -100,7 +98,8 @@ test "whatever ages out and whoever moves, the chart says nothing false" (seed: 
 }
 
 // 59 and 2015 have a laptop whose stale entry looks current. 240 has a box that can't be seen.
-test "offices that have been hard" { check_busy_offices(each(59, 240, 2015)) }
+// 1135516079 has a box whose devices seem to take turns.
+test "offices that have been hard" { check_busy_offices(each(59, 240, 2015, 1135516079)) }
 
 test "with full tables, every cable, box and device is found" (seed: u32) {
   var rng = random.new(seed)

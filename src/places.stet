@@ -13,8 +13,8 @@ pub type Location = located(Place) | possible(Places)
 
 pub type Places = List<Place> where not it.is_empty()
 
-// `moved_from` is the socket that it left during the visit, if that's known.
-pub data Placement { mac: Mac, location: Location, has_moved: Bool, moved_from: Socket? }
+// `moved_from` is the place that it left during the visit, if that's known.
+pub data Placement { mac: Mac, location: Location, has_moved: Bool, moved_from: Place? }
 
 // `unlisted` has the sockets with an unlisted switch that isn't on a link.
 pub data Placements { devices: List<Placement>, unlisted: List<Socket> }
@@ -115,17 +115,13 @@ fn crowds_of(histories: [History], bearings: Bearings) -> Map<Socket, Crowd> {
 }
 
 fn crowd_of(occupants: [Occupant]) -> Crowd {
-  var crowd = Crowd.one
-  for a in occupants {
-    for b in occupants {
-      if a.mac == b.mac or not a.is_current { continue }
-      were_together = a.trail.was_listed_with(b.trail)
-      if were_together and b.is_current { return :several }
-      if were_together or b.is_current { crowd = :perhaps_several }
-    }
-  }
+  if occupants.all(each => each.mac == occupants[0].mac) { return :one }
 
-  crowd
+  // Devices that were never listed together may have taken turns, or one may have aged out.
+  current = occupants.filter(each => each.is_current)
+  is_shared =
+    current.any(a => current.any(b => a.mac != b.mac and a.trail.was_listed_with(b.trail)))
+  if is_shared { :several } else { :perhaps_several }
 }
 
 // ## Placing one device
@@ -134,13 +130,19 @@ fn place(history: History, wiring: Wiring) -> Placement {
   claim result.mac == history.mac
   claim if result.location is :located(:socket(socket)) { wiring.bearings.is_edge(socket) }
 
-  left = history.past.filter(trail => wiring.bearings.is_edge(trail.socket()))
   Placement {
     mac: history.mac,
     location: wiring.location_among(wiring.places_of(history.since_moving(wiring.bearings))),
     has_moved: not history.past.is_empty(),
-    moved_from: left.max_by(trail => trail.last.heard.latest)?.socket(),
+    moved_from: wiring.place_left(history.past),
   }
+}
+
+fn Wiring.place_left(self, past: [Trail]) -> Place? {
+  on_edges = past.filter(trail => @bearings.is_edge(trail.socket()))
+  latest = try on_edges.max_by(trail => trail.last.heard.latest)
+  [only] = @places_at(latest.socket()) else return none
+  only
 }
 
 fn Wiring.location_among(self, take places: List<Place>) -> Location {

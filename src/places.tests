@@ -59,9 +59,10 @@ test "devices that were never listed together may have taken turns" {
   expect found.devices[1].location == :possible([:socket(at(1, 2)), :unlisted(at(1, 2))])
 }
 
-test "a laptop that takes the socket that another has left is on it" {
+test "a laptop that takes the socket that another has left shows no unlisted switch" {
   found = placed([[heard(1, 2, 0, 0), heard(1, 3, 1, 2)], [heard(1, 2, 1, 2)]])
-  expect found.unlisted.is_empty() and found.devices[1].location == :located(:socket(at(1, 2)))
+  expect found.unlisted.is_empty()
+  expect found.devices[1].location == :possible([:socket(at(1, 2)), :unlisted(at(1, 2))])
 }
 
 test "a device in the middle of a cable is on the unlisted switch there" {
@@ -77,7 +78,14 @@ test "a laptop that crossed a cable unnoticed isn't put in the middle of it" {
 test "a laptop that moved is where it was heard last" {
   device = placed([[heard(0, 3, 1, 2), heard(1, 2, 0, 0)]]).devices[0]
   expect device.location == :located(:socket(at(0, 3)))
-  expect device.has_moved and device.moved_from == at(1, 2)
+  expect device.has_moved and device.moved_from == :socket(at(1, 2))
+}
+
+test "a laptop that shared its old socket isn't said to have been on it" {
+  laptop: List<Trail> = [heard(0, 3, 1, 2), heard(1, 2, 0, 0)]
+  expect placed([laptop, [heard(1, 2)], [heard(1, 2)]]).devices[0].moved_from == :unlisted(at(1, 2))
+  expect placed([laptop, [heard(1, 2)]]).devices[0].moved_from is none
+  expect placed([laptop, [heard(0, 4, 1, 2), heard(1, 2, 0, 0)]]).devices[0].moved_from is none
 }
 
 test "a laptop isn't left on its old socket when its new one is unknown" {

@@ -5,7 +5,7 @@ import ./chart { Chart }
 import ./places { Placement }
 import ./survey { Survey }
 import ./tree
-import ./wording { device_name, socket_name, whereabouts }
+import ./wording { device_name, place_name, whereabouts }
 
 pub fn wiring(survey: Survey, chart: Chart) -> List<Text> {
   var sections: List<Text> = [section("Switches", tree.lines(survey, chart))]
@@ -41,8 +41,8 @@ fn order_of(device: Placement) -> (Int, Int, Int) {
 
 fn row(survey: Survey, chart: Chart, device: Placement) -> List<Text> {
   var place = whereabouts(survey, chart, device.location)
-  if device.moved_from is some(socket) {
-    place += " (moved from {socket_name(survey, socket)} during this visit)"
+  if device.moved_from is some(left) {
+    place += " (moved from {place_name(survey, chart, left, "the")} during this visit)"
   } else if device.has_moved {
     place += " (moved during this visit)"
   }
