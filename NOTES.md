@@ -6,6 +6,9 @@
   src/controller.stet and src/router.stet, or an adapter in front of it.
 - **Does "each address appears once" cover the list of changes?** It's taken to be about the list of
   devices. A change names its device by address again, since many devices have no name.
+- **May a lone device be placed on a socket?** Behind an unlisted switch whose other devices are all
+  silent, it leaves the same tables as if it were plugged straight in. Refusing would locate nothing,
+  so the only address ever heard on a socket with no listed switch behind it is placed there.
 
 ## What must always hold
 1. A device is never placed on a socket merely because its traffic passed through there.
@@ -15,3 +18,27 @@
    be, or may be, includes where it really was.
 5. I'm not told that a device moved since my last visit if it may be where it was.
 6. A visit that goes wrong never costs me the record of the last good one.
+
+Rules 3 and 4 assume what no table can show:
+- A device that a switch hears twice running on one socket stayed on that side of it in between.
+- A switch forgets a socket's addresses when its plug is pulled.
+- The switches and the router aren't moved during a visit, unless the tables give that away.
+
+## Other rules
+- A device is shown where it was last known to be. If it then moved and no table shows it, that's its
+  old place.
+- A device that one switch heard on two sockets is no evidence for any cable.
+- An address that's on two sockets, with nothing to say which is later, is given both as possible.
+- A socket has a probable unlisted switch if two devices that haven't since moved were listed on it
+  at once. If it heard several in any other way, each is perhaps on it and perhaps on such a switch.
+- Unlisted switches that are plugged into each other are shown as one.
+- If the tables fit no tree, no cable is drawn, no device is located, and the report has a gap.
+- The other gaps are a table that was never read in full or was always empty, and a router that
+  couldn't be read. A table that fails in only some rounds gets a warning, and isn't a gap.
+- One row that can't be understood ends that table's reading for the round.
+- A switch that the controller calls offline isn't read, and is treated as unlisted.
+- Broadcast and multicast addresses, and leases that no switch has heard, aren't shown.
+- A device that isn't found again is "not heard", and a cable "no longer found", since either may
+  still be there. A move to or from a switch that was read at only one visit is "perhaps moved".
+- A damaged record stops the program before it asks anything, and is left as it is.
+- The date of the last visit is in UTC.
