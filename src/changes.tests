@@ -85,7 +85,7 @@ test "in an office where nothing moved, nothing is said to have, whatever aged o
   office = random_office(edit rng, has_laptops: false)
   var visits = List<Visit>()
   for chance in [0.03, 0.2, 1.0] {
-    survey = office.read(edit rng, chance, has_ages: rng.chance(0.7), rounds: 3)
+    survey = office.read(edit rng, chance, has_ages: rng.chance(0.7), rounds: 3).survey
     visits.push(of(survey, draw(survey), Moment.epoch()))
   }
 

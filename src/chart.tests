@@ -1,8 +1,9 @@
 // These tests chart made-up offices, and compare each chart with the real wiring.
 import random
 import ./links { End }
-import ./office { Jack, Office, random_office }
+import ./office { Device, Jack, Office, Tables, random_office }
 import ./places { Location, Place }
+import ./shown
 import ./survey { Switch }
 import ./trails { Sighting, Window }
 
@@ -65,22 +66,33 @@ fn allows(office: Office, survey: Survey, found: Placement, jack: Jack) -> Bool 
     or includes(office, found.location, apparent(office, survey, found.mac, jack))
 }
 
-fn expect_nothing_false(office: Office, survey: Survey, chart: Chart) {
+// A laptop may be shown at an old place, but not at one that the tables show it to have left.
+fn expect_true_place(office: Office, tables: Tables, device: Device, found: Placement) {
+  left = shown.stays_left(tables, device)
+  if left > 0 { expect found.has_moved }
+  if found.has_moved { expect device.stays.size > 1 }
+
+  since = if found.has_moved { max(left, 1) } else { 0 }
+  expect device.stays[since..].any(stay => allows(office, tables.survey, found, stay.jack))
+
+  if found.moved_from is some(place) {
+    before = Placement { ..found, location: :located(place) }
+    expect device.stays[..device.stays.size - 1].any(
+      stay => allows(office, tables.survey, before, stay.jack)
+    )
+  }
+}
+
+fn expect_nothing_false(office: Office, tables: Tables, chart: Chart) {
   expect chart.contradiction is none
   expect chart.links.all(link => is_real(office, link))
   expect chart.unlisted.all(socket => box_on(office, socket) is not none)
 
-  heard = office.devices.filter(device => survey.addresses.has(device.mac))
+  heard = office.devices.filter(device => tables.rows.any(row => row.mac == device.mac))
   expect chart.devices.size == heard.size
   for device in heard {
     found = chart.devices.first_where(each => each.mac == device.mac) else panic("it's left out")
-    is_there = allows(office, survey, found, device.after)
-    expect is_there or allows(office, survey, found, device.before)
-    if found.moved_from is some(left) {
-      expect allows(office, survey, Placement { ..found, location: :located(left) }, device.before)
-    }
-
-    if found.has_moved { expect device.before != device.after and is_there }
+    expect_true_place(office, tables, device, found)
   }
 }
 
@@ -88,8 +100,8 @@ fn check_busy_offices(seed: u32) {
   var rng = random.new(seed)
   for chance in [0.03, 0.2, 0.9] {
     office = random_office(edit rng, has_laptops: true)
-    survey = office.read(edit rng, chance, has_ages: rng.chance(0.7), rounds: rng.between(1, 4))
-    expect_nothing_false(office, survey, draw(survey))
+    tables = office.read(edit rng, chance, has_ages: rng.chance(0.7), rounds: rng.between(1, 4))
+    expect_nothing_false(office, tables, draw(tables.survey))
   }
 }
 
@@ -104,9 +116,9 @@ test "offices that have been hard" { check_busy_offices(each(59, 240, 2015, 1135
 test "with full tables, every cable, box and device is found" (seed: u32) {
   var rng = random.new(seed)
   office = random_office(edit rng, has_laptops: false)
-  survey = office.read(edit rng, 1.0, has_ages: true, rounds: 3)
-  chart = draw(survey)
-  expect_nothing_false(office, survey, chart)
+  tables = office.read(edit rng, 1.0, has_ages: true, rounds: 3)
+  chart = draw(tables.survey)
+  expect_nothing_false(office, tables, chart)
 
   expect chart.devices.size == office.devices.size
   expect chart.devices.all(device => device.location is :located(_))

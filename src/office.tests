@@ -8,8 +8,29 @@ import ./trails { Port, Sighting, Socket, Window }
 // A socket of any box, listed or not. The listed boxes have the lowest numbers.
 pub data Jack { box: Size, port: Port }
 
-// It's plugged in at `before` until second `moves_at`, and then at `after`.
-pub data Device { mac: Mac, before: Jack, after: Jack, moves_at: Int }
+// A device is plugged into `jack` from this time until its next stay begins.
+pub data Stay { jack: Jack, from: Duration = -1h }
+
+pub data Device { mac: Mac, stays: List<Stay> }
+
+// The position in `stays` of the one that includes this time.
+pub fn Device.stay_at(self, time: Duration) -> Size {
+  @stays.find_last_where(stay => stay.from <= time) else panic("the first stay began long ago")
+}
+
+// A row that a table gave, with the time when the switch really heard the address. A reader can
+// work that time out to within `doubt`.
+pub data Row {
+  mac: Mac,
+  socket: Socket,
+  round: Size,
+  page: Size,
+  heard_at: Duration,
+  doubt: Duration,
+}
+
+// What the tables gave during a visit, and the survey that was made of it.
+pub data Tables { rows: List<Row>, survey: Survey }
 
 pub data Office {
   listed: Size,
@@ -28,10 +49,11 @@ fn Office.free_jack(edit self, box: Size) -> Jack {
 }
 
 fn Office.add_device(edit self, edit rng: random.Rng, box: Size, moves: Bool) {
-  before = @free_jack(box)
-  after = if moves { @free_jack(rng.below(@free_ports.size)) } else { before }
-  mac = Mac { bits: 0x1000 + @devices.size }
-  @devices.push(Device { mac, before, after, moves_at: rng.between(-100, 70) })
+  var stays: List<Stay> = [Stay { jack: @free_jack(box) }]
+  next = if moves { @free_jack(rng.below(@free_ports.size)) } else { none }
+  from = 1s * rng.between(-100, 70)
+  if next is some(jack) { stays.push(Stay { jack, from }) }
+  @devices.push(Device { mac: Mac { bits: 0x1000 + @devices.size }, stays })
 }
 
 // Each unlisted box gets two devices that stay put, since nothing could reveal one with fewer.
@@ -75,7 +97,7 @@ pub fn Office.far_end(self, jack: Jack) -> Jack? {
 }
 
 // The port by which a frame from `source` comes into `box`.
-fn Office.port_for(self, box: Size, source: Jack) -> Port {
+pub fn Office.port_for(self, box: Size, source: Jack) -> Port {
   var arrivals: List<Jack> = [source]
   while arrivals.pop() is some(arrival) {
     if arrival.box == box { return arrival.port }
@@ -89,6 +111,21 @@ fn Office.port_for(self, box: Size, source: Jack) -> Port {
   panic("the office is in one piece")
 }
 
+// Where a box lists a device at `now`, having last heard it at `heard_at`. It forgets a socket's
+// addresses when the plug is pulled.
+pub fn Office.listing(
+  self,
+  box: Size,
+  device: Device,
+  heard_at: Duration,
+  now: Duration,
+) -> Socket? {
+  stay = device.stay_at(heard_at)
+  jack = device.stays[stay].jack
+  if jack.box == box and device.stay_at(now) != stay { return none }
+  Socket { switch: box, port: @port_for(box, jack) }
+}
+
 // `chance` is how likely a switch is to hear an address in any ten seconds. At 1, tables are full.
 pub fn Office.read(
   self,
@@ -96,18 +133,19 @@ pub fn Office.read(
   chance: F64,
   has_ages: Bool,
   rounds: Size,
-) -> Survey {
+) -> Tables {
   macs = List.filled_by(@listed, box => Mac { bits: box + 1 })
   var survey = Survey {
     switches: macs.map(mac => Switch { id: "{mac}", name: "{mac}", macs: [mac] }),
     router: @devices[0].mac,
   }
 
-  own = List.filled_by(@listed, box => {
-    jack = Jack { box, port: 0 }
-    Device { mac: macs[box], before: jack, after: jack, moves_at: 0 }
+  own = List.filled_by(@listed, box => Device {
+    mac: macs[box],
+    stays: [Stay { jack: Jack { box, port: 0 } }],
   })
 
+  var rows = List<Row>()
   for device in @devices + own {
     for box in 0..@listed {
       if chance < 1.0 and rng.chance(0.2) { continue }
@@ -117,13 +155,15 @@ pub fn Office.read(
       for round in 0..rounds {
         now = round * 30 + box
         last = frames.last_where(frame => now - ageing < frame <= now) else continue
-        jack = if last < device.moves_at { device.before } else { device.after }
-        was_unplugged = jack.box == box and jack != device.after and now >= device.moves_at
-        if was_unplugged { continue }
+        socket = @listing(box, device, 1s * last, 1s * now) else continue
+        doubt = if has_ages { 1s } else { 1s * ageing }
+        if device.mac != macs[box] {
+          rows.push(Row { mac: device.mac, socket, round, page: round, heard_at: 1s * last, doubt })
+        }
 
         heard = if has_ages { (last - 1, last + 1) } else { (now - ageing, now) }
         survey.add(device.mac, Sighting {
-          socket: Socket { switch: box, port: @port_for(box, jack) },
+          socket,
           round,
           page: round,
           heard: Window { earliest: 1s * heard.0, latest: 1s * heard.1 },
@@ -132,5 +172,5 @@ pub fn Office.read(
     }
   }
 
-  survey
+  Tables { rows, survey }
 }

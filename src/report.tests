@@ -88,7 +88,7 @@ test "a name can't add a line or control the terminal" {
 test "each address is printed once" (seed: u32) {
   var rng = random.new(seed)
   var survey =
-    random_office(edit rng, has_laptops: true).read(edit rng, 0.2, has_ages: true, rounds: 3)
+    random_office(edit rng, has_laptops: true).read(edit rng, 0.2, has_ages: true, rounds: 3).survey
   for at, edit switch in survey.switches { switch.name = "s{at}" }
   text = printed(survey)
   for mac, _ in survey.addresses { expect text.count("{mac}") == 1 }
