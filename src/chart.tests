@@ -1,11 +1,14 @@
 // These tests chart made-up offices, and compare each chart with the real wiring.
 import random
 import ./links { End }
+import ./mac { Mac }
 import ./office { Device, Jack, Office, Tables, random_office }
 import ./places { Location, Place }
-import ./shown
+import ./shown { Ways }
 import ./survey { Switch }
 import ./trails { Sighting, Window }
+
+// ## Nothing is false
 
 fn jack_of(socket: Socket) -> Jack { Jack { box: socket.switch, port: socket.port } }
 
@@ -96,16 +99,66 @@ fn expect_nothing_false(office: Office, tables: Tables, chart: Chart) {
   }
 }
 
+// ## What the tables plainly show is found
+
+fn expect_links_found(ways: Ways, chart: Chart) {
+  for a, ports in ways.ports {
+    for b, port in ports {
+      if not ways.shows_link(a, b) { continue }
+      link = chart.links.first_where(
+        each => each.ends.has(End { switch: a, port }) and each.ends.any(end => end.switch == b)
+      )
+      expect link is not none
+      if ways.shows_device_between(a, b) { expect link?.has_unlisted == true }
+    }
+  }
+}
+
+fn expect_device_found(office: Office, tables: Tables, ways: Ways, device: Device, chart: Chart) {
+  row = shown.final_rows(tables, device).first_where(each => ways.shows_edge(each.socket))
+    else return
+
+  // A laptop may seem to have moved on again, if a switch that heard it doesn't know the way here.
+  if not never_moves(office, row.mac) and not ways.all_lead_to(row.socket.switch) { return }
+
+  location = chart.devices.first_where(found => found.mac == device.mac)?.location
+  others = tables.rows.filter(other => other.socket == row.socket and other.mac != row.mac)
+  if others.is_empty() { expect location == :located(:socket(row.socket)) }
+
+  is_shared = never_moves(office, row.mac)
+    and others.any(other => other.page == row.page and never_moves(office, other.mac))
+  if is_shared {
+    expect chart.unlisted.has(row.socket) and location == :located(:unlisted(row.socket))
+  }
+}
+
+fn never_moves(office: Office, mac: Mac) -> Bool {
+  office.devices.any(device => device.mac == mac and device.stays.size == 1)
+}
+
+// ## The tests
+
+fn check_chart(office: Office, tables: Tables) {
+  chart = draw(tables.survey)
+  expect_nothing_false(office, tables, chart)
+
+  ways = shown.ways(office, tables)
+  expect_links_found(ways, chart)
+  for device in office.devices { expect_device_found(office, tables, ways, device, chart) }
+}
+
 fn check_busy_offices(seed: u32) {
   var rng = random.new(seed)
   for chance in [0.03, 0.2, 0.9] {
     office = random_office(edit rng, has_laptops: true)
     tables = office.read(edit rng, chance, has_ages: rng.chance(0.7), rounds: rng.between(1, 4))
-    expect_nothing_false(office, tables, draw(tables.survey))
+    check_chart(office, tables)
   }
 }
 
-test "whatever ages out and whoever moves, the chart says nothing false" (seed: u32) {
+test "whatever ages out and whoever moves, the chart has what's shown and nothing false" (
+  seed: u32,
+) {
   check_busy_offices(seed)
 }
 

@@ -1,7 +1,8 @@
 // What a careful reader could tell from the rows of a made-up office's tables. It takes only the
 // plainest steps, and uses none of the program's reasoning, so the program has to find at least
 // this.
-import ./office { Device, Row, Tables }
+import ./mac { Mac }
+import ./office { Device, Office, Row, Tables }
 import ./trails { Port, Socket }
 
 fn is_surely_before(a: Row, b: Row) -> Bool { a.heard_at + a.doubt < b.heard_at - b.doubt }
@@ -11,6 +12,8 @@ fn heard_way(tables: Tables, a: Size, b: Size) -> Port? {
   macs = tables.survey.switches[b].macs
   tables.rows.first_where(row => row.socket.switch == a and macs.has(row.mac))?.socket.port
 }
+
+// ## Moves
 
 fn faces_away(tables: Tables, socket: Socket, switch: Size) -> Bool {
   heard_way(tables, socket.switch, switch) is some(port) and port != socket.port
@@ -39,4 +42,85 @@ pub fn stays_left(tables: Tables, device: Device) -> Size {
   }
 
   count
+}
+
+// The rows that heard a device at the last of its places, after all that heard it anywhere else.
+pub fn final_rows(tables: Tables, device: Device) -> List<Row> {
+  rows = tables.rows.filter(row => row.mac == device.mac)
+  earlier = rows.filter(row => device.stay_at(row.heard_at) < device.stays.size - 1)
+  rows.filter(row => earlier.all(early => early.round < row.round and is_surely_before(early, row)))
+}
+
+// ## Cables
+
+// What the tables show of the way from each listed switch to each other.
+pub data Ways {
+  ports: List<List<Port?>>,
+  // For each device whose rows were plainly all true at one time, the sockets that listed it.
+  steady: List<List<Socket>>,
+}
+
+pub fn ways(office: Office, tables: Tables) -> Ways {
+  steady = office.devices
+    .filter(device => device.stays.size == 1 and is_steady(tables, device.mac))
+    .map(device => tables.rows.filter(row => row.mac == device.mac).map(row => row.socket))
+  ports = List.filled_by(
+    office.listed,
+    a => List.filled_by(office.listed, b => way(tables, steady, a, b)),
+  )
+  Ways { ports, steady }
+}
+
+// Each switch that listed it had begun to hear it before each other one stopped.
+fn is_steady(tables: Tables, mac: Mac) -> Bool {
+  rows = tables.rows.filter(row => row.mac == mac)
+  by_switch = rows.group_by(row => row.socket.switch).values()
+  mac == tables.survey.router
+    or by_switch.all(a => by_switch.all(b => a == b or is_surely_before(a[0], b[b.size - 1])))
+}
+
+// If b knows the way to a, then whatever is on b's other sockets is on a's socket towards b.
+fn way(tables: Tables, steady: [List<Socket>], a: Size, b: Size) -> Port? {
+  if a == b { return none }
+  if heard_way(tables, a, b) is some(port) { return port }
+  for sockets in steady {
+    is_beyond = sockets.any(socket => socket.switch == b and faces_away(tables, socket, a))
+    if is_beyond and sockets.first_where(each => each.switch == a) is some(socket) {
+      return socket.port
+    }
+  }
+
+  none
+}
+
+// Whether every other switch is known to be behind some other socket.
+pub fn Ways.shows_edge(self, socket: Socket) -> Bool {
+  for switch, port in @ports[socket.switch] {
+    if switch != socket.switch and (port is none or port == socket.port) { return false }
+  }
+
+  true
+}
+
+pub fn Ways.all_lead_to(self, switch: Size) -> Bool {
+  @ports.count(ports => ports[switch] is not none) == @ports.size - 1
+}
+
+// Whether a knows the way to b, and no third switch can be on it.
+pub fn Ways.shows_link(self, a: Size, b: Size) -> Bool {
+  port = @ports[a][b] else return false
+  for other, from_other in @ports {
+    is_elsewhere = @ports[a][other] is some(its_port) and its_port != port
+    sees_both_one_way = from_other[a] is not none and from_other[a] == from_other[b]
+    if other != a and other != b and not is_elsewhere and not sees_both_one_way { return false }
+  }
+
+  true
+}
+
+// Whether a and b each heard some steady device from the other's side.
+pub fn Ways.shows_device_between(self, a: Size, b: Size) -> Bool {
+  from_a = Socket { switch: a, port: @ports[a][b] else return false }
+  from_b = Socket { switch: b, port: @ports[b][a] else return false }
+  @steady.any(sockets => sockets.has(from_a) and sockets.has(from_b))
 }
