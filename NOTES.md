@@ -26,7 +26,9 @@ Rules 3 and 4 assume what no table can show:
 
 ## Other rules
 - A device is shown where it was last known to be. If it then moved and no table shows it, that's its
-  old place.
+  old place. After several moves, that may be any of its places that no table shows it to have left.
+- Of a device that has moved, only each switch's last sighting counts, since it may have gone away
+  and come back between two. If the order of its moves is unknown, it may be where any of them led.
 - A device that one switch heard on two sockets is no evidence for any cable.
 - An address that's on two sockets, with nothing to say which is later, is given both as possible.
 - A socket has a probable unlisted switch if two devices that haven't since moved were listed on it

@@ -2,7 +2,7 @@
 import random
 import ./links { End }
 import ./mac { Mac }
-import ./office { Device, Jack, Office, Tables, random_office }
+import ./office { Device, Jack, Office, Tables, awkward_office, random_office }
 import ./places { Location, Place }
 import ./shown { Ways }
 import ./survey { Switch }
@@ -72,11 +72,17 @@ fn allows(office: Office, survey: Survey, found: Placement, jack: Jack) -> Bool 
 // A laptop may be shown at an old place, but not at one that the tables show it to have left.
 fn expect_true_place(office: Office, tables: Tables, device: Device, found: Placement) {
   left = shown.stays_left(tables, device)
-  if left > 0 { expect found.has_moved }
+  if not left.is_empty() { expect found.has_moved }
   if found.has_moved { expect device.stays.size > 1 }
 
-  since = if found.has_moved { max(left, 1) } else { 0 }
-  expect device.stays[since..].any(stay => allows(office, tables.survey, found, stay.jack))
+  // After just one move, noticing it is enough to know which place is the old one.
+  stays = if found.has_moved and device.stays.size == 2 {
+    device.stays[1..]
+  } else {
+    device.stays[..]
+  }
+
+  expect stays.any(stay => not left.has(stay) and allows(office, tables.survey, found, stay.jack))
 
   if found.moved_from is some(place) {
     before = Placement { ..found, location: :located(place) }
@@ -140,6 +146,10 @@ fn never_moves(office: Office, mac: Mac) -> Bool {
 
 fn check_chart(office: Office, tables: Tables) {
   chart = draw(tables.survey)
+
+  // Such a laptop leaves the same rows as one that stayed put, and NOTES.md assumes that it did.
+  if office.devices.any(device => shown.hides_round_trip(office, tables, device)) { return }
+
   expect_nothing_false(office, tables, chart)
 
   ways = shown.ways(office, tables)
@@ -165,6 +175,19 @@ test "whatever ages out and whoever moves, the chart has what's shown and nothin
 // 59 and 2015 have a laptop whose stale entry looks current. 240 has a box that can't be seen.
 // 1135516079 has a box whose devices seem to take turns.
 test "offices that have been hard" { check_busy_offices(each(59, 240, 2015, 1135516079)) }
+
+fn check_awkward_offices(seed: u32) {
+  var rng = random.new(seed)
+  for chance in [0.03, 0.2, 0.9] {
+    office = awkward_office(edit rng)
+    tables = office.read(edit rng, chance, has_ages: rng.chance(0.7), rounds: rng.between(1, 5))
+    check_chart(office, tables)
+  }
+}
+
+test "so it does where switches are offline or lack addresses, and laptops move again" (seed: u32) {
+  check_awkward_offices(seed)
+}
 
 test "with full tables, every cable, box and device is found" (seed: u32) {
   var rng = random.new(seed)

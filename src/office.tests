@@ -18,6 +18,10 @@ pub fn Device.stay_at(self, time: Duration) -> Size {
   @stays.find_last_where(stay => stay.from <= time) else panic("the first stay began long ago")
 }
 
+fn Device.jacks_since(self, time: Duration) -> List<Jack> {
+  @stays[@stay_at(time)..].map(stay => stay.jack)
+}
+
 // A row that a table gave, with the time when the switch really heard the address. A reader can
 // work that time out to within `doubt`.
 pub data Row {
@@ -39,6 +43,10 @@ pub data Office {
   cables: List<(Jack, Jack)> = [],
   // The first is the router.
   devices: List<Device> = [],
+  // The listed boxes for which the controller gives no address.
+  anonymous: List<Size> = [],
+  // The controller knows these among the unlisted boxes, but has lost touch with them.
+  offline: List<Switch> = [],
 }
 
 const ageing = 300
@@ -84,6 +92,64 @@ pub fn random_office(edit rng: random.Rng, has_laptops: Bool) -> Office {
   }
 
   office
+}
+
+// An office with laptops, where switches may be offline or lack addresses, and laptops may move
+// again.
+pub fn awkward_office(edit rng: random.Rng) -> Office {
+  var office = random_office(edit rng, has_laptops: true)
+  for box in 0..office.free_ports.size {
+    if not rng.chance(0.3) { continue }
+    if box < office.listed {
+      office.anonymous.push(box)
+    } else {
+      office.offline.push(switch_of(box))
+    }
+
+    // Its own traffic, if it has any, now looks like any device's.
+    if rng.chance(0.7) { office.devices.push(own_traffic(box)) }
+  }
+
+  for at in 0..office.devices.size {
+    while office.devices[at].stays.size > 1 and rng.chance(0.5) { office.move_again(edit rng, at) }
+  }
+
+  office
+}
+
+// The laptop goes to a new jack, or to one that it or another laptop has left.
+fn Office.move_again(edit self, edit rng: random.Rng, laptop: Size) {
+  from = @devices[laptop].stays.last_items(1)[0].from + 1s * rng.between(5, 60)
+  vacant = @devices
+    .flat_map(device => device.stays.map(stay => stay.jack))
+    .filter(jack => @devices.all(device => not device.jacks_since(from - 1s).has(jack)))
+  reused = if rng.chance(0.5) { rng.choice(vacant) } else { none }
+  jack = reused else @free_jack(rng.below(@free_ports.size))
+  @devices[laptop].stays.push(Stay { jack, from })
+}
+
+fn switch_of(box: Size) -> Switch {
+  mac = own_traffic(box).mac
+  Switch { id: "box{box}", name: "box{box}", macs: [mac] }
+}
+
+fn own_traffic(box: Size) -> Device {
+  Device { mac: Mac { bits: box + 1 }, stays: [Stay { jack: Jack { box, port: 0 } }] }
+}
+
+// The listed switches, as the controller gives them.
+pub fn Office.switches(self) -> List<Switch> {
+  List.filled_by(@listed, box => {
+    if @anonymous.has(box) { Switch { ..switch_of(box), macs: [] } } else { switch_of(box) }
+  })
+}
+
+// All that a table may list: the devices, and the switches whose addresses the controller gives.
+pub fn Office.senders(self) -> List<Device> {
+  @devices + List
+    .filled_by(@listed, box => box)
+    .filter(box => not @anonymous.has(box))
+    .map(box => own_traffic(box))
 }
 
 // The jack at the other end of this one's cable, if that's a box's.
@@ -134,19 +200,9 @@ pub fn Office.read(
   has_ages: Bool,
   rounds: Size,
 ) -> Tables {
-  macs = List.filled_by(@listed, box => Mac { bits: box + 1 })
-  var survey = Survey {
-    switches: macs.map(mac => Switch { id: "{mac}", name: "{mac}", macs: [mac] }),
-    router: @devices[0].mac,
-  }
-
-  own = List.filled_by(@listed, box => Device {
-    mac: macs[box],
-    stays: [Stay { jack: Jack { box, port: 0 } }],
-  })
-
+  var survey = Survey { switches: @switches(), offline: @offline, router: @devices[0].mac }
   var rows = List<Row>()
-  for device in @devices + own {
+  for device in @senders() {
     for box in 0..@listed {
       if chance < 1.0 and rng.chance(0.2) { continue }
       odds = if chance < 1.0 and rng.chance(0.5) { chance / 8.0 } else { chance }
@@ -157,7 +213,7 @@ pub fn Office.read(
         last = frames.last_where(frame => now - ageing < frame <= now) else continue
         socket = @listing(box, device, 1s * last, 1s * now) else continue
         doubt = if has_ages { 1s } else { 1s * ageing }
-        if device.mac != macs[box] {
+        if not survey.switches[box].macs.has(device.mac) {
           rows.push(Row { mac: device.mac, socket, round, page: round, heard_at: 1s * last, doubt })
         }
 

@@ -56,12 +56,19 @@ pub fn place_all(
 fn history_of(mac: Mac, trails: [Trail], bearings: Bearings) -> History {
   claim result.mac == mac
 
+  if not trails.any(a => trails.any(b => disagree(a, b, bearings))) {
+    return History { mac, current: trails, past: [] }
+  }
+
+  // An address that has moved may also have gone away and come back between two sightings, so a
+  // trail only says where it was at the last of them.
   var current = List<Trail>(), past = List<Trail>()
   for trail in trails {
+    end = Trail { first: trail.last, last: trail.last }
     if trails.any(later => replaces(later, trail, bearings)) {
-      past.push(trail)
+      past.push(end)
     } else {
-      current.push(trail)
+      current.push(end)
     }
   }
 
@@ -72,16 +79,17 @@ fn history_of(mac: Mac, trails: [Trail], bearings: Bearings) -> History {
   History { mac, current, past }
 }
 
-// A current trail may still be from before a move that other switches noticed. This returns those
-// that are known to come after the most past trails.
-fn History.since_moving(self, bearings: Bearings) -> List<Trail> {
-  counts = @current.map(trail => @past.count(left => @is_since(trail, left, bearings)))
-  var since = List<Trail>()
-  for at, trail in @current {
-    if counts[at] == counts.max() { since.push(trail) }
-  }
+// A current trail may still be from before a move that other switches noticed. This returns groups
+// of trails, of which at least one comes after every move. It's one group if that's known to do so.
+fn History.since_moving(self, bearings: Bearings) -> List<List<Trail>> {
+  latest = @current.filter(trail => @past.all(left => @is_since(trail, left, bearings)))
+  if not latest.is_empty() { return [latest] }
 
-  since
+  // Nothing says which of the moves was the last.
+  groups = @past
+    .map(left => @current.filter(trail => replaces(trail, left, bearings)))
+    .filter(group => not group.is_empty())
+  if groups.is_empty() { [@current] } else { groups }
 }
 
 fn History.is_since(self, trail: Trail, left: Trail, bearings: Bearings) -> Bool {
@@ -158,13 +166,15 @@ fn Wiring.is_known(self, place: Place) -> Bool {
   }
 }
 
-fn Wiring.places_of(self, trails: [Trail]) -> List<Place> {
-  latest_first = trails.sorted_by(trail => 0s - trail.last.heard.earliest)
+fn Wiring.places_of(self, groups: [List<Trail>]) -> List<Place> {
   var places = List<Place>()
-  for anchor in @anchors(latest_first) {
-    others =
-      latest_first.filter(trail => trail != anchor and not disagree(trail, anchor, @bearings))
-    for place in @places_with(anchor, others) { places.push_unique(place) }
+  for trails in groups {
+    latest_first = trails.sorted_by(trail => 0s - trail.last.heard.earliest)
+    for anchor in @anchors(latest_first) {
+      others =
+        latest_first.filter(trail => trail != anchor and not disagree(trail, anchor, @bearings))
+      for place in @places_with(anchor, others) { places.push_unique(place) }
+    }
   }
 
   places

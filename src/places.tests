@@ -102,6 +102,17 @@ test "a laptop that moved isn't put on a socket that it may have had before" {
   expect device.location == :possible([:socket(at(0, 6)), :unlisted(at(0, 6)), :switch(1)])
 }
 
+test "a laptop that has moved isn't taken to have stayed put between two sightings" {
+  // It may have gone from socket 3 to switch 1, which wasn't read just then, and come back.
+  expect location([heard(0, 3, 0, 0), heard(0, 7, 1, 1), heard(1, 8, 0, 2)])
+    == :possible([:switch(0), :unlisted(at(0, 7))])
+}
+
+test "after two moves in an unknown order, a laptop may be where either took it" {
+  expect location([heard(0, 3, 0, 0), heard(0, 7, 1, 1), heard(1, 2, 0, 0), heard(1, 8, 1, 1)])
+    == :possible([:unlisted(at(0, 7)), :switch(1), :switch(0)])
+}
+
 test "an address on two sockets at once may be on either" {
   expect location([heard(0, 3), heard(1, 2)]) == :possible([:socket(at(0, 3)), :socket(at(1, 2))])
   device = placed([

@@ -2,7 +2,7 @@
 // plainest steps, and uses none of the program's reasoning, so the program has to find at least
 // this.
 import ./mac { Mac }
-import ./office { Device, Office, Row, Tables }
+import ./office { Device, Office, Row, Stay, Tables }
 import ./trails { Port, Socket }
 
 fn is_surely_before(a: Row, b: Row) -> Bool { a.heard_at + a.doubt < b.heard_at - b.doubt }
@@ -30,18 +30,18 @@ fn shows_move(tables: Tables, early: Row, late: Row) -> Bool {
     and faces_away(tables, late.socket, early.socket.switch)
 }
 
-// How many of a device's stays the tables show to be over.
-pub fn stays_left(tables: Tables, device: Device) -> Size {
+// The stays of a device that the tables show to be over.
+pub fn stays_left(tables: Tables, device: Device) -> List<Stay> {
   rows = tables.rows.filter(row => row.mac == device.mac)
-  var count: Size = 0
+  var stays = List<Stay>()
   for at, early in rows {
     is_listed_again = rows[at + 1..].any(row => row.socket == early.socket)
     if not is_listed_again and rows.any(late => shows_move(tables, early, late)) {
-      count = max(count, device.stay_at(early.heard_at) + 1)
+      stays.push(device.stays[device.stay_at(early.heard_at)])
     }
   }
 
-  count
+  stays
 }
 
 // The rows that heard a device at the last of its places, after all that heard it anywhere else.
@@ -49,6 +49,18 @@ pub fn final_rows(tables: Tables, device: Device) -> List<Row> {
   rows = tables.rows.filter(row => row.mac == device.mac)
   earlier = rows.filter(row => device.stay_at(row.heard_at) < device.stays.size - 1)
   rows.filter(row => earlier.all(early => early.round < row.round and is_surely_before(early, row)))
+}
+
+// Whether a device went away and came back between two of a switch's rows, while no switch listed
+// it on a second socket.
+pub fn hides_round_trip(office: Office, tables: Tables, device: Device) -> Bool {
+  rows = tables.rows.filter(row => row.mac == device.mac)
+  by_switch = rows.group_by(row => row.socket.switch).values()
+  by_switch.all(own => own.all(row => row.socket == own[0].socket)) and by_switch.any(own => {
+    stays =
+      device.stays[device.stay_at(own[0].heard_at)..=device.stay_at(own[own.size - 1].heard_at)]
+    stays.any(stay => office.port_for(own[0].socket.switch, stay.jack) != own[0].socket.port)
+  })
 }
 
 // ## Cables
