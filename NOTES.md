@@ -22,6 +22,8 @@
 Rules 3 and 4 assume what no table can show:
 - A device that a switch hears twice running on one socket stayed on that side of it in between.
 - A switch forgets a socket's addresses when its plug is pulled.
+- A row's age is true at some moment while its page is being asked for. A row with no age was heard
+  within `--ageing` of that.
 - The switches and the router aren't moved during a visit, unless the tables give that away.
 
 ## Other rules

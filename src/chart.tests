@@ -1,9 +1,11 @@
 // These tests chart made-up offices, and compare each chart with the real wiring.
 import random
+import sim
 import ./links { End }
 import ./mac { Mac }
 import ./office { Device, Jack, Office, Tables, awkward_office, random_office }
 import ./places { Location, Place }
+import ./served
 import ./shown { Ways }
 import ./survey { Switch }
 import ./trails { Sighting, Window }
@@ -187,6 +189,35 @@ fn check_awkward_offices(seed: u32) {
 
 test "so it does where switches are offline or lack addresses, and laptops move again" (seed: u32) {
   check_awkward_offices(seed)
+}
+
+// Each end of a trail is a row that was given, and its window holds the time when that was heard.
+fn expect_true_windows(tables: Tables) {
+  for mac, trails in tables.survey.addresses {
+    for sighting in trails.flat_map(trail => [trail.first, trail.last]) {
+      row = tables.rows.first_where(
+        each => each.mac == mac and each.socket == sighting.socket and each.page == sighting.page
+      ) else panic("no table gave it")
+      expect row.round == sighting.round
+      expect sighting.heard.earliest <= row.heard_at <= sighting.heard.latest
+    }
+  }
+}
+
+fn check_served_office(seed: u32) {
+  sim.set_max_delay(0ms)
+  var rng = random.new(seed)
+  for chance in [0.1, 0.9] {
+    office = awkward_office(edit rng)
+    tables = served.read(office, edit rng, chance)
+    expect tables.survey.switches == office.switches() and tables.survey.offline == office.offline
+    expect_true_windows(tables)
+    check_chart(office, tables)
+  }
+}
+
+test "so it does when tables come in pages, slowly, and fail partway" (seed: u32) {
+  check_served_office(seed)
 }
 
 test "with full tables, every cable, box and device is found" (seed: u32) {
