@@ -2,6 +2,7 @@ import random
 import ./chart { draw }
 import ./mac { Mac }
 import ./office { random_office }
+import ./served
 import ./trails { Port }
 import ./visit { KnownSwitch, of }
 
@@ -92,6 +93,26 @@ test "in an office where nothing moved, nothing is said to have, whatever aged o
   for a in visits {
     for b in visits {
       expect between(a, b).filter(line => line.lower_ascii().contains("moved")) == []
+    }
+  }
+}
+
+test "nor is it said for sure, if tables fail or a switch is offline at one visit" (seed: u32) {
+  var rng = random.new(seed)
+  office = random_office(edit rng, has_laptops: false)
+  if office.listed == 1 { return }
+
+  var visits = List<Visit>()
+  for known in [office, office, office.with_one_offline()] {
+    survey = served.read(known, edit rng, [0.1, 0.9][rng.below(2)]).survey
+    visits.push(of(survey, draw(survey), Moment.epoch()))
+  }
+
+  for a in visits {
+    for b in visits {
+      lines = between(a, b)
+      expect lines.filter(line => line.starts_with("Moved")) == []
+      if a.switches == b.switches { expect not lines.any(line => line.starts_with("Perhaps")) }
     }
   }
 }

@@ -128,6 +128,17 @@ fn Office.move_again(edit self, edit rng: random.Rng, laptop: Size) {
   @devices[laptop].stays.push(Stay { jack, from })
 }
 
+// The same wiring, after the controller has lost touch with its last switch.
+pub fn Office.with_one_offline(self) -> Office {
+  box = @listed - 1
+  Office {
+    ..self,
+    listed: box,
+    offline: @offline + [switch_of(box)],
+    devices: @devices + [own_traffic(box)],
+  }
+}
+
 fn switch_of(box: Size) -> Switch {
   mac = own_traffic(box).mac
   Switch { id: "box{box}", name: "box{box}", macs: [mac] }
