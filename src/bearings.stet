@@ -6,10 +6,10 @@
 import ./trails { Port, Socket }
 
 // Where an address is, as one switch sees it.
-type Way = unknown | itself | out(Port)
+pub type Way = unknown | itself | out(Port)
 
 // Where an address was at one time, with a Way for each switch.
-type Row = List<Way>
+pub type Row = List<Way>
 
 // The ports that may lead from one switch to another.
 type Facing = any_port | among(List<Port>)
@@ -23,9 +23,9 @@ pub data Contradiction { a: Size, b: Size }
 // ## What the claims mean by a tree
 
 // How an office is really wired: a row with nothing unknown for each address, switches first.
-spec data Tree { count: Int, rows: List<Row> }
+pub spec data Tree { count: Int, rows: List<Row> }
 
-spec fn is_tree(tree: Tree) -> Bool {
+pub spec fn is_tree(tree: Tree) -> Bool {
   is_grid(tree.rows, tree.count) and every a in 0..tree.count {
     tree.rows[a][a] is :itself and every b in 0..tree.count { a == b or is_joined(tree.rows, a, b) }
   }
@@ -86,6 +86,19 @@ spec fn facings_fit(facings: [List<Facing>], tree: Tree) -> Bool {
   }
 }
 
+// These bearings say nothing that's false of the tree.
+pub spec fn Bearings.fit(self, tree: Tree) -> Bool {
+  facings_fit(@facings, tree) and fits(@rows, tree)
+}
+
+// Something is joined to the path between these two switches: each has it on its side towards the
+// other.
+pub spec fn has_branch(tree: Tree, a: Size, b: Size) -> Bool {
+  is_tree(tree) and a < tree.count and b < tree.count and any at in 0..tree.rows.size {
+    tree.rows[at][a] == tree.rows[b][a] and tree.rows[at][b] == tree.rows[a][b]
+  }
+}
+
 // ## Deducing
 
 // `switches` has, for each switch, the sockets of the others that heard its own addresses. Each of
@@ -93,9 +106,7 @@ spec fn facings_fit(facings: [List<Facing>], tree: Tree) -> Bool {
 pub fn deduce(switches: [List<Socket>], witnesses: [List<Socket>]) -> Bearings {
   // No tree that explains the sightings is ever ruled out, or called a contradiction.
   claim every tree: Tree {
-    if explains(tree, switches, witnesses) {
-      succeeds and facings_fit(result.facings, tree) and fits(result.rows, tree)
-    }
+    if explains(tree, switches, witnesses) { succeeds and result.fit(tree) }
   }
 
   count = switches.size
@@ -332,6 +343,10 @@ pub fn Bearings.can_agree(self, a: Socket, b: Socket) -> Bool {
 
 // Whether a and b each certainly have some address on their side towards the other.
 pub fn Bearings.has_address_between(self, a: Size, b: Size) -> Bool {
+  claim every tree: Tree {
+    if @fit(tree) and result { has_branch(tree, a, b) }
+  }
+
   from_a = @port_towards(a, b) else return false
   from_b = @port_towards(b, a) else return false
   @rows.any(row => row[a] == :out(from_a) and row[b] == :out(from_b))

@@ -1,5 +1,5 @@
 // Finds the cables between listed switches, and the unlisted switches on them.
-import ./bearings { Bearings }
+import ./bearings { Bearings, Tree, has_branch, is_tree }
 import ./trails { Port, Socket }
 
 // `port` is none if the tables don't show which of the switch's sockets it is.
@@ -15,8 +15,47 @@ pub fn Link.sockets(self) -> List<Socket> { @ends.filter_map(end => end.socket()
 
 pub fn Link.has(self, socket: Socket) -> Bool { @ends.any(end => end.socket() == socket) }
 
+// ## What the claims mean by a link
+
+// No listed switch is between these two: each of the others has both behind one socket.
+spec fn are_neighbors(tree: Tree, a: Size, b: Size) -> Bool {
+  is_tree(tree) and a < tree.count and b < tree.count and a != b and every other in 0..tree.count {
+    other == a or other == b or tree.rows[a][other] == tree.rows[b][other]
+  }
+}
+
+// The end's switch is a neighbor of `other`, and its port, if it names one, leads there.
+spec fn faces(tree: Tree, end: End, other: Size) -> Bool {
+  are_neighbors(tree, end.switch, other)
+    and if end.port is some(port) { tree.rows[other][end.switch] == :out(port) }
+}
+
+spec fn all_face(tree: Tree, ends: [End]) -> Bool {
+  every x in ends {
+    every y in ends { x.switch == y.switch or faces(tree, x, y.switch) }
+  }
+}
+
+// Nothing but an unlisted switch can join a third thing to the path between two neighbors.
+pub spec fn Link.is_real(self, tree: Tree) -> Bool {
+  all_face(tree, @ends) and (@has_unlisted or @ends.size == 2) and any x in @ends {
+    any y in @ends {
+      x.switch != y.switch and if @has_unlisted { has_branch(tree, x.switch, y.switch) }
+    }
+  }
+}
+
+// ## Finding links
+
 // Returns the links that are certain. Each has at least one known socket.
 pub fn find(bearings: Bearings) -> List<Link> {
+  // A cable that's drawn is there, and so is an unlisted switch that's drawn on one.
+  claim every tree: Tree {
+    if bearings.fit(tree) {
+      every link in result { link.is_real(tree) }
+    }
+  }
+
   var links = List<Link>()
   for a in 0..bearings.switch_count() {
     for b in a + 1..bearings.switch_count() {
@@ -28,6 +67,10 @@ pub fn find(bearings: Bearings) -> List<Link> {
 }
 
 fn link_between(bearings: Bearings, a: Size, b: Size) -> Link? {
+  claim every tree: Tree {
+    if bearings.fit(tree) and a < b < tree.count and result is some(link) { link.is_real(tree) }
+  }
+
   from_a = bearings.port_towards(a, b)
   from_b = bearings.port_towards(b, a)
   if from_a is none and from_b is none { return none }
@@ -43,6 +86,18 @@ fn link_between(bearings: Bearings, a: Size, b: Size) -> Link? {
 
 // Whether the path from a to b may run through `middle`.
 fn may_be_on_path(bearings: Bearings, middle: Size, a: Size, b: Size) -> Bool {
+  claim every tree: Tree {
+    if bearings.fit(tree)
+        and a < tree.count
+        and b < tree.count
+        and middle < tree.count
+        and a != b
+        and middle != a
+        and middle != b {
+      result or tree.rows[a][middle] == tree.rows[b][middle]
+    }
+  }
+
   if bearings.port_towards(middle, a) is some(port) and bearings.port_towards(middle, b) == port {
     return false
   }
@@ -62,15 +117,108 @@ fn may_be_same_way(bearings: Bearings, from: Size, x: Size, y: Size) -> Bool {
 
 // A socket holds one cable, so links that share a socket meet at an unlisted switch.
 fn add(edit links: List<Link>, take link: Link) {
+  claim every tree: Tree {
+    if (old link).is_real(tree) and (every each in old links { each.is_real(tree) }) {
+      every each in links { each.is_real(tree) }
+    }
+  }
+
   sockets = link.sockets()
+  spec first = link
+  spec before = links
   while links.find_where(other => sockets.any(socket => other.has(socket))) is some(at) {
-    for end in links.remove(at).ends {
-      if link.ends.all(known => known.switch != end.switch) { link.ends.push(end) }
+    invariant every socket in sockets { link.has(socket) }
+    invariant every tree: Tree {
+      if first.is_real(tree) and (every each in before { each.is_real(tree) }) {
+        link.is_real(tree) and every each in links { each.is_real(tree) }
+      }
     }
 
-    link.has_unlisted = true
+    link.join(links.remove(at))
   }
 
   link.ends.sort_by(end => end.switch)
   links.push(link)
+}
+
+fn Link.join(edit self, other: Link) {
+  claim every end in old @ends { @ends.has(end) }
+  claim every tree: Tree, socket: Socket {
+    if (old self).is_real(tree)
+        and other.is_real(tree)
+        and (old self).has(socket)
+        and other.has(socket) {
+      @is_real(tree)
+    }
+  }
+
+  for end in other.ends {
+    invariant every each in old @ends { @ends.has(each) }
+    invariant every each in @ends { (old @ends).has(each) or other.ends.has(each) }
+    invariant self == old self
+      or (@has_unlisted and any each in @ends {
+        every known in old @ends { known.switch != each.switch }
+      })
+
+    if @ends.all(known => known.switch != end.switch) {
+      @ends.push(end)
+      @has_unlisted = true
+    }
+  }
+
+  prove every tree: Tree, socket: Socket {
+    if (old self).is_real(tree)
+        and other.is_real(tree)
+        and (old self).has(socket)
+        and other.has(socket) {
+      @is_real(tree)
+    }
+  } by {
+    joined_is_real(tree, old self, other, socket, self)
+  }
+}
+
+// ## Why joining links is sound
+
+// Two neighbors of a switch that are behind one of its sockets are neighbors of each other.
+proof fn meet_behind(tree: Tree, shared: End, x: End, y: End) {
+  require shared.port is not none and x.switch != y.switch
+  require x.switch == shared.switch
+    or (faces(tree, shared, x.switch) and faces(tree, x, shared.switch))
+  require y.switch == shared.switch
+    or (faces(tree, shared, y.switch) and faces(tree, y, shared.switch))
+  require x.switch != shared.switch or x.port is none or x.port == shared.port
+  claim faces(tree, x, y.switch)
+}
+
+proof fn joined_is_real(tree: Tree, a: Link, b: Link, socket: Socket, joined: Link) {
+  require a.is_real(tree) and b.is_real(tree) and a.has(socket) and b.has(socket)
+  require every end in a.ends { joined.ends.has(end) }
+  require every end in joined.ends { a.ends.has(end) or b.ends.has(end) }
+  require joined == a
+    or (joined.has_unlisted and any each in joined.ends {
+      every known in a.ends { known.switch != each.switch }
+    })
+
+  claim joined.is_real(tree)
+
+  shared = End { switch: socket.switch, port: socket.port }
+  prove a.ends.has(shared) and b.ends.has(shared)
+  prove every x in joined.ends {
+    x.switch != shared.switch or x.port is none or x.port == shared.port
+  }
+
+  prove every x in joined.ends {
+    x.switch == shared.switch or (faces(tree, shared, x.switch) and faces(tree, x, shared.switch))
+  }
+
+  prove every x in joined.ends {
+    every y in joined.ends {
+      if x.switch != y.switch { faces(tree, x, y.switch) }
+    }
+  } by {
+    meet_behind(tree, shared, x, y)
+  }
+
+  prove all_face(tree, joined.ends)
 }
