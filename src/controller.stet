@@ -41,6 +41,14 @@ pub fn Controller.read_table(self, switch: Switch, handle: fn([Entry], Exchange)
 // When the address was last heard, counting from `start`. An entry with no age may be as old as
 // `ageing`, which is how long a switch keeps one.
 pub fn Entry.heard(self, exchange: Exchange, start: MonotonicTime, ageing: Duration) -> Window {
+  // The window holds the real time, whenever in the exchange the switch was looked at.
+  claim every looked: Duration, heard: Duration {
+    if exchange.asked - start <= looked <= exchange.answered - start
+        and @has_age(looked.micros() - heard.micros(), ageing) {
+      result.holds(heard)
+    }
+  }
+
   (youngest, oldest) = if @age is some(age) {
     (1s * Int(age), 1s * (Int(age) + 1))
   } else {
@@ -48,4 +56,10 @@ pub fn Entry.heard(self, exchange: Exchange, start: MonotonicTime, ageing: Durat
   }
 
   Window { earliest: exchange.asked - start - oldest, latest: exchange.answered - start - youngest }
+}
+
+// Whether a switch could give this entry for an address that it heard so many microseconds ago.
+spec fn Entry.has_age(self, micros: Int, ageing: Duration) -> Bool {
+  micros >= 0
+    and if @age is some(age) { micros / 1_000_000 == age } else { micros <= ageing.micros() }
 }

@@ -10,6 +10,8 @@ pub Socket is Ordered
 // count from the start of the visit, and are negative for an entry that was there already.
 pub data Window { earliest: Duration, latest: Duration }
 
+pub spec fn Window.holds(self, time: Duration) -> Bool { @earliest <= time <= @latest }
+
 // One row of a switch's table. `page` counts the pages of that table through all the rounds.
 pub data Sighting { socket: Socket, round: Size, page: Size, heard: Window }
 
@@ -20,6 +22,18 @@ pub fn Trail.socket(self) -> Socket { @last.socket }
 
 // Adds a sighting to an address's trails. Each switch's have to come in the order they were read.
 pub fn record(edit trails: List<Trail>, sighting: Sighting) {
+  // It lengthens a trail only if that's its switch's latest, and is on the same socket. So no trail
+  // spans a sighting on another of the switch's sockets, and no socket that heard it is forgotten.
+  claim trails == old trails + [Trail { first: sighting, last: sighting }]
+    or any at in 0..(old trails).size {
+      (old trails)[at].socket() == sighting.socket
+        and trails
+          == (old trails).with_item_at(at, Trail { first: (old trails)[at].first, last: sighting })
+        and every later in at + 1..trails.size {
+          trails[later].socket().switch != sighting.socket.switch
+        }
+    }
+
   if edit trails.last_where(each => each.socket().switch == sighting.socket.switch) is some(trail)
       and trail.socket() == sighting.socket {
     trail.last = sighting
