@@ -42,13 +42,13 @@ spec fn is_grid(rows: [Row], count: Int) -> Bool {
 }
 
 // All of these sockets lead to the address in this row of the tree.
-spec fn lead_to(sockets: [Socket], row: Row) -> Bool {
+pub spec fn lead_to(sockets: [Socket], row: Row) -> Bool {
   every socket in sockets {
     socket.switch < row.size and row[socket.switch] == :out(socket.port)
   }
 }
 
-spec fn explains(tree: Tree, switches: [List<Socket>], witnesses: [List<Socket>]) -> Bool {
+pub spec fn explains(tree: Tree, switches: [List<Socket>], witnesses: [List<Socket>]) -> Bool {
   is_tree(tree)
     and tree.count == switches.size
     and tree.rows.size == switches.size + witnesses.size

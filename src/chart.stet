@@ -1,9 +1,13 @@
 // Turns a survey into a chart of the office's wiring.
-import ./bearings { Bearings, Contradiction, deduce }
+import ./bearings { Bearings, Contradiction, Row, deduce, explains, lead_to }
 import ./links { Link }
 import ./mac { Mac }
 import ./places { Placement, place_all }
-import ./survey { Survey }
+import ./reality {
+  Reality, frozen, frozen_explains, is_part_of, meet, real_in_whole, still_trails_lead_to,
+  unsplit_trails_meet,
+}
+import ./survey { Survey, Switch }
 import ./trails { Socket, Trail, changed_socket, evidence }
 
 pub data Chart {
@@ -18,11 +22,30 @@ pub data Chart {
 }
 
 pub fn draw(survey: Survey) -> Chart {
+  // However the devices move, and whatever ages out, each cable that's drawn is there, and so is
+  // each unlisted switch that's drawn on one.
+  claim every real: Reality {
+    if real.explains(survey) {
+      result.contradiction is none and every link in result.links { link.is_real(real.tree) }
+    }
+  }
+
   var devices = survey.addresses
   devices.retain((mac, _) => not survey.switches.any(switch => switch.macs.has(mac)))
 
-  own_sockets = survey.switches.map(switch => switch.macs.flat_map(mac => sockets_of(survey, mac)))
+  own_sockets = survey.switches.map(switch => sockets_hearing(survey, switch))
   witnesses = devices.map((mac, trails) => witness(survey, mac, trails))
+  prove every real: Reality {
+    if real.explains(survey) {
+      explains(frozen(real.tree, witnesses), own_sockets, witnesses)
+        and is_part_of(frozen(real.tree, witnesses), real.tree)
+    }
+  } by {
+    prove every at in 0..own_sockets.size { lead_to(own_sockets[at], real.tree.rows[at]) }
+    prove every sockets in witnesses { meet(real.tree, sockets) }
+    frozen_explains(real.tree, own_sockets, witnesses)
+  }
+
   var contradiction: Contradiction? = none
   known = deduce(own_sockets, witnesses) catch found {
     contradiction = found
@@ -30,6 +53,17 @@ pub fn draw(survey: Survey) -> Chart {
   }
 
   cables = links.find(known)
+  prove every real: Reality {
+    if real.explains(survey) {
+      contradiction is none and every link in cables { link.is_real(real.tree) }
+    }
+  } by {
+    prove contradiction is none and known.fit(frozen(real.tree, witnesses))
+    prove every link in cables { link.is_real(real.tree) } by {
+      real_in_whole(frozen(real.tree, witnesses), real.tree, link)
+    }
+  }
+
   placed = place_all(devices, known, cables)
   Chart {
     links: cables,
@@ -40,15 +74,54 @@ pub fn draw(survey: Survey) -> Chart {
   }
 }
 
+// The sockets that heard one of the switch's own addresses.
+fn sockets_hearing(survey: Survey, switch: Switch) -> List<Socket> {
+  claim every real: Reality, at: Size {
+    if real.explains(survey) and survey.switches.get(at) == switch {
+      lead_to(result, real.tree.rows[at])
+    }
+  }
+
+  switch.macs.flat_map(mac => sockets_of(survey, mac))
+}
+
 fn sockets_of(survey: Survey, mac: Mac) -> List<Socket> {
+  claim every real: Reality, place: Row {
+    if real.explains(survey) and real.stays_at(mac, place) {
+      lead_to(result, place) and (result.is_empty() or real.tree.rows.has(place))
+    }
+  }
+
   trails = survey.addresses.get(mac) else return []
-  trails.map(trail => trail.socket())
+  sockets = trails.map(trail => trail.socket())
+  prove every real: Reality, place: Row {
+    if real.explains(survey) and real.stays_at(mac, place) {
+      lead_to(sockets, place) and (sockets.is_empty() or real.tree.rows.has(place))
+    }
+  } by {
+    still_trails_lead_to(real, mac, trails, place)
+  }
+
+  sockets
 }
 
 // The router is taken to stay put, as the switches are, so its sightings needn't be from one time.
 fn witness(survey: Survey, mac: Mac, trails: [Trail]) -> List<Socket> {
+  // Sightings from before and after a move are never combined.
+  claim every real: Reality {
+    if real.explains(survey) and real.left_all(mac, trails) { meet(real.tree, result) }
+  }
+
   if mac == survey.router and not changed_socket(trails) { return sockets_of(survey, mac) }
-  evidence(trails).map(trail => trail.socket())
+  picked = evidence(trails)
+  sockets = picked.map(trail => trail.socket())
+  prove every real: Reality {
+    if real.explains(survey) and real.left_all(mac, trails) { meet(real.tree, sockets) }
+  } by {
+    unsplit_trails_meet(real, mac, picked, sockets)
+  }
+
+  sockets
 }
 
 fn leads_to(switch: Size, known: Bearings, cables: [Link]) -> List<Socket> {

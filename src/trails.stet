@@ -70,7 +70,7 @@ fn overlap(a: Trail, b: Trail) -> Bool {
 }
 
 // Whenever a move was, no trail may be wholly from before it while another is wholly from after.
-spec fn no_move_splits(trails: [Trail]) -> Bool {
+pub spec fn no_move_splits(trails: [Trail]) -> Bool {
   every i in 0..trails.size {
     every j in 0..trails.size {
       every move: Duration {
