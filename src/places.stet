@@ -2,7 +2,7 @@
 import ./bearings { Bearings }
 import ./links { Link }
 import ./mac { Mac }
-import ./trails { Socket, Trail, simultaneous }
+import ./trails { Socket, Trail, simultaneous, was_heard_on }
 
 pub type Place =
   | socket(Socket)    // plugged straight into it
@@ -22,13 +22,27 @@ pub data Placements { devices: List<Placement>, unlisted: List<Socket> }
 // An address's trails, split by whether a later one shows that it has left.
 data History { mac: Mac, current: List<Trail>, past: List<Trail> }
 
-// A trail on a socket that has no listed switch behind it.
+// One of an address's trails, among those of the others on its socket.
 data Occupant { mac: Mac, trail: Trail, is_current: Bool }
 
-// How many devices such a socket has.
+// How many devices a socket has, if there's no listed switch behind it.
 type Crowd = one | perhaps_several | several
 
 data Wiring { bearings: read Bearings, links: [Link], crowds: Map<Socket, Crowd> }
+
+// The socket heard this address, and no other.
+pub spec fn heard_only(addresses: Map<Mac, List<Trail>>, socket: Socket, mac: Mac) -> Bool {
+  addresses.has(mac)
+    and every each, trails in addresses { was_heard_on(trails, socket) == (each == mac) }
+}
+
+pub spec fn heard_several(addresses: Map<Mac, List<Trail>>, socket: Socket) -> Bool {
+  any a, a_trails in addresses {
+    any b, b_trails in addresses {
+      a != b and was_heard_on(a_trails, socket) and was_heard_on(b_trails, socket)
+    }
+  }
+}
 
 pub fn place_all(
   addresses: Map<Mac, List<Trail>>,
@@ -38,12 +52,36 @@ pub fn place_all(
   // Each address comes once.
   claim result.devices.map(device => device.mac) == addresses.keys()
 
-  // A device is only put on a socket that can't lead to any listed switch.
+  // A device is only put on a socket that can't lead to any listed switch, and that heard it alone.
   claim every device in result.devices {
-    if device.location is :located(:socket(socket)) { bearings.is_edge(socket) }
+    if device.location is :located(:socket(socket)) {
+      bearings.is_edge(socket) and heard_only(addresses, socket, device.mac)
+    }
+  }
+
+  // An unlisted switch is only put on such a socket if that heard more than one address.
+  claim every socket in result.unlisted {
+    bearings.is_edge(socket) and heard_several(addresses, socket)
+  }
+
+  // A device is only put on an unlisted switch that has been found.
+  claim every device in result.devices {
+    if device.location is :located(:unlisted(socket)) {
+      result.unlisted.has(socket) or links.any(link => link.has_unlisted and link.has(socket))
+    }
   }
 
   histories = addresses.map((mac, trails) => history_of(mac, trails, bearings))
+  prove every history in histories {
+    addresses.has(history.mac) and every socket: Socket {
+      history.has(socket) == was_heard_on(addresses[history.mac], socket)
+    }
+  }
+
+  prove every mac, _ in addresses {
+    any history in histories { history.mac == mac }
+  }
+
   wiring = Wiring { bearings, links, crowds: crowds_of(histories, bearings) }
   Placements {
     devices: histories.map(history => place(history, wiring)),
@@ -53,8 +91,13 @@ pub fn place_all(
 
 // ## Noticing moves
 
+spec fn History.has(self, socket: Socket) -> Bool {
+  was_heard_on(@current, socket) or was_heard_on(@past, socket)
+}
+
 fn history_of(mac: Mac, trails: [Trail], bearings: Bearings) -> History {
   claim result.mac == mac
+  claim every socket: Socket { result.has(socket) == was_heard_on(trails, socket) }
 
   if not trails.any(a => trails.any(b => disagree(a, b, bearings))) {
     return History { mac, current: trails, past: [] }
@@ -63,7 +106,12 @@ fn history_of(mac: Mac, trails: [Trail], bearings: Bearings) -> History {
   // An address that has moved may also have gone away and come back between two sightings, so a
   // trail only says where it was at the last of them.
   var current = List<Trail>(), past = List<Trail>()
-  for trail in trails {
+  for at, trail in trails {
+    invariant every socket: Socket {
+      (was_heard_on(current, socket) or was_heard_on(past, socket))
+        == was_heard_on(trails[..at], socket)
+    }
+
     end = Trail { first: trail.last, last: trail.last }
     if trails.any(later => replaces(later, trail, bearings)) {
       past.push(end)
@@ -82,6 +130,10 @@ fn history_of(mac: Mac, trails: [Trail], bearings: Bearings) -> History {
 // A current trail may still be from before a move that other switches noticed. This returns groups
 // of trails, of which at least one comes after every move. It's one group if that's known to do so.
 fn History.since_moving(self, bearings: Bearings) -> List<List<Trail>> {
+  claim every group in result {
+    every trail in group { @current.has(trail) }
+  }
+
   latest = @current.filter(trail => @past.all(left => @is_since(trail, left, bearings)))
   if not latest.is_empty() { return [latest] }
 
@@ -108,21 +160,70 @@ fn disagree(a: Trail, b: Trail, bearings: Bearings) -> Bool {
 
 // ## Sockets that devices share
 
+spec fn is_unshared(histories: [History], socket: Socket) -> Bool {
+  every a in histories {
+    every b in histories {
+      if a.has(socket) and b.has(socket) { a.mac == b.mac }
+    }
+  }
+}
+
 fn crowds_of(histories: [History], bearings: Bearings) -> Map<Socket, Crowd> {
-  var occupants = Map<Socket, List<Occupant>>()
-  for history in histories {
-    for at, trail in history.current + history.past {
-      if bearings.is_edge(trail.socket()) {
-        occupant = Occupant { mac: history.mac, trail, is_current: at < history.current.size }
-        occupants.get_or_insert(trail.socket(), []).push(occupant)
+  claim every socket, crowd in result {
+    bearings.is_edge(socket) and (crowd is :one) == is_unshared(histories, socket)
+  }
+
+  occupants = occupants_of(histories)
+  by_socket = occupants.group_by(each => each.trail.socket())
+  prove every socket, all in by_socket {
+    (every each in all { occupants.has(each) and each.trail.socket() == socket })
+      and every each in occupants {
+        if each.trail.socket() == socket { all.has(each) }
+      }
+  }
+
+  prove every socket, all in by_socket {
+    (every a in all {
+      every b in all { a.mac == b.mac }
+    }) == is_unshared(histories, socket)
+  }
+
+  var crowds = Map<Socket, Crowd>()
+  for socket, all in by_socket {
+    invariant every each, crowd in crowds {
+      bearings.is_edge(each) and (crowd is :one) == is_unshared(histories, each)
+    }
+
+    if bearings.is_edge(socket) { crowds[socket] = crowd_of(all) }
+  }
+
+  crowds
+}
+
+fn occupants_of(histories: [History]) -> List<Occupant> {
+  claim every each in result {
+    any history in histories { history.mac == each.mac and history.has(each.trail.socket()) }
+  }
+
+  claim every history in histories {
+    every socket: Socket {
+      if history.has(socket) {
+        any each in result { each.mac == history.mac and each.trail.socket() == socket }
       }
     }
   }
 
-  Map.of_pairs(occupants.map((socket, all) => (socket, crowd_of(all))))
+  histories.flat_map(history => {
+    history.current.map(trail => Occupant { mac: history.mac, trail, is_current: true })
+      + history.past.map(trail => Occupant { mac: history.mac, trail, is_current: false })
+  })
 }
 
 fn crowd_of(occupants: [Occupant]) -> Crowd {
+  claim (result is :one) == every a in occupants {
+    every b in occupants { a.mac == b.mac }
+  }
+
   if occupants.all(each => each.mac == occupants[0].mac) { return :one }
 
   // Devices that were never listed together may have taken turns, or one may have aged out.
@@ -136,7 +237,10 @@ fn crowd_of(occupants: [Occupant]) -> Crowd {
 
 fn place(history: History, wiring: Wiring) -> Placement {
   claim result.mac == history.mac
-  claim if result.location is :located(:socket(socket)) { wiring.bearings.is_edge(socket) }
+  claim if result.location is :located(only) { wiring.is_known(only) }
+  claim if result.location is :located(:socket(socket)) {
+    history.has(socket) and wiring.crowds.get(socket) == :one
+  }
 
   Placement {
     mac: history.mac,
@@ -166,23 +270,52 @@ fn Wiring.is_known(self, place: Place) -> Bool {
   }
 }
 
+// A socket is only named with no unlisted switch beside it if it has one device.
+spec fn Wiring.is_hedged(self, places: [Place]) -> Bool {
+  every place in places {
+    if place is :socket(socket) { @crowds.get(socket) == :one or places.has(:unlisted(socket)) }
+  }
+}
+
 fn Wiring.places_of(self, groups: [List<Trail>]) -> List<Place> {
-  var places = List<Place>()
-  for trails in groups {
-    latest_first = trails.sorted_by(trail => 0s - trail.last.heard.earliest)
-    for anchor in @anchors(latest_first) {
-      others =
-        latest_first.filter(trail => trail != anchor and not disagree(trail, anchor, @bearings))
-      for place in @places_with(anchor, others) { places.push_unique(place) }
+  claim @is_hedged(result)
+  claim every place in result {
+    if place is :socket(socket) {
+      any trails in groups { was_heard_on(trails, socket) }
     }
+  }
+
+  found = groups.flat_map(trails => @places_among(trails))
+  prove @is_hedged(found)
+  var places = List<Place>()
+  for at, place in found {
+    invariant every each: Place { places.has(each) == found[..at].has(each) }
+
+    places.push_unique(place)
   }
 
   places
 }
 
+fn Wiring.places_among(self, trails: [Trail]) -> List<Place> {
+  claim @is_hedged(result)
+  claim every place in result {
+    if place is :socket(socket) { was_heard_on(trails, socket) }
+  }
+
+  latest_first = trails.sorted_by(trail => 0s - trail.last.heard.earliest)
+  @anchors(latest_first).flat_map(anchor => {
+    others =
+      latest_first.filter(trail => trail != anchor and not disagree(trail, anchor, @bearings))
+    @places_with(anchor, others)
+  })
+}
+
 // The trails that best say where the device is. There are several if they disagree, since none of
 // them is known to be the later.
 fn Wiring.anchors(self, latest_first: [Trail]) -> List<Trail> {
+  claim every trail in result { latest_first.has(trail) }
+
   disputed = latest_first.filter(a => latest_first.any(b => disagree(a, b, @bearings)))
   if not disputed.is_empty() { return disputed }
   [latest_first.first_where(trail => @bearings.is_edge(trail.socket())) else latest_first[0]]
@@ -191,6 +324,11 @@ fn Wiring.anchors(self, latest_first: [Trail]) -> List<Trail> {
 // Where the device may have been when it left this trail. Only trails from that same time may
 // narrow it down, since it may have moved unnoticed before or after.
 fn Wiring.places_with(self, anchor: Trail, others: [Trail]) -> List<Place> {
+  claim @is_hedged(result)
+  claim every place in result {
+    if place is :socket(socket) { socket == anchor.socket() or was_heard_on(others, socket) }
+  }
+
   narrowed = @places_heard_by(simultaneous([anchor] + others).map(trail => trail.socket()))
 
   // Trails that agree in pairs may still fit no one place, as when two devices have one address.
@@ -199,6 +337,11 @@ fn Wiring.places_with(self, anchor: Trail, others: [Trail]) -> List<Place> {
 
 // A device is next to some switch, and every other switch hears it from that one's side.
 fn Wiring.places_heard_by(self, sockets: [Socket]) -> List<Place> {
+  claim @is_hedged(result)
+  claim every place in result {
+    if place is :socket(socket) { sockets.has(socket) }
+  }
+
   var places = List<Place>()
   for switch in 0..@bearings.switch_count() {
     if sockets.all(socket => socket.switch == switch or @bearings.may_lead_to(socket, switch)) {
@@ -212,6 +355,11 @@ fn Wiring.places_heard_by(self, sockets: [Socket]) -> List<Place> {
 
 // Where a device may be if no listed switch is between it and this socket.
 fn Wiring.places_at(self, socket: Socket) -> List<Place> {
+  claim @is_hedged(result)
+  claim every place in result {
+    if place is :socket(named) { named == socket }
+  }
+
   // An unlisted switch on a link goes by the link's first socket, so that it has just one name.
   if @links.first_where(link => link.has(socket)) is some(link) {
     return [:unlisted(link.sockets()[0])]

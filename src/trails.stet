@@ -20,6 +20,10 @@ pub data Trail { first: Sighting, last: Sighting }
 
 pub fn Trail.socket(self) -> Socket { @last.socket }
 
+pub spec fn was_heard_on(trails: [Trail], socket: Socket) -> Bool {
+  any trail in trails { trail.socket() == socket }
+}
+
 // Adds a sighting to an address's trails. Each switch's have to come in the order they were read.
 pub fn record(edit trails: List<Trail>, sighting: Sighting) {
   // It lengthens a trail only if that's its switch's latest, and is on the same socket. So no trail
