@@ -1,14 +1,14 @@
 // Turns a survey into a chart of the office's wiring.
-import ./bearings { Bearings, Contradiction, Row, deduce, explains, lead_to }
+import ./bearings { Bearings, Contradiction, Row, Tree, deduce, explains, lead_to }
 import ./links { Link }
 import ./mac { Mac }
-import ./places { Placement, place_all }
+import ./places { Placement, heard_only, heard_several, place_all }
 import ./reality {
-  Reality, frozen, frozen_explains, is_part_of, meet, real_in_whole, still_trails_lead_to,
-  unsplit_trails_meet,
+  Reality, frozen, frozen_explains, is_last_hop, is_part_of, last_hop_hears_no_switch, meet,
+  real_in_whole, still_trails_lead_to, unsplit_trails_meet,
 }
 import ./survey { Survey, Switch }
-import ./trails { Socket, Trail, changed_socket, evidence }
+import ./trails { Socket, Trail, changed_socket, evidence, was_heard_on }
 
 pub data Chart {
   links: List<Link>,
@@ -30,8 +30,41 @@ pub fn draw(survey: Survey) -> Chart {
     }
   }
 
+  // Each address that was heard comes once, unless it's a listed switch's own.
+  claim result.devices.map(device => device.mac)
+    == survey.addresses.keys().filter(mac => not survey.is_switch(mac))
+
+  // A device is never put on a socket because its traffic passed through on the way to another
+  // listed switch, or along with another address's.
+  claim every real: Reality {
+    if real.explains(survey) {
+      every device in result.devices {
+        if device.location is :located(:socket(socket)) {
+          is_last_hop(real.tree, socket) and heard_only(survey.addresses, socket, device.mac)
+        }
+      }
+    }
+  }
+
+  // An unlisted switch is only drawn on a socket whose addresses no listed switch accounts for.
+  claim every real: Reality {
+    if real.explains(survey) {
+      every socket in result.unlisted {
+        is_last_hop(real.tree, socket) and heard_several(survey.addresses, socket)
+      }
+    }
+  }
+
+  // A switch is really behind each socket that's said to lead to it.
+  claim every real: Reality {
+    if real.explains(survey) {
+      result.leads.size == real.tree.count
+        and every switch, sockets in result.leads { lead_to(sockets, real.tree.rows[switch]) }
+    }
+  }
+
   var devices = survey.addresses
-  devices.retain((mac, _) => not survey.switches.any(switch => switch.macs.has(mac)))
+  devices.retain((mac, _) => not survey.is_switch(mac))
 
   own_sockets = survey.switches.map(switch => sockets_hearing(survey, switch))
   witnesses = devices.map((mac, trails) => witness(survey, mac, trails))
@@ -65,6 +98,33 @@ pub fn draw(survey: Survey) -> Chart {
   }
 
   placed = place_all(devices, known, cables)
+  prove every real: Reality {
+    if real.explains(survey) {
+      every socket: Socket {
+        if known.is_edge(socket)
+            and any _, trails in survey.addresses { was_heard_on(trails, socket) } {
+          is_last_hop(real.tree, socket) and every mac, trails in survey.addresses {
+            if was_heard_on(trails, socket) { devices.has(mac) }
+          }
+        }
+      }
+    }
+  } by {
+    prove known.fit(frozen(real.tree, witnesses))
+    prove every socket: Socket {
+      if known.is_edge(socket)
+          and any _, trails in survey.addresses { was_heard_on(trails, socket) } {
+        is_last_hop(real.tree, socket) and every mac, trails in survey.addresses {
+          if was_heard_on(trails, socket) { devices.has(mac) }
+        }
+      }
+    } by {
+      prove socket.switch < real.tree.count
+      prove is_last_hop(real.tree, socket)
+      last_hop_hears_no_switch(real, survey, socket)
+    }
+  }
+
   Chart {
     links: cables,
     unlisted: placed.unlisted,
@@ -125,6 +185,10 @@ fn witness(survey: Survey, mac: Mac, trails: [Trail]) -> List<Socket> {
 }
 
 fn leads_to(switch: Size, known: Bearings, cables: [Link]) -> List<Socket> {
+  claim every tree: Tree {
+    if known.fit(tree) and switch < tree.count { lead_to(result, tree.rows[switch]) }
+  }
+
   var sockets = List<Socket>()
   for other in 0..known.switch_count() {
     socket = Socket { switch: other, port: known.port_towards(other, switch) else continue }

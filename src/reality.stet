@@ -6,7 +6,7 @@ import ./bearings { Row, Tree, explains, has_branch, is_tree, lead_to }
 import ./links { Link }
 import ./mac { Mac }
 import ./survey { Survey }
-import ./trails { Socket, Trail, no_move_splits }
+import ./trails { Socket, Trail, no_move_splits, was_heard_on }
 
 // From this time until its next stay, the address is at this place.
 spec data Stay { mac: Mac, from: Duration, place: Row }
@@ -65,4 +65,11 @@ pub spec fn Reality.explains(self, survey: Survey) -> Bool {
 // There's one place that all of these sockets lead to.
 pub spec fn meet(tree: Tree, sockets: [Socket]) -> Bool {
   any place in tree.rows { lead_to(sockets, place) }
+}
+
+// No listed switch is behind the socket.
+pub spec fn is_last_hop(tree: Tree, socket: Socket) -> Bool {
+  is_tree(tree)
+    and socket.switch < tree.count
+    and every switch in 0..tree.count { tree.rows[switch][socket.switch] != :out(socket.port) }
 }

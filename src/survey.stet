@@ -16,6 +16,8 @@ pub data Survey {
   labels: Map<Mac, Label> = Map(),
 }
 
+pub fn Survey.is_switch(self, mac: Mac) -> Bool { @switches.any(switch => switch.macs.has(mac)) }
+
 // Some switches list their own address, on a port that isn't a socket.
 pub fn Survey.add(edit self, mac: Mac, sighting: Sighting) {
   if mac.is_device() and not @switches[sighting.socket.switch].macs.has(mac) {

@@ -55,6 +55,23 @@ pub proof fn still_trails_lead_to(reality: Reality, mac: Mac, trails: [Trail], p
   }
 }
 
+pub proof fn last_hop_hears_no_switch(reality: Reality, survey: Survey, socket: Socket) {
+  require reality.explains(survey) and is_last_hop(reality.tree, socket)
+  claim every mac, trails in survey.addresses {
+    if was_heard_on(trails, socket) {
+      every switch in survey.switches { not switch.macs.has(mac) }
+    }
+  }
+
+  prove every mac, trails in survey.addresses {
+    every at, switch in survey.switches {
+      if switch.macs.has(mac) { not was_heard_on(trails, socket) }
+    }
+  } by {
+    still_trails_lead_to(reality, mac, trails, reality.tree.rows[at])
+  }
+}
+
 // ## From places to the deduction's tree
 
 spec fn place_for(tree: Tree, sockets: [Socket]) -> Row {
