@@ -1,7 +1,8 @@
 import random
 import ./chart { draw }
+import ./links { End, Link }
 import ./mac { Mac }
-import ./office { random_office }
+import ./office { awkward_office, random_office }
 import ./survey { Label, Switch }
 import ./trails { Port, Sighting, Socket, Window }
 
@@ -92,4 +93,70 @@ test "each address is printed once" (seed: u32) {
   for at, edit switch in survey.switches { switch.name = "s{at}" }
   text = printed(survey)
   for mac, _ in survey.addresses { expect text.count("{mac}") == 1 }
+}
+
+// Reads "socket 3 of box1 (its address)" or "an unknown socket of box1".
+fn read_end(text: Str) -> End {
+  (port, some(name)) = text.cut_text(" of ") else panic("it names a switch")
+  End { switch: read_switch(name), port: read_port(port) }
+}
+
+fn read_switch(text: Str) -> Size {
+  digits = text.trim_prefix("box").cut(' ').0.trim_suffix(",")
+  Size.of(digits.to_int() else -1) else panic("it's a box's name")
+}
+
+fn read_port(text: Str) -> Port? { Port.of(try text.trim_prefix("socket ").to_int()) }
+
+// Reads a drawing back. An unlisted switch on one socket comes as a link with one end.
+fn read_drawing(lines: [Text]) -> List<Link> {
+  var links = List<Link>()
+
+  // For each level above this line, the last switch that was named, and the last link that began.
+  var above = List<(Size, Size)>()
+  for line in lines {
+    (indent, branch) = line.cut_text("─ ")
+    text = branch else {
+      above = [(read_switch(line), 0)]
+      continue
+    }
+
+    above.truncate(indent.char_count() / 3 + 1)
+    (parent, parent_link) = above[above.size - 1]
+    (port, some(far)) = text.cut_text(" ── ") else {
+      links[parent_link].ends.push(read_end(text))
+      above.push((read_end(text).switch, parent_link))
+      continue
+    }
+
+    has_unlisted = far.starts_with("PROBABLE UNLISTED SWITCH")
+    var link = Link { ends: [End { switch: parent, port: read_port(port) }], has_unlisted }
+    if not has_unlisted { link.ends.push(read_end(far)) }
+    above.push((link.ends[link.ends.size - 1].switch, links.size))
+    links.push(link)
+  }
+
+  for edit link in links { link.ends.sort_by(end => end.switch) }
+  links
+}
+
+test "the drawing has every switch, link and unlisted switch of the chart, and no other" (
+  seed: u32,
+) {
+  var rng = random.new(seed)
+  for chance in [0.03, 0.2, 1.0] {
+    survey = awkward_office(edit rng).read(edit rng, chance, has_ages: true, rounds: 3).survey
+    chart = draw(survey)
+    lines = tree.lines(survey, chart)
+    expect survey.switches.all(switch => lines.any(line => line.contains(switch.name)))
+
+    on_sockets = chart.unlisted.map(socket => Link {
+      ends: [End { switch: socket.switch, port: socket.port }],
+      has_unlisted: true,
+    })
+
+    drawn = read_drawing(lines)
+    expect drawn.size == chart.links.size + on_sockets.size
+    expect (chart.links + on_sockets).all(link => drawn.has(link))
+  }
 }
