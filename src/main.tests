@@ -25,7 +25,13 @@ const hosts: List<Host> = [
 
 // `rounds` counts the times that Core's table has been started. If `laptop_moves`, the laptop is on
 // Core's socket 6 from the second round on.
-shared type Services { hosts: List<Host> = hosts, laptop_moves: Bool = false, rounds: Int = 0 }
+shared type Services {
+  hosts: List<Host> = hosts,
+  laptop_moves: Bool = false,
+  has_ages: Bool = true,
+  is_sales_online: Bool = true,
+  rounds: Int = 0,
+}
 
 Services is Peers {
   fn respond(edit self, request: PeerRequest) -> FakeResponse {
@@ -34,7 +40,8 @@ Services is Peers {
     match request.route[1..] {
       ["switches"] => page(request, [
         `{"id": "core", "name": "Core", "macs": ["02:00:00:00:00:01"]}`,
-        `{"id": "sales", "name": "Sales", "macs": ["02:00:00:00:00:02"]}`,
+        `{"id": "sales", "name": "Sales", "macs": ["02:00:00:00:00:02"], "online": `
+          + "{@is_sales_online}\}",
       ])
       ["switches", switch, "addresses"] => {
         if switch == "core" and not request.query.has("cursor") { @rounds += 1 }
@@ -42,7 +49,8 @@ Services is Peers {
 
         page(request, @hosts.filter_map(host => {
           port = try if switch == "core" { host.core } else { host.sales }
-          "\{\"mac\": \"02:00:00:00:00:{host.id}\", \"port\": {port}, \"age\": 1\}"
+          age = if @has_ages { `, "age": 1` } else { "" }
+          "\{\"mac\": \"02:00:00:00:00:{host.id}\", \"port\": {port}{age}\}"
         }))
       }
       ["status"] => FakeResponse { body: `{"mac": "02:00:00:00:00:10"}` }
@@ -121,6 +129,29 @@ test "what's behind a switch that can't be read isn't put on the socket that lea
     expect run.exit_code == 1 and run.stdout.contains("The table of Sales was never read in full")
     expect run.stdout.contains("socket 5 ── an unknown socket of Sales")
     expect run.stdout.count("or somewhere on Sales\n") == 4
+  })
+}
+
+test "without ages, a device is only evidence if the rounds span more than --ageing"
+    with Peers = Services { has_ages: false } {
+  in_office(() => {
+    Peers.change_host(6, Host { id: "15", name: "printer", core: 5, sales: 8 })
+    (options, is_evidence) =
+      each(("", false), ("--ageing 65s", false), ("--ageing 55s", true), ("--pause 3m", true))
+    run = run_command(options)
+    expect run.exit_code == 0
+    expect run.stdout.contains("socket 5 ── PROBABLE UNLISTED SWITCH with 1 device") == is_evidence
+  })
+}
+
+test "an offline switch is named as a device, and isn't a gap"
+    with Peers = Services { is_sales_online: false } {
+  in_office(() => {
+    run = run_command("")
+    expect run.exit_code == 0 and run.stdout.contains("Sales is offline")
+    expect run.stdout.contains(
+      "Sales      02:00:00:00:00:02  -          the unlisted switch on Core socket 5\n"
+    )
   })
 }
 
@@ -210,6 +241,19 @@ test "a visit with gaps replaces the record only if that's asked for" {
     expect run.exit_code == 1 and run.stderr.contains("wasn't saved")
     expect read_file("last-visit.json") == saved
     expect run_command("--save always").exit_code == 1 and read_file("last-visit.json") != saved
+  })
+}
+
+test "tables that fit no tree don't replace the record" {
+  in_office(() => {
+    _ = run_command("")
+    saved = read_file("last-visit.json")
+
+    // Core now hears Sales on a second socket.
+    Peers.change_host(2, Host { id: "02", name: none, core: 2, sales: none })
+    run = run_command("")
+    expect run.exit_code == 1 and run.stdout.contains("No cables are drawn")
+    expect read_file("last-visit.json") == saved
   })
 }
 

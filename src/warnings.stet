@@ -13,6 +13,12 @@ pub fn all(
   readings: [Reading],
   router_problem: Text?,
 ) -> List<Warning> {
+  // A gap is what keeps a bad visit from replacing the record of a good one.
+  claim result.any(warning => warning.is_gap)
+    == (chart.contradiction is not none
+      or router_problem is not none
+      or readings.any(reading => is_lacking(reading)))
+
   var warnings = List<Warning>()
   if chart.contradiction is some(found) {
     text = "No cables are drawn, because the tables of {switch_name(survey, found.a)} and "
@@ -36,6 +42,11 @@ pub fn all(
   }
 
   warnings
+}
+
+// The table was always empty, or something went wrong in every round.
+spec fn is_lacking(reading: Reading) -> Bool {
+  reading.entries == 0 or (reading.complete_rounds == 0 and reading.problem is not none)
 }
 
 fn about_table(name: Str, reading: Reading) -> Warning? {
