@@ -250,3 +250,26 @@ test "if a switch is moved during the visit, no cable is drawn and no device loc
   expect chart.contradiction == Contradiction { a: 0, b: 1 } and chart.links.is_empty()
   expect chart.devices is [only] and only.location is :possible(_)
 }
+
+test "a router that a switch heard on two sockets is no evidence for a cable" {
+  switches = [1, 2].map(bits => Switch { id: "{bits}", name: "{bits}", macs: [Mac { bits }] })
+  var survey = Survey { switches, router: Mac { bits: 9 } }
+
+  // It's moved from socket 1 of switch 0 to switch 1, whose table isn't read again.
+  rows: [(Int, Size, u32, Size)] = [
+    (2, 0, 7, 0),
+    (1, 1, 8, 0),
+    (9, 0, 1, 0),
+    (9, 1, 8, 0),
+    (9, 0, 7, 1),
+  ]
+  for (bits, switch, port, round) in rows {
+    heard = Window { earliest: 30s * round, latest: 30s * round }
+    survey.add(
+      Mac { bits },
+      Sighting { socket: Socket { switch, port }, round, page: round, heard },
+    )
+  }
+
+  expect draw(survey).links is [cable] and not cable.has_unlisted
+}

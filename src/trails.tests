@@ -42,6 +42,18 @@ test "sightings from different times aren't combined, though no move was noticed
   expect switches_in_evidence([seen(0, 3, 0, 0s), seen(1, 5, 1, 30s)]).size == 1
 }
 
+test "trails are evidence together just if each certainly began before the other ended" {
+  (ends_at, count) = each((1s, 2), (999ms, 1))
+  early: List<Sighting> = [seen(0, 3, 0, each(-60s, -10s)), seen(0, 3, 1, ends_at)]
+  expect switches_in_evidence(early + [seen(1, 5, 0, 0s), seen(1, 5, 1, 30s)]).size == count
+}
+
+test "another switch's trail is later just if its window is wholly later" {
+  (at, is_later) = each((1001ms, true), (1s, false))
+  trails = trails_of([seen(0, 3, 0, 0s), seen(1, 5, 0, at)])
+  expect trails[1].is_after(trails[0]) == is_later and not trails[0].is_after(trails[1])
+}
+
 test "an old entry isn't combined with a new one, though both are in every round" {
   sightings = [seen(0, 3, 0, -90s), seen(0, 3, 1, -90s), seen(1, 5, 0, 0s), seen(1, 5, 1, 30s)]
   expect switches_in_evidence(sightings) == [1]
