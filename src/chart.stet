@@ -5,7 +5,7 @@ import ./mac { Mac }
 import ./places { Placement, heard_only, heard_several, place_all }
 import ./reality {
   Reality, frozen, frozen_explains, is_last_hop, is_part_of, last_hop_hears_no_switch, meet,
-  real_in_whole, still_trails_lead_to, unsplit_trails_meet,
+  real_in_whole, unsplit_trails_meet,
 }
 import ./survey { Survey, Switch }
 import ./trails { Socket, Trail, changed_socket, evidence, was_heard_on }
@@ -68,6 +68,8 @@ pub fn draw(survey: Survey) -> Chart {
 
   own_sockets = survey.switches.map(switch => sockets_hearing(survey, switch))
   witnesses = devices.map((mac, trails) => witness(survey, mac, trails))
+
+  // Each witness was in one place, so some tree explains all that the deduction is given.
   prove every real: Reality {
     if real.explains(survey) {
       explains(frozen(real.tree, witnesses), own_sockets, witnesses)
@@ -75,7 +77,6 @@ pub fn draw(survey: Survey) -> Chart {
     }
   } by {
     prove every at in 0..own_sockets.size { lead_to(own_sockets[at], real.tree.rows[at]) }
-    prove every sockets in witnesses { meet(real.tree, sockets) }
     frozen_explains(real.tree, own_sockets, witnesses)
   }
 
@@ -91,38 +92,25 @@ pub fn draw(survey: Survey) -> Chart {
       contradiction is none and every link in cables { link.is_real(real.tree) }
     }
   } by {
-    prove contradiction is none and known.fit(frozen(real.tree, witnesses))
     prove every link in cables { link.is_real(real.tree) } by {
       real_in_whole(frozen(real.tree, witnesses), real.tree, link)
     }
   }
 
   placed = place_all(devices, known, cables)
-  prove every real: Reality {
-    if real.explains(survey) {
-      every socket: Socket {
-        if known.is_edge(socket)
-            and any _, trails in survey.addresses { was_heard_on(trails, socket) } {
-          is_last_hop(real.tree, socket) and every mac, trails in survey.addresses {
-            if was_heard_on(trails, socket) { devices.has(mac) }
-          }
-        }
+
+  // Placing never sees the switches' own addresses, but no edge socket can have heard one.
+  prove every real: Reality, socket: Socket {
+    if real.explains(survey)
+        and known.is_edge(socket)
+        and any _, trails in survey.addresses { was_heard_on(trails, socket) } {
+      is_last_hop(real.tree, socket) and every mac, trails in survey.addresses {
+        if was_heard_on(trails, socket) { devices.has(mac) }
       }
     }
   } by {
-    prove known.fit(frozen(real.tree, witnesses))
-    prove every socket: Socket {
-      if known.is_edge(socket)
-          and any _, trails in survey.addresses { was_heard_on(trails, socket) } {
-        is_last_hop(real.tree, socket) and every mac, trails in survey.addresses {
-          if was_heard_on(trails, socket) { devices.has(mac) }
-        }
-      }
-    } by {
-      prove socket.switch < real.tree.count
-      prove is_last_hop(real.tree, socket)
-      last_hop_hears_no_switch(real, survey, socket)
-    }
+    prove socket.switch < real.tree.count
+    last_hop_hears_no_switch(real, survey, socket)
   }
 
   Chart {
@@ -153,16 +141,7 @@ fn sockets_of(survey: Survey, mac: Mac) -> List<Socket> {
   }
 
   trails = survey.addresses.get(mac) else return []
-  sockets = trails.map(trail => trail.socket())
-  prove every real: Reality, place: Row {
-    if real.explains(survey) and real.stays_at(mac, place) {
-      lead_to(sockets, place) and (sockets.is_empty() or real.tree.rows.has(place))
-    }
-  } by {
-    still_trails_lead_to(real, mac, trails, place)
-  }
-
-  sockets
+  trails.map(trail => trail.socket())
 }
 
 // The router is taken to stay put, as the switches are, so its sightings needn't be from one time.

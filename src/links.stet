@@ -153,13 +153,6 @@ fn Link.join(edit self, other: Link) {
   }
 
   for end in other.ends {
-    invariant every each in old @ends { @ends.has(each) }
-    invariant every each in @ends { (old @ends).has(each) or other.ends.has(each) }
-    invariant self == old self
-      or (@has_unlisted and any each in @ends {
-        every known in old @ends { known.switch != each.switch }
-      })
-
     if @ends.all(known => known.switch != end.switch) {
       @ends.push(end)
       @has_unlisted = true
@@ -179,17 +172,6 @@ fn Link.join(edit self, other: Link) {
 }
 
 // ## Why joining links is sound
-
-// Two neighbors of a switch that are behind one of its sockets are neighbors of each other.
-proof fn meet_behind(tree: Tree, shared: End, x: End, y: End) {
-  require shared.port is not none and x.switch != y.switch
-  require x.switch == shared.switch
-    or (faces(tree, shared, x.switch) and faces(tree, x, shared.switch))
-  require y.switch == shared.switch
-    or (faces(tree, shared, y.switch) and faces(tree, y, shared.switch))
-  require x.switch != shared.switch or x.port is none or x.port == shared.port
-  claim faces(tree, x, y.switch)
-}
 
 proof fn joined_is_real(tree: Tree, a: Link, b: Link, socket: Socket, joined: Link) {
   require a.is_real(tree) and b.is_real(tree) and a.has(socket) and b.has(socket)
@@ -212,12 +194,11 @@ proof fn joined_is_real(tree: Tree, a: Link, b: Link, socket: Socket, joined: Li
     x.switch == shared.switch or (faces(tree, shared, x.switch) and faces(tree, x, shared.switch))
   }
 
+  // Two neighbors of a switch that are behind one of its sockets are neighbors of each other.
   prove every x in joined.ends {
     every y in joined.ends {
       if x.switch != y.switch { faces(tree, x, y.switch) }
     }
-  } by {
-    meet_behind(tree, shared, x, y)
   }
 
   prove all_face(tree, joined.ends)

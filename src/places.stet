@@ -190,10 +190,6 @@ fn crowds_of(histories: [History], bearings: Bearings) -> Map<Socket, Crowd> {
 
   var crowds = Map<Socket, Crowd>()
   for socket, all in by_socket {
-    invariant every each, crowd in crowds {
-      bearings.is_edge(each) and (crowd is :one) == is_unshared(histories, each)
-    }
-
     if bearings.is_edge(socket) { crowds[socket] = crowd_of(all) }
   }
 

@@ -95,8 +95,6 @@ pub proof fn frozen_explains(tree: Tree, switches: [List<Socket>], witnesses: [L
   require every sockets in witnesses { meet(tree, sockets) }
   claim explains(frozen(tree, witnesses), switches, witnesses)
   claim is_part_of(frozen(tree, witnesses), tree)
-
-  prove is_part_of(frozen(tree, witnesses), tree)
 }
 
 // The same switches, with only some of the places.
