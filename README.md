@@ -68,25 +68,46 @@ more than `--ageing`.
 
 ## What's proved, and what's tested
 
-Proved:
-- If the sightings that it reasons from are true of some tree of switches, it never rules out the
-  socket that really leads from one switch to another, and never calls them a contradiction.
-- A device is only placed on a socket that then has no listed switch behind it. That the socket
-  heard this device and no other is only tested.
-- Of one device's sightings, those picked as evidence for cables overlap in time, so that no move has
-  one wholly before it and another wholly after. Working out those times and passing on just that
-  evidence are only tested. The switches and the router are taken to stay put.
-- Placing gives one entry for each address that it's given. That each is printed once is only
-  tested, and that a list of possible places isn't empty is checked on every call.
+The proofs about wiring suppose that the sightings are true: each switch heard the address when it
+seems to have, the address stayed on that side between two such sightings, and the switches form a
+tree, and neither they nor the router are moved. Devices may move, and any row may be missing.
+src/reality.stet says this exactly. Then it's proved of the chart that:
+- A link that's drawn is there. Its switches have no listed switch between them, and each socket
+  that's named leads to the others. A plain cable may still hide an unlisted switch.
+- An unlisted switch that's drawn on a link is there: something else really joins that path.
+- A switch that's "somewhere behind" a socket is, and the tables are never called a contradiction.
+- Sightings from before and after a move are never combined to infer a cable. Those of one device
+  that reach the deduction all lead to one place.
+- A device is only placed on a socket that heard it, heard no other address, and has no listed switch
+  behind it. That it hasn't since left is only tested.
+- An unlisted switch is only drawn on a socket that heard two addresses and has no listed switch
+  behind it. That the two were there at once is only tested.
+
+Proved whatever the tables say:
+- The chart has one entry for each address that was recorded, other than the listed switches' own. A
+  device is only placed on an unlisted switch that the chart has.
+- The window that's worked out for a row holds the time when it was really heard, if its age or
+  `--ageing` is right. A run of sightings never spans one on another socket of that switch. Timing
+  each request, and passing its rows on to those two steps, are only tested.
 - The comparison of a device's recorded places at two visits finds a move only if they have no
   socket in common. Recording the places and wording the change are only tested.
 - The record is saved only after the report is printed, never with `--save no`, and with gaps only
-  under `--save always`. Finding the gaps is only tested.
+  under `--save always`. The warnings have a gap just if the tables fit no tree, the router failed,
+  or a table was always empty or failed in every round. Counting those, and passing the answer on,
+  are only tested.
+
+Checked on every call: that a list of possible places isn't empty.
 
 Only tested:
-- Cables, unlisted switches, possible places and moves, against generated offices whose real wiring
-  is known, and where entries age out and laptops move. With full tables, everything must be found.
-- Paging, failing services, and kills and power cuts while saving, in simulation.
+- That anything is found. The proofs would allow a chart with no cables and no device located.
+  In generated offices, all that a plain reading of the rows shows has to be found, however much has
+  aged out, and with full tables, everything.
+- That a device's possible places include a real one, and that it isn't shown where the tables show
+  it to have left. The offices have laptops that move several times, and switches that are offline
+  or have no address. They're also read over HTTP, in shifting pages, with slow and failing answers.
+  One where a laptop goes away and comes back unseen isn't judged.
+- That the printed tree is the chart's, and that each address is printed once.
+- Failing services, and kills and power cuts while saving, in simulation.
 - The built program, on the demo and on 50 switches with 2,000 devices.
 
 It has never been run against real equipment. NOTES.md has what it assumes of a network.
