@@ -140,6 +140,17 @@ fn read_drawing(lines: [Text]) -> List<Link> {
   links
 }
 
+// How many groups of switches there are with no link between them.
+fn count_islands(switch_count: Size, links: [Link]) -> Size {
+  var islands = List.filled_by(switch_count, switch => switch)
+  for link in links {
+    joined = link.ends.map(end => islands[end.switch])
+    islands = islands.map(island => if joined.has(island) { joined[0] } else { island })
+  }
+
+  Set.of(islands).size
+}
+
 test "the drawing has every switch, link and unlisted switch of the chart, and no other" (
   seed: u32,
 ) {
@@ -149,6 +160,8 @@ test "the drawing has every switch, link and unlisted switch of the chart, and n
     chart = draw(survey)
     lines = tree.lines(survey, chart)
     expect survey.switches.all(switch => lines.any(line => line.contains(switch.name)))
+    expect lines.count(line => not line.contains("─ "))
+      == count_islands(survey.switches.size, chart.links)
 
     on_sockets = chart.unlisted.map(socket => Link {
       ends: [End { switch: socket.switch, port: socket.port }],
