@@ -105,7 +105,7 @@ Only tested:
 - That a device's possible places include a real one, and that it isn't shown where the tables show
   it to have left. The offices have laptops that move several times, and switches that are offline
   or have no address. They're also read over HTTP, in shifting pages, with slow and failing answers.
-  One where a laptop goes away and comes back unseen isn't judged.
+  An office where a laptop goes away and comes back unseen isn't judged.
 - That the printed tree is the chart's, and that each address is printed once.
 - Failing services, and kills and power cuts while saving, in simulation.
 - The built program, on the demo and on 50 switches with 2,000 devices.

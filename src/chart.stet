@@ -55,6 +55,14 @@ pub fn draw(survey: Survey) -> Chart {
     }
   }
 
+  // A device is only put on an unlisted switch that's drawn.
+  claim every device in result.devices {
+    if device.location is :located(:unlisted(socket)) {
+      result.unlisted.has(socket)
+        or result.links.any(link => link.has_unlisted and link.has(socket))
+    }
+  }
+
   // A switch is really behind each socket that's said to lead to it.
   claim every real: Reality {
     if real.explains(survey) {
