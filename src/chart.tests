@@ -273,3 +273,30 @@ test "a router that a switch heard on two sockets is no evidence for a cable" {
 
   expect draw(survey).links is [cable] and not cable.has_unlisted
 }
+
+// Switch n has the address n + 1. Each round's rows are an address, a switch, a port and an age.
+fn survey_of(rounds: [List<(Int, Size, u32, Duration)>]) -> Survey {
+  switches = [1, 2].map(bits => Switch { id: "{bits}", name: "{bits}", macs: [Mac { bits }] })
+  var survey = Survey { switches }
+  for round, rows in rounds {
+    for (bits, switch, port, age) in rows {
+      heard = Window { earliest: 30s * round - age - 1s, latest: 30s * round - age }
+      survey.add(
+        Mac { bits },
+        Sighting { socket: Socket { switch, port }, round, page: round, heard },
+      )
+    }
+  }
+
+  survey
+}
+
+test "a laptop that's on another switch for one round doesn't make its own socket a cable" {
+  chart = draw(survey_of([[(9, 0, 3, 0s), (1, 1, 8, 0s)], [(9, 1, 2, 0s)], [(9, 0, 3, 0s)]]))
+  expect chart.links is [cable] and cable.sockets() == [Socket { switch: 1, port: 8 }]
+}
+
+test "a socket that's borrowed for one round has no unlisted switch" {
+  chart = draw(survey_of([[(9, 0, 3, 0s), (2, 0, 7, 0s)], [(10, 0, 3, 0s)], [(9, 0, 3, 0s)]]))
+  expect chart.unlisted.is_empty()
+}
