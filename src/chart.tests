@@ -3,7 +3,9 @@ import random
 import sim
 import ./links { End }
 import ./mac { Mac }
-import ./office { Device, Jack, Office, Tables, awkward_office, random_office }
+import ./office {
+  Device, Jack, Office, Tables, awkward_office, office_with_round_trip, random_office,
+}
 import ./places { Location, Place }
 import ./served
 import ./shown { Ways }
@@ -107,6 +109,28 @@ fn expect_nothing_false(office: Office, tables: Tables, chart: Chart) {
   }
 }
 
+// The proofs suppose that a device stays behind a trail's socket from its first row to its last.
+fn expect_unbroken_trails(office: Office, tables: Tables) {
+  for device in office.devices {
+    for trail in evidence(tables.survey.addresses.get(device.mac) else continue) {
+      first = device.stay_at(heard_at(tables, device.mac, trail.first))
+      last = device.stay_at(heard_at(tables, device.mac, trail.last))
+      expect device.stays[first..=last].all(
+        stay => office.port_for(trail.socket().switch, stay.jack) == trail.socket().port
+      )
+    }
+  }
+}
+
+// When the switch really heard what it gave for this sighting.
+fn heard_at(tables: Tables, mac: Mac, sighting: Sighting) -> Duration {
+  row = tables.rows.first_where(
+    each => each.mac == mac and each.socket == sighting.socket and each.page == sighting.page
+  ) else panic("no table gave it")
+  expect row.round == sighting.round
+  row.heard_at
+}
+
 // ## What the tables plainly show is found
 
 fn expect_links_found(ways: Ways, chart: Chart) {
@@ -152,6 +176,7 @@ fn check_chart(office: Office, tables: Tables) {
   // Such a laptop leaves the same rows as one that stayed put, and NOTES.md assumes that it did.
   if office.devices.any(device => shown.hides_round_trip(office, tables, device)) { return }
 
+  expect_unbroken_trails(office, tables)
   expect_nothing_false(office, tables, chart)
 
   ways = shown.ways(office, tables)
@@ -191,15 +216,19 @@ test "so it does where switches are offline or lack addresses, and laptops move 
   check_awkward_offices(seed)
 }
 
+test "so it does when a laptop goes away and comes back" (seed: u32) {
+  var rng = random.new(seed)
+  for chance in [0.2, 0.5, 0.9] {
+    office = office_with_round_trip(edit rng)
+    check_chart(office, office.read(edit rng, chance, has_ages: true, rounds: 3))
+  }
+}
+
 // Each end of a trail is a row that was given, and its window holds the time when that was heard.
 fn expect_true_windows(tables: Tables) {
   for mac, trails in tables.survey.addresses {
     for sighting in trails.flat_map(trail => [trail.first, trail.last]) {
-      row = tables.rows.first_where(
-        each => each.mac == mac and each.socket == sighting.socket and each.page == sighting.page
-      ) else panic("no table gave it")
-      expect row.round == sighting.round
-      expect sighting.heard.earliest <= row.heard_at <= sighting.heard.latest
+      expect sighting.heard.earliest <= heard_at(tables, mac, sighting) <= sighting.heard.latest
     }
   }
 }

@@ -33,8 +33,9 @@ pub data Row {
   doubt: Duration,
 }
 
-// What the tables gave during a visit, and the survey that was made of it.
-pub data Tables { rows: List<Row>, survey: Survey }
+// What the tables gave during a visit, and the survey that was made of it. `full_rounds` has, for
+// each switch, the rounds in which it gave its last page.
+pub data Tables { rows: List<Row>, full_rounds: List<List<Int>>, survey: Survey }
 
 pub data Office {
   listed: Size,
@@ -56,9 +57,13 @@ fn Office.free_jack(edit self, box: Size) -> Jack {
   Jack { box, port: @free_ports[box] - 1 }
 }
 
+fn Office.any_free_jack(edit self, edit rng: random.Rng) -> Jack {
+  @free_jack(rng.below(@free_ports.size))
+}
+
 fn Office.add_device(edit self, edit rng: random.Rng, box: Size, moves: Bool) {
   var stays: List<Stay> = [Stay { jack: @free_jack(box) }]
-  next = if moves { @free_jack(rng.below(@free_ports.size)) } else { none }
+  next = if moves { @any_free_jack(edit rng) } else { none }
   from = 1s * rng.between(-100, 70)
   if next is some(jack) { stays.push(Stay { jack, from }) }
   @devices.push(Device { mac: Mac { bits: 0x1000 + @devices.size }, stays })
@@ -124,8 +129,33 @@ fn Office.move_again(edit self, edit rng: random.Rng, laptop: Size) {
     .flat_map(device => device.stays.map(stay => stay.jack))
     .filter(jack => @devices.all(device => not device.jacks_since(from - 1s).has(jack)))
   reused = if rng.chance(0.5) { rng.choice(vacant) } else { none }
-  jack = reused else @free_jack(rng.below(@free_ports.size))
+  jack = reused else @any_free_jack(edit rng)
   @devices[laptop].stays.push(Stay { jack, from })
+}
+
+// An office where a laptop is away for the second round, and another may borrow its jack.
+pub fn office_with_round_trip(edit rng: random.Rng) -> Office {
+  var office = random_office(edit rng, has_laptops: false)
+  home = office.any_free_jack(edit rng)
+  away = office.any_free_jack(edit rng)
+  office.add_traveler(home, away, home)
+  if rng.chance(0.3) {
+    elsewhere = office.any_free_jack(edit rng)
+    office.add_traveler(elsewhere, home, elsewhere)
+  }
+
+  office
+}
+
+fn Office.add_traveler(edit self, first: Jack, second: Jack, third: Jack) {
+  @devices.push(Device {
+    mac: Mac { bits: 0x1000 + @devices.size },
+    stays: [
+      Stay { jack: first },
+      Stay { jack: second, from: 10s },
+      Stay { jack: third, from: 40s },
+    ],
+  })
 }
 
 // The same wiring, after the controller has lost touch with its last switch.
@@ -239,5 +269,5 @@ pub fn Office.read(
     }
   }
 
-  Tables { rows, survey }
+  Tables { rows, full_rounds: List.filled(@listed, List.filled_by(rounds, round => round)), survey }
 }

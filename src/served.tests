@@ -32,6 +32,7 @@ type Server {
   round: Size = 0,
   // For each switch, the pages that it has given.
   pages: List<Size>,
+  full_rounds: List<List<Int>>,
   last_answer: Duration = 0s,
   // When the last page arrived, or the round began, which is before the next one is asked for.
   idle_since: Duration = 0s,
@@ -126,6 +127,7 @@ fn Server.table_page(edit self, id: Str, from: Size) -> web.SendResult {
   }
 
   @pages[box] += 1
+  if from + @habits.page_size >= rows.size { @full_rounds[box].push(@round) }
   @idle_since = @now()
   web.reply(200, @page(rows.map(row => @item(row, read_at)), from))
 }
@@ -181,6 +183,7 @@ pub fn read(office: Office, edit rng: random.Rng, chance: F64) -> Tables {
     rng: random.new(rng.next()),
     start: Clock.monotonic(),
     pages: List.filled(office.listed, 0),
+    full_rounds: List.filled(office.listed, List<Int>()),
   }
 
   controller = Controller { api: client() }
@@ -189,7 +192,7 @@ pub fn read(office: Office, edit rng: random.Rng, chance: F64) -> Tables {
       var survey = controller.switches()
       _ = read_tables(controller, edit survey, habits.plan, _ => {})
       Router { api: client() }.add_names(edit survey)
-      Tables { rows: Http.rows, survey }
+      Tables { rows: Http.rows, full_rounds: Http.full_rounds, survey }
     }
   }
 }

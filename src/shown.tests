@@ -51,15 +51,25 @@ pub fn final_rows(tables: Tables, device: Device) -> List<Row> {
   rows.filter(row => earlier.all(early => early.round < row.round and is_surely_before(early, row)))
 }
 
-// Whether a device went away and came back between two of a switch's rows, while no switch listed
-// it on a second socket.
+// Each of an address's rows, with the next that the same switch gave for it.
+fn successive_rows(tables: Tables, mac: Mac) -> List<(Row, Row)> {
+  by_switch = tables.rows.filter(row => row.mac == mac).group_by(row => row.socket.switch).values()
+  by_switch.flat_map(own => List.filled_by(own.size - 1, at => (own[at], own[at + 1])))
+}
+
+// Whether the switch gave a whole table between these two of its rows.
+fn is_lapse(tables: Tables, early: Row, late: Row) -> Bool {
+  tables.full_rounds[early.socket.switch].any(round => early.round < round < late.round)
+}
+
+// Whether a device went away and came back between two of a switch's rows, while no whole table of
+// that switch lacked it, and no switch listed it on a second socket.
 pub fn hides_round_trip(office: Office, tables: Tables, device: Device) -> Bool {
-  rows = tables.rows.filter(row => row.mac == device.mac)
-  by_switch = rows.group_by(row => row.socket.switch).values()
-  by_switch.all(own => own.all(row => row.socket == own[0].socket)) and by_switch.any(own => {
-    stays =
-      device.stays[device.stay_at(own[0].heard_at)..=device.stay_at(own[own.size - 1].heard_at)]
-    stays.any(stay => office.port_for(own[0].socket.switch, stay.jack) != own[0].socket.port)
+  pairs = successive_rows(tables, device.mac)
+  pairs.all(((early, late)) => early.socket == late.socket) and pairs.any(((early, late)) => {
+    stays = device.stays[device.stay_at(early.heard_at)..=device.stay_at(late.heard_at)]
+    not is_lapse(tables, early, late)
+      and stays.any(stay => office.port_for(early.socket.switch, stay.jack) != early.socket.port)
   })
 }
 
