@@ -20,7 +20,8 @@
 6. A visit that goes wrong never costs me the record of the last good one.
 
 Rules 3 and 4 assume what no table can show:
-- A device that a switch hears twice running on one socket stayed on that side of it in between.
+- A device that a switch lists twice running on one socket stayed on that side of it in between,
+  unless a whole table of that switch lacked it meanwhile.
 - A switch forgets a socket's addresses when its plug is pulled.
 - A row's age is true at some moment while its page is being asked for. A row with no age was heard
   within `--ageing` of that.

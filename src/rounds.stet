@@ -11,6 +11,8 @@ pub data Reading {
   pages: Size = 0,
   entries: Size = 0,
   complete_rounds: Size = 0,
+  // The rounds since the last complete one.
+  failed_rounds: Size = 0,
   problem: Text? = none,
 }
 
@@ -34,17 +36,25 @@ pub fn read_tables(
         for entry in entries {
           socket = Socket { switch: at, port: entry.port }
           heard = entry.heard(exchange, start, plan.ageing)
-          survey.add(entry.mac, Sighting { socket, round, page: reading.pages, heard })
+          survey.add(entry.mac, Sighting {
+            socket,
+            round,
+            page: reading.pages,
+            heard,
+            failed_rounds: reading.failed_rounds,
+          })
         }
 
         reading.pages += 1
         reading.entries += entries.size
       }) catch e {
         reading.problem = e.operator_message()
+        reading.failed_rounds += 1
         continue
       }
 
       reading.complete_rounds += 1
+      reading.failed_rounds = 0
     }
   }
 

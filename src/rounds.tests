@@ -51,6 +51,14 @@ test "a table that fails partway keeps its first pages, and is read again in the
   expect readings[0].complete_rounds == 1 and readings[0].problem is not none
 }
 
+test "a trail is broken by a whole table that lacks the address, and not by one that fails" {
+  (listed, lacking, failing) =
+    (`{"items": [{"mac": "00:00:00:00:00:0a", "port": 3}]}`, `{"items": []}`, "")
+  (second, third, count) = each((failing, failing, 1), (lacking, failing, 2), (failing, lacking, 2))
+  var http = replying([one_switch, listed, second, third, listed])
+  expect read(edit http, 4).0.addresses[Mac { bits: 10 }].size == count
+}
+
 test "pages that go round in a circle are given up on" {
   circle = `{"items": [], "next": "b"}`
   var http = replying([one_switch, circle, circle])

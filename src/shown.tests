@@ -93,12 +93,14 @@ pub fn ways(office: Office, tables: Tables) -> Ways {
   Ways { ports, steady }
 }
 
-// Each switch that listed it had begun to hear it before each other one stopped.
+// Each switch that listed it did so with no lapse, and had begun to hear it before each other one
+// stopped.
 fn is_steady(tables: Tables, mac: Mac) -> Bool {
   rows = tables.rows.filter(row => row.mac == mac)
   by_switch = rows.group_by(row => row.socket.switch).values()
-  mac == tables.survey.router
-    or by_switch.all(a => by_switch.all(b => a == b or is_surely_before(a[0], b[b.size - 1])))
+  if mac == tables.survey.router { return true }
+  not successive_rows(tables, mac).any(((early, late)) => is_lapse(tables, early, late))
+    and by_switch.all(a => by_switch.all(b => a == b or is_surely_before(a[0], b[b.size - 1])))
 }
 
 // If b knows the way to a, then whatever is on b's other sockets is on a's socket towards b.

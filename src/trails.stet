@@ -13,7 +13,20 @@ pub data Window { earliest: Duration, latest: Duration }
 pub spec fn Window.holds(self, time: Duration) -> Bool { @earliest <= time <= @latest }
 
 // One row of a switch's table. `page` counts the pages of that table through all the rounds.
-pub data Sighting { socket: Socket, round: Size, page: Size, heard: Window }
+pub data Sighting {
+  socket: Socket,
+  round: Size,
+  page: Size,
+  heard: Window,
+  // How many rounds in a row, just before this one, failed to read the whole table.
+  failed_rounds: Size = 0,
+}
+
+// Whether this carries on from an earlier sighting. An address that a whole table lacked in between
+// may have aged out, but it may as well have been unplugged and gone elsewhere.
+fn Sighting.continues(self, earlier: Sighting) -> Bool {
+  @socket == earlier.socket and @round - @failed_rounds <= earlier.round + 1
+}
 
 // An unbroken run of sightings of one address on one socket.
 pub data Trail { first: Sighting, last: Sighting }
@@ -26,11 +39,13 @@ pub spec fn was_heard_on(trails: [Trail], socket: Socket) -> Bool {
 
 // Adds a sighting to an address's trails. Each switch's have to come in the order they were read.
 pub fn record(edit trails: List<Trail>, sighting: Sighting) {
-  // It lengthens a trail only if that's its switch's latest, and is on the same socket. So no trail
-  // spans a sighting on another of the switch's sockets, and no socket that heard it is forgotten.
+  // It lengthens a trail only if it continues that one, which is its switch's latest. So no trail
+  // spans a sighting on another of the switch's sockets, or a whole table that lacked the address,
+  // and no socket that heard it is forgotten.
   claim trails == old trails + [Trail { first: sighting, last: sighting }]
     or any at in 0..(old trails).size {
       (old trails)[at].socket() == sighting.socket
+        and sighting.round - (old trails)[at].last.round - 1 <= sighting.failed_rounds
         and trails
           == (old trails).with_item_at(at, Trail { first: (old trails)[at].first, last: sighting })
         and every later in at + 1..trails.size {
@@ -39,7 +54,7 @@ pub fn record(edit trails: List<Trail>, sighting: Sighting) {
     }
 
   if edit trails.last_where(each => each.socket().switch == sighting.socket.switch) is some(trail)
-      and trail.socket() == sighting.socket {
+      and sighting.continues(trail.last) {
     trail.last = sighting
   } else {
     trails.push(Trail { first: sighting, last: sighting })

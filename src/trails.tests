@@ -18,9 +18,14 @@ fn switches_in_evidence(sightings: [Sighting]) -> List<Size> {
   evidence(trails_of(sightings)).map(trail => trail.socket().switch).sorted()
 }
 
-test "an entry that ages out and comes back is one trail" {
-  trails = trails_of([seen(0, 3, 0, 0s), seen(0, 3, 2, 60s)])
-  expect trails == [Trail { first: seen(0, 3, 0, 0s), last: seen(0, 3, 2, 60s) }]
+test "an entry that a whole table lacked starts a new trail when it comes back" {
+  (first, last) = (seen(0, 3, 0, 0s), seen(0, 3, 2, 60s))
+  expect trails_of([first, last]) == [Trail { first, last: first }, Trail { first: last, last }]
+}
+
+test "a round that failed doesn't break a trail" {
+  (first, last) = (seen(0, 3, 0, 0s), Sighting { ..seen(0, 3, 2, 60s), failed_rounds: 1 })
+  expect trails_of([first, last]) == [Trail { first, last }]
 }
 
 test "a laptop that goes away and comes back leaves three trails" {
@@ -35,7 +40,8 @@ test "switches that both kept hearing an address are evidence together" {
 }
 
 test "one sighting counts if the other switch heard the address before and after it" {
-  expect switches_in_evidence([seen(0, 3, 1, 30s), seen(1, 5, 0, 0s), seen(1, 5, 2, 60s)]) == [0, 1]
+  sightings = [seen(0, 3, 1, 30s), seen(1, 5, 0, 0s), seen(1, 5, 1, 0s), seen(1, 5, 2, 60s)]
+  expect switches_in_evidence(sightings) == [0, 1]
 }
 
 test "sightings from different times aren't combined, though no move was noticed" {
