@@ -329,3 +329,11 @@ test "a socket that's borrowed for one round has no unlisted switch" {
   chart = draw(survey_of([[(9, 0, 3, 0s), (2, 0, 7, 0s)], [(10, 0, 3, 0s)], [(9, 0, 3, 0s)]]))
   expect chart.unlisted.is_empty()
 }
+
+test "a phone that roams to another switch and back between rounds costs no cable" {
+  steady: List<(Int, Size, u32, Duration)> = [(2, 0, 7, 0s), (1, 1, 8, 0s), (9, 0, 3, 0s)]
+  chart = draw(survey_of([steady, steady + [(9, 1, 2, 15s)]]))
+  expect chart.contradiction is none and chart.links.size == 1
+  expect chart.devices is [phone] and phone.has_moved
+  expect chart.devices[0].location == :located(:socket(Socket { switch: 0, port: 3 }))
+}
