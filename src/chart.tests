@@ -110,15 +110,13 @@ fn expect_nothing_false(office: Office, tables: Tables, chart: Chart) {
 }
 
 // The proofs suppose that a device stays behind a trail's socket from its first row to its last.
-fn expect_unbroken_trails(office: Office, tables: Tables) {
-  for device in office.devices {
-    for trail in evidence(tables.survey.addresses.get(device.mac) else continue) {
-      first = device.stay_at(heard_at(tables, device.mac, trail.first))
-      last = device.stay_at(heard_at(tables, device.mac, trail.last))
-      expect device.stays[first..=last].all(
-        stay => office.port_for(trail.socket().switch, stay.jack) == trail.socket().port
-      )
-    }
+fn expect_unbroken_trails(office: Office, tables: Tables, device: Device) {
+  for trail in evidence(tables.survey.addresses.get(device.mac) else return) {
+    first = device.stay_at(heard_at(tables, device.mac, trail.first))
+    last = device.stay_at(heard_at(tables, device.mac, trail.last))
+    expect device.stays[first..=last].all(
+      stay => office.port_for(trail.socket().switch, stay.jack) == trail.socket().port
+    )
   }
 }
 
@@ -174,9 +172,13 @@ fn check_chart(office: Office, tables: Tables) {
   chart = draw(tables.survey)
 
   // Such a laptop leaves the same rows as one that stayed put, and NOTES.md assumes that it did.
-  if office.devices.any(device => shown.hides_round_trip(office, tables, device)) { return }
+  returned = office.devices.filter(device => shown.hides_round_trip(office, tables, device))
+  if returned.any(device => not shown.shows_two_places(tables, device)) { return }
 
-  expect_unbroken_trails(office, tables)
+  for device in office.devices {
+    if not returned.has(device) { expect_unbroken_trails(office, tables, device) }
+  }
+
   expect_nothing_false(office, tables, chart)
 
   ways = shown.ways(office, tables)
@@ -262,6 +264,27 @@ test "with full tables, every cable, box and device is found" (seed: u32) {
   expect chart.links.all(link => link.sockets().size == link.ends.size)
   expect chart.unlisted.size + chart.links.count(link => link.has_unlisted)
     == office.free_ports.size - office.listed
+}
+
+test "wherever a device is heard, it can't change the cables that the switches' addresses show" (
+  seed: u32,
+) {
+  var rng = random.new(seed)
+  office = random_office(edit rng, has_laptops: false)
+  var survey = office.read(edit rng, 1.0, has_ages: true, rounds: 3).survey
+  before = draw(survey)
+  for switch in 0..office.listed {
+    socket = Socket { switch, port: u32(rng.between(1, office.free_ports[switch])) }
+    for round in rng.below(4)..3 {
+      at = 30s * round - 1s * rng.below(30)
+      heard = Window { earliest: at, latest: at }
+      survey.add(Mac { bits: 0x2000 }, Sighting { socket, round, page: round, heard })
+    }
+  }
+
+  chart = draw(survey)
+  expect chart.contradiction is none
+  expect chart.links.map(link => link.ends) == before.links.map(link => link.ends)
 }
 
 test "if a switch is moved during the visit, no cable is drawn and no device located" {

@@ -133,27 +133,31 @@ fn Office.move_again(edit self, edit rng: random.Rng, laptop: Size) {
   @devices[laptop].stays.push(Stay { jack, from })
 }
 
-// An office where a laptop is away for the second round, and another may borrow its jack.
+// An office where a laptop is away for the second round, or just between two rounds, and another
+// may borrow its jack. It often goes to an unlisted box, such as an access point, which leaves a
+// row.
 pub fn office_with_round_trip(edit rng: random.Rng) -> Office {
   var office = random_office(edit rng, has_laptops: false)
   home = office.any_free_jack(edit rng)
-  away = office.any_free_jack(edit rng)
-  office.add_traveler(home, away, home)
+  last_box = office.free_ports.size - 1
+  away = if rng.chance(0.5) { office.free_jack(last_box) } else { office.any_free_jack(edit rng) }
+  back_at = if rng.chance(0.5) { 40s } else { 20s }
+  office.add_traveler(home, away, back_at)
   if rng.chance(0.3) {
     elsewhere = office.any_free_jack(edit rng)
-    office.add_traveler(elsewhere, home, elsewhere)
+    office.add_traveler(elsewhere, home, back_at)
   }
 
   office
 }
 
-fn Office.add_traveler(edit self, first: Jack, second: Jack, third: Jack) {
+fn Office.add_traveler(edit self, home: Jack, away: Jack, back_at: Duration) {
   @devices.push(Device {
     mac: Mac { bits: 0x1000 + @devices.size },
     stays: [
-      Stay { jack: first },
-      Stay { jack: second, from: 10s },
-      Stay { jack: third, from: 40s },
+      Stay { jack: home },
+      Stay { jack: away, from: 10s },
+      Stay { jack: home, from: back_at },
     ],
   })
 }

@@ -19,15 +19,23 @@ fn faces_away(tables: Tables, socket: Socket, switch: Size) -> Bool {
   heard_way(tables, socket.switch, switch) is some(port) and port != socket.port
 }
 
+fn face_apart(tables: Tables, a: Socket, b: Socket) -> Bool {
+  faces_away(tables, a, b.switch) and faces_away(tables, b, a.switch)
+}
+
 // Whether a device can't still have been where it was for `early` when it was heard for `late`.
 fn shows_move(tables: Tables, early: Row, late: Row) -> Bool {
   if early.socket.switch == late.socket.switch {
     return early.socket != late.socket and early.round < late.round
   }
 
-  is_surely_before(early, late)
-    and faces_away(tables, early.socket, late.socket.switch)
-    and faces_away(tables, late.socket, early.socket.switch)
+  is_surely_before(early, late) and face_apart(tables, early.socket, late.socket)
+}
+
+// Whether two switches listed the device on sockets that can't lead to one place.
+pub fn shows_two_places(tables: Tables, device: Device) -> Bool {
+  rows = tables.rows.filter(row => row.mac == device.mac)
+  rows.any(a => rows.any(b => face_apart(tables, a.socket, b.socket)))
 }
 
 // The stays of a device that the tables show to be over.
