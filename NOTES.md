@@ -32,7 +32,8 @@ Rules 3 and 4 assume what no table can show:
   old place. After several moves, that may be any of its places that no table shows it to have left.
 - Of a device that has moved, only each switch's last sighting counts, since it may have gone away
   and come back between two. If the order of its moves is unknown, it may be where any of them led.
-- A device that one switch heard on two sockets is no evidence for any cable.
+- A device is no evidence for any cable if one switch heard it on two sockets, or if the addresses of
+  the switches and the router show that it was in two places.
 - An address that's on two sockets, with nothing to say which is later, is given both as possible.
 - A socket has a probable unlisted switch if two devices that haven't since moved were listed on it
   at once. If it heard several in any other way, each is perhaps on it and perhaps on such a switch.

@@ -3,7 +3,7 @@
 // It all follows from one fact about a tree. Take any two switches and any address: at least one of
 // the two hears the address on the socket that faces the other. Nothing is ever concluded from an
 // address being missing from a table, since it may have aged out.
-import ./trails { Port, Socket }
+import ./trails { Port, Socket, Trail }
 
 // Where an address is, as one switch sees it.
 pub type Way = unknown | itself | out(Port)
@@ -339,6 +339,10 @@ pub fn Bearings.is_edge(self, socket: Socket) -> Bool {
 // Whether both sockets can have heard an address that stayed in one place.
 pub fn Bearings.can_agree(self, a: Socket, b: Socket) -> Bool {
   a == b or @may_lead_to(a, b.switch) or @may_lead_to(b, a.switch)
+}
+
+pub fn Bearings.can_all_agree(self, trails: [Trail]) -> Bool {
+  trails.all(a => trails.all(b => @can_agree(a.socket(), b.socket())))
 }
 
 // Whether a and b each certainly have some address on their side towards the other.

@@ -8,7 +8,7 @@ import ./reality {
   real_in_whole, unsplit_trails_meet,
 }
 import ./survey { Survey, Switch }
-import ./trails { Socket, Trail, changed_socket, evidence, was_heard_on }
+import ./trails { Socket, Trail, evidence, was_heard_on }
 
 pub data Chart {
   links: List<Link>,
@@ -75,7 +75,8 @@ pub fn draw(survey: Survey) -> Chart {
   devices.retain((mac, _) => not survey.is_switch(mac))
 
   own_sockets = survey.switches.map(switch => sockets_hearing(survey, switch))
-  witnesses = devices.map((mac, trails) => witness(survey, mac, trails))
+  fixed = fixed_bearings(survey, own_sockets)
+  witnesses = devices.map((mac, trails) => witness(survey, fixed, mac, trails))
 
   // Each witness was in one place, so some tree explains all that the deduction is given.
   prove every real: Reality {
@@ -152,14 +153,33 @@ fn sockets_of(survey: Survey, mac: Mac) -> List<Socket> {
   trails.map(trail => trail.socket())
 }
 
-// The router is taken to stay put, as the switches are, so its sightings needn't be from one time.
-fn witness(survey: Survey, mac: Mac, trails: [Trail]) -> List<Socket> {
+// What follows from the switches and the router alone, which no laptop can upset.
+fn fixed_bearings(survey: Survey, own_sockets: [List<Socket>]) -> Bearings {
+  unknown = Bearings.unknown(survey.switches.size)
+  var witnesses = List<List<Socket>>()
+  if survey.router is some(mac)
+      and not survey.is_switch(mac)
+      and survey.addresses.get(mac) is some(trails) {
+    witnesses.push(witness(survey, unknown, mac, trails))
+  }
+
+  // The full deduction is given all of this too, and reports the contradiction.
+  deduce(own_sockets, witnesses) catch _ { unknown }
+}
+
+// The sockets that heard an address in one place.
+fn witness(survey: Survey, fixed: Bearings, mac: Mac, trails: [Trail]) -> List<Socket> {
   // Sightings from before and after a move are never combined.
   claim every real: Reality {
     if real.explains(survey) and real.left_all(mac, trails) { meet(real.tree, result) }
   }
 
-  if mac == survey.router and not changed_socket(trails) { return sockets_of(survey, mac) }
+  // An address that was in two places may have gone away and come back within a trail.
+  if not fixed.can_all_agree(trails) { return [] }
+
+  // The router is taken to stay put, as the switches are, so its sightings needn't be from one
+  // time.
+  if mac == survey.router { return sockets_of(survey, mac) }
   picked = evidence(trails)
   sockets = picked.map(trail => trail.socket())
   prove every real: Reality {

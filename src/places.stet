@@ -99,9 +99,7 @@ fn history_of(mac: Mac, trails: [Trail], bearings: Bearings) -> History {
   claim result.mac == mac
   claim every socket: Socket { result.has(socket) == was_heard_on(trails, socket) }
 
-  if not trails.any(a => trails.any(b => disagree(a, b, bearings))) {
-    return History { mac, current: trails, past: [] }
-  }
+  if bearings.can_all_agree(trails) { return History { mac, current: trails, past: [] } }
 
   // An address that has moved may also have gone away and come back between two sightings, so a
   // trail only says where it was at the last of them.

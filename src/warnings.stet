@@ -23,7 +23,8 @@ pub fn all(
   if chart.contradiction is some(found) {
     text = "No cables are drawn, because the tables of {switch_name(survey, found.a)} and "
       + "{switch_name(survey, found.b)} contradict each other. A switch may have been moved "
-      + "meanwhile, or there's a loop, or two devices have one address."
+      + "meanwhile, or a device moved and came back, or there's a loop, or two devices have one "
+      + "address."
     warnings.push(Warning { text, is_gap: true })
   }
 
