@@ -360,3 +360,12 @@ test "a phone that roams to another switch and back between rounds costs no cabl
   expect chart.devices is [phone] and phone.has_moved
   expect chart.devices[0].location == :located(:socket(Socket { switch: 0, port: 3 }))
 }
+
+test "a device doesn't move back to its stale row when its fresh one is missed" {
+  var first: List<(Int, Size, u32, Duration)> = [(2, 0, 7, 0s), (9, 0, 4, 0s)]
+  if each(true, false) { first.push((9, 0, 3, 200s)) }
+  device = draw(survey_of([first, [(9, 0, 3, 230s)]])).devices[0]
+  expect not device.has_moved
+  expect device.location
+    == :possible([:socket(Socket { switch: 0, port: 4 }), :socket(Socket { switch: 0, port: 3 })])
+}
