@@ -369,3 +369,37 @@ test "a device doesn't move back to its stale row when its fresh one is missed" 
   expect device.location
     == :possible([:socket(Socket { switch: 0, port: 4 }), :socket(Socket { switch: 0, port: 3 })])
 }
+
+test "whichever of its rows are missed, an address on two VLANs may be where it was last heard" (
+  seed: u32,
+) {
+  var rng = random.new(seed)
+
+  // Each socket either keeps hearing it, or last did so before the visit.
+  ages = [0, 1].map(_ => 1s * rng.below(25))
+  is_stale = [0, 1].map(_ => rng.chance(0.5))
+  var rounds = List<List<(Int, Size, u32, Duration)>>(), heard = List<(Duration, u32)>()
+  for round in 0..3 {
+    var rows: List<(Int, Size, u32, Duration)> = [(2, 0, 7, 0s)]
+    for port in 0..2 {
+      if rng.chance(0.3) { continue }
+      age = ages[port] + if is_stale[port] { 30s * round } else { 0s }
+      rows.push((9, 0, u32(port), age))
+      heard.push((30s * round - age, u32(port)))
+    }
+
+    rounds.push(rows)
+  }
+
+  (latest, _) = heard.max() else return
+  device = draw(survey_of(rounds)).devices[0]
+  if device.location is :located(:socket(socket)) {
+    // An age is only good to a second.
+    expect heard.any(((at, port)) => port == socket.port and at >= latest - 1s)
+  } else {
+    expect device.location is :possible([:socket(_), :socket(_)])
+  }
+
+  // Once a table has listed both, a missing row doesn't make it a move.
+  if rounds.any(rows => rows.size == 3) { expect not device.has_moved }
+}
