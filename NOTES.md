@@ -35,6 +35,7 @@ Rules 3 and 4 assume what no table can show:
 - A device is no evidence for any cable if one switch heard it on two sockets, or if the addresses of
   the switches and the router show that it was in two places.
 - An address that's on two sockets, with nothing to say which is later, is given both as possible.
+  So is one that a switch listed on both at once, even if a later round has only one of them.
 - A socket has a probable unlisted switch if two devices that haven't since moved were listed on it
   at once. If it heard several in any other way, each is perhaps on it and perhaps on such a switch.
 - Unlisted switches that are plugged into each other are shown as one.

@@ -251,6 +251,10 @@ test "so it does when tables come in pages, slowly, and fail partway" (seed: u32
   check_served_office(seed)
 }
 
+test "so it does for a laptop that moves between two pages, and comes back" {
+  check_served_office(3711101765)
+}
+
 test "with full tables, every cable, box and device is found" (seed: u32) {
   var rng = random.new(seed)
   office = random_office(edit rng, has_laptops: false)

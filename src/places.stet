@@ -2,7 +2,7 @@
 import ./bearings { Bearings }
 import ./links { Link }
 import ./mac { Mac }
-import ./trails { Socket, Trail, simultaneous, was_heard_on }
+import ./trails { Socket, Trail, are_rivals, doubled_sockets, simultaneous, was_heard_on }
 
 pub type Place =
   | socket(Socket)    // plugged straight into it
@@ -101,6 +101,8 @@ fn history_of(mac: Mac, trails: [Trail], bearings: Bearings) -> History {
 
   if bearings.can_all_agree(trails) { return History { mac, current: trails, past: [] } }
 
+  doubled = doubled_sockets(trails)
+
   // An address that has moved may also have gone away and come back between two sightings, so a
   // trail only says where it was at the last of them.
   var current = List<Trail>(), past = List<Trail>()
@@ -111,7 +113,9 @@ fn history_of(mac: Mac, trails: [Trail], bearings: Bearings) -> History {
     }
 
     end = Trail { first: trail.last, last: trail.last }
-    if trails.any(later => replaces(later, trail, bearings)) {
+    if trails.any(
+      later => replaces(later, trail, bearings) and not coexist(later, trail, doubled)
+    ) {
       past.push(end)
     } else {
       current.push(end)
@@ -150,6 +154,11 @@ fn History.is_since(self, trail: Trail, left: Trail, bearings: Bearings) -> Bool
 
 fn replaces(later: Trail, trail: Trail, bearings: Bearings) -> Bool {
   later.is_after(trail) and disagree(later, trail, bearings)
+}
+
+// Once a switch has listed an address on two sockets, a row that goes missing shows no move.
+fn coexist(a: Trail, b: Trail, doubled: Set<Socket>) -> Bool {
+  are_rivals(a, b) and doubled.has(a.socket()) and doubled.has(b.socket())
 }
 
 fn disagree(a: Trail, b: Trail, bearings: Bearings) -> Bool {

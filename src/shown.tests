@@ -23,10 +23,23 @@ fn face_apart(tables: Tables, a: Socket, b: Socket) -> Bool {
   faces_away(tables, a, b.switch) and faces_away(tables, b, a.switch)
 }
 
+// Whether the row's switch listed its address on one socket and then another in a single round, and
+// later on the first again. It would do that for a device on two VLANs that never moved.
+fn suggests_two_vlans(tables: Tables, row: Row) -> Bool {
+  own = tables.rows.filter(each => each.mac == row.mac and each.socket.switch == row.socket.switch)
+  own.any(a => own.any(b => {
+    a.socket != b.socket
+      and a.round == b.round
+      and own.any(c => c.socket == a.socket and a.page < b.page < c.page)
+  }))
+}
+
 // Whether a device can't still have been where it was for `early` when it was heard for `late`.
 fn shows_move(tables: Tables, early: Row, late: Row) -> Bool {
   if early.socket.switch == late.socket.switch {
-    return early.socket != late.socket and early.round < late.round
+    return early.socket != late.socket
+      and early.round < late.round
+      and not suggests_two_vlans(tables, early)
   }
 
   is_surely_before(early, late) and face_apart(tables, early.socket, late.socket)
@@ -55,6 +68,7 @@ pub fn stays_left(tables: Tables, device: Device) -> List<Stay> {
 // The rows that heard a device at the last of its places, after all that heard it anywhere else.
 pub fn final_rows(tables: Tables, device: Device) -> List<Row> {
   rows = tables.rows.filter(row => row.mac == device.mac)
+  if rows.any(row => suggests_two_vlans(tables, row)) { return [] }
   earlier = rows.filter(row => device.stay_at(row.heard_at) < device.stays.size - 1)
   rows.filter(row => earlier.all(early => early.round < row.round and is_surely_before(early, row)))
 }

@@ -63,15 +63,40 @@ pub fn record(edit trails: List<Trail>, sighting: Sighting) {
 
 // Whether some switch has heard the address on more than one socket.
 pub fn changed_socket(trails: [Trail]) -> Bool {
-  trails.any(
-    a => trails.any(b => a.socket().switch == b.socket().switch and a.socket() != b.socket())
-  )
+  trails.any(a => trails.any(b => are_rivals(a, b)))
 }
 
-// Whether the address was certainly heard here after it was last heard on `other`. One table can
-// list an address on two sockets, for different VLANs, and then neither replaces the other.
+// Whether these are on two sockets of one switch.
+pub fn are_rivals(a: Trail, b: Trail) -> Bool {
+  a.socket().switch == b.socket().switch and a.socket() != b.socket()
+}
+
+// The sockets on which a switch listed the address at the same time as on another, as it does for
+// different VLANs. It isn't enough to share a round, since a laptop may move between two pages.
+pub fn doubled_sockets(trails: [Trail]) -> Set<Socket> {
+  var spans = Map<Socket, Trail>()
+  for trail in trails { spans.get_or_insert(trail.socket(), trail).last = trail.last }
+
+  doubled = trails.filter(a => trails.any(b => {
+    are_rivals(a, b)
+      and share_a_round(a, b)
+      and spans[a.socket()].was_listed_with(spans[b.socket()])
+  }))
+
+  Set.of(doubled.map(trail => trail.socket()))
+}
+
+fn share_a_round(a: Trail, b: Trail) -> Bool {
+  a.first.round <= b.last.round and b.first.round <= a.last.round
+}
+
+// Whether the address was heard here after it was last heard on `other`. For one switch, the rounds
+// tell that, unless the ages say otherwise.
 pub fn Trail.is_after(self, other: Trail) -> Bool {
-  if @socket().switch == other.socket().switch { return @last.round > other.last.round }
+  if @socket().switch == other.socket().switch {
+    return @last.round > other.last.round and @last.heard.latest >= other.last.heard.earliest
+  }
+
   @last.heard.earliest > other.last.heard.latest
 }
 

@@ -69,3 +69,10 @@ test "an address that's known to have moved is no evidence" {
   sightings = [seen(0, 3, 0, 0s), seen(0, 4, 1, 30s), seen(1, 5, 0, 0s), seen(1, 5, 1, 30s)]
   expect switches_in_evidence(sightings).is_empty()
 }
+
+test "sockets on different pages are doubled only if the first is listed again" {
+  sightings: List<Sighting> = [seen(0, 3, 0, 0s), Sighting { ..seen(0, 4, 0, 0s), page: 1 }]
+  expect doubled_sockets(trails_of(sightings)).is_empty()
+  expect doubled_sockets(trails_of(sightings + [Sighting { ..seen(0, 3, 1, 30s), page: 2 }])).size
+    == 2
+}
