@@ -30,6 +30,8 @@ shared type Services {
   laptop_moves: Bool = false,
   has_ages: Bool = true,
   is_sales_online: Bool = true,
+  core_macs: List<Text> = ["01"],
+  sales_macs: List<Text> = ["02"],
   rounds: Int = 0,
 }
 
@@ -39,9 +41,8 @@ Services is Peers {
     expect request.header("authorization") == "Bearer {request.peer}-token"
     match request.route[1..] {
       ["switches"] => page(request, [
-        `{"id": "core", "name": "Core", "macs": ["02:00:00:00:00:01"]}`,
-        `{"id": "sales", "name": "Sales", "macs": ["02:00:00:00:00:02"], "online": `
-          + "{@is_sales_online}\}",
+        listing("core", "Core", @core_macs, true),
+        listing("sales", "Sales", @sales_macs, @is_sales_online),
       ])
       ["switches", switch, "addresses"] => {
         if switch == "core" and not request.query.has("cursor") { @rounds += 1 }
@@ -64,7 +65,17 @@ Services is Peers {
 
 fn Services.change_host(edit self, at: Size, take host: Host) { @hosts[at] = host }
 
+fn Services.give_macs(edit self, take core: List<Text>, take sales: List<Text>) {
+  @core_macs = core
+  @sales_macs = sales
+}
+
 with Peers = Services {}
+
+fn listing(id: Str, name: Str, macs: [Text], is_online: Bool) -> Text {
+  quoted = macs.map(mac => "\"02:00:00:00:00:{mac}\"").join(", ")
+  "\{\"id\": \"{id}\", \"name\": \"{name}\", \"macs\": [{quoted}], \"online\": {is_online}\}"
+}
 
 fn page(request: PeerRequest, items: [Text]) -> FakeResponse {
   from = (request.query.get("cursor") else "0").to_int() else return FakeResponse { status: 400 }
@@ -152,6 +163,15 @@ test "an offline switch is named as a device, and isn't a gap"
     expect run.stdout.contains(
       "Sales      02:00:00:00:00:02  -          the unlisted switch on Core socket 5\n"
     )
+  })
+}
+
+test "an address that's given twice, or for two switches, is printed once" {
+  in_office(() => {
+    Peers.give_macs(each(["01", "01"], ["01", "09"]), ["02", "09"])
+    run = run_command("")
+    expect run.exit_code == 0
+    for id in ["01", "02", "09"] { expect run.stdout.count("02:00:00:00:00:{id}") == 1 }
   })
 }
 

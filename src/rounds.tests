@@ -1,5 +1,6 @@
 import sim
 import web
+import ./chart { draw }
 import ./mac { Mac }
 import ./router { Router }
 import ./survey { Label }
@@ -82,6 +83,17 @@ test "a switch that's listed twice is read once, and an offline one not at all" 
   (survey, _) = read(edit http, 1)
   expect survey.switches.map(switch => switch.name) == ["a"] and survey.offline.size == 1
   expect http.sent.size == 3
+}
+
+test "an address that two switches share doesn't put both behind the socket that heard it" {
+  var http = replying([
+    `{"items": [{"id": "a"}, {"id": "b", "macs": ["00005e000101"]}, {"id": "c", "macs": ["00005e000101"]}]}`,
+    `{"items": [{"mac": "00005e000101", "port": 5}]}`,
+    `{"items": []}`,
+    `{"items": []}`,
+  ])
+  chart = draw(read(edit http, 1).0)
+  expect chart.links.is_empty() and chart.leads.all(sockets => sockets.is_empty())
 }
 
 test "a lease with no name doesn't erase an earlier one's" {
