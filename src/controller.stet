@@ -3,7 +3,7 @@ import json { Json }
 import web
 import ./api { Exchange, each_page }
 import ./mac { Mac }
-import ./survey { Survey, Switch }
+import ./survey { Survey, Switch, have_own_macs }
 import ./trails { Port, Window }
 
 pub data Controller { api: web.Client }
@@ -17,6 +17,8 @@ pub Entry is Json
 
 // Starts a survey of the switches that the controller lists.
 pub fn Controller.switches(self) -> Survey {
+  claim if succeeds { have_own_macs(result.switches) }
+
   // Pages can shift while they're read, so one switch may come twice.
   var listings = Map<Text, Listing>()
   each_page<Listing>(@api, "/switches", (items, _) => {

@@ -4,6 +4,17 @@ import ./trails { Sighting, Trail, record }
 
 pub data Switch { id: Text, name: Text, macs: List<Mac> }
 
+// No address is given twice, so hearing one shows where just one switch is.
+pub spec fn have_own_macs(switches: [Switch]) -> Bool {
+  every a, first in switches {
+    every b, second in switches {
+      every i, mac in first.macs {
+        every j, other in second.macs { mac != other or (a == b and i == j) }
+      }
+    }
+  }
+}
+
 // What the router knows of a device.
 pub data Label { name: Text?, ip: Text? }
 
