@@ -25,14 +25,14 @@ pub fn Controller.switches(self) -> Survey {
     for listing in items { listings[listing.id] = listing }
   })
 
-  var survey = Survey { switches: [] }
+  var online = List<Switch>(), offline = List<Switch>()
   for id, listing in listings {
     name = if listing.name is some(given) and not given.is_blank() { given } else { id }
     switch = Switch { id, name, macs: listing.macs }
-    if listing.online { survey.switches.push(switch) } else { survey.offline.push(switch) }
+    if listing.online { online.push(switch) } else { offline.push(switch) }
   }
 
-  survey
+  Survey.of(online, offline)
 }
 
 // Passes on each page of a switch's table.

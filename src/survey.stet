@@ -22,16 +22,63 @@ pub data Survey {
   switches: List<Switch>,
   // The controller has lost touch with these, so they have no tables, and count as unlisted.
   offline: List<Switch> = [],
+  // Addresses that several switches have, such as a virtual router's. Any of them may be using one,
+  // so its sightings aren't kept.
+  shared_macs: Map<Mac, List<Switch>> = Map(),
   addresses: Map<Mac, List<Trail>> = Map(),
   router: Mac? = none,
   labels: Map<Mac, Label> = Map(),
+}
+
+// Starts a survey of these switches.
+pub fn Survey.of(online: [Switch], offline: [Switch]) -> Survey {
+  claim have_own_macs(result.switches)
+
+  all = online + offline
+  var shared_macs = Map<Mac, List<Switch>>()
+  for mac in all.flat_map(switch => switch.macs) {
+    owners = all.filter(switch => switch.macs.has(mac))
+    if owners.size > 1 and mac.is_device() { shared_macs[mac] = owners }
+  }
+
+  Survey {
+    switches: List.filled_by(online.size, at => with_own_macs(all, at)),
+    offline: List.filled_by(offline.size, at => with_own_macs(all, online.size + at)),
+    shared_macs,
+  }
+}
+
+// The switch at this position, with one of each address that no other has.
+fn with_own_macs(switches: [Switch], at: Size) -> Switch {
+  claim every i, mac in result.macs {
+    switches[at].macs.has(mac)
+      and (every j, other in result.macs { mac != other or i == j })
+      and every b, other in switches { b == at or not other.macs.has(mac) }
+  }
+
+  var macs = List<Mac>()
+  for mac in switches[at].macs {
+    if not has_other_owner(switches, at, mac) { macs.push_unique(mac) }
+  }
+
+  Switch { ..switches[at], macs }
+}
+
+fn has_other_owner(switches: [Switch], at: Size, mac: Mac) -> Bool {
+  for other, switch in switches {
+    if other != at and switch.macs.has(mac) { return true }
+  }
+
+  false
 }
 
 pub fn Survey.is_switch(self, mac: Mac) -> Bool { @switches.any(switch => switch.macs.has(mac)) }
 
 // Some switches list their own address, on a port that isn't a socket.
 pub fn Survey.add(edit self, mac: Mac, sighting: Sighting) {
-  if mac.is_device() and not @switches[sighting.socket.switch].macs.has(mac) {
+  if mac.is_device()
+      and not @shared_macs.has(mac)
+      and not @switches[sighting.socket.switch].macs.has(mac) {
     record(edit @addresses.get_or_insert(mac, []), sighting)
   }
 }
