@@ -30,6 +30,7 @@ shared type Services {
   laptop_moves: Bool = false,
   has_ages: Bool = true,
   is_sales_online: Bool = true,
+  sales_name: Text = "Sales",
   core_macs: List<Text> = ["01"],
   sales_macs: List<Text> = ["02"],
   rounds: Int = 0,
@@ -42,7 +43,7 @@ Services is Peers {
     match request.route[1..] {
       ["switches"] => page(request, [
         listing("core", "Core", @core_macs, true),
-        listing("sales", "Sales", @sales_macs, @is_sales_online),
+        listing("sales", @sales_name, @sales_macs, @is_sales_online),
       ])
       ["switches", switch, "addresses"] => {
         if switch == "core" and not request.query.has("cursor") { @rounds += 1 }
@@ -64,6 +65,8 @@ Services is Peers {
 }
 
 fn Services.change_host(edit self, at: Size, take host: Host) { @hosts[at] = host }
+
+fn Services.set_sales_online(edit self, is_online: Bool) { @is_sales_online = is_online }
 
 fn Services.give_macs(edit self, take core: List<Text>, take sales: List<Text>) {
   @core_macs = core
@@ -239,6 +242,27 @@ test "the next visit lists what has changed" {
         + nas_moved
         + "  New: phone (02:00:00:00:00:16): Core socket 4\n"
         + "  Not heard this time: 02:00:00:00:00:13: was the unlisted switch on Sales socket 3\n"
+  })
+}
+
+test "a switch that goes offline and comes back isn't renamed, new or unheard"
+    with Peers = Services { sales_name: "Core" } {
+  in_office(() => {
+    _ = run_command("")
+    Peers.set_sales_online(false)
+    offline = run_command("").stdout
+    Peers.set_sales_online(true)
+    expect not (offline + run_command("").stdout).contains(each("Renamed", "New:", "Not heard"))
+    expect offline.contains("Switch now offline: Core [sales]")
+      and offline.contains("Core [sales] is offline")
+  })
+}
+
+test "a router that stops giving its own name isn't renamed" {
+  in_office(() => {
+    _ = run_command("")
+    Peers.change_host(1, Host { ..hosts[1], name: none })
+    expect changes_in(run_command("").stdout) == "  none\n"
   })
 }
 
