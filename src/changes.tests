@@ -1,8 +1,9 @@
 import random
 import ./chart { draw }
 import ./mac { Mac }
-import ./office { random_office }
+import ./office { Office, random_office }
 import ./served
+import ./survey { Label, Survey }
 import ./trails { Port }
 import ./visit { KnownSwitch, of }
 
@@ -113,6 +114,43 @@ test "nor is it said for sure, if tables fail or a switch is offline at one visi
       lines = between(a, b)
       expect lines.filter(line => line.starts_with("Moved")) == []
       if a.switches == b.switches { expect not lines.any(line => line.starts_with("Perhaps")) }
+    }
+  }
+}
+
+test "if only what's known has changed, nothing is renamed, and nothing that's heard is new or gone" (
+  seed: u32,
+) {
+  var rng = random.new(seed)
+  office = random_office(edit rng, has_laptops: false)
+  if office.listed == 1 { return }
+
+  names = Map.of(office.switches(), switch => (switch.id, "model {rng.below(3)}"))
+  var surveys = List<Survey>()
+  for known in [
+    office,
+    office.with_one_offline(),
+    Office { ..office.with_one_offline(), offline: [] },
+  ] {
+    var survey = known.read(edit rng, 0.5, has_ages: true, rounds: 3).survey
+    for edit switch in survey.switches { switch.name = names[switch.id] }
+    for edit switch in survey.offline { switch.name = names[switch.id] }
+    for device in known.devices {
+      if rng.chance(0.5) { survey.labels[device.mac] = Label { name: "host", ip: none } }
+    }
+
+    surveys.push(survey)
+  }
+
+  for a in surveys {
+    for b in surveys {
+      lines = between(of(a, draw(a), Moment.epoch()), of(b, draw(b), Moment.epoch()))
+      expect lines.filter(line => line.starts_with("Renamed")) == []
+
+      came_or_went = lines.filter(line => line.starts_with("New:") or line.starts_with("Not heard"))
+      for mac in a.addresses.keys().filter(each => b.addresses.has(each)) {
+        expect came_or_went.filter(line => line.contains("{mac}")) == []
+      }
     }
   }
 }
