@@ -49,5 +49,7 @@ Rules 3 and 4 assume what no table can show:
 - Broadcast and multicast addresses, and leases that no switch has heard, aren't shown.
 - A device that isn't found again is "not heard", and a cable "no longer found", since either may
   still be there. A move to or from a switch that was read at only one visit is "perhaps moved".
+- A device is only "renamed" if the router named it at both visits. A switch's own address isn't a
+  new or unheard device just because the switch was read at only one of them.
 - A damaged record stops the program before it asks anything, and is left as it is.
 - The date of the last visit is in UTC.

@@ -14,7 +14,7 @@ fn switch_changes(before: Visit, now: Visit) -> List<Text> {
       continue
     }
 
-    if was.name != switch.name {
+    if was.given_name() != switch.given_name() {
       lines.push("Renamed switch: {was.name} is now {switch.name}")
     }
 
@@ -61,7 +61,10 @@ fn device_changes(before: Visit, now: Visit) -> List<Text> {
   var lines = List<Text>()
   for device in now.devices.sorted_by(each => each.mac) {
     was = earlier.get(device.mac) else {
-      lines.push("New: {title(device)}: {device.text}")
+      if not before.switch_macs.has(device.mac) {
+        lines.push("New: {title(device)}: {device.text}")
+      }
+
       continue
     }
 
@@ -73,12 +76,12 @@ fn device_changes(before: Visit, now: Visit) -> List<Text> {
       lines.push("{heading}: {title(device)}: was {was.text}; now {device.text}")
     }
 
-    if was.name is some(name) and device.name is not none and device.name != name {
+    if was.given_name() is some(name) and device.given_name() is some(new) and new != name {
       lines.push("Renamed: {title(device)}: was {name}")
     }
   }
 
-  present = Set.of(now.devices.map(device => device.mac))
+  present = Set.of(now.devices.map(device => device.mac) + now.switch_macs)
   for was in before.devices.sorted_by(each => each.mac) {
     if not present.has(was.mac) {
       lines.push("Not heard this time: {title(was)}: was {was.text}")

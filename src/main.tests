@@ -301,6 +301,20 @@ test "tables that fit no tree don't replace the record" {
   })
 }
 
+test "a record from the first release is still compared" {
+  in_office(() => {
+    _ = run_command("")
+    saved = read_file("last-visit.json") else panic("it was saved")
+    (kept, some(_)) = saved.cut_text(`,"switch_macs"`) else panic("that's the last field")
+    write_file(
+      "last-visit.json",
+      kept.replace(`"is_nameless":true,`, "").replace(`"is_nameless":false,`, "") + `}`,
+    )
+    move_the_nas()
+    expect changes_in(run_command("").stdout) == nas_moved
+  })
+}
+
 test "a damaged record is left as it is" {
   in_office(() => {
     write_file("last-visit.json", "my notes")

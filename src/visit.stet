@@ -7,7 +7,7 @@ import ./mac { Mac }
 import ./places { Place }
 import ./survey { Survey }
 import ./trails { Port, Socket }
-import ./wording { between, device_name, socket_name, switch_name, whereabouts }
+import ./wording { between, device_name, distinct_name, id_suffix, socket_name, whereabouts }
 
 pub data Visit {
   at: Moment,
@@ -15,11 +15,16 @@ pub data Visit {
   cables: List<Joint>,
   unlisted: List<Joint>,
   devices: List<KnownDevice>,
+  // The addresses that are kept out of `devices`, even if they're heard, for being switches'.
+  switch_macs: List<Mac> = [],
 }
 
 pub Visit is Json { is_saved = true }
 
 pub data KnownSwitch { id: Text, name: Text, is_online: Bool }
+
+// Its name, without what may have been added to tell it from a namesake.
+pub fn KnownSwitch.given_name(self) -> Str { @name.trim_suffix(id_suffix(@id)) }
 
 // A socket, or with no port, any socket of the switch.
 pub data Spot { switch: Text, port: Port? }
@@ -28,20 +33,28 @@ pub data Spot { switch: Text, port: Port? }
 pub data Joint { spots: List<Spot>, text: Text }
 
 // The device is at one of `spots`, or on an unlisted switch there. `text` says so in words.
-pub data KnownDevice { mac: Mac, name: Text?, spots: List<Spot>, text: Text }
+pub data KnownDevice {
+  mac: Mac,
+  name: Text?,
+  // The router had no name for it, so `name` at most says what it is, such as "router".
+  is_nameless: Bool = false,
+  spots: List<Spot>,
+  text: Text,
+}
+
+pub fn KnownDevice.given_name(self) -> Text? {
+  if @is_nameless { none } else { @name }
+}
 
 pub fn of(survey: Survey, chart: Chart, at: Moment) -> Visit {
   var visit = Visit { at, switches: [], cables: [], unlisted: [], devices: [] }
-  for index, switch in survey.switches {
+  visit.switch_macs = survey.switches.flat_map(switch => switch.macs) + survey.shared_macs.keys()
+  for switch in survey.switches + survey.offline {
     visit.switches.push(KnownSwitch {
       id: switch.id,
-      name: switch_name(survey, index),
-      is_online: true,
+      name: distinct_name(survey, switch),
+      is_online: not survey.offline.has(switch),
     })
-  }
-
-  for switch in survey.offline {
-    visit.switches.push(KnownSwitch { id: switch.id, name: switch.name, is_online: false })
   }
 
   for link in chart.links {
@@ -65,6 +78,7 @@ pub fn of(survey: Survey, chart: Chart, at: Moment) -> Visit {
     visit.devices.push(KnownDevice {
       mac: device.mac,
       name: device_name(survey, device.mac),
+      is_nameless: survey.labels.get(device.mac)?.name is none,
       spots,
       text,
     })

@@ -2,7 +2,7 @@
 import ./chart { Chart }
 import ./rounds { Reading }
 import ./survey { Survey }
-import ./wording { listed, switch_name }
+import ./wording { distinct_name, listed, switch_name }
 
 // A gap means that the chart lacks something that another try might find.
 pub data Warning { text: Text, is_gap: Bool }
@@ -38,12 +38,12 @@ pub fn all(
   }
 
   for switch in survey.offline {
-    text = "{switch.name} is offline, so it's treated as if it weren't listed."
+    text = "{distinct_name(survey, switch)} is offline, so it's treated as if it weren't listed."
     warnings.push(Warning { text, is_gap: false })
   }
 
   for mac, owners in survey.shared_macs {
-    names = listed(owners.map(switch => switch.name), "or")
+    names = listed(owners.map(switch => distinct_name(survey, switch)), "or")
     text = "{mac} may be {names}, since the controller gives it for each. It shows no cable."
     warnings.push(Warning { text, is_gap: false })
   }

@@ -3,20 +3,25 @@ import ./chart { Chart }
 import ./links { End, Link }
 import ./mac { Mac }
 import ./places { Location, Place }
-import ./survey { Survey }
+import ./survey { Survey, Switch }
 import ./trails { Socket }
 
+pub fn switch_name(survey: Survey, at: Size) -> Text { distinct_name(survey, survey.switches[at]) }
+
 // Two switches may have one name, and then their ids tell them apart.
-pub fn switch_name(survey: Survey, at: Size) -> Text {
-  switch = survey.switches[at]
-  is_shared = survey.switches.count(other => other.name == switch.name) > 1
-  if is_shared { "{switch.name} [{switch.id}]" } else { switch.name }
+pub fn distinct_name(survey: Survey, switch: Switch) -> Text {
+  count = survey.switches.count(other => other.name == switch.name)
+    + survey.offline.count(other => other.name == switch.name)
+  if count > 1 { switch.name + id_suffix(switch.id) } else { switch.name }
 }
 
+pub fn id_suffix(id: Str) -> Text { " [{id}]" }
+
+// The router's name for a device, or else what it's known to be.
 pub fn device_name(survey: Survey, mac: Mac) -> Text? {
   if survey.labels.get(mac)?.name is some(name) { return name }
   if mac == survey.router { return "router" }
-  survey.offline.first_where(switch => switch.macs.has(mac))?.name
+  distinct_name(survey, try survey.offline.first_where(switch => switch.macs.has(mac)))
 }
 
 pub fn socket_name(survey: Survey, socket: Socket) -> Text {
