@@ -44,7 +44,7 @@ Rules 3 and 4 assume what no table can show:
   couldn't be read. A table that fails in only some rounds gets a warning, and isn't a gap.
 - One row that can't be understood ends that table's reading for the round.
 - A switch that the controller calls offline isn't read, and is treated as unlisted.
-- An address that the controller gives for several switches is no evidence, and is shown only in a
+- An address that an online switch shares with another switch is no evidence, and is shown only in a
   warning, which isn't a gap.
 - Broadcast and multicast addresses, and leases that no switch has heard, aren't shown.
 - A device that isn't found again is "not heard", and a cable "no longer found", since either may

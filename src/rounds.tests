@@ -96,6 +96,16 @@ test "an address that two switches share doesn't put both behind the socket that
   expect chart.links.is_empty() and chart.leads.all(sockets => sockets.is_empty())
 }
 
+test "an address that only offline switches share is a device's, so it shows a socket to be shared" {
+  listings =
+    ["b", "c"].map(id => "\{\"id\": \"{id}\", \"online\": false, \"macs\": [\"00005e000101\"]\}")
+  var http = replying([
+    `{"items": [{"id": "a"}, ` + listings.join(", ") + `]}`,
+    `{"items": [{"mac": "00005e000101", "port": 5}, {"mac": "00000000000a", "port": 5}]}`,
+  ])
+  expect draw(read(edit http, 1).0).unlisted == [Socket { switch: 0, port: 5 }]
+}
+
 test "a lease with no name doesn't erase an earlier one's" {
   var survey = Survey { switches: [] }
   with Http = replying([

@@ -22,8 +22,8 @@ pub data Survey {
   switches: List<Switch>,
   // The controller has lost touch with these, so they have no tables, and count as unlisted.
   offline: List<Switch> = [],
-  // Addresses that several switches have, such as a virtual router's. Any of them may be using one,
-  // so its sightings aren't kept.
+  // Addresses that a listed switch shares with others, such as a virtual router's. Any of them may
+  // be using one, so its sightings aren't kept.
   shared_macs: Map<Mac, List<Switch>> = Map(),
   addresses: Map<Mac, List<Trail>> = Map(),
   router: Mac? = none,
@@ -36,7 +36,7 @@ pub fn Survey.of(online: [Switch], offline: [Switch]) -> Survey {
 
   all = online + offline
   var shared_macs = Map<Mac, List<Switch>>()
-  for mac in all.flat_map(switch => switch.macs) {
+  for mac in online.flat_map(switch => switch.macs) {
     owners = all.filter(switch => switch.macs.has(mac))
     if owners.size > 1 and mac.is_device() { shared_macs[mac] = owners }
   }
