@@ -66,6 +66,17 @@ test "pages that go round in a circle are given up on" {
   expect read(edit http, 1).1[0].problem == "its pages go round in a circle"
 }
 
+test "a list may have 10,000 pages, but one that goes on is given up on" {
+  (count, complete_rounds) = each((10_000, 1), (10_001, 0))
+  pages = List.filled_by(count - 1, page => "\{\"items\": [], \"next\": \"{page}\"\}")
+  var bodies: List<Str> = [one_switch]
+  for page in pages { bodies.push(page) }
+  bodies.push(`{"items": []}`)
+  var http = replying(bodies)
+  reading = read(edit http, 1).1[0]
+  expect reading.pages == 10_000 and reading.complete_rounds == complete_rounds
+}
+
 test "a switch's own address and group addresses aren't devices" {
   var http = replying([
     one_switch,
