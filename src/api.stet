@@ -16,6 +16,9 @@ pub fn client(url: Url, take auth: web.Auth?, network: web.Network) -> web.Clien
 
 // Passes on the items of each page of a list, as it comes.
 pub fn each_page<T: Json + Owned>(api: web.Client, path: Url, handle: fn([T], Exchange)) {
+  // Whatever the server says, the asking ends.
+  claim web.Client.get_json.calls.size <= 10_000
+
   var cursors = Set<Text>(), address = path
   loop {
     asked = Clock.monotonic()
