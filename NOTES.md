@@ -42,7 +42,8 @@ Rules 3 and 4 assume what no table can show:
 - If the tables fit no tree, no cable is drawn, no device is located, and the report has a gap.
 - The other gaps are a table that was never read in full or was always empty, and a router that
   couldn't be read. A table that fails in only some rounds gets a warning, and isn't a gap.
-- One row that can't be understood ends that table's reading for the round.
+- One row that can't be understood ends that table's reading for the round, and one such lease ends
+  the reading of names. A list is also given up on after 10,000 pages.
 - A switch that the controller calls offline isn't read, and is treated as unlisted.
 - An address that an online switch shares with another switch is no evidence, and is shown only in a
   warning, which isn't a gap.

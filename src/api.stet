@@ -3,6 +3,9 @@ import error
 import json { Json }
 import web
 
+// Far more than a small office's lists have, even at one item to a page.
+const max_pages = 10_000
+
 // `next` is the cursor of the page after this one.
 data Page<T> { items: List<T>, next: Text? }
 Page<T: Json> is Json
@@ -20,7 +23,7 @@ pub fn each_page<T: Json + Owned>(api: web.Client, path: Url, handle: fn([T], Ex
   claim web.Client.get_json.calls.size <= 10_000
 
   var cursors = Set<Text>(), address = path
-  loop {
+  for _ in 0..max_pages {
     asked = Clock.monotonic()
     page = api.get_json<Page<T>>(address)
     handle(page.items, Exchange { asked, answered: Clock.monotonic() })
@@ -31,4 +34,6 @@ pub fn each_page<T: Json + Owned>(api: web.Client, path: Url, handle: fn([T], Ex
     cursors.add(cursor)
     address = "{path}?cursor={cursor}"
   }
+
+  fail error.other("its pages don't end")
 }
