@@ -1,14 +1,27 @@
 # Notes
 
 ## Open questions
+- **May devices be evidence for cables at all?** A phone that roams to another switch and back between
+  two rounds can look like one that stayed put. If the addresses of the switches and the router don't
+  give that away, a false cable may be drawn, which SPEC.md says must never happen. Devices are used
+  anyway. Without them that risk goes, but so do the cables that only devices show, and nearly every
+  unlisted switch in the middle of a cable.
 - **Which controller and router?** SPEC.md names no make, so the program speaks a small JSON API of
   its own, which README.md gives. A real product needs its paths and field names put into
-  src/controller.stet and src/router.stet, or an adapter in front of it.
+  src/controller.stet and src/router.stet, or an adapter in front of it. Its tables have to be live:
+  a cached row whose age stands still can make a laptop that moved look like an unlisted switch.
 - **Does "each address appears once" cover the list of changes?** It's taken to be about the list of
   devices. A change names its device by address again, since many devices have no name.
 - **May a lone device be placed on a socket?** Behind an unlisted switch whose other devices are all
   silent, it leaves the same tables as if it were plugged straight in. Refusing would locate nothing,
   so the only address ever heard on a socket with no listed switch behind it is placed there.
+  That's so even if a switch is offline and unheard, and might be on that socket. The alternative is
+  to call every lone device "perhaps" there until that switch is back or is taken off the list.
+- **What else should keep a visit from replacing the record?** Only a gap does. So it's replaced if
+  most switches are offline, if a table has nothing but its switch's own address, or if it's another
+  office's record and `--visit` was forgotten. Each could be made a gap.
+- **Should a row or a lease that can't be understood be skipped?** It now ends that list, so one that's
+  always there makes every visit have a gap. Skipping it could hide that a socket is shared.
 
 ## What must always hold
 1. A device is never placed on a socket merely because its traffic passed through there.
@@ -25,7 +38,8 @@ Rules 3 and 4 assume what no table can show:
 - A switch forgets a socket's addresses when its plug is pulled.
 - A row's age is true at some moment while its page is being asked for. A row with no age was heard
   within `--ageing` of that.
-- The switches and the router aren't moved during a visit, unless the tables give that away.
+- The switches and the router aren't moved during a visit or within `--ageing` before it, unless the
+  tables give that away.
 
 ## Other rules
 - A device is shown where it was last known to be. If it then moved and no table shows it, that's its

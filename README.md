@@ -71,7 +71,9 @@ more than `--ageing`.
 The proofs about wiring suppose that the sightings are true: each switch heard the address when it
 seems to have, the address stayed on that side between two such sightings, and the switches form a
 tree, and neither they nor the router are moved. Devices may move, and any row may be missing.
-src/reality.stet says this exactly. Then it's proved of the chart that:
+src/reality.stet says this exactly. **A device that goes away and comes back between two rounds is
+outside these proofs,** and can lead to a false cable (see NOTES.md). Otherwise, it's proved of the
+chart that:
 - A link that's drawn is there. Its switches have no listed switch between them, and each socket
   that's named leads to the others. A plain cable may still hide an unlisted switch.
 - An unlisted switch that's drawn on a link is there: something else really joins that path.
@@ -79,7 +81,7 @@ src/reality.stet says this exactly. Then it's proved of the chart that:
 - Sightings from before and after a move are never combined to infer a cable. Those of one device
   that reach the deduction all lead to one place.
 - A device is only placed on a socket that heard it, heard no other address, and has no listed switch
-  behind it. That it hasn't since left is only tested.
+  behind it. That it hasn't since left is only tested. An address that switches share doesn't count.
 - An unlisted switch is only drawn on a socket that heard two addresses and has no listed switch
   behind it. That the two were there at once is only tested.
 
@@ -87,8 +89,10 @@ Proved whatever the tables say:
 - The chart has one entry for each address that was recorded, other than the listed switches' own. A
   device is only placed on an unlisted switch that the chart has.
 - The window that's worked out for a row holds the time when it was really heard, if its age or
-  `--ageing` is right. A run of sightings never spans one on another socket of that switch. Timing
-  each request, and passing its rows on to those two steps, are only tested.
+  `--ageing` is right. A run of sightings never spans one on another socket of that switch, or skips
+  a round that didn't fail. Timing each request, counting the failed rounds, and passing the rows on
+  to those two steps, are only tested.
+- No address is taken to be two listed switches' own, and no list is read past 10,000 pages.
 - The comparison of a device's recorded places at two visits finds a move only if they have no
   socket in common. Recording the places and wording the change are only tested.
 - The record is saved only after the report is printed, never with `--save no`, and with gaps only
@@ -105,7 +109,10 @@ Only tested:
 - That a device's possible places include a real one, and that it isn't shown where the tables show
   it to have left. The offices have laptops that move several times, and switches that are offline
   or have no address. They're also read over HTTP, in shifting pages, with slow and failing answers.
-  An office where a laptop goes away and comes back unseen isn't judged.
+  An office where a laptop goes away and comes back is only judged if the tables plainly show that.
+- That no device can cost or change the cables that the switches' own addresses show, and that an
+  address on two VLANs isn't moved to its stale row.
+- That a switch going offline renames nothing, and that nothing heard at both visits is new or unheard.
 - That the printed tree is the chart's, and that each address is printed once.
 - Failing services, and kills and power cuts while saving, in simulation.
 - The built program, on the demo and on 50 switches with 2,000 devices.
