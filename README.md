@@ -71,9 +71,9 @@ more than `--ageing`.
 The proofs about wiring suppose that the sightings are true: each switch heard the address when it
 seems to have, the address stayed on that side between two such sightings, and the switches form a
 tree, and neither they nor the router are moved. Devices may move, and any row may be missing.
-src/reality.stet says this exactly. **A device that goes away and comes back between two rounds is
-outside these proofs,** and can lead to a false cable (see NOTES.md). Otherwise, it's proved of the
-chart that:
+src/reality.stet says this exactly. **A device that goes away and comes back between two readings
+of a table is outside these proofs,** and can lead to a false cable (see NOTES.md). Otherwise, it's
+proved of the chart that:
 - A link that's drawn is there. Its switches have no listed switch between them, and each socket
   that's named leads to the others. A plain cable may still hide an unlisted switch.
 - An unlisted switch that's drawn on a link is there: something else really joins that path.
@@ -110,8 +110,8 @@ Only tested:
   it to have left. The offices have laptops that move several times, and switches that are offline
   or have no address. They're also read over HTTP, in shifting pages, with slow and failing answers.
   An office where a laptop goes away and comes back is only judged if the tables plainly show that.
-- That no device can cost or change the cables that the switches' own addresses show, and that an
-  address on two VLANs isn't moved to its stale row.
+- That when the switches all hear each other, no device can remove a link or change its sockets.
+- That an address on two VLANs isn't moved to its stale row, if the tables give ages.
 - That a switch going offline renames nothing, and that nothing heard at both visits is new or unheard.
 - That the printed tree is the chart's, and that each address is printed once.
 - Failing services, and kills and power cuts while saving, in simulation.
