@@ -1,0 +1,138 @@
+// These tests run the real main on an office whose answers are given item by item, so that any of
+// them can be odd. They look at what becomes of the record.
+import json
+import server/scenarios { FakeResponse, PeerRequest, Peers, peer_address, read_file, run_command }
+import ./main
+
+with scenarios
+
+// ## The fake office
+
+// Every round is alike. `tables` has each switch's rows, by its id.
+data Script {
+  switches: List<Text>,
+  tables: Map<Text, List<Text>>,
+  router: Text,
+  leases: List<Text>,
+}
+
+shared type Scripted { script: Script = two_switches() }
+
+Scripted is Peers {
+  fn respond(edit self, request: PeerRequest) -> FakeResponse {
+    match request.route[1..] {
+      ["switches"] => page(request, @script.switches)
+      ["switches", id, "addresses"] => page(request, @script.tables[id])
+      ["status"] => FakeResponse { body: "\{\"mac\": \"{@script.router}\"\}" }
+      ["leases"] => page(request, @script.leases)
+      else => FakeResponse { status: 404 }
+    }
+  }
+}
+
+fn Scripted.follow(edit self, take script: Script) { @script = script }
+
+with Peers = Scripted {}
+
+// Each page has two items.
+fn page(request: PeerRequest, items: [Text]) -> FakeResponse {
+  from = (request.query.get("cursor") else "0").to_int() else return FakeResponse { status: 400 }
+  next = if from + 2 < items.size { "\"{from + 2}\"" } else { "null" }
+  FakeResponse {
+    body: "\{\"items\": [{items[from..].first_items(2).join(",")}], \"next\": {next}\}",
+  }
+}
+
+const core = "02:00:00:01:00:00"
+const desk = "02:00:00:01:00:01"
+const spare = "02:00:00:01:00:02"
+const gateway = "02:00:00:00:00:01"
+const nas = "02:00:00:00:00:02"
+const pc = "02:00:00:00:00:03"
+
+fn switch_item(id: Str, macs: [Text], is_online: Bool = true) -> Text {
+  json.object().put("id", id).texts("macs", macs).put("online", is_online).finish()
+}
+
+// `port` and `age` are JSON, so they needn't be numbers.
+fn row(mac: Str, port: Str, age: Str = "0") -> Text {
+  "\{\"mac\": \"{mac}\", \"port\": {port}, \"age\": {age}\}"
+}
+
+fn lease(mac: Str, name: Str) -> Text { json.object().put("mac", mac).put("name", name).finish() }
+
+fn two_switches() -> Script {
+  var tables = Map<Text, List<Text>>()
+  tables["Core"] = [row(gateway, "1"), row(nas, "2"), row(desk, "5"), row(pc, "5")]
+  tables["Desk"] = [row(gateway, "8"), row(core, "8"), row(pc, "4")]
+  Script {
+    switches: [switch_item("Core", [core]), switch_item("Desk", [desk])],
+    tables,
+    router: gateway,
+    leases: [lease(gateway, "gateway"), lease(nas, "nas"), lease(pc, "pc")],
+  }
+}
+
+// What a visit gave, and whether it left the record as it was.
+data Visited { exit_code: Int?, report: Text, warnings: List<Text>, kept_record: Bool }
+
+fn visit_with(script: Script, arguments: Str = "") -> Visited {
+  Peers.follow(script)
+  saved = read_file("last-visit.json")
+  run = run_command(arguments)
+  (report, warnings) = run.stdout.cut_text("\nWarnings\n")
+  Visited {
+    exit_code: run.exit_code,
+    report,
+    warnings: (warnings else "").lines().map(line => copy line.trim()),
+    kept_record: read_file("last-visit.json") == saved,
+  }
+}
+
+fn in_office(scene: fn()) {
+  variables: [Str] = [
+    "CONTROLLER_URL={peer_address("controller")}",
+    "ROUTER_URL={peer_address("router")}",
+  ]
+  scenarios.run(main.main, autostart: false, settings: variables, scene)
+}
+
+fn after_a_saved_visit(scene: fn()) {
+  in_office(() => {
+    first = visit_with(two_switches())
+    expect first.exit_code == 0 and not first.kept_record
+    scene()
+  })
+}
+
+// ## Another office's record
+
+const another_office = "The record has none of these switches, so it may be another office's. "
+  + "Name this office's with --visit."
+
+test "another office replaces the record only if that's asked for" {
+  after_a_saved_visit(() => {
+    var script = two_switches()
+    script.switches = [switch_item("Core", [spare])]
+    script.router = "02:00:00:00:00:09"
+    script.tables["Core"] = [row(script.router, "1"), row(pc, "2")]
+    run = visit_with(script)
+    expect run.warnings == [another_office] and run.exit_code == 1 and run.kept_record
+    expect run.report.contains("Switch no longer listed: Desk\n")
+
+    forced = visit_with(script, "--save always")
+    expect forced.exit_code == 1 and not forced.kept_record
+    expect visit_with(script).exit_code == 0
+  })
+}
+
+test "an office with one switch swapped is still the same office" {
+  after_a_saved_visit(() => {
+    var script = two_switches()
+    script.switches[1] = switch_item("New", [spare])
+    script.tables["Core"][2] = row(spare, "5")
+    script.tables["New"] = script.tables["Desk"]
+    run = visit_with(script)
+    expect run.warnings == [] and run.exit_code == 0 and not run.kept_record
+  })
+}
