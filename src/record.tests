@@ -1,6 +1,7 @@
 // These tests run the real main on an office whose answers are given item by item, so that any of
 // them can be odd. They look at what becomes of the record.
 import json
+import random
 import server/scenarios { FakeResponse, PeerRequest, Peers, peer_address, read_file, run_command }
 import ./main
 
@@ -134,5 +135,52 @@ test "an office with one switch swapped is still the same office" {
     script.tables["New"] = script.tables["Desk"]
     run = visit_with(script)
     expect run.warnings == [] and run.exit_code == 0 and not run.kept_record
+  })
+}
+
+data Listed { id: Text, macs: List<Text>, is_online: Bool }
+
+// There are few ids and addresses, so that two lists often have some in common, and two switches
+// often share an address. At least one switch is online.
+fn random_listing(edit rng: random.Rng) -> List<Listed> {
+  var ids: List<Text> = ["a", "b", "c", "d"]
+  rng.shuffle(edit ids)
+  var switches = ids[..rng.between(1, 3)].map(id => Listed {
+    id,
+    macs: List.filled_by(rng.below(3), _ => "02:00:00:01:00:0{rng.below(5)}"),
+    is_online: rng.chance(0.4),
+  })
+
+  switches[0].is_online = true
+  rng.shuffle(edit switches)
+  switches
+}
+
+// Each switch hears only the router, so nothing in the tables is a gap.
+fn script_of(switches: [Listed]) -> Script {
+  Script {
+    ..two_switches(),
+    switches: switches.map(each => switch_item(each.id, each.macs, each.is_online)),
+    tables: Map.of(switches, each => (each.id, List.filled(1, row(gateway, "1")))),
+  }
+}
+
+fn have_a_switch_in_common(before: [Listed], now: [Listed]) -> Bool {
+  by_id = before.all(each => each.macs.is_empty()) or now.all(each => each.macs.is_empty())
+  before.any(a => now.any(b => if by_id { a.id == b.id } else { a.macs.any(x => b.macs.has(x)) }))
+}
+
+test "whatever the controller lists at two visits, the record is kept just when it should be" (
+  seed: u32,
+) {
+  var rng = random.new(seed)
+  before = random_listing(edit rng)
+  now = random_listing(edit rng)
+  in_office(() => {
+    expect visit_with(script_of(before), "--rounds 1").exit_code == 0
+    run = visit_with(script_of(now))
+    is_gap = not have_a_switch_in_common(before, now)
+    expect run.warnings.has(another_office) == is_gap
+    expect run.kept_record == is_gap and run.exit_code == if is_gap { 1 } else { 0 }
   })
 }
