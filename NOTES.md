@@ -18,8 +18,7 @@
   That's so even if a switch is offline and unheard, and might be on that socket. The alternative is
   to call every lone device "perhaps" there until that switch is back or is taken off the list.
 - **What else should keep a visit from replacing the record?** Only a gap does. So it's replaced if
-  most switches are offline, if a table has nothing but its switch's own address, or if it's another
-  office's record and `--visit` was forgotten. Each could be made a gap.
+  most switches are offline, or if a table has nothing but its switch's own address. Each could be made a gap.
 - **Should a row or a lease that can't be understood be skipped?** It now ends that list, so one that's
   always there makes every visit have a gap. Skipping it could hide that a socket is shared.
 
@@ -30,7 +29,8 @@
 4. I'm never shown a guess as a fact: a cable that's drawn is there, and where a device is said to
    be, or may be, includes where it really was.
 5. I'm not told that a device moved since my last visit if it may be where it was.
-6. A visit that goes wrong never costs me the record of the last good one.
+6. A visit that goes wrong never costs me the record of the last good one. Unless I say
+   `--save always`, my record is never replaced by a visit with a gap.
 
 Rules 3 and 4 assume what no table can show:
 - A device that a switch lists twice running on one socket stayed on that side of it in between,
@@ -54,8 +54,11 @@ Rules 3 and 4 assume what no table can show:
   at once. If it heard several in any other way, each is perhaps on it and perhaps on such a switch.
 - Unlisted switches that are plugged into each other are shown as one.
 - If the tables fit no tree, no cable is drawn, no device is located, and the report has a gap.
-- The other gaps are a table that was never read in full or was always empty, and a router that
-  couldn't be read. A table that fails in only some rounds gets a warning, and isn't a gap.
+- The other gaps are a table that was never read in full or was always empty, a router that couldn't
+  be read, and a record that seems to be another office's. A table that fails in only some rounds
+  gets a warning, and isn't a gap.
+- A record's switch addresses include its offline switches'. Older records lack those, and the
+  oldest have no switch addresses, so they're matched by id.
 - One row that can't be understood ends that table's reading for the round, and one such lease ends
   the reading of names. A list is also given up on after 10,000 pages.
 - A switch that the controller calls offline isn't read, and is treated as unlisted.

@@ -52,6 +52,12 @@ Set `CONTROLLER_URL` and `ROUTER_URL`, and run `tmp/main`. If they need bearer t
 It exits with 0 if all was read, 1 if the report has gaps, which it lists, 2 for a bad option, setting
 or record, 3 if it got no switches from the controller, and 4 if it couldn't print or save.
 
+It's a gap if the record seems to be another office's: none of its switch addresses is one that the
+controller now gives, or, if either side has no switch addresses, no switch id is in both. If you've
+replaced every switch, use `--save always`. **One match is enough, so another office can still replace
+the record** if it has a switch from the first, or the same virtual or placeholder address, or, where
+there are no addresses to go by, an id such as "1".
+
 ### What it asks
 
 | GET | Of | Answer, or each item of it |

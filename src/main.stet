@@ -32,7 +32,7 @@ data Options {
 
 Options is cli.Cli { save as "--save" }
 
-// `complete` saves unless the chart has gaps.
+// `complete` saves unless the visit has gaps.
 type Save = complete | always | no
 
 type Rounds = Int where it >= 1, "must be at least 1"
@@ -124,8 +124,8 @@ fn run(options: Options) -> Outcome {
   router.add_names(edit survey) catch e { router_problem = e.operator_message() }
 
   chart = draw(survey)
-  found = warnings.all(survey, chart, readings, router_problem)
   now = visit.of(survey, chart, Clock.now())
+  found = warnings.all(survey, chart, readings, router_problem, before, now)
   has_gaps = found.any(warning => warning.is_gap)
   var sections = report.wiring(survey, chart)
   if before is some(last) {

@@ -2,7 +2,9 @@
 // them can be odd. They look at what becomes of the record.
 import json
 import random
-import server/scenarios { FakeResponse, PeerRequest, Peers, peer_address, read_file, run_command }
+import server/scenarios {
+  FakeResponse, PeerRequest, Peers, peer_address, read_file, run_command, write_file,
+}
 import ./main
 
 with scenarios
@@ -182,5 +184,28 @@ test "whatever the controller lists at two visits, the record is kept just when 
     is_gap = not have_a_switch_in_common(before, now)
     expect run.warnings.has(another_office) == is_gap
     expect run.kept_record == is_gap and run.exit_code == if is_gap { 1 } else { 0 }
+  })
+}
+
+// The first release recorded no switch addresses, and the second none of an offline switch.
+test "an older record still opens, and is told from another office's" {
+  (addresses, switch, is_same) = each(
+    ("", switch_item("Core", [spare]), true),
+    ("", switch_item("Desk", [core]), false),
+    (`, "switch_macs": ["02:00:00:01:00:00"]`, switch_item("Core", [spare]), false),
+    (`, "switch_macs": ["02:00:00:01:00:00"]`, switch_item("Desk", [core]), true),
+  )
+
+  in_office(() => {
+    write_file(
+      "last-visit.json",
+      `{"at": "2027-01-08T09:00:00Z", "switches": [{"id": "Core", "name": "Core", "is_online": true}], `
+        + `"cables": [], "unlisted": [], "devices": [{"mac": "02:00:00:00:00:02", "name": "nas", `
+        + `"spots": [{"switch": "Core", "port": 2}], "text": "Core socket 2"}]`
+        + "{addresses}\}",
+    )
+    run = visit_with(Script { ..two_switches(), switches: [switch] })
+    expect run.report.contains("Changes since 2027-01-08\n") and run.kept_record == not is_same
+    expect run.warnings.has(another_office) == not is_same
   })
 }

@@ -25,6 +25,8 @@ pub data Survey {
   // Addresses that a listed switch shares with others, such as a virtual router's. Any of them may
   // be using one, so its sightings aren't kept.
   shared_macs: Map<Mac, List<Switch>> = Map(),
+  // Every address that the controller gives for a switch, whether or not it's shared or offline.
+  given_macs: List<Mac> = [],
   addresses: Map<Mac, List<Trail>> = Map(),
   router: Mac? = none,
   labels: Map<Mac, Label> = Map(),
@@ -45,6 +47,7 @@ pub fn Survey.of(online: [Switch], offline: [Switch]) -> Survey {
     switches: List.filled_by(online.size, at => with_own_macs(all, at)),
     offline: List.filled_by(offline.size, at => with_own_macs(all, online.size + at)),
     shared_macs,
+    given_macs: all.flat_map(switch => switch.macs),
   }
 }
 

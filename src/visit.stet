@@ -17,9 +17,22 @@ pub data Visit {
   devices: List<KnownDevice>,
   // The addresses that are kept out of `devices`, even if they're heard, for being switches'.
   switch_macs: List<Mac> = [],
+  // The switches' other addresses, chiefly offline ones', which help to tell offices apart.
+  other_macs: List<Mac> = [],
 }
 
 pub Visit is Json { is_saved = true }
+
+// Ids are a last resort, since two controllers may well give the same ones.
+pub fn Visit.seems_same_office(self, other: Visit) -> Bool {
+  macs = @switch_macs + @other_macs
+  theirs = other.switch_macs + other.other_macs
+  if macs.is_empty() or theirs.is_empty() {
+    return @switches.any(a => other.switches.any(b => a.id == b.id))
+  }
+
+  macs.any(mac => theirs.has(mac))
+}
 
 pub data KnownSwitch { id: Text, name: Text, is_online: Bool }
 
@@ -49,6 +62,7 @@ pub fn KnownDevice.given_name(self) -> Text? {
 pub fn of(survey: Survey, chart: Chart, at: Moment) -> Visit {
   var visit = Visit { at, switches: [], cables: [], unlisted: [], devices: [] }
   visit.switch_macs = survey.switches.flat_map(switch => switch.macs) + survey.shared_macs.keys()
+  visit.other_macs = survey.given_macs.filter(mac => not visit.switch_macs.has(mac))
   for switch in survey.switches + survey.offline {
     visit.switches.push(KnownSwitch {
       id: switch.id,

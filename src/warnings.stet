@@ -2,9 +2,10 @@
 import ./chart { Chart }
 import ./rounds { Reading }
 import ./survey { Survey }
+import ./visit { Visit }
 import ./wording { distinct_name, listed, switch_name }
 
-// A gap means that the chart lacks something that another try might find.
+// A gap means that the chart lacks something that another try might find, or that the record has.
 pub data Warning { text: Text, is_gap: Bool }
 
 pub fn all(
@@ -12,14 +13,23 @@ pub fn all(
   chart: Chart,
   readings: [Reading],
   router_problem: Text?,
+  before: Visit?,
+  now: Visit,
 ) -> List<Warning> {
   // A gap is what keeps a bad visit from replacing the record of a good one.
   claim result.any(warning => warning.is_gap)
     == (chart.contradiction is not none
       or router_problem is not none
-      or readings.any(reading => is_lacking(reading)))
+      or readings.any(reading => is_lacking(reading))
+      or (before is some(last) and not last.seems_same_office(now)))
 
   var warnings = List<Warning>()
+  if before is some(last) and not last.seems_same_office(now) {
+    text = "The record has none of these switches, so it may be another office's. "
+      + "Name this office's with --visit."
+    warnings.push(Warning { text, is_gap: true })
+  }
+
   if chart.contradiction is some(found) {
     text = "No cables are drawn, because the tables of {switch_name(survey, found.a)} and "
       + "{switch_name(survey, found.b)} contradict each other. A switch may have been moved "
