@@ -209,3 +209,45 @@ test "an older record still opens, and is told from another office's" {
     expect run.warnings.has(another_office) == not is_same
   })
 }
+
+// ## Rows that can't be understood
+
+const unchanged = "Changes since 2027-03-01\n  none\n"
+
+test "a switch's own address and a multicast one are passed over, whatever their port or age" {
+  after_a_saved_visit(() => {
+    var script = two_switches()
+    plain = visit_with(script)
+    script.tables["Core"] =
+      [row(core, `"CPU"`), row("01:80:c2:00:00:00", "1", "-1")] + script.tables["Core"]
+    run = visit_with(script)
+    expect run.report == plain.report and run.report.ends_with(unchanged)
+    expect run.warnings == [] and run.exit_code == 0
+  })
+}
+
+const nas_in_doubt = """
+  Switches
+    Core (02:00:00:01:00:00)
+    └─ socket 5 ── socket 8 of Desk (02:00:00:01:00:01)
+
+  Devices
+    gateway  02:00:00:00:00:01  -  Core socket 1
+    pc       02:00:00:00:00:03  -  Desk socket 4
+
+  Devices that couldn't be located
+    nas  02:00:00:00:00:02  -  perhaps Core socket 2 or an unlisted switch on Core socket 2
+
+
+  """
+
+test "any other odd row is skipped, and nothing is put straight on its socket" {
+  after_a_saved_visit(() => {
+    var script = two_switches()
+    script.tables["Core"] = [`{"mac": "", "port": 2}`] + script.tables["Core"]
+    run = visit_with(script)
+    expect run.report == nas_in_doubt + unchanged
+    expect run.warnings is [only] and only.starts_with("The table of Core was never read in full: ")
+    expect run.exit_code == 1 and run.kept_record
+  })
+}
