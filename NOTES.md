@@ -59,8 +59,15 @@ Rules 3 and 4 assume what no table can show:
   gets a warning, and isn't a gap.
 - A record's switch addresses include its offline switches'. Older records lack those, and the
   oldest have no switch addresses, so they're matched by id.
-- One row that can't be understood ends that table's reading for the round, and one such lease ends
-  the reading of names. A list is also given up on after 10,000 pages.
+- A row with the switch's own address, even one that it shares, or a broadcast or multicast one, is
+  passed over in silence, whatever its port or age. Any other that can't be understood is skipped,
+  and the rest of the table counts, but that round isn't "read in full".
+- If a skipped row's port can be read, a device that would have been located straight on that socket
+  is perhaps on it, or on an unlisted switch there, whichever round had the row.
+- A skipped row shows no cable or unlisted switch. A table that was read to its end is still a whole
+  table that lacked an address, even if the skipped row was that address's.
+- One lease that can't be understood ends the reading of names.
+- A page that isn't a list of items ends that list. So does reaching 10,000 pages.
 - A switch that the controller calls offline isn't read, and is treated as unlisted.
 - An address that an online switch shares with another switch is no evidence, and is shown only in a
   warning, which isn't a gap.

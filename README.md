@@ -72,6 +72,11 @@ and the last has no `next`. Only `id`, `mac` and `port` are required. `age` is t
 the switch last heard the address. Without ages, devices only help to find cables if the rounds span
 more than `--ageing`.
 
+A row that can't be understood is skipped with a warning, and no device is located straight on the
+socket that it names. **If its `port` isn't a socket's number, it puts no socket in doubt,** so a device
+that's shown on a socket of that switch may be sharing it. A row with the switch's own address, or a
+broadcast or multicast one, is passed over in silence.
+
 ## What's proved, and what's tested
 
 The proofs about wiring suppose that the sightings are true: each switch heard the address when it

@@ -46,6 +46,11 @@ pub fn draw(survey: Survey) -> Chart {
     }
   }
 
+  // Nor is it put on a socket that it may share with the address of a row that was skipped.
+  claim every device in result.devices {
+    if device.location is :located(:socket(socket)) { not survey.doubted.has(socket) }
+  }
+
   // An unlisted switch is only drawn on a socket whose addresses no listed switch accounts for.
   claim every real: Reality {
     if real.explains(survey) {
@@ -106,7 +111,7 @@ pub fn draw(survey: Survey) -> Chart {
     }
   }
 
-  placed = place_all(devices, known, cables)
+  placed = place_all(devices, known, cables, survey.doubted)
 
   // Placing never sees the switches' own addresses, but no edge socket can have heard one.
   prove every real: Reality, socket: Socket {

@@ -1,5 +1,5 @@
 // The controller that manages the office's switches.
-import json { Json }
+import json { Json, RawJson }
 import web
 import ./api { Exchange, each_page }
 import ./mac { Mac }
@@ -14,6 +14,12 @@ type Id = Text where not it.is_empty(), "can't be empty"
 // `age` is how many whole seconds ago the switch last heard the address.
 pub data Entry { mac: Mac, port: Port, age: u32? }
 pub Entry is Json
+
+// What's made of one row of a table. A skipped row has its port, if that much could be read.
+pub type Row = entry(Entry) | passed_over | skipped(port: Port?, problem: Text)
+
+data AddressOnly is Json { mac: Mac }
+data PortOnly is Json { port: Port }
 
 // Starts a survey of the switches that the controller lists.
 pub fn Controller.switches(self) -> Survey {
@@ -35,9 +41,29 @@ pub fn Controller.switches(self) -> Survey {
   Survey.of(online, offline)
 }
 
-// Passes on each page of a switch's table.
-pub fn Controller.read_table(self, switch: Switch, handle: fn([Entry], Exchange)) {
-  each_page<Entry>(@api, "/switches/{switch.id}/addresses", handle)
+// Passes on each page of a switch's table. `own` has all the addresses that were given for it.
+pub fn Controller.read_table(self, switch: Switch, own: [Mac], handle: fn([Row], Exchange)) {
+  each_page<RawJson>(@api, "/switches/{switch.id}/addresses", (items, exchange) => {
+    handle(items.map(item => row_of(item, own)), exchange)
+  })
+}
+
+fn row_of(item: RawJson, own: [Mac]) -> Row {
+  entry = item.decode<Entry>() catch e {
+    // Switches list these on ports that aren't sockets, and with ages that aren't times.
+    if part_of<AddressOnly>(item)?.mac is some(mac) and (own.has(mac) or mac.is_group()) {
+      return :passed_over
+    }
+
+    return :skipped(port: part_of<PortOnly>(item)?.port, problem: "{e}")
+  }
+
+  :entry(entry)
+}
+
+// Unlike `json.try_decode`, this is as lenient as the reading of a whole row.
+fn part_of<T: Json + Owned>(item: RawJson) -> T? {
+  item.decode<T>() catch _ { none }
 }
 
 // When the address was last heard, counting from `start`. An entry with no age may be as old as

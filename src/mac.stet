@@ -25,7 +25,10 @@ pub Mac is FromText {
 }
 
 // A table may list broadcast and multicast addresses, and all zeros. None of those is a device.
-pub fn Mac.is_device(self) -> Bool { @bits != 0 and ((@bits >> 40) & 1) == 0 }
+pub fn Mac.is_device(self) -> Bool { @bits != 0 and not @is_group() }
+
+// Whether it's a broadcast or multicast address.
+pub fn Mac.is_group(self) -> Bool { ((@bits >> 40) & 1) == 1 }
 
 test "each spelling is the same address" {
   text = each("00:1b:63:84:45:e6", "00-1B-63-84-45-E6", "001b.6384.45e6", "001b638445e6")

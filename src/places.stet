@@ -48,6 +48,7 @@ pub fn place_all(
   addresses: Map<Mac, List<Trail>>,
   bearings: Bearings,
   links: [Link],
+  doubted: Set<Socket>,
 ) -> Placements {
   // Each address comes once.
   claim result.devices.map(device => device.mac) == addresses.keys()
@@ -55,7 +56,9 @@ pub fn place_all(
   // A device is only put on a socket that can't lead to any listed switch, and that heard it alone.
   claim every device in result.devices {
     if device.location is :located(:socket(socket)) {
-      bearings.is_edge(socket) and heard_only(addresses, socket, device.mac)
+      bearings.is_edge(socket)
+        and heard_only(addresses, socket, device.mac)
+        and not doubted.has(socket)
     }
   }
 
@@ -82,7 +85,7 @@ pub fn place_all(
     any history in histories { history.mac == mac }
   }
 
-  wiring = Wiring { bearings, links, crowds: crowds_of(histories, bearings) }
+  wiring = Wiring { bearings, links, crowds: crowds_of(histories, bearings, doubted) }
   Placements {
     devices: histories.map(history => place(history, wiring)),
     unlisted: wiring.crowds.keys().filter(socket => wiring.crowds[socket] is :several).sorted(),
@@ -175,9 +178,14 @@ spec fn is_unshared(histories: [History], socket: Socket) -> Bool {
   }
 }
 
-fn crowds_of(histories: [History], bearings: Bearings) -> Map<Socket, Crowd> {
+fn crowds_of(histories: [History], bearings: Bearings, doubted: Set<Socket>) -> Map<Socket, Crowd> {
   claim every socket, crowd in result {
-    bearings.is_edge(socket) and (crowd is :one) == is_unshared(histories, socket)
+    bearings.is_edge(socket)
+      and if is_unshared(histories, socket) {
+        crowd == if doubted.has(socket) { :perhaps_several } else { :one }
+      } else {
+        crowd is not :one
+      }
   }
 
   occupants = occupants_of(histories)
@@ -197,7 +205,7 @@ fn crowds_of(histories: [History], bearings: Bearings) -> Map<Socket, Crowd> {
 
   var crowds = Map<Socket, Crowd>()
   for socket, all in by_socket {
-    if bearings.is_edge(socket) { crowds[socket] = crowd_of(all) }
+    if bearings.is_edge(socket) { crowds[socket] = crowd_of(all, doubted.has(socket)) }
   }
 
   crowds
@@ -222,12 +230,18 @@ fn occupants_of(histories: [History]) -> List<Occupant> {
   })
 }
 
-fn crowd_of(occupants: [Occupant]) -> Crowd {
-  claim (result is :one) == every a in occupants {
+fn crowd_of(occupants: [Occupant], is_doubted: Bool) -> Crowd {
+  spec is_alone = every a in occupants {
     every b in occupants { a.mac == b.mac }
   }
 
-  if occupants.all(each => each.mac == occupants[0].mac) { return :one }
+  claim (result is :one) == (is_alone and not is_doubted)
+  claim if result is :several { not is_alone }
+
+  // A row that was skipped may have been another device's, or this one's.
+  if occupants.all(each => each.mac == occupants[0].mac) {
+    return if is_doubted { :perhaps_several } else { :one }
+  }
 
   // Devices that were never listed together may have taken turns, or one may have aged out.
   current = occupants.filter(each => each.is_current)

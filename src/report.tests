@@ -61,6 +61,13 @@ test "the tree starts at the router's switch, and shows an unlisted switch betwe
     """
 }
 
+test "the tree still starts there if a skipped row named the router's socket" {
+  var survey = survey_of(["Desk", "Core"], [(1, [(1, 5)]), (2, [(0, 8)]), (16, [(0, 8), (1, 1)])])
+  survey.router = Mac { bits: 16 }
+  survey.doubted.add(Socket { switch: 1, port: 1 })
+  expect printed(survey).starts_with("Switches\n  Core ")
+}
+
 test "switches in an unknown order are drawn apart, and ids tell namesakes apart" {
   expect printed(
     survey_of(["Core", "Desk", "Desk"], [(2, [(0, 7)]), (3, [(0, 7)]), (16, [(0, 7)])])

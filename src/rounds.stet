@@ -10,8 +10,9 @@ pub data Plan { rounds: Int, pause: Duration, ageing: Duration }
 pub data Reading {
   pages: Size = 0,
   entries: Size = 0,
+  // The rounds that got to the end of the table, and skipped no row.
   complete_rounds: Size = 0,
-  // The rounds since the last complete one.
+  // The rounds since the last one that got to the end of the table.
   failed_rounds: Size = 0,
   problem: Text? = none,
 }
@@ -32,28 +33,38 @@ pub fn read_tables(
     on_round(round)
     for at, switch in switches {
       edit reading = readings[at]
-      controller.read_table(switch, (entries, exchange) => {
-        for entry in entries {
-          socket = Socket { switch: at, port: entry.port }
-          heard = entry.heard(exchange, start, plan.ageing)
-          survey.add(entry.mac, Sighting {
-            socket,
-            round,
-            page: reading.pages,
-            heard,
-            failed_rounds: reading.failed_rounds,
-          })
+      var has_skipped = false
+      controller.read_table(switch, survey.macs_of(switch), (rows, exchange) => {
+        for row in rows {
+          match row {
+            :entry(entry) => survey.add(entry.mac, Sighting {
+              socket: Socket { switch: at, port: entry.port },
+              round,
+              page: reading.pages,
+              heard: entry.heard(exchange, start, plan.ageing),
+              failed_rounds: reading.failed_rounds,
+            })
+            :passed_over => {}
+            :skipped(named, problem) => {
+              if named is some(port) { survey.doubted.add(Socket { switch: at, port }) }
+              reading.problem = "a row couldn't be understood: {problem}"
+              has_skipped = true
+            }
+          }
         }
 
         reading.pages += 1
-        reading.entries += entries.size
+        reading.entries += rows.size
       }) catch e {
         reading.problem = e.operator_message()
         reading.failed_rounds += 1
         continue
       }
 
-      reading.complete_rounds += 1
+      if not has_skipped { reading.complete_rounds += 1 }
+
+      // A skipped row doesn't excuse an address for being missing. Otherwise one that's always
+      // there would join the trails of a laptop that was away, and so could show a cable.
       reading.failed_rounds = 0
     }
   }

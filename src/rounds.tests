@@ -48,7 +48,7 @@ test "a table that fails partway keeps its first pages, and is read again in the
   var http = replying([
     one_switch,
     `{"items": [{"mac": "00:00:00:00:00:0a", "port": 3}], "next": "b"}`,
-    `{"items": [{"mac": "nonsense", "port": 4}]}`,
+    each(`{"items": {"mac": "00:00:00:00:00:0b", "port": 4}}`, `{"items": null}`, `{}`, "[]"),
     `{"items": []}`,
   ])
   (survey, readings) = read(edit http, 2)
@@ -62,6 +62,12 @@ test "a trail is broken by a whole table that lacks the address, and not by one 
   (second, third, count) = each((failing, failing, 1), (lacking, failing, 2), (failing, lacking, 2))
   var http = replying([one_switch, listed, second, third, listed])
   expect read(edit http, 4).0.addresses[Mac { bits: 10 }].size == count
+}
+
+test "a row that's skipped in every round doesn't hide that a laptop was away" {
+  listed = `{"items": [{"mac": "00:00:00:00:00:0a", "port": 3}, {"mac": "", "port": 4}]}`
+  var http = replying([one_switch, listed, `{"items": [{"mac": "", "port": 4}]}`, listed])
+  expect read(edit http, 3).0.addresses[Mac { bits: 10 }].size == 2
 }
 
 test "pages that go round in a circle are given up on" {

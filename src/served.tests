@@ -117,7 +117,7 @@ fn Server.table_page(edit self, id: Str, from: Size) -> web.SendResult {
       0 => web.reply(503)
       1 => :timed_out
       2 => web.reply(500)
-      else => web.reply(200, `{"items": [{"mac": "nonsense", "port": 1}]}`)
+      else => web.reply(200, `{"items": "nonsense"}`)
     }
   }
 

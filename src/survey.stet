@@ -1,6 +1,6 @@
 // All that was read during one visit.
 import ./mac { Mac }
-import ./trails { Sighting, Trail, record }
+import ./trails { Sighting, Socket, Trail, record }
 
 pub data Switch { id: Text, name: Text, macs: List<Mac> }
 
@@ -28,6 +28,8 @@ pub data Survey {
   // Every address that the controller gives for a switch, whether or not it's shared or offline.
   given_macs: List<Mac> = [],
   addresses: Map<Mac, List<Trail>> = Map(),
+  // The sockets that skipped rows named. Each may have heard an address that isn't known.
+  doubted: Set<Socket> = Set(),
   router: Mac? = none,
   labels: Map<Mac, Label> = Map(),
 }
@@ -76,6 +78,12 @@ fn has_other_owner(switches: [Switch], at: Size, mac: Mac) -> Bool {
 }
 
 pub fn Survey.is_switch(self, mac: Mac) -> Bool { @switches.any(switch => switch.macs.has(mac)) }
+
+// A listed switch's addresses, along with those that it shares.
+pub fn Survey.macs_of(self, switch: Switch) -> List<Mac> {
+  switch.macs
+    + @shared_macs.keys().filter(mac => @shared_macs[mac].any(each => each.id == switch.id))
+}
 
 // Some switches list their own address, on a port that isn't a socket.
 pub fn Survey.add(edit self, mac: Mac, sighting: Sighting) {

@@ -18,7 +18,7 @@ pub data Sighting {
   round: Size,
   page: Size,
   heard: Window,
-  // How many rounds in a row, just before this one, failed to read the whole table.
+  // How many rounds in a row, just before this one, failed before the end of the table.
   failed_rounds: Size = 0,
 }
 

@@ -43,8 +43,13 @@ pub fn lines(survey: Survey, chart: Chart) -> List<Text> {
 
 fn router_switch(survey: Survey, chart: Chart) -> Size? {
   router = try chart.devices.first_where(device => device.mac == survey.router)
-  :located(:socket(socket) | :unlisted(socket)) = router.location else return none
-  socket.switch
+  match router.location {
+    :located(:socket(socket) | :unlisted(socket)) => socket.switch
+    // A skipped row leaves no doubt about the switch.
+    :possible([:socket(socket), :unlisted(same)])
+      if same == socket and survey.doubted.has(socket) => socket.switch
+    else => none
+  }
 }
 
 fn Drawing.switch_node(edit self, switch: Size) -> Node {
