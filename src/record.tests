@@ -251,3 +251,27 @@ test "any other odd row is skipped, and nothing is put straight on its socket" {
     expect run.exit_code == 1 and run.kept_record
   })
 }
+
+// ## Leases that can't be understood
+
+test "an odd lease is skipped and counted, and isn't a gap" {
+  after_a_saved_visit(() => {
+    var script = two_switches()
+    plain = visit_with(script)
+    script.leases.insert(0, lease("", "nobody"))
+    if each(false, true) {
+      script.tables["Core"] =
+        [row(core, `"CPU"`), row("01:80:c2:00:00:00", "1", "-1")] + script.tables["Core"]
+    }
+
+    run = visit_with(script)
+    expect run.report == plain.report and run.report.ends_with(unchanged)
+    expect run.warnings == ["Skipped 1 lease that couldn't be understood."]
+    expect run.exit_code == 0 and not run.kept_record
+
+    script.tables["Core"].insert(0, `{"mac": "", "port": 2}`)
+    worse = visit_with(script)
+    expect worse.report == nas_in_doubt + unchanged and worse.exit_code == 1 and worse.kept_record
+    expect worse.warnings.size == 2 and worse.warnings.has(run.warnings[0])
+  })
+}
