@@ -275,3 +275,28 @@ test "an odd lease is skipped and counted, and isn't a gap" {
     expect worse.warnings.size == 2 and worse.warnings.has(run.warnings[0])
   })
 }
+
+const odd_leases: List<Text> = [
+  `{"mac": "", "name": "wrong"}`,
+  `{"name": "wrong"}`,
+  `{"mac": null}`,
+  `{"mac": "02:00:00:00:00:02", "name": 7}`,
+  `{"mac": "02:00:00:00:00:03", "name": "wrong", "ip": []}`,
+  "null",
+  `"lease"`,
+]
+
+test "odd leases of any kind, anywhere, cost no name" (seed: u32) {
+  var rng = random.new(seed), script = two_switches()
+  count = rng.between(2, 6)
+  for _ in 0..count {
+    script.leases.insert(rng.below(script.leases.size + 1), odd_leases[rng.below(odd_leases.size)])
+  }
+
+  in_office(() => {
+    plain = visit_with(two_switches(), "--save no")
+    run = visit_with(script)
+    expect run.report == plain.report and run.exit_code == 0
+    expect run.warnings == ["Skipped {count} leases that couldn't be understood."]
+  })
+}
