@@ -19,8 +19,6 @@
   to call every lone device "perhaps" there until that switch is back or is taken off the list.
 - **What else should keep a visit from replacing the record?** Only a gap does. So it's replaced if
   most switches are offline, or if a table has nothing but its switch's own address. Each could be made a gap.
-- **Should a row or a lease that can't be understood be skipped?** It now ends that list, so one that's
-  always there makes every visit have a gap. Skipping it could hide that a socket is shared.
 
 ## What must always hold
 1. A device is never placed on a socket merely because its traffic passed through there.
@@ -31,6 +29,9 @@
 5. I'm not told that a device moved since my last visit if it may be where it was.
 6. A visit that goes wrong never costs me the record of the last good one. Unless I say
    `--save always`, my record is never replaced by a visit with a gap.
+7. A row or lease that can't be understood never costs me the ones that can, and never puts a device
+   on a socket that it may share.
+8. Records that were saved before still open.
 
 Rules 3 and 4 assume what no table can show:
 - A device that a switch lists twice running on one socket stayed on that side of it in between,
@@ -66,7 +67,7 @@ Rules 3 and 4 assume what no table can show:
   is perhaps on it, or on an unlisted switch there, whichever round had the row.
 - A skipped row shows no cable or unlisted switch. A table that was read to its end is still a whole
   table that lacked an address, even if the skipped row was that address's.
-- One lease that can't be understood ends the reading of names.
+- A lease that can't be understood is skipped. One warning counts them, and isn't a gap.
 - A page that isn't a list of items ends that list. So does reaching 10,000 pages.
 - A switch that the controller calls offline isn't read, and is treated as unlisted.
 - An address that an online switch shares with another switch is no evidence, and is shown only in a

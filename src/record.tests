@@ -3,7 +3,8 @@
 import json
 import random
 import server/scenarios {
-  FakeResponse, PeerRequest, Peers, peer_address, read_file, run_command, write_file,
+  Behavior, FakeResponse, PeerRequest, Peers, peer_address, read_file, run_command,
+  set_peer_behavior, write_file,
 }
 import ./main
 
@@ -273,6 +274,16 @@ test "an odd lease is skipped and counted, and isn't a gap" {
     worse = visit_with(script)
     expect worse.report == nas_in_doubt + unchanged and worse.exit_code == 1 and worse.kept_record
     expect worse.warnings.size == 2 and worse.warnings.has(run.warnings[0])
+  })
+}
+
+test "a page of leases that isn't a list is still a gap" {
+  after_a_saved_visit(() => {
+    body = each(`{"items": {"mac": ""}}`, `{"items": null}`, "[]")
+    set_peer_behavior("router", Behavior { path: "/leases", body })
+    run = visit_with(two_switches())
+    expect run.warnings is [only] and only.starts_with("Names are missing")
+    expect run.exit_code == 1 and run.kept_record
   })
 }
 

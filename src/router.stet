@@ -1,5 +1,5 @@
 // The office's router, which knows the devices' names.
-import json { Json }
+import json { Json, RawJson }
 import web
 import ./api { each_page }
 import ./mac { Mac }
@@ -14,8 +14,15 @@ pub fn Router.add_names(self, edit survey: Survey) {
   own = @api.get_json<Host>("/status")
   survey.router = own.mac
   add(edit survey.labels, own)
-  each_page<Host>(@api, "/leases", (hosts, _) => {
-    for host in hosts { add(edit survey.labels, host) }
+  each_page<RawJson>(@api, "/leases", (leases, _) => {
+    for lease in leases {
+      host = lease.decode<Host>() catch _ {
+        survey.skipped_leases += 1
+        continue
+      }
+
+      add(edit survey.labels, host)
+    }
   })
 }
 

@@ -32,6 +32,7 @@ pub data Survey {
   doubted: Set<Socket> = Set(),
   router: Mac? = none,
   labels: Map<Mac, Label> = Map(),
+  skipped_leases: Size = 0,
 }
 
 // Starts a survey of these switches.

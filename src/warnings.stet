@@ -47,6 +47,12 @@ pub fn all(
     warnings.push(Warning { text, is_gap: true })
   }
 
+  if survey.skipped_leases > 0 {
+    text =
+      "Skipped {survey.skipped_leases.with_noun("lease", "leases")} that couldn't be understood."
+    warnings.push(Warning { text, is_gap: false })
+  }
+
   for switch in survey.offline {
     text = "{distinct_name(survey, switch)} is offline, so it's treated as if it weren't listed."
     warnings.push(Warning { text, is_gap: false })
