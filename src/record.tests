@@ -311,3 +311,38 @@ test "odd leases of any kind, anywhere, cost no name" (seed: u32) {
     expect run.warnings == ["Skipped {count} leases that couldn't be understood."]
   })
 }
+
+// ## An offline switch
+
+const is_offline = "is offline, so it's treated as if it weren't listed."
+const not_heard = "It wasn't heard, so a device that's shown on a socket may really be behind it."
+
+fn with_desk_offline() -> Script {
+  Script {
+    ..two_switches(),
+    switches: [switch_item("Core", [core]), switch_item("Desk", [desk], false)],
+  }
+}
+
+test "a switch that has gone offline is a gap, until the record has it offline too" {
+  after_a_saved_visit(() => {
+    var script = with_desk_offline()
+    _ = script.tables["Core"].remove(2)
+    run = visit_with(script)
+    expect run.report.contains("pc       {pc}  -  Core socket 5\n")
+    expect run.exit_code == 1 and run.kept_record
+    expect run.warnings == ["Desk {is_offline} {not_heard}"]
+
+    expect not visit_with(script, "--save always").kept_record
+    next = visit_with(script)
+    expect next.warnings == run.warnings and next.exit_code == 0
+  })
+}
+
+test "it's a gap even if it's heard, but then no device seems to be on its cable" {
+  after_a_saved_visit(() => {
+    run = visit_with(with_desk_offline())
+    expect run.report.contains("pc       {pc}  -  the unlisted switch on Core socket 5\n")
+    expect run.warnings == ["Desk {is_offline}"] and run.exit_code == 1 and run.kept_record
+  })
+}
