@@ -182,8 +182,11 @@ test "whatever the controller lists at two visits, the record is kept just when 
   in_office(() => {
     expect visit_with(script_of(before), "--rounds 1").exit_code == 0
     run = visit_with(script_of(now))
-    is_gap = not have_a_switch_in_common(before, now)
-    expect run.warnings.has(another_office) == is_gap
+    is_elsewhere = not have_a_switch_in_common(before, now)
+    expect run.warnings.has(another_office) == is_elsewhere
+
+    is_gap = is_elsewhere
+      or before.any(a => a.is_online and now.any(b => b.id == a.id and not b.is_online))
     expect run.kept_record == is_gap and run.exit_code == if is_gap { 1 } else { 0 }
   })
 }
@@ -344,5 +347,26 @@ test "it's a gap even if it's heard, but then no device seems to be on its cable
     run = visit_with(with_desk_offline())
     expect run.report.contains("pc       {pc}  -  the unlisted switch on Core socket 5\n")
     expect run.warnings == ["Desk {is_offline}"] and run.exit_code == 1 and run.kept_record
+  })
+}
+
+test "each offline switch is said to be unheard, unless an address that's only its own was heard" (
+  seed: u32,
+) {
+  var rng = random.new(seed)
+  switches = random_listing(edit rng)
+  offline = switches.filter(each => not each.is_online)
+  heard = offline.flat_map(each => each.macs).filter(_ => rng.chance(0.5))
+  var script = script_of(switches)
+  for switch in switches {
+    script.tables[switch.id].append(heard.map(mac => row(mac, "3")))
+  }
+
+  in_office(() => {
+    expect visit_with(script).warnings.filter(line => line.contains("offline"))
+      == offline.map(switch => {
+        is_heard = heard.any(mac => switches.filter(each => each.macs.has(mac)) == [switch])
+        "{switch.id} {is_offline}" + if is_heard { "" } else { " {not_heard}" }
+      })
   })
 }
