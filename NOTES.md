@@ -18,7 +18,7 @@
   That's so even if a switch is offline and unheard, and might be on that socket. The alternative is
   to call every lone device "perhaps" there until that switch is back or is taken off the list.
 - **What else should keep a visit from replacing the record?** Only a gap does. So it's replaced if
-  most switches are offline, or if a table has nothing but its switch's own address. Each could be made a gap.
+  a table has nothing but its switch's own address. That could be made a gap.
 
 ## What must always hold
 1. A device is never placed on a socket merely because its traffic passed through there.
@@ -69,7 +69,9 @@ Rules 3 and 4 assume what no table can show:
   table that lacked an address, even if the skipped row was that address's.
 - A lease that can't be understood is skipped. One warning counts them, and isn't a gap.
 - A page that isn't a list of items ends that list. So does reaching 10,000 pages.
-- A switch that the controller calls offline isn't read, and is treated as unlisted.
+- A switch that the controller calls offline isn't read, and is treated as unlisted. It's a gap just
+  if the record has a switch with its id online. Its warning says so if it wasn't heard, and hearing
+  an address that it shares with another switch doesn't count.
 - An address that an online switch shares with another switch is no evidence, and is shown only in a
   warning, which isn't a gap.
 - Broadcast and multicast addresses, and leases that no switch has heard, aren't shown.

@@ -35,6 +35,9 @@ An unlisted switch is anything that puts several addresses on one cable, so it m
 access point, a phone with a PC behind it, or a host of virtual machines. **One with a single device
 that's heard can't be seen,** and that device is shown on the socket that the box is plugged into.
 
+**Nor can the tables say where an offline switch is, if none of its addresses was heard.** A lone device
+behind it is then shown on the socket that leads to it, and a warning says that this may be so.
+
 ## In a real office
 
 Set `CONTROLLER_URL` and `ROUTER_URL`, and run `tmp/main`. If they need bearer tokens, set
@@ -52,7 +55,10 @@ Set `CONTROLLER_URL` and `ROUTER_URL`, and run `tmp/main`. If they need bearer t
 It exits with 0 if all was read, 1 if the report has gaps, which it lists, 2 for a bad option, setting
 or record, 3 if it got no switches from the controller, and 4 if it couldn't print or save.
 
-It's a gap if the record seems to be another office's: none of its switch addresses is one that the
+It's a gap if a switch that's online in the record is offline now. If it's going to stay offline,
+save once with `--save always`.
+
+It's also a gap if the record seems to be another office's: none of its switch addresses is one that the
 controller now gives, or, if either side has no switch addresses, no switch id is in both. If you've
 replaced every switch, use `--save always`. **One match is enough, so another office can still replace
 the record** if it has a switch from the first, or the same virtual or placeholder address, or, where

@@ -70,8 +70,9 @@ fn device_changes(before: Visit, now: Visit) -> List<Text> {
 
     if has_moved(was.spots, device.spots) {
       // A switch that was unlisted or offline at one visit hid what was behind it.
-      is_sure =
-        (was.spots + device.spots).all(spot => was_read(before, spot) and was_read(now, spot))
+      is_sure = (was.spots + device.spots).all(
+        spot => before.has_read(spot.switch) and now.has_read(spot.switch)
+      )
       heading = if is_sure { "Moved" } else { "Perhaps moved" }
       lines.push("{heading}: {title(device)}: was {was.text}; now {device.text}")
     }
@@ -112,10 +113,6 @@ spec fn covers(spots: [Spot], switch: Str, port: Port) -> Bool {
   any spot in spots {
     spot.switch == switch and (spot.port is none or spot.port == port)
   }
-}
-
-fn was_read(visit: Visit, spot: Spot) -> Bool {
-  visit.switches.any(switch => switch.id == spot.switch and switch.is_online)
 }
 
 fn title(device: KnownDevice) -> Text {

@@ -34,6 +34,11 @@ pub fn Visit.seems_same_office(self, other: Visit) -> Bool {
   macs.any(mac => theirs.has(mac))
 }
 
+// Whether the switch with this id was listed and online.
+pub fn Visit.has_read(self, id: Str) -> Bool {
+  @switches.any(switch => switch.id == id and switch.is_online)
+}
+
 pub data KnownSwitch { id: Text, name: Text, is_online: Bool }
 
 // Its name, without what may have been added to tell it from a namesake.

@@ -1,7 +1,7 @@
 // What the technician should know before trusting a chart.
 import ./chart { Chart }
 import ./rounds { Reading }
-import ./survey { Survey }
+import ./survey { Survey, Switch }
 import ./visit { Visit }
 import ./wording { distinct_name, listed, switch_name }
 
@@ -21,7 +21,8 @@ pub fn all(
     == (chart.contradiction is not none
       or router_problem is not none
       or readings.any(reading => is_lacking(reading))
-      or (before is some(last) and not last.seems_same_office(now)))
+      or (before is some(last) and not last.seems_same_office(now))
+      or (before is some(last) and survey.offline.any(switch => last.has_read(switch.id))))
 
   var warnings = List<Warning>()
   if before is some(last) and not last.seems_same_office(now) {
@@ -53,10 +54,7 @@ pub fn all(
     warnings.push(Warning { text, is_gap: false })
   }
 
-  for switch in survey.offline {
-    text = "{distinct_name(survey, switch)} is offline, so it's treated as if it weren't listed."
-    warnings.push(Warning { text, is_gap: false })
-  }
+  for switch in survey.offline { warnings.push(about_offline(survey, switch, before)) }
 
   for mac, owners in survey.shared_macs {
     names = listed(owners.map(switch => distinct_name(survey, switch)), "or")
@@ -87,4 +85,13 @@ fn about_table(name: Str, reading: Reading) -> Warning? {
     text: "The table of {name} was read in full in only {rounds}: {try reading.problem}",
     is_gap: false,
   }
+}
+
+fn about_offline(survey: Survey, switch: Switch, before: Visit?) -> Warning {
+  var text = "{distinct_name(survey, switch)} is offline, so it's treated as if it weren't listed."
+  if not switch.macs.any(mac => survey.addresses.has(mac)) {
+    text += " It wasn't heard, so a device that's shown on a socket may really be behind it."
+  }
+
+  Warning { text, is_gap: before is some(last) and last.has_read(switch.id) }
 }
