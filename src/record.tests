@@ -370,3 +370,15 @@ test "each offline switch is said to be unheard, unless an address that's only i
       })
   })
 }
+
+// ## A useless table
+
+test "a table with only its switch's own address is empty" {
+  after_a_saved_visit(() => {
+    var script = two_switches()
+    script.tables["Desk"] = [row(desk, "0")]
+    run = visit_with(script)
+    expect run.warnings == ["The table of Desk was empty."]
+    expect run.exit_code == 1 and run.kept_record
+  })
+}
