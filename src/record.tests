@@ -382,3 +382,33 @@ test "a table with only its switch's own address is empty" {
     expect run.exit_code == 1 and run.kept_record
   })
 }
+
+test "a table is empty just when it has no address but its switch's own, or no device's" (
+  seed: u32,
+) {
+  var rng = random.new(seed), script = two_switches()
+  virtual = "00:00:5e:00:01:01"
+  script.switches = [
+    switch_item("Core", [core, virtual]),
+    switch_item("Desk", [desk, spare, virtual]),
+  ]
+
+  var rows = List<Text>()
+  for _ in 0..rng.below(5) {
+    mac = [desk, spare, virtual, "ff:ff:ff:ff:ff:ff", "01:00:5e:00:00:01"][rng.below(5)]
+    rows.push(row(mac, ["0", "8", `"CPU"`][rng.below(3)], ["0", "-1"][rng.below(2)]))
+  }
+
+  if rng.chance(0.3) { rows.push(row("00:00:00:00:00:00", "8")) }
+  is_empty = rng.chance(0.5)
+  if not is_empty {
+    rows.insert(rng.below(rows.size + 1), row([core, pc][rng.below(2)], "8"))
+  }
+
+  script.tables["Desk"] = rows
+  in_office(() => {
+    run = visit_with(script)
+    expect run.warnings.has("The table of Desk was empty.") == is_empty
+    expect run.kept_record == is_empty and run.exit_code == if is_empty { 1 } else { 0 }
+  })
+}
