@@ -17,8 +17,6 @@
   so the only address ever heard on a socket with no listed switch behind it is placed there.
   That's so even if a switch is offline and unheard, and might be on that socket. The alternative is
   to call every lone device "perhaps" there until that switch is back or is taken off the list.
-- **What else should keep a visit from replacing the record?** Only a gap does. So it's replaced if
-  a table has nothing but its switch's own address. That could be made a gap.
 
 ## What must always hold
 1. A device is never placed on a socket merely because its traffic passed through there.
@@ -58,11 +56,13 @@ Rules 3 and 4 assume what no table can show:
 - The other gaps are a table that was never read in full or was always empty, a router that couldn't
   be read, and a record that seems to be another office's. A table that fails in only some rounds
   gets a warning, and isn't a gap.
+- A table is empty if it never has a row that's neither passed over nor skipped.
 - A record's switch addresses include its offline switches'. Older records lack those, and the
   oldest have no switch addresses, so they're matched by id.
 - A row with the switch's own address, even one that it shares, or a broadcast or multicast one, is
-  passed over in silence, whatever its port or age. Any other that can't be understood is skipped,
-  and the rest of the table counts, but that round isn't "read in full".
+  passed over in silence, whatever its port or age. So is an address of all zeros, in a row that can
+  be understood. Any other row that can't be is skipped, and the rest of the table counts, but that
+  round isn't "read in full".
 - If a skipped row's port can be read, a device that would have been located straight on that socket
   is perhaps on it, or on an unlisted switch there, whichever round had the row.
 - A skipped row shows no cable or unlisted switch. A table that was read to its end is still a whole

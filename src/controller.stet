@@ -58,7 +58,7 @@ fn row_of(item: RawJson, own: [Mac]) -> Row {
     return :skipped(port: part_of<PortOnly>(item)?.port, problem: "{e}")
   }
 
-  :entry(entry)
+  if entry.mac.is_device() and not own.has(entry.mac) { :entry(entry) } else { :passed_over }
 }
 
 // Unlike `json.try_decode`, this is as lenient as the reading of a whole row.

@@ -9,6 +9,7 @@ pub data Plan { rounds: Int, pause: Duration, ageing: Duration }
 // How the reading of one switch's table went. `problem` is the last thing that went wrong.
 pub data Reading {
   pages: Size = 0,
+  // The rows that were neither passed over nor skipped.
   entries: Size = 0,
   // The rounds that got to the end of the table, and skipped no row.
   complete_rounds: Size = 0,
@@ -54,7 +55,7 @@ pub fn read_tables(
         }
 
         reading.pages += 1
-        reading.entries += rows.size
+        reading.entries += rows.count(row => row is :entry(_))
       }) catch e {
         reading.problem = e.operator_message()
         reading.failed_rounds += 1
