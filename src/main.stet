@@ -94,6 +94,16 @@ fn last_visit(file: Path) -> Visit? {
 }
 
 fn run(options: Options) -> Outcome {
+  // Unless it's asked for, only a visit with no gap replaces the record, and its warnings were
+  // worked out against that record.
+  claim before io.save(_, _, _) {
+    options.save is :always or any last_visit(_) returned before {
+      any warnings.all(before: compared) returned found {
+        compared == before and not found.any(warning => warning.is_gap)
+      }
+    }
+  }
+
   file: Path = if options.visit is some(named) { named.path() } else { "last-visit.json" }
   before = last_visit(file)
   (controller, router) = connect(options.trust) catch e {
