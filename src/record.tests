@@ -191,29 +191,6 @@ test "whatever the controller lists at two visits, the record is kept just when 
   })
 }
 
-// The first release recorded no switch addresses, and the second none of an offline switch.
-test "an older record still opens, and is told from another office's" {
-  (addresses, switch, is_same) = each(
-    ("", switch_item("Core", [spare]), true),
-    ("", switch_item("Desk", [core]), false),
-    (`, "switch_macs": ["02:00:00:01:00:00"]`, switch_item("Core", [spare]), false),
-    (`, "switch_macs": ["02:00:00:01:00:00"]`, switch_item("Desk", [core]), true),
-  )
-
-  in_office(() => {
-    write_file(
-      "last-visit.json",
-      `{"at": "2027-01-08T09:00:00Z", "switches": [{"id": "Core", "name": "Core", "is_online": true}], `
-        + `"cables": [], "unlisted": [], "devices": [{"mac": "02:00:00:00:00:02", "name": "nas", `
-        + `"spots": [{"switch": "Core", "port": 2}], "text": "Core socket 2"}]`
-        + "{addresses}\}",
-    )
-    run = visit_with(Script { ..two_switches(), switches: [switch] })
-    expect run.report.contains("Changes since 2027-01-08\n") and run.kept_record == not is_same
-    expect run.warnings.has(another_office) == not is_same
-  })
-}
-
 // ## Rows that can't be understood
 
 const unchanged = "Changes since 2027-03-01\n  none\n"
@@ -410,5 +387,69 @@ test "a table is empty just when it has no address but its switch's own, or no d
     run = visit_with(script)
     expect run.warnings.has("The table of Desk was empty.") == is_empty
     expect run.kept_record == is_empty and run.exit_code == if is_empty { 1 } else { 0 }
+  })
+}
+
+// ## Opening a record
+
+const first_record = `{"at": "2027-01-08T09:00:00Z", `
+  + `"switches": [{"id": "Core", "name": "Core", "is_online": true}], "cables": [], "unlisted": [], `
+  + `"devices": [{"mac": "02:00:00:00:00:02", "name": "nas", `
+  + `"spots": [{"switch": "Core", "port": 2}], "text": "Core socket 2"}]}`
+
+fn second_record() -> Text {
+  first_record.replace(`"nas", `, `"nas", "is_nameless": false, `).trim_suffix(`}`)
+    + `, "switch_macs": ["02:00:00:01:00:00"]}`
+}
+
+// There are no settings, so a run that can open its record stops for want of those.
+fn expect_stop(files: [(Literal, Text)], arguments: Str, reason: Str) {
+  scenarios.run(main.main, autostart: false, () => {
+    for (name, text) in files { write_file(name, text) }
+    run = run_command(arguments)
+    expect run.exit_code == 2 and run.stdout == "" and run.stderr.contains(reason)
+    for (name, text) in files { expect read_file(name) == text }
+  })
+}
+
+test "a record from the first release opens" {
+  expect_stop([("last-visit.json", first_record)], "", "CONTROLLER_URL")
+}
+
+test "so does one from the second, and only the one that's named is opened" {
+  files: [(Literal, Text)] = [("acme.json", second_record()), ("last-visit.json", `{`)]
+  expect_stop(files, "--visit acme.json", "CONTROLLER_URL")
+}
+
+test "a record that's cut short is damaged, even with --save always" {
+  expect_stop(
+    [("last-visit.json", first_record.cut_text(`: [], "devices"`).0)],
+    "--save always",
+    "damaged",
+  )
+}
+
+test "a record with a port that isn't a number is damaged" {
+  expect_stop(
+    [("last-visit.json", second_record().replace(`"port": 2`, `"port": "CPU"`))],
+    "",
+    "damaged",
+  )
+}
+
+// The first release recorded no switch addresses, and the second none of an offline switch.
+test "an older record still opens, and is told from another office's" {
+  (record, switch, is_same) = each(
+    (first_record, switch_item("Core", [spare]), true),
+    (first_record, switch_item("Desk", [core]), false),
+    (second_record(), switch_item("Core", [spare]), false),
+    (second_record(), switch_item("Desk", [core]), true),
+  )
+
+  in_office(() => {
+    write_file("last-visit.json", record)
+    run = visit_with(Script { ..two_switches(), switches: [switch] })
+    expect run.report.contains("Changes since 2027-01-08\n") and run.kept_record == not is_same
+    expect run.warnings.has(another_office) == not is_same
   })
 }
