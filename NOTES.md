@@ -1,26 +1,15 @@
 # Notes
 
 ## Open questions
-- **May devices be evidence for cables at all?** A phone that roams to another switch and back between
-  two rounds can look like one that stayed put. If the addresses of the switches and the router don't
-  give that away, a false cable may be drawn, which SPEC.md says must never happen. Devices are used
-  anyway. Without them that risk goes, but so do the cables that only devices show, and nearly every
-  unlisted switch in the middle of a cable.
-- **Which controller and router?** SPEC.md names no make, so the program speaks a small JSON API of
-  its own, which README.md gives. A real product needs its paths and field names put into
-  src/controller.stet and src/router.stet, or an adapter in front of it. Its tables have to be live:
-  a cached row whose age stands still can make a laptop that moved look like an unlisted switch.
-- **Does "each address appears once" cover the list of changes?** It's taken to be about the list of
-  devices. A change names its device by address again, since many devices have no name.
-- **May a lone device be placed on a socket?** Behind an unlisted switch whose other devices are all
-  silent, it leaves the same tables as if it were plugged straight in. Refusing would locate nothing,
-  so the only address ever heard on a socket with no listed switch behind it is placed there.
-  That's so even if a switch is offline and unheard, and might be on that socket. The alternative is
-  to call every lone device "perhaps" there until that switch is back or is taken off the list.
+- **Should a skipped row with no readable port put its whole switch in doubt?** With a port such as
+  "Gi2", or "2" in quotes, it may be on any socket, and rule 7 says never to put a device on one that
+  it may share. But doubting them all would cost every location on that switch, which rule 7 forbids
+  too. So it puts no socket in doubt, and the warning about the table is the only sign.
 
 ## What must always hold
 1. A device is never placed on a socket merely because its traffic passed through there.
-2. Each address appears once, either located or with its possible locations.
+2. Each address appears once in the list of devices, either located or with its possible
+   locations. A change may name it again.
 3. Sightings from before and after a move are never combined to infer a cable.
 4. I'm never shown a guess as a fact: a cable that's drawn is there, and where a device is said to
    be, or may be, includes where it really was.
@@ -45,8 +34,10 @@ Rules 3 and 4 assume what no table can show:
   old place. After several moves, that may be any of its places that no table shows it to have left.
 - Of a device that has moved, only each switch's last sighting counts, since it may have gone away
   and come back between two. If the order of its moves is unknown, it may be where any of them led.
-- A device is no evidence for any cable if one switch heard it on two sockets, or if the addresses of
-  the switches and the router show that it was in two places.
+- Devices are evidence for cables. But one is no evidence if a switch heard it on two sockets, or if
+  the addresses of the switches and the router show that it was in two places.
+- The only address ever heard on a socket with no listed switch behind it is placed there, unless a
+  skipped row named that socket.
 - An address that's on two sockets, with nothing to say which is later, is given both as possible.
   So is one that a switch listed on both at once, even if a later round has only one of them.
 - A socket has a probable unlisted switch if two devices that haven't since moved were listed on it
@@ -54,9 +45,10 @@ Rules 3 and 4 assume what no table can show:
 - Unlisted switches that are plugged into each other are shown as one.
 - If the tables fit no tree, no cable is drawn, no device is located, and the report has a gap.
 - The other gaps are a table that was never read in full or was always empty, a router that couldn't
-  be read, and a record that seems to be another office's. A table that fails in only some rounds
+  be read, and the two about the record that README.md gives. A table that fails in only some rounds
   gets a warning, and isn't a gap.
-- A table is empty if it never has a row that's neither passed over nor skipped.
+- A table is empty if all of its rows, in every round, were passed over or skipped. If no round read it
+  in full, the warning says that instead.
 - A record's switch addresses include its offline switches'. Older records lack those, and the
   oldest have no switch addresses, so they're matched by id.
 - A row with the switch's own address, even one that it shares, or a broadcast or multicast one, is

@@ -78,10 +78,14 @@ and the last has no `next`. Only `id`, `mac` and `port` are required. `age` is t
 the switch last heard the address. Without ages, devices only help to find cables if the rounds span
 more than `--ageing`.
 
+**The tables must be live, not cached.** A cached row whose age stands still can make a laptop that
+moved look like an unlisted switch. Equipment with another API needs an adapter in front of it.
+
 A row that can't be understood is skipped with a warning, and no device is located straight on the
 socket that it names. **If its `port` isn't a socket's number, it puts no socket in doubt,** so a device
 that's shown on a socket of that switch may be sharing it. A row with the switch's own address, or a
-broadcast or multicast one, is passed over in silence.
+broadcast or multicast one, is passed over in silence, and a table with no others counts as empty.
+Leases that can't be understood are skipped, and counted in a warning.
 
 ## What's proved, and what's tested
 
@@ -89,8 +93,8 @@ The proofs about wiring suppose that the sightings are true: each switch heard t
 seems to have, the address stayed on that side between two such sightings, and the switches form a
 tree, and neither they nor the router are moved. Devices may move, and any row may be missing.
 src/reality.stet says this exactly. **A device that goes away and comes back between two readings
-of a table is outside these proofs,** and can lead to a false cable (see NOTES.md). Otherwise, it's
-proved of the chart that:
+of a table is outside these proofs,** and can lead to a false cable. That's an accepted limit.
+Otherwise, it's proved of the chart that:
 - A link that's drawn is there. Its switches have no listed switch between them, and each socket
   that's named leads to the others. A plain cable may still hide an unlisted switch.
 - An unlisted switch that's drawn on a link is there: something else really joins that path.
@@ -105,6 +109,8 @@ proved of the chart that:
 Proved whatever the tables say:
 - The chart has one entry for each address that was recorded, other than the listed switches' own. A
   device is only placed on an unlisted switch that the chart has.
+- No device is located straight on a socket that's in doubt. That each skipped row puts its socket in
+  doubt is only tested.
 - The window that's worked out for a row holds the time when it was really heard, if its age or
   `--ageing` is right. A run of sightings never spans one on another socket of that switch, or skips
   a round that didn't fail. Timing each request, counting the failed rounds, and passing the rows on
@@ -112,10 +118,11 @@ Proved whatever the tables say:
 - No address is taken to be two listed switches' own, and no list is read past 10,000 pages.
 - The comparison of a device's recorded places at two visits finds a move only if they have no
   socket in common. Recording the places and wording the change are only tested.
-- The record is saved only after the report is printed, never with `--save no`, and with gaps only
-  under `--save always`. The warnings have a gap just if the tables fit no tree, the router failed,
-  or a table was always empty or failed in every round. Counting those, and passing the answer on,
-  are only tested.
+- The record is saved only after the report is printed, and never with `--save no`. Without
+  `--save always`, it's saved only if no warning is a gap. There's a gap just if the tables fit no
+  tree, the router failed, a table was empty or never read in full, a switch has gone offline since
+  the record, or the record seems to be another office's. Counting a table's rows and rounds, finding
+  a switch in the record, and telling offices apart, are only tested.
 
 Checked on every call: that a list of possible places isn't empty.
 
@@ -130,6 +137,8 @@ Only tested:
 - That when the switches all hear each other, no device can remove a link or change its sockets.
 - That an address on two VLANs isn't moved to its stale row, if the tables give ages.
 - That a switch going offline renames nothing, and that nothing heard at both visits is new or unheard.
+- That rows and leases that can't be understood change nothing else in the chart, and cost no name.
+- That an offline switch's warning says when it wasn't heard, and that older records still open.
 - That the printed tree is the chart's, and that each address is printed once.
 - Failing services, and kills and power cuts while saving, in simulation.
 - The built program, on the demo and on 50 switches with 2,000 devices.
