@@ -104,6 +104,8 @@ fn run(options: Options) -> Outcome {
     }
   }
 
+  claim if options.save is :no { io.save never called }
+
   file: Path = if options.visit is some(named) { named.path() } else { "last-visit.json" }
   before = last_visit(file)
   (controller, router) = connect(options.trust) catch e {
