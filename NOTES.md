@@ -1,10 +1,7 @@
 # Notes
 
 ## Open questions
-- **Should a skipped row with no readable port put its whole switch in doubt?** With a port such as
-  "Gi2", or "2" in quotes, it may be on any socket, and rule 7 says never to put a device on one that
-  it may share. But doubting them all would cost every location on that switch, which rule 7 forbids
-  too. So it puts no socket in doubt, and the warning about the table is the only sign.
+None.
 
 ## What must always hold
 1. A device is never placed on a socket merely because its traffic passed through there.
@@ -18,7 +15,12 @@
    `--save always`, my record is never replaced by a visit with a gap.
 7. A row or lease that can't be understood never costs me the ones that can, and never puts a device
    on a socket that it may share.
-8. Records that were saved before still open.
+8. Records that were saved before still open, with nothing named or on Wi-Fi.
+9. My file of boxes is never evidence. Whatever it says, the same cables and unlisted switches are
+   found, each device has the same possible sockets, and the same visits have gaps.
+10. An unlisted switch that my boxes don't account for is always shown as probable.
+
+Rule 7 has one accepted limit: a skipped row with no readable port puts no socket in doubt.
 
 Rules 3 and 4 assume what no table can show:
 - A device that a switch lists twice running on one socket stayed on that side of it in between,
@@ -73,3 +75,27 @@ Rules 3 and 4 assume what no table can show:
   new or unheard device just because the switch was read at only one of them.
 - A damaged record stops the program before it asks anything, and is left as it is.
 - The date of the last visit is in UTC.
+
+### The file of boxes
+- It's UTF-8, with commas between cells. Spaces around a cell are dropped, and capitals matter, except
+  in an address. A row is blank if all its cells are, and any other has to have five.
+- A bad file stops the program before it asks anything. A line is counted as a text editor would.
+- Offline switches count when a box's switch is looked up. If no switch has that id, and none or
+  several have that name, the file isn't bad: the box "wasn't seen".
+- An unlisted switch that's drawn has each box whose address is located on it, or whose socket it's
+  plugged into. One that's only a possible place, such as on a plain cable, has none.
+- It takes the names of its `switch` boxes. With none of those, it takes the name of its only box,
+  unless it's between listed switches, or the box is a phone and over two devices are located on it.
+  A phone that's given by its socket is taken to be one of the two.
+- A named one is never said to be perhaps the router itself.
+- "(documented here: …)" and "(perhaps through …)" come after any other remark, and aren't in changes.
+- A box's name for its address gives way to the router's, but replaces "router" or an offline switch's.
+  It never makes a device "renamed".
+- A box gets a warning, which isn't a gap, if no unlisted switch has it, no device is perhaps through
+  it, and its address isn't among the devices. A listed switch's own address never is.
+- Each visit is judged by the file that it was given. A device is on Wi-Fi if every place where it may
+  be is named for a `wifi` box, and it isn't any box's own address.
+- One that's on Wi-Fi at both visits hasn't moved, but may be renamed. One that's new on Wi-Fi, or was
+  on it and isn't heard, is only counted. One that's on it at just one of them is compared as usual.
+- A named unlisted switch is never newly found or no longer found, but a link through it may be. With
+  `--boxes`, even of a file with no boxes, one that was named and is now probable is newly found.
