@@ -1,105 +1,14 @@
 // These tests run the real main on an office whose answers are given item by item, so that any of
 // them can be odd. They look at what becomes of the record.
-import json
 import random
-import server/scenarios {
-  Behavior, FakeResponse, PeerRequest, Peers, peer_address, read_file, run_command,
-  set_peer_behavior, write_file,
+import server/scenarios { Behavior, Peers, set_peer_behavior, write_file }
+import ./scripted {
+  Script, Scripted, core, desk, expect_stop, gateway, in_office, lease, pc, row, spare, switch_item,
+  two_switches, visit_with,
 }
-import ./main
 
 with scenarios
-
-// ## The fake office
-
-// Every round is alike. `tables` has each switch's rows, by its id.
-data Script {
-  switches: List<Text>,
-  tables: Map<Text, List<Text>>,
-  router: Text,
-  leases: List<Text>,
-}
-
-shared type Scripted { script: Script = two_switches() }
-
-Scripted is Peers {
-  fn respond(edit self, request: PeerRequest) -> FakeResponse {
-    match request.route[1..] {
-      ["switches"] => page(request, @script.switches)
-      ["switches", id, "addresses"] => page(request, @script.tables[id])
-      ["status"] => FakeResponse { body: "\{\"mac\": \"{@script.router}\"\}" }
-      ["leases"] => page(request, @script.leases)
-      else => FakeResponse { status: 404 }
-    }
-  }
-}
-
-fn Scripted.follow(edit self, take script: Script) { @script = script }
-
-with Peers = Scripted {}
-
-// Each page has two items.
-fn page(request: PeerRequest, items: [Text]) -> FakeResponse {
-  from = (request.query.get("cursor") else "0").to_int() else return FakeResponse { status: 400 }
-  next = if from + 2 < items.size { "\"{from + 2}\"" } else { "null" }
-  FakeResponse {
-    body: "\{\"items\": [{items[from..].first_items(2).join(",")}], \"next\": {next}\}",
-  }
-}
-
-const core = "02:00:00:01:00:00"
-const desk = "02:00:00:01:00:01"
-const spare = "02:00:00:01:00:02"
-const gateway = "02:00:00:00:00:01"
-const nas = "02:00:00:00:00:02"
-const pc = "02:00:00:00:00:03"
-
-fn switch_item(id: Str, macs: [Text], is_online: Bool = true) -> Text {
-  json.object().put("id", id).texts("macs", macs).put("online", is_online).finish()
-}
-
-// `port` and `age` are JSON, so they needn't be numbers.
-fn row(mac: Str, port: Str, age: Str = "0") -> Text {
-  "\{\"mac\": \"{mac}\", \"port\": {port}, \"age\": {age}\}"
-}
-
-fn lease(mac: Str, name: Str) -> Text { json.object().put("mac", mac).put("name", name).finish() }
-
-fn two_switches() -> Script {
-  var tables = Map<Text, List<Text>>()
-  tables["Core"] = [row(gateway, "1"), row(nas, "2"), row(desk, "5"), row(pc, "5")]
-  tables["Desk"] = [row(gateway, "8"), row(core, "8"), row(pc, "4")]
-  Script {
-    switches: [switch_item("Core", [core]), switch_item("Desk", [desk])],
-    tables,
-    router: gateway,
-    leases: [lease(gateway, "gateway"), lease(nas, "nas"), lease(pc, "pc")],
-  }
-}
-
-// What a visit gave, and whether it left the record as it was.
-data Visited { exit_code: Int?, report: Text, warnings: List<Text>, kept_record: Bool }
-
-fn visit_with(script: Script, arguments: Str = "") -> Visited {
-  Peers.follow(script)
-  saved = read_file("last-visit.json")
-  run = run_command(arguments)
-  (report, warnings) = run.stdout.cut_text("\nWarnings\n")
-  Visited {
-    exit_code: run.exit_code,
-    report,
-    warnings: (warnings else "").lines().map(line => copy line.trim()),
-    kept_record: read_file("last-visit.json") == saved,
-  }
-}
-
-fn in_office(scene: fn()) {
-  variables: [Str] = [
-    "CONTROLLER_URL={peer_address("controller")}",
-    "ROUTER_URL={peer_address("router")}",
-  ]
-  scenarios.run(main.main, autostart: false, settings: variables, scene)
-}
+with Peers = Scripted()
 
 fn after_a_saved_visit(scene: fn()) {
   in_office(() => {
@@ -400,16 +309,6 @@ const first_record = `{"at": "2027-01-08T09:00:00Z", `
 fn second_record() -> Text {
   first_record.replace(`"nas", `, `"nas", "is_nameless": false, `).trim_suffix(`}`)
     + `, "switch_macs": ["02:00:00:01:00:00"]}`
-}
-
-// There are no settings, so a run that can open its record stops for want of those.
-fn expect_stop(files: [(Literal, Text)], arguments: Str, reason: Str) {
-  scenarios.run(main.main, autostart: false, () => {
-    for (name, text) in files { write_file(name, text) }
-    run = run_command(arguments)
-    expect run.exit_code == 2 and run.stdout == "" and run.stderr.contains(reason)
-    for (name, text) in files { expect read_file(name) == text }
-  })
 }
 
 test "a record from the first release opens" {

@@ -1,0 +1,109 @@
+// Runs the real main on an office whose answers are given item by item.
+import json
+import server/scenarios {
+  FakeResponse, PeerRequest, Peers, peer_address, read_file, run_command, write_file,
+}
+import ./main
+
+// Every round is alike. `tables` has each switch's rows, by its id.
+pub data Script {
+  switches: List<Text>,
+  tables: Map<Text, List<Text>>,
+  router: Text,
+  leases: List<Text>,
+}
+
+pub shared type Scripted { script: Script }
+
+pub fn Scripted.new() -> Scripted { Scripted { script: two_switches() } }
+
+pub Scripted is Peers {
+  fn respond(edit self, request: PeerRequest) -> FakeResponse {
+    match request.route[1..] {
+      ["switches"] => page(request, @script.switches)
+      ["switches", id, "addresses"] => page(request, @script.tables[id])
+      ["status"] => FakeResponse { body: "\{\"mac\": \"{@script.router}\"\}" }
+      ["leases"] => page(request, @script.leases)
+      else => FakeResponse { status: 404 }
+    }
+  }
+}
+
+fn Scripted.follow(edit self, take script: Script) { @script = script }
+
+with Peers = Scripted()
+
+// Each page has two items.
+fn page(request: PeerRequest, items: [Text]) -> FakeResponse {
+  from = (request.query.get("cursor") else "0").to_int() else return FakeResponse { status: 400 }
+  next = if from + 2 < items.size { "\"{from + 2}\"" } else { "null" }
+  FakeResponse {
+    body: "\{\"items\": [{items[from..].first_items(2).join(",")}], \"next\": {next}\}",
+  }
+}
+
+pub const core = "02:00:00:01:00:00"
+pub const desk = "02:00:00:01:00:01"
+pub const spare = "02:00:00:01:00:02"
+pub const gateway = "02:00:00:00:00:01"
+pub const nas = "02:00:00:00:00:02"
+pub const pc = "02:00:00:00:00:03"
+
+pub fn switch_item(id: Str, macs: [Text], is_online: Bool = true) -> Text {
+  json.object().put("id", id).texts("macs", macs).put("online", is_online).finish()
+}
+
+// `port` and `age` are JSON, so they needn't be numbers.
+pub fn row(mac: Str, port: Str, age: Str = "0") -> Text {
+  "\{\"mac\": \"{mac}\", \"port\": {port}, \"age\": {age}\}"
+}
+
+pub fn lease(mac: Str, name: Str) -> Text {
+  json.object().put("mac", mac).put("name", name).finish()
+}
+
+pub fn two_switches() -> Script {
+  var tables = Map<Text, List<Text>>()
+  tables["Core"] = [row(gateway, "1"), row(nas, "2"), row(desk, "5"), row(pc, "5")]
+  tables["Desk"] = [row(gateway, "8"), row(core, "8"), row(pc, "4")]
+  Script {
+    switches: [switch_item("Core", [core]), switch_item("Desk", [desk])],
+    tables,
+    router: gateway,
+    leases: [lease(gateway, "gateway"), lease(nas, "nas"), lease(pc, "pc")],
+  }
+}
+
+// What a visit gave, and whether it left the record as it was.
+pub data Visited { exit_code: Int?, report: Text, warnings: List<Text>, kept_record: Bool }
+
+pub fn visit_with(script: Script, arguments: Str = "") -> Visited {
+  Peers.follow(script)
+  saved = read_file("last-visit.json")
+  run = run_command(arguments)
+  (report, warnings) = run.stdout.cut_text("\nWarnings\n")
+  Visited {
+    exit_code: run.exit_code,
+    report,
+    warnings: (warnings else "").lines().map(line => copy line.trim()),
+    kept_record: read_file("last-visit.json") == saved,
+  }
+}
+
+pub fn in_office(scene: fn()) {
+  variables: [Str] = [
+    "CONTROLLER_URL={peer_address("controller")}",
+    "ROUTER_URL={peer_address("router")}",
+  ]
+  scenarios.run(main.main, autostart: false, settings: variables, scene)
+}
+
+// There are no settings, so a run that can open its files stops for want of those.
+pub fn expect_stop(files: [(Literal, Text)], arguments: Str, reason: Str) {
+  scenarios.run(main.main, autostart: false, () => {
+    for (name, text) in files { write_file(name, text) }
+    run = run_command(arguments)
+    expect run.exit_code == 2 and run.stdout == "" and run.stderr.contains(reason)
+    for (name, text) in files { expect read_file(name) == text }
+  })
+}
