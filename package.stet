@@ -2,7 +2,7 @@ stet 55 sha384:26ddffcae810c9e652173bd82c143449b901fbec22662ef3d37be99e9c436ea6b
 
 // All that this program may access. If its code needs more, stet check says what to add.
 limits src/main.stet
-  may read $--trust
+  may read $--trust, $--boxes
   may connect to $CONTROLLER_URL with CONTROLLER_TOKEN, $ROUTER_URL with ROUTER_TOKEN
   may edit $--visit, last-visit.json
   only src/main may use files

@@ -10,6 +10,7 @@ import system
 import time
 import web
 import ./api
+import ./boxes { KnownBox }
 import ./changes
 import ./chart { draw }
 import ./controller { Controller }
@@ -23,6 +24,7 @@ import ./warnings
 // CONTROLLER_TOKEN and ROUTER_TOKEN hold their tokens, if they need any.
 data Options {
   visit: cli.File?,        // the record of this office's last visit (last-visit.json by default)
+  boxes: cli.File?,        // a CSV file of the access points, phones and switches that you know of
   save: Save = :complete,  // when to replace that record with this visit's
   rounds: Rounds = 3,      // read every table this many times
   pause: Span = 30s,       // wait this long between rounds
@@ -93,6 +95,16 @@ fn last_visit(file: Path) -> Visit? {
   }
 }
 
+fn read_boxes(file: Path) -> List<KnownBox> {
+  contents = io.read(file) catch e {
+    fail Failure { outcome: :bad_setup, message: "can't read the boxes: {e.text()}" }
+  }
+
+  boxes.parse(contents) catch e {
+    fail Failure { outcome: :bad_setup, message: "{file.text()}, line {e.line}: {e.reason}" }
+  }
+}
+
 fn run(options: Options) -> Outcome {
   // Unless it's asked for, only a visit with no gap replaces the record, and its warnings were
   // worked out against that record.
@@ -108,6 +120,7 @@ fn run(options: Options) -> Outcome {
 
   file: Path = if options.visit is some(named) { named.path() } else { "last-visit.json" }
   before = last_visit(file)
+  _known = if options.boxes is some(named) { read_boxes(named.path()) } else { [] }
   (controller, router) = connect(options.trust) catch e {
     message = match e {
       error.Error(reason) => reason.operator_message()
