@@ -1,6 +1,9 @@
 // These tests run the real main with a file of boxes.
-import server/scenarios { Peers }
-import ./scripted { Scripted, expect_stop }
+import server/scenarios { Peers, write_file }
+import ./scripted {
+  Script, Scripted, Visited, core, desk, expect_stop, gateway, in_office, lease, row, switch_item,
+  visit_with,
+}
 
 with scenarios
 with Peers = Scripted()
@@ -38,3 +41,139 @@ test "a bad row stops the program, which names the file and the line" {
 }
 
 test "so does a file that's missing" { expect_stop([], "--boxes acme.csv", "acme.csv") }
+
+// ## The office
+
+// A device whose address ends in `id`. Core's socket 5 is cabled to Desk's socket 8, so those are
+// where each hears the other's devices.
+data Host { id: Text, name: Text?, core: Int = 5, desk: Int = 8 }
+
+const hosts: List<Host> = [
+  Host { id: "01", name: "gateway", core: 1 },
+  Host { id: "20", name: none, core: 7 },
+  Host { id: "30", name: "tablet", core: 7 },
+  Host { id: "31", name: "mobile", core: 7 },
+  Host { id: "07", name: "printer", desk: 2 },
+  Host { id: "05", name: "till", desk: 3 },
+  Host { id: "06", name: "scanner", desk: 3 },
+  Host { id: "21", name: "phone", desk: 4 },
+  Host { id: "03", name: "pc", desk: 4 },
+  Host { id: "04", name: "laptop", desk: 6 },
+  Host { id: "33", name: "reader", desk: 6 },
+]
+
+const documented = """
+  Lobby AP,wifi,02:00:00:00:00:20,,
+  Back AP,wifi,,Desk,6
+  Front phone,phone,02:00:00:00:00:21,,
+  Print hub,switch,,Desk,2
+  Attic hub,switch,,Core,9
+
+  """
+
+fn Host.mac(self) -> Text { "02:00:00:00:00:{@id}" }
+
+// The office, with these hosts added or moved, and those with these ids gone.
+fn office(changed: [Host] = [], gone: [Text] = []) -> Script {
+  kept = hosts.filter(host => not gone.has(host.id) and changed.all(each => each.id != host.id))
+  all = kept + changed
+  var tables = Map<Text, List<Text>>()
+  tables["Core"] = [row(desk, "5")] + all.map(host => row(host.mac(), "{host.core}"))
+  tables["Desk"] = [row(core, "8")] + all.map(host => row(host.mac(), "{host.desk}"))
+  Script {
+    switches: [switch_item("Core", [core]), switch_item("Desk", [desk])],
+    tables,
+    router: gateway,
+    leases: all.filter_map(host => lease(host.mac(), try host.name)),
+  }
+}
+
+// The phone and the pc are on the cable between Core and Desk.
+fn with_phone_between() -> Script {
+  office([Host { id: "21", name: "phone" }, Host { id: "03", name: "pc" }])
+}
+
+fn with_cam() -> Script { office([Host { id: "08", name: "cam", desk: 4 }]) }
+
+// With no rows, there's no file.
+fn visit(script: Script, rows: Str? = documented) -> Visited {
+  text = rows else return visit_with(script, "--pause 2s")
+  write_file("acme.csv", heading + text)
+  visit_with(script, "--pause 2s --boxes acme.csv")
+}
+
+// ## The tree
+
+test "the boxes name the unlisted switches that they account for" {
+  in_office(() => {
+    expect visit(office()).report.starts_with("""
+      Switches
+        Core (02:00:00:01:00:00)
+        ├─ socket 5 ── socket 8 of Desk (02:00:00:01:00:01)
+        │  ├─ socket 3 ── PROBABLE UNLISTED SWITCH with 2 devices
+        │  ├─ socket 4 ── Front phone (phone) with 1 device
+        │  └─ socket 6 ── Back AP (wifi) with 2 devices
+        └─ socket 7 ── Lobby AP (wifi) with 2 devices
+
+      Devices
+      """)
+  })
+}
+
+test "a phone doesn't account for a third device, however it's given" {
+  in_office(() => {
+    rows = each(documented, "Front phone,phone,,Desk,4")
+    expect visit(with_cam(), rows).report.contains(
+      "socket 4 ── PROBABLE UNLISTED SWITCH with 3 devices (documented here: Front phone)\n"
+    )
+  })
+}
+
+test "only a switch accounts for one between listed switches" {
+  in_office(() => {
+    expect visit(with_phone_between()).report.contains(
+      "socket 5 ── PROBABLE UNLISTED SWITCH with 2 devices (documented here: Front phone)\n"
+        + "  │  └─ socket 8 of Desk"
+    )
+
+    rows = documented + each("Rack hub,switch,,Desk,8", "Rack hub,switch,,Core,5")
+    expect visit(with_phone_between(), rows).report
+      .contains("socket 5 ── Rack hub (switch) with 2 devices\n  │  └─ socket 8 of Desk")
+  })
+}
+
+test "several boxes come in the file's order, and only those that name it aren't counted" {
+  (rows, text) = each(
+    (
+      "Z,switch,,Core,7\nAP,wifi,020000000020,,\nA,switch,020000000030,,",
+      "Z / A (switch) with 2 devices",
+    ),
+    (
+      "A,switch,020000000031,,\nB,switch,020000000020,,\nC,switch,020000000030,,",
+      "A / B / C (switch)",
+    ),
+    (
+      "Z,wifi,,Core,7\nA,wifi,020000000020,,",
+      "PROBABLE UNLISTED SWITCH with 3 devices (documented here: Z / A)",
+    ),
+  )
+
+  in_office(() => {
+    expect visit(office(), rows).report.contains("socket 7 ── {text}\n")
+  })
+}
+
+test "one with the router on it may be the router, unless it's named" {
+  (rows, text) = each(
+    ("AP,wifi,,Core,7", "AP (wifi) with 4 devices"),
+    (
+      "P,phone,,Core,7",
+      "PROBABLE UNLISTED SWITCH with 4 devices, which may be the router itself (documented here: P)",
+    ),
+  )
+
+  script = office([Host { id: "01", name: "gateway", core: 7 }])
+  in_office(() => {
+    expect visit(script, rows).report.contains("socket 7 ── {text}\n")
+  })
+}

@@ -14,6 +14,7 @@ import ./boxes { KnownBox }
 import ./changes
 import ./chart { draw }
 import ./controller { Controller }
+import ./legend { Legend }
 import ./report
 import ./rounds { Plan, read_tables }
 import ./router { Router }
@@ -120,7 +121,7 @@ fn run(options: Options) -> Outcome {
 
   file: Path = if options.visit is some(named) { named.path() } else { "last-visit.json" }
   before = last_visit(file)
-  _known = if options.boxes is some(named) { read_boxes(named.path()) } else { [] }
+  known = if options.boxes is some(named) { read_boxes(named.path()) } else { [] }
   (controller, router) = connect(options.trust) catch e {
     message = match e {
       error.Error(reason) => reason.operator_message()
@@ -149,10 +150,11 @@ fn run(options: Options) -> Outcome {
   router.add_names(edit survey) catch e { router_problem = e.operator_message() }
 
   chart = draw(survey)
+  legend = Legend.of(survey, chart, known)
   now = visit.of(survey, chart, Clock.now())
   found = warnings.all(survey, chart, readings, router_problem, before, now)
   has_gaps = found.any(warning => warning.is_gap)
-  var sections = report.wiring(survey, chart)
+  var sections = report.wiring(survey, chart, legend)
   if before is some(last) {
     sections.push(report.section("Changes since {time.date(last.at)}", changes.between(last, now)))
   }

@@ -2,13 +2,14 @@
 import printf
 import unicode
 import ./chart { Chart }
+import ./legend { Legend }
 import ./places { Placement }
 import ./survey { Survey }
 import ./tree
 import ./wording { device_name, place_name, whereabouts }
 
-pub fn wiring(survey: Survey, chart: Chart) -> List<Text> {
-  var sections: List<Text> = [section("Switches", tree.lines(survey, chart))]
+pub fn wiring(survey: Survey, chart: Chart, legend: Legend) -> List<Text> {
+  var sections: List<Text> = [section("Switches", tree.lines(survey, chart, legend))]
   located = chart.devices.filter(device => device.location is :located(_))
   others = chart.devices.filter(device => device.location is not :located(_))
   sections.push(section("Devices", device_lines(survey, chart, located)))

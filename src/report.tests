@@ -31,7 +31,7 @@ fn survey_of(names: [Str], rows: [(u8, List<(Size, Port)>)]) -> Survey {
   survey
 }
 
-fn printed(survey: Survey) -> Text { wiring(survey, draw(survey)).join("\n") }
+fn printed(survey: Survey) -> Text { wiring(survey, draw(survey), Legend {}).join("\n") }
 
 test "the tree starts at the router's switch, and shows an unlisted switch between listed ones" {
   var survey = survey_of(
@@ -165,7 +165,7 @@ test "the drawing has every switch, link and unlisted switch of the chart, and n
   for chance in [0.03, 0.2, 1.0] {
     survey = awkward_office(edit rng).read(edit rng, chance, has_ages: true, rounds: 3).survey
     chart = draw(survey)
-    lines = tree.lines(survey, chart)
+    lines = tree.lines(survey, chart, Legend {})
     expect survey.switches.all(switch => lines.any(line => line.contains(switch.name)))
     expect lines.count(line => not line.contains("─ "))
       == count_islands(survey.switches.size, chart.links)

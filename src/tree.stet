@@ -1,5 +1,6 @@
 // Draws the switches as a tree, from the one that the router is plugged into.
 import ./chart { Chart }
+import ./legend { Legend, names }
 import ./links { End, Link }
 import ./survey { Survey }
 import ./trails { Port, Socket }
@@ -11,13 +12,14 @@ data Node { text: Text, children: List<Node> = [] }
 data Drawing {
   survey: read Survey,
   chart: read Chart,
+  legend: read Legend,
   switches: Set<Int> = Set(),
   links: Set<Int> = Set(),
 }
 
 // A switch whose cable is unknown starts a tree of its own.
-pub fn lines(survey: Survey, chart: Chart) -> List<Text> {
-  var drawing = Drawing { survey, chart }, out = List<Text>()
+pub fn lines(survey: Survey, chart: Chart, legend: Legend) -> List<Text> {
+  var drawing = Drawing { survey, chart, legend }, out = List<Text>()
   root = router_switch(survey, chart)
   order = List
     .filled_by(survey.switches.size, switch => switch)
@@ -101,16 +103,23 @@ fn Drawing.link_node(edit self, link: Link, from: Size) -> Node {
 
 fn Drawing.unlisted_text(self, socket: Socket) -> Text {
   devices = @chart.devices.filter(device => device.location == :located(:unlisted(socket)))
-  var text = "PROBABLE UNLISTED SWITCH"
-  if not devices.is_empty() {
-    text += " with {devices.size.with_noun("device", "devices")}"
+  caption = @legend.captions.get(socket)
+  if caption is some(:named(kind, pins)) {
+    others = devices.count(device => pins.all(pin => pin.mac != device.mac))
+    return "{names(pins)} ({kind.name}){with_devices(others)}"
   }
 
+  var text = "PROBABLE UNLISTED SWITCH{with_devices(devices.size)}"
   if devices.any(device => device.mac == @survey.router) {
     text += ", which may be the router itself"
   }
 
+  if caption is some(:probable(pins)) { text += " (documented here: {names(pins)})" }
   text
+}
+
+fn with_devices(count: Size) -> Text {
+  if count == 0 { "" } else { " with {count.with_noun("device", "devices")}" }
 }
 
 fn port_name(port: Port?) -> Text {

@@ -1,0 +1,81 @@
+// Puts the technician's boxes on a chart. The chart is finished first, so they're never evidence.
+import ./boxes { Kind, KnownBox }
+import ./chart { Chart }
+import ./mac { Mac }
+import ./survey { Survey }
+import ./trails { Socket }
+
+// A box, once its switch has been looked up. If that isn't one that was read, it has no socket.
+pub data Pin { name: Text, kind: Kind, mac: Mac?, socket: Socket? }
+
+// The boxes that name an unlisted switch, or if it stays probable, all those that it has.
+pub type Caption = named(Kind, List<Pin>) | probable(List<Pin>)
+
+// An empty legend is that of a visit with no file.
+pub data Legend {
+  pins: List<Pin> = [],
+  // For each unlisted switch that has a box, by the socket that it goes by as a place.
+  captions: Map<Socket, Caption> = Map(),
+}
+
+pub fn Legend.of(survey: Survey, chart: Chart, boxes: [KnownBox]) -> Legend {
+  pins = boxes.map(box => pin_of(survey, box))
+  on_links = chart.links.filter(link => link.has_unlisted).map(link => link.sockets()[0])
+  var captions = Map<Socket, Caption>()
+  for socket in chart.unlisted + on_links {
+    if caption_of(chart, pins, socket) is some(caption) { captions[socket] = caption }
+  }
+
+  Legend { pins, captions }
+}
+
+fn pin_of(survey: Survey, box: KnownBox) -> Pin {
+  pin = Pin { name: box.name, kind: box.kind, mac: none, socket: none }
+  match box.clue {
+    :address(mac) => Pin { ..pin, mac }
+    :socket(switch, port) => Pin {
+      ..pin,
+      socket: find_switch(survey, switch).map(at => Socket { switch: at, port }),
+    }
+  }
+}
+
+// An offline switch has no position, but its id and name are still taken.
+fn find_switch(survey: Survey, id_or_name: Str) -> Size? {
+  if survey.offline.any(switch => switch.id == id_or_name) { return none }
+  if survey.switches.find_where(switch => switch.id == id_or_name) is some(at) { return at }
+
+  count = survey.switches.count(switch => switch.name == id_or_name)
+    + survey.offline.count(switch => switch.name == id_or_name)
+  if count > 1 {
+    none
+  } else {
+    survey.switches.find_where(switch => switch.name == id_or_name)
+  }
+}
+
+// A phone accounts for itself, and the one device that it passes through.
+const phone_devices = 2
+
+fn caption_of(chart: Chart, pins: [Pin], socket: Socket) -> Caption? {
+  link = chart.link_at(socket)
+  sockets: List<Socket> = if link is some(between) { between.sockets() } else { [socket] }
+  located = chart.devices.filter(device => device.location == :located(:unlisted(socket)))
+  here = pins.filter(pin => {
+    (pin.mac is some(mac) and located.any(device => device.mac == mac))
+      or (pin.socket is some(plug) and sockets.has(plug))
+  })
+
+  if here.is_empty() { return none }
+  switches = here.filter(pin => pin.kind is :switch)
+  if not switches.is_empty() { return :named(:switch, switches) }
+  if here is [only]
+      and link is none
+      and (only.kind is not :phone or located.size <= phone_devices) {
+    return :named(only.kind, [only])
+  }
+
+  :probable(here)
+}
+
+pub fn names(pins: [Pin]) -> Text { pins.map(pin => copy pin.name).join(" / ") }
