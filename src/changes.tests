@@ -1,5 +1,6 @@
 import random
 import ./chart { draw }
+import ./legend { Legend }
 import ./mac { Mac }
 import ./office { Office, random_office }
 import ./served
@@ -88,7 +89,7 @@ test "in an office where nothing moved, nothing is said to have, whatever aged o
   var visits = List<Visit>()
   for chance in [0.03, 0.2, 1.0] {
     survey = office.read(edit rng, chance, has_ages: rng.chance(0.7), rounds: 3).survey
-    visits.push(of(survey, draw(survey), Moment.epoch()))
+    visits.push(of(survey, draw(survey), Legend {}, Moment.epoch()))
   }
 
   for a in visits {
@@ -106,7 +107,7 @@ test "nor is it said for sure, if tables fail or a switch is offline at one visi
   var visits = List<Visit>()
   for known in [office, office, office.with_one_offline()] {
     survey = served.read(known, edit rng, [0.1, 0.9][rng.below(2)]).survey
-    visits.push(of(survey, draw(survey), Moment.epoch()))
+    visits.push(of(survey, draw(survey), Legend {}, Moment.epoch()))
   }
 
   for a in visits {
@@ -144,7 +145,10 @@ test "if only what's known has changed, nothing is renamed, and nothing that's h
 
   for a in surveys {
     for b in surveys {
-      lines = between(of(a, draw(a), Moment.epoch()), of(b, draw(b), Moment.epoch()))
+      lines = between(
+        of(a, draw(a), Legend {}, Moment.epoch()),
+        of(b, draw(b), Legend {}, Moment.epoch()),
+      )
       expect lines.filter(line => line.starts_with("Renamed")) == []
 
       came_or_went = lines.filter(line => line.starts_with("New:") or line.starts_with("Not heard"))

@@ -177,3 +177,53 @@ test "one with the router on it may be the router, unless it's named" {
     expect visit(script, rows).report.contains("socket 7 ── {text}\n")
   })
 }
+
+// ## The list of devices
+
+test "devices are listed on the boxes, or perhaps through them" {
+  in_office(() => {
+    expect visit(office()).report.cut_text("\n\n").1 == """
+      Devices
+        gateway   02:00:00:00:00:01  -  Core socket 1
+        Lobby AP  02:00:00:00:00:20  -  Lobby AP on Core socket 7
+        tablet    02:00:00:00:00:30  -  Lobby AP on Core socket 7
+        mobile    02:00:00:00:00:31  -  Lobby AP on Core socket 7
+        printer   02:00:00:00:00:07  -  Desk socket 2 (perhaps through Print hub)
+        till      02:00:00:00:00:05  -  the unlisted switch on Desk socket 3
+        scanner   02:00:00:00:00:06  -  the unlisted switch on Desk socket 3
+        pc        02:00:00:00:00:03  -  Front phone on Desk socket 4
+        phone     02:00:00:00:00:21  -  Front phone on Desk socket 4
+        laptop    02:00:00:00:00:04  -  Back AP on Desk socket 6
+        reader    02:00:00:00:00:33  -  Back AP on Desk socket 6
+
+      """
+  })
+}
+
+test "a box between listed switches is a place, even a possible one" {
+  var script = with_phone_between()
+  script.tables["Core"].push(row("02:00:00:00:00:09", "5"))
+  in_office(() => {
+    report = visit(script, documented + "Rack hub,switch,,Desk,8").report
+    place = "Rack hub between Core socket 5 and Desk socket 8"
+    expect report.contains("pc        02:00:00:00:00:03  -  {place}\n")
+    expect report.contains("02:00:00:00:00:09  -  perhaps {place} or somewhere on Desk\n")
+  })
+}
+
+test "an unlisted switch that isn't drawn takes no name" {
+  var script = office()
+  script.tables["Core"].push(row("02:00:00:00:00:09", "5"))
+  in_office(() => {
+    expect visit(script, "Rack hub,switch,,Desk,8").report.contains(
+      "perhaps an unlisted switch between Core socket 5 and Desk socket 8 or somewhere on Desk\n"
+    )
+  })
+}
+
+test "a router that gives itself no name takes its box's" {
+  script = office([Host { id: "01", name: none, core: 1 }])
+  in_office(() => {
+    expect visit(script, "Hall AP,wifi,{gateway},,").report.contains("Hall AP    {gateway}")
+  })
+}

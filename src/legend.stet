@@ -78,4 +78,17 @@ fn caption_of(chart: Chart, pins: [Pin], socket: Socket) -> Caption? {
   :probable(here)
 }
 
+// The name of the unlisted switch that goes by this socket.
+pub fn Legend.name_at(self, socket: Socket) -> Text? {
+  if @captions.get(socket) is some(:named(_, pins)) { names(pins) } else { none }
+}
+
+// The boxes that were documented on this socket.
+pub fn Legend.pins_on(self, socket: Socket) -> List<Pin> {
+  @pins.filter(pin => pin.socket == socket)
+}
+
+// The box whose own address this is.
+pub fn Legend.owner(self, mac: Mac) -> read Pin? { @pins.first_where(pin => pin.mac == mac) }
+
 pub fn names(pins: [Pin]) -> Text { pins.map(pin => copy pin.name).join(" / ") }

@@ -2,7 +2,7 @@
 import printf
 import unicode
 import ./chart { Chart }
-import ./legend { Legend }
+import ./legend { Legend, names }
 import ./places { Placement }
 import ./survey { Survey }
 import ./tree
@@ -12,9 +12,11 @@ pub fn wiring(survey: Survey, chart: Chart, legend: Legend) -> List<Text> {
   var sections: List<Text> = [section("Switches", tree.lines(survey, chart, legend))]
   located = chart.devices.filter(device => device.location is :located(_))
   others = chart.devices.filter(device => device.location is not :located(_))
-  sections.push(section("Devices", device_lines(survey, chart, located)))
+  sections.push(section("Devices", device_lines(survey, chart, legend, located)))
   if not others.is_empty() {
-    sections.push(section("Devices that couldn't be located", device_lines(survey, chart, others)))
+    sections.push(
+      section("Devices that couldn't be located", device_lines(survey, chart, legend, others))
+    )
   }
 
   sections
@@ -28,8 +30,9 @@ pub fn section(title: Str, lines: [Text]) -> Text {
   text
 }
 
-fn device_lines(survey: Survey, chart: Chart, devices: [Placement]) -> List<Text> {
-  rows = devices.sorted_by(device => order_of(device)).map(device => row(survey, chart, device))
+fn device_lines(survey: Survey, chart: Chart, legend: Legend, devices: [Placement]) -> List<Text> {
+  rows =
+    devices.sorted_by(device => order_of(device)).map(device => row(survey, chart, legend, device))
   unicode.format_table(rows, []).lines().map(line => copy line)
 }
 
@@ -40,14 +43,19 @@ fn order_of(device: Placement) -> (Int, Int, Int) {
   }
 }
 
-fn row(survey: Survey, chart: Chart, device: Placement) -> List<Text> {
-  var place = whereabouts(survey, chart, device.location)
+fn row(survey: Survey, chart: Chart, legend: Legend, device: Placement) -> List<Text> {
+  var place = whereabouts(survey, chart, legend, device.location)
   if device.moved_from is some(left) {
-    place += " (moved from {place_name(survey, chart, left, "the")} during this visit)"
+    place += " (moved from {place_name(survey, chart, legend, left, "the")} during this visit)"
   } else if device.has_moved {
     place += " (moved during this visit)"
   }
 
+  if device.location is :located(:socket(socket)) {
+    pins = legend.pins_on(socket)
+    if not pins.is_empty() { place += " (perhaps through {names(pins)})" }
+  }
+
   ip = survey.labels.get(device.mac)?.ip
-  [device_name(survey, device.mac) else "(no name)", "{device.mac}", ip else "-", place]
+  [device_name(survey, legend, device.mac) else "(no name)", "{device.mac}", ip else "-", place]
 }

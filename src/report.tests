@@ -1,4 +1,5 @@
 import random
+import ./boxes { KnownBox }
 import ./chart { draw }
 import ./links { End, Link }
 import ./mac { Mac }
@@ -31,7 +32,10 @@ fn survey_of(names: [Str], rows: [(u8, List<(Size, Port)>)]) -> Survey {
   survey
 }
 
-fn printed(survey: Survey) -> Text { wiring(survey, draw(survey), Legend {}).join("\n") }
+fn printed(survey: Survey, boxes: [KnownBox] = []) -> Text {
+  chart = draw(survey)
+  wiring(survey, chart, Legend.of(survey, chart, boxes)).join("\n")
+}
 
 test "the tree starts at the router's switch, and shows an unlisted switch between listed ones" {
   var survey = survey_of(
@@ -91,6 +95,28 @@ test "a name can't add a line or control the terminal" {
   survey.labels[Mac { bits: 16 }] = Label { name: "a\nb\u{1b}[2J", ip: "\r" }
   text = printed(survey)
   expect text.lines().size == 5 and not text.contains("\u{1b}") and not text.contains("\r")
+}
+
+test "nor can a box's" {
+  survey = survey_of(["Core"], [(16, [(0, 2)]), (17, [(0, 2)])])
+  box = KnownBox { name: "a\nb\u{1b}[2J", kind: :wifi, clue: :address(Mac { bits: 16 }) }
+  text = printed(survey, [box])
+  expect text.lines().size == 7 and not text.contains("\u{1b}")
+}
+
+test "a box names the place that a device left, and the one it's perhaps through comes last" {
+  var survey = survey_of(["Core"], [(16, [(0, 7)]), (17, [(0, 7)]), (18, [(0, 7)])])
+  heard = Window { earliest: 60s, latest: 61s }
+  socket = Socket { switch: 0, port: 2 }
+  survey.add(Mac { bits: 18 }, Sighting { socket, round: 2, page: 2, heard })
+  boxes = [
+    KnownBox { name: "Hub", kind: :switch, clue: :socket("Core", 2) },
+    KnownBox { name: "AP", kind: :wifi, clue: :socket("Core", 7) },
+    KnownBox { name: "Phone", kind: :phone, clue: :socket("Core", 2) },
+  ]
+  expect printed(survey, boxes).contains(
+    "Core socket 2 (moved from AP on Core socket 7 during this visit) (perhaps through Hub / Phone)\n"
+  )
 }
 
 test "each address is printed once" (seed: u32) {

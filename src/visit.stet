@@ -2,6 +2,7 @@
 // ids, since the controller may list them in another order next time.
 import json { Json }
 import ./chart { Chart }
+import ./legend { Legend }
 import ./links { End }
 import ./mac { Mac }
 import ./places { Place }
@@ -64,7 +65,7 @@ pub fn KnownDevice.given_name(self) -> Text? {
   if @is_nameless { none } else { @name }
 }
 
-pub fn of(survey: Survey, chart: Chart, at: Moment) -> Visit {
+pub fn of(survey: Survey, chart: Chart, legend: Legend, at: Moment) -> Visit {
   var visit = Visit { at, switches: [], cables: [], unlisted: [], devices: [] }
   visit.switch_macs = survey.switches.flat_map(switch => switch.macs) + survey.shared_macs.keys()
   visit.other_macs = survey.given_macs.filter(mac => not visit.switch_macs.has(mac))
@@ -93,10 +94,10 @@ pub fn of(survey: Survey, chart: Chart, at: Moment) -> Visit {
       :possible(places) => places.flat_map(place => spots_of(survey, chart, place))
     }
 
-    text = whereabouts(survey, chart, device.location)
+    text = whereabouts(survey, chart, legend, device.location)
     visit.devices.push(KnownDevice {
       mac: device.mac,
-      name: device_name(survey, device.mac),
+      name: device_name(survey, legend, device.mac),
       is_nameless: survey.labels.get(device.mac)?.name is none,
       spots,
       text,

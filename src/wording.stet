@@ -1,5 +1,6 @@
 // Names for switches, sockets, devices and places, as the technician reads them.
 import ./chart { Chart }
+import ./legend { Legend }
 import ./links { End, Link }
 import ./mac { Mac }
 import ./places { Location, Place }
@@ -18,8 +19,9 @@ pub fn distinct_name(survey: Survey, switch: Switch) -> Text {
 pub fn id_suffix(id: Str) -> Text { " [{id}]" }
 
 // The router's name for a device, or else what it's known to be.
-pub fn device_name(survey: Survey, mac: Mac) -> Text? {
+pub fn device_name(survey: Survey, legend: Legend, mac: Mac) -> Text? {
   if survey.labels.get(mac)?.name is some(name) { return name }
+  if legend.owner(mac) is some(pin) { return pin.name }
   if mac == survey.router { return "router" }
   distinct_name(survey, try survey.offline.first_where(switch => switch.macs.has(mac)))
 }
@@ -37,22 +39,28 @@ pub fn between(survey: Survey, link: Link) -> Text {
   "between {listed(link.ends.map(end => end_name(survey, end)), "and")}"
 }
 
-pub fn whereabouts(survey: Survey, chart: Chart, location: Location) -> Text {
+pub fn whereabouts(survey: Survey, chart: Chart, legend: Legend, location: Location) -> Text {
   match location {
-    :located(place) => place_name(survey, chart, place, "the")
+    :located(place) => place_name(survey, chart, legend, place, "the")
     :possible(places) =>
-      "perhaps {listed(places.map(place => place_name(survey, chart, place, "an")), "or")}"
+      "perhaps {listed(places.map(place => place_name(survey, chart, legend, place, "an")), "or")}"
   }
 }
 
-pub fn place_name(survey: Survey, chart: Chart, place: Place, article: Str) -> Text {
+pub fn place_name(
+  survey: Survey,
+  chart: Chart,
+  legend: Legend,
+  place: Place,
+  article: Str,
+) -> Text {
   match place {
     :socket(socket) => socket_name(survey, socket)
     :switch(switch) => "somewhere on {switch_name(survey, switch)}"
     :unlisted(socket) => {
-      link = chart.link_at(socket)
-        else return "{article} unlisted switch on {socket_name(survey, socket)}"
-      "{article} unlisted switch {between(survey, link)}"
+      name = legend.name_at(socket) else "{article} unlisted switch"
+      link = chart.link_at(socket) else return "{name} on {socket_name(survey, socket)}"
+      "{name} {between(survey, link)}"
     }
   }
 }
