@@ -227,3 +227,34 @@ test "a router that gives itself no name takes its box's" {
     expect visit(script, "Hall AP,wifi,{gateway},,").report.contains("Hall AP    {gateway}")
   })
 }
+
+// ## Warnings
+
+test "a box that wasn't seen gets a warning, which isn't a gap" {
+  in_office(() => {
+    run = visit(office())
+    expect run.warnings == ["Attic hub wasn't seen."]
+    expect run.exit_code == 0 and not run.kept_record
+  })
+}
+
+test "a box is seen by its address anywhere, or by what's surely on its socket" {
+  rows = """
+    Alone,wifi,02:00:00:00:00:07,,
+    Unlocated,wifi,02:00:00:00:00:09,,
+    Unheard,wifi,02:00:00:00:00:99,,
+    Listed,switch,{desk},,
+    On a plain cable,switch,,Desk,8
+    On no known switch,switch,,Attic,3
+    Naming,switch,,Desk,3
+    Not naming,phone,,Desk,3
+    """
+  var script = office()
+  script.tables["Core"].push(row("02:00:00:00:00:09", "5"))
+  in_office(() => {
+    run = visit(script, rows)
+    unseen: List<Text> = ["Unheard", "Listed", "On a plain cable", "On no known switch"]
+    expect run.warnings == unseen.map(name => "{name} wasn't seen.") and run.exit_code == 0
+    expect visit(with_phone_between(), "Rack hub,switch,,Desk,8").warnings == []
+  })
+}

@@ -91,4 +91,14 @@ pub fn Legend.pins_on(self, socket: Socket) -> List<Pin> {
 // The box whose own address this is.
 pub fn Legend.owner(self, mac: Mac) -> read Pin? { @pins.first_where(pin => pin.mac == mac) }
 
+// The boxes that nothing on the chart may be.
+pub fn Legend.unseen(self, chart: Chart) -> List<Pin> {
+  @pins.filter(pin => {
+    socket = pin.socket else return not chart.devices.any(device => device.mac == pin.mac)
+    not chart.unlisted.has(socket)
+      and not chart.links.any(link => link.has_unlisted and link.has(socket))
+      and not chart.devices.any(device => device.location == :located(:socket(socket)))
+  })
+}
+
 pub fn names(pins: [Pin]) -> Text { pins.map(pin => copy pin.name).join(" / ") }

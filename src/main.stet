@@ -152,7 +152,7 @@ fn run(options: Options) -> Outcome {
   chart = draw(survey)
   legend = Legend.of(survey, chart, known)
   now = visit.of(survey, chart, legend, Clock.now())
-  found = warnings.all(survey, chart, readings, router_problem, before, now)
+  found = warnings.all(survey, chart, legend, readings, router_problem, before, now)
   has_gaps = found.any(warning => warning.is_gap)
   var sections = report.wiring(survey, chart, legend)
   if before is some(last) {

@@ -1,5 +1,6 @@
 // What the technician should know before trusting a chart.
 import ./chart { Chart }
+import ./legend { Legend }
 import ./rounds { Reading }
 import ./survey { Survey, Switch }
 import ./visit { Visit }
@@ -11,6 +12,7 @@ pub data Warning { text: Text, is_gap: Bool }
 pub fn all(
   survey: Survey,
   chart: Chart,
+  legend: Legend,
   readings: [Reading],
   router_problem: Text?,
   before: Visit?,
@@ -60,6 +62,10 @@ pub fn all(
     names = listed(owners.map(switch => distinct_name(survey, switch)), "or")
     text = "{mac} may be {names}, since the controller gives it for each. It shows no cable."
     warnings.push(Warning { text, is_gap: false })
+  }
+
+  for pin in legend.unseen(chart) {
+    warnings.push(Warning { text: "{pin.name} wasn't seen.", is_gap: false })
   }
 
   warnings
