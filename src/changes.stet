@@ -2,8 +2,9 @@
 import ./trails { Port }
 import ./visit { Joint, KnownDevice, Spot, Visit }
 
-pub fn between(before: Visit, now: Visit) -> List<Text> {
-  switch_changes(before, now) + joint_changes(before, now) + device_changes(before, now)
+// `has_boxes` says whether this visit was given a file of boxes.
+pub fn between(before: Visit, now: Visit, has_boxes: Bool = false) -> List<Text> {
+  switch_changes(before, now) + joint_changes(before, now, has_boxes) + device_changes(before, now)
 }
 
 fn switch_changes(before: Visit, now: Visit) -> List<Text> {
@@ -35,12 +36,16 @@ fn switch_changes(before: Visit, now: Visit) -> List<Text> {
 }
 
 // A cable that isn't found may still be there, so these lines only say what was found.
-fn joint_changes(before: Visit, now: Visit) -> List<Text> {
+fn joint_changes(before: Visit, now: Visit, has_boxes: Bool) -> List<Text> {
+  // With a file, it's news that the boxes no longer account for a switch. Without one, it isn't.
+  known = if has_boxes { probable(before) } else { copy before.unlisted }
   unmatched(now.cables, before.cables, "Newly found: a link")
     + unmatched(before.cables, now.cables, "No longer found: the link")
-    + unmatched(now.unlisted, before.unlisted, "Newly found: a probable unlisted switch")
-    + unmatched(before.unlisted, now.unlisted, "No longer found: the probable unlisted switch")
+    + unmatched(probable(now), known, "Newly found: a probable unlisted switch")
+    + unmatched(probable(before), now.unlisted, "No longer found: the probable unlisted switch")
 }
+
+fn probable(visit: Visit) -> List<Joint> { visit.unlisted.filter(joint => not joint.is_named) }
 
 fn unmatched(joints: [Joint], others: [Joint], heading: Str) -> List<Text> {
   joints

@@ -258,3 +258,68 @@ test "a box is seen by its address anywhere, or by what's surely on its socket" 
     expect visit(with_phone_between(), "Rack hub,switch,,Desk,8").warnings == []
   })
 }
+
+// ## Changes
+
+fn changes(script: Script, rows: Str? = documented) -> List<Text> {
+  report = visit(script, rows).report
+  section = report.cut_text("\nChanges since ").1 else panic("there's a record")
+  section.lines()[1..].map(line => copy line.trim())
+}
+
+fn after_a_documented_visit(scene: fn()) {
+  in_office(() => {
+    expect not visit(office()).kept_record
+    scene()
+  })
+}
+
+test "starting, adding to or dropping the file is no change" {
+  in_office(() => {
+    _ = visit(office(), none)
+    expect changes(office()) == ["none"]
+    if each(false, true) {
+      edited = documented.replace("Lobby AP,wifi", "Hall hub,switch") + "Till hub,switch,,Desk,3"
+      expect changes(office(), edited) == ["none"]
+    }
+
+    expect changes(office(), none) == ["none"]
+  })
+}
+
+test "a switch behind a phone is newly found, once" {
+  after_a_documented_visit(() => {
+    expect changes(with_cam()) == [
+      "Newly found: a probable unlisted switch on Desk socket 4",
+      "New: cam (02:00:00:00:00:08): the unlisted switch on Desk socket 4",
+    ]
+    expect changes(with_cam()) == ["none"]
+  })
+}
+
+test "a phone whose pc is off is neither lost nor found" {
+  after_a_documented_visit(() => {
+    script = office(gone: ["03"])
+    expect changes(script)
+      == ["Not heard this time: pc (02:00:00:00:00:03): was Front phone on Desk socket 4"]
+    expect visit(script).report.contains("phone     02:00:00:00:00:21  -  Desk socket 4\n")
+    expect changes(office()) == ["New: pc (02:00:00:00:00:03): Front phone on Desk socket 4"]
+  })
+}
+
+test "one that the file no longer accounts for is newly found, even if the file has no boxes" {
+  in_office(() => {
+    _ = visit(with_phone_between(), "Rack hub,switch,,Desk,8")
+    expect changes(with_phone_between(), "")
+      == ["Newly found: a probable unlisted switch between Core socket 5 and Desk socket 8"]
+  })
+}
+
+test "one that was probable is no longer found, whatever the file now says" {
+  after_a_documented_visit(() => {
+    expect changes(office(gone: ["06"]), documented + "Till hub,switch,,Desk,3") == [
+      "No longer found: the probable unlisted switch on Desk socket 3",
+      "Not heard this time: scanner (02:00:00:00:00:06): was the unlisted switch on Desk socket 3",
+    ]
+  })
+}

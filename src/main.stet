@@ -156,7 +156,8 @@ fn run(options: Options) -> Outcome {
   has_gaps = found.any(warning => warning.is_gap)
   var sections = report.wiring(survey, chart, legend)
   if before is some(last) {
-    sections.push(report.section("Changes since {time.date(last.at)}", changes.between(last, now)))
+    lines = changes.between(last, now, has_boxes: options.boxes is not none)
+    sections.push(report.section("Changes since {time.date(last.at)}", lines))
   }
 
   if not found.is_empty() {

@@ -49,7 +49,12 @@ pub fn KnownSwitch.given_name(self) -> Str { @name.trim_suffix(id_suffix(@id)) }
 pub data Spot { switch: Text, port: Port? }
 
 // A cable or an unlisted switch, and the sockets that it's plugged into.
-pub data Joint { spots: List<Spot>, text: Text }
+pub data Joint {
+  spots: List<Spot>,
+  text: Text,
+  // It's an unlisted switch that the visit's boxes accounted for.
+  is_named: Bool = false,
+}
 
 // The device is at one of `spots`, or on an unlisted switch there. `text` says so in words.
 pub data KnownDevice {
@@ -80,12 +85,21 @@ pub fn of(survey: Survey, chart: Chart, legend: Legend, at: Moment) -> Visit {
   for link in chart.links {
     joint = Joint { spots: link.ends.map(end => spot_of(survey, end)), text: between(survey, link) }
     visit.cables.push(joint)
-    if link.has_unlisted { visit.unlisted.push(joint) }
+    if link.has_unlisted {
+      visit.unlisted.push(Joint {
+        ..joint,
+        is_named: legend.name_at(link.sockets()[0]) is not none,
+      })
+    }
   }
 
   for socket in chart.unlisted {
     spots = spots_of(survey, chart, :socket(socket))
-    visit.unlisted.push(Joint { spots, text: "on {socket_name(survey, socket)}" })
+    visit.unlisted.push(Joint {
+      spots,
+      text: "on {socket_name(survey, socket)}",
+      is_named: legend.name_at(socket) is not none,
+    })
   }
 
   for device in chart.devices {
