@@ -63,17 +63,20 @@ fn may_be_same(a: Spot, b: Spot) -> Bool {
 
 fn device_changes(before: Visit, now: Visit) -> List<Text> {
   earlier = Map.of(before.devices, device => (device.mac, device))
-  var lines = List<Text>()
+  var lines = List<Text>(), new_on_wifi = 0, unheard_on_wifi = 0
   for device in now.devices.sorted_by(each => each.mac) {
     was = earlier.get(device.mac) else {
-      if not before.switch_macs.has(device.mac) {
+      if before.switch_macs.has(device.mac) { continue }
+      if device.is_on_wifi {
+        new_on_wifi += 1
+      } else {
         lines.push("New: {title(device)}: {device.text}")
       }
 
       continue
     }
 
-    if has_moved(was.spots, device.spots) {
+    if has_moved(was.spots, device.spots) and not (was.is_on_wifi and device.is_on_wifi) {
       // A switch that was unlisted or offline at one visit hid what was behind it.
       is_sure = (was.spots + device.spots).all(
         spot => before.has_read(spot.switch) and now.has_read(spot.switch)
@@ -89,9 +92,16 @@ fn device_changes(before: Visit, now: Visit) -> List<Text> {
 
   present = Set.of(now.devices.map(device => device.mac) + now.switch_macs)
   for was in before.devices.sorted_by(each => each.mac) {
-    if not present.has(was.mac) {
+    if present.has(was.mac) { continue }
+    if was.is_on_wifi {
+      unheard_on_wifi += 1
+    } else {
       lines.push("Not heard this time: {title(was)}: was {was.text}")
     }
+  }
+
+  if new_on_wifi > 0 or unheard_on_wifi > 0 {
+    lines.push("On Wi-Fi: {new_on_wifi} new, {unheard_on_wifi} not heard this time")
   }
 
   lines

@@ -323,3 +323,83 @@ test "one that was probable is no longer found, whatever the file now says" {
     ]
   })
 }
+
+// ## Wi-Fi
+
+const roamed_tablet = Host { id: "30", name: "tablet", desk: 6 }
+const guest = Host { id: "32", name: "guest", core: 7 }
+
+test "devices on Wi-Fi don't move, and those that come and go are only counted" {
+  after_a_documented_visit(() => {
+    script = office([roamed_tablet, Host { id: "04", name: "laptop", core: 3 }, guest], ["31"])
+    expect changes(script) == [
+      "Moved: laptop (02:00:00:00:00:04): was Back AP on Desk socket 6; now Core socket 3",
+      "On Wi-Fi: 1 new, 1 not heard this time",
+    ]
+  })
+}
+
+test "the count is printed unless both parts are 0" {
+  after_a_documented_visit(() => {
+    expect changes(office([guest])) == ["On Wi-Fi: 1 new, 0 not heard this time"]
+    expect changes(office(gone: ["31"])) == ["On Wi-Fi: 0 new, 2 not heard this time"]
+    expect changes(office([roamed_tablet, Host { id: "04", name: "laptop", core: 7 }], ["31"]))
+      == ["none"]
+  })
+}
+
+test "a device that joins Wi-Fi has moved, and one on it can be renamed" {
+  after_a_documented_visit(() => {
+    script =
+      office([Host { id: "07", name: "printer", core: 7 }, Host { ..roamed_tablet, name: "pad" }])
+    expect changes(script) == [
+      "Moved: printer (02:00:00:00:00:07): was Desk socket 2; now Lobby AP on Core socket 7",
+      "Renamed: pad (02:00:00:00:00:30): was tablet",
+    ]
+  })
+}
+
+test "a box's own address is never on Wi-Fi" {
+  after_a_documented_visit(() => {
+    expect changes(office(gone: ["20"]), documented + "Lobby AP,wifi,,Core,7")
+      == ["Not heard this time: Lobby AP (02:00:00:00:00:20): was Lobby AP on Core socket 7"]
+    expect changes(office()) == ["New: Lobby AP (02:00:00:00:00:20): Lobby AP on Core socket 7"]
+  })
+}
+
+test "a device that isn't located is on Wi-Fi only if all its places are" {
+  (port, line) = each(
+    ("6", "On Wi-Fi: 1 new, 0 not heard this time"),
+    (
+      "3",
+      "New: guest (02:00:00:00:00:32): "
+        + "perhaps an unlisted switch on Desk socket 3 or Lobby AP on Core socket 7",
+    ),
+  )
+
+  var script = office([guest])
+  _ = script.tables["Desk"].pop()
+  script.tables["Desk"].push(row(guest.mac(), port))
+  after_a_documented_visit(() => { expect changes(script) == [line] })
+}
+
+test "each visit is judged by its own file" {
+  after_a_documented_visit(() => {
+    expect changes(office([roamed_tablet, guest], ["31"]), none) == [
+      "Moved: tablet (02:00:00:00:00:30): was Lobby AP on Core socket 7; "
+        + "now the unlisted switch on Desk socket 6",
+      "New: guest (02:00:00:00:00:32): the unlisted switch on Core socket 7",
+      "On Wi-Fi: 0 new, 1 not heard this time",
+    ]
+  })
+}
+
+test "an older record has nothing named or on Wi-Fi" {
+  in_office(() => {
+    write_file("last-visit.json", older_record)
+    lines = changes(office(gone: ["03", "21"]), "AP,wifi,,Core,4")
+    expect lines.has("No longer found: the probable unlisted switch on Core socket 4")
+    expect lines.count(line => line.starts_with("Not heard this time: ")) == 2
+    expect not lines.any(line => line.starts_with("On Wi-Fi"))
+  })
+}

@@ -2,6 +2,7 @@
 import ./boxes { Kind, KnownBox }
 import ./chart { Chart }
 import ./mac { Mac }
+import ./places { Place, Placement }
 import ./survey { Survey }
 import ./trails { Socket }
 
@@ -90,6 +91,19 @@ pub fn Legend.pins_on(self, socket: Socket) -> List<Pin> {
 
 // The box whose own address this is.
 pub fn Legend.owner(self, mac: Mac) -> read Pin? { @pins.first_where(pin => pin.mac == mac) }
+
+pub fn Legend.is_on_wifi(self, device: Placement) -> Bool {
+  is_wifi = match device.location {
+    :located(place) => @is_wifi(place)
+    :possible(places) => places.all(place => @is_wifi(place))
+  }
+
+  is_wifi and @owner(device.mac) is none
+}
+
+fn Legend.is_wifi(self, place: Place) -> Bool {
+  place is :unlisted(socket) and @captions.get(socket) is some(:named(:wifi, _))
+}
 
 // The boxes that nothing on the chart may be.
 pub fn Legend.unseen(self, chart: Chart) -> List<Pin> {

@@ -64,6 +64,7 @@ pub data KnownDevice {
   is_nameless: Bool = false,
   spots: List<Spot>,
   text: Text,
+  is_on_wifi: Bool = false,
 }
 
 pub fn KnownDevice.given_name(self) -> Text? {
@@ -115,6 +116,7 @@ pub fn of(survey: Survey, chart: Chart, legend: Legend, at: Moment) -> Visit {
       is_nameless: survey.labels.get(device.mac)?.name is none,
       spots,
       text,
+      is_on_wifi: legend.is_on_wifi(device),
     })
   }
 
