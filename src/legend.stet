@@ -20,10 +20,34 @@ pub data Legend {
 }
 
 pub fn Legend.of(survey: Survey, chart: Chart, boxes: [KnownBox]) -> Legend {
+  // An unlisted switch that's drawn is named just if the boxes account for it.
+  claim every socket: Socket {
+    if is_drawn(chart, socket) {
+      (result.captions.get(socket) is some(:named(_, _)))
+        == accounts_for(result.pins, chart, socket)
+    }
+  }
+
+  // No name makes one appear, or comes from a box that's elsewhere or of another kind.
+  claim every socket, caption in result.captions {
+    is_drawn(chart, socket)
+      and if caption is :named(kind, pins) {
+        not pins.is_empty() and every pin in pins {
+          result.pins.has(pin) and pin.kind == kind and is_at(pin, chart, socket)
+        }
+      }
+  }
+
   pins = boxes.map(box => pin_of(survey, box))
   on_links = chart.links.filter(link => link.has_unlisted).map(link => link.sockets()[0])
   var captions = Map<Socket, Caption>()
-  for socket in chart.unlisted + on_links {
+  drawn = chart.unlisted + on_links
+  for at, socket in drawn {
+    invariant every each: Socket {
+      (captions.get(each) is some(:named(_, _)))
+        == (drawn[..at].has(each) and accounts_for(pins, chart, each))
+    }
+
     if caption_of(chart, pins, socket) is some(caption) { captions[socket] = caption }
   }
 
@@ -59,6 +83,13 @@ fn find_switch(survey: Survey, id_or_name: Str) -> Size? {
 const phone_devices = 2
 
 fn caption_of(chart: Chart, pins: [Pin], socket: Socket) -> Caption? {
+  claim (result is some(:named(_, _))) == accounts_for(pins, chart, socket)
+  claim if result is some(:named(kind, naming)) {
+    not naming.is_empty() and every pin in naming {
+      pins.has(pin) and pin.kind == kind and is_at(pin, chart, socket)
+    }
+  }
+
   link = chart.link_at(socket)
   sockets: List<Socket> = if link is some(between) { between.sockets() } else { [socket] }
   located = chart.devices.filter(device => device.location == :located(:unlisted(socket)))
@@ -67,6 +98,10 @@ fn caption_of(chart: Chart, pins: [Pin], socket: Socket) -> Caption? {
       or (pin.socket is some(plug) and sockets.has(plug))
   })
 
+  prove here == pins.filter(pin => is_at(pin, chart, socket))
+  prove here.size == pins.count(pin => is_at(pin, chart, socket))
+  prove located.size
+    == chart.devices.count(device => device.location == :located(:unlisted(socket)))
   if here.is_empty() { return none }
   switches = here.filter(pin => pin.kind is :switch)
   if not switches.is_empty() { return :named(:switch, switches) }
@@ -93,6 +128,16 @@ pub fn Legend.pins_on(self, socket: Socket) -> List<Pin> {
 pub fn Legend.owner(self, mac: Mac) -> read Pin? { @pins.first_where(pin => pin.mac == mac) }
 
 pub fn Legend.is_on_wifi(self, device: Placement) -> Bool {
+  // Neither a box nor a device that may be plugged in elsewhere drops out of the changes.
+  claim if result {
+    (every pin in @pins { pin.mac != device.mac }) and every place: Place {
+      if device.location == :located(place)
+          or (device.location is :possible(all) and all.has(place)) {
+        place is :unlisted(socket) and @captions.get(socket) is some(:named(:wifi, _))
+      }
+    }
+  }
+
   is_wifi = match device.location {
     :located(place) => @is_wifi(place)
     :possible(places) => places.all(place => @is_wifi(place))
@@ -116,3 +161,32 @@ pub fn Legend.unseen(self, chart: Chart) -> List<Pin> {
 }
 
 pub fn names(pins: [Pin]) -> Text { pins.map(pin => copy pin.name).join(" / ") }
+
+// ## What the claims mean by accounting for an unlisted switch
+
+// An unlisted switch is drawn, and goes by this socket.
+spec fn is_drawn(chart: Chart, socket: Socket) -> Bool {
+  chart.unlisted.has(socket)
+    or any link in chart.links { link.has_unlisted and link.sockets().first() == socket }
+}
+
+// The box's address is located on that unlisted switch, or its socket is one that it's plugged
+// into.
+spec fn is_at(pin: Pin, chart: Chart, socket: Socket) -> Bool {
+  (any device in chart.devices {
+    pin.mac == device.mac and device.location == :located(:unlisted(socket))
+  })
+    or (pin.socket is some(plug)
+      and if chart.link_at(socket) is some(link) { link.has(plug) } else { plug == socket })
+}
+
+spec fn accounts_for(pins: [Pin], chart: Chart, socket: Socket) -> Bool {
+  (any pin in pins { is_at(pin, chart, socket) and pin.kind is :switch })
+    or (pins.count(pin => is_at(pin, chart, socket)) == 1
+      and (every link in chart.links { not link.has(socket) })
+      and any pin in pins {
+        is_at(pin, chart, socket)
+          and (pin.kind is :wifi
+            or chart.devices.count(device => device.location == :located(:unlisted(socket))) <= 2)
+      })
+}

@@ -3,9 +3,9 @@
 import json { Json }
 import ./chart { Chart }
 import ./legend { Legend }
-import ./links { End }
+import ./links { End, Link }
 import ./mac { Mac }
-import ./places { Place }
+import ./places { Place, Placement }
 import ./survey { Survey }
 import ./trails { Port, Socket }
 import ./wording { between, device_name, distinct_name, id_suffix, socket_name, whereabouts }
@@ -72,55 +72,71 @@ pub fn KnownDevice.given_name(self) -> Text? {
 }
 
 pub fn of(survey: Survey, chart: Chart, legend: Legend, at: Moment) -> Visit {
-  var visit = Visit { at, switches: [], cables: [], unlisted: [], devices: [] }
-  visit.switch_macs = survey.switches.flat_map(switch => switch.macs) + survey.shared_macs.keys()
-  visit.other_macs = survey.given_macs.filter(mac => not visit.switch_macs.has(mac))
-  for switch in survey.switches + survey.offline {
-    visit.switches.push(KnownSwitch {
+  switch_macs = survey.switches.flat_map(switch => switch.macs) + survey.shared_macs.keys()
+  on_links = chart.links.filter(link => link.has_unlisted).map(link => Joint {
+    ..cable_of(survey, link),
+    is_named: legend.name_at(link.sockets()[0]) is not none,
+  })
+
+  on_sockets = chart.unlisted.map(socket => Joint {
+    spots: spots_of(survey, chart, :socket(socket)),
+    text: "on {socket_name(survey, socket)}",
+    is_named: legend.name_at(socket) is not none,
+  })
+
+  Visit {
+    at,
+    switches: (survey.switches + survey.offline).map(switch => KnownSwitch {
       id: switch.id,
       name: distinct_name(survey, switch),
       is_online: not survey.offline.has(switch),
-    })
+    }),
+    cables: chart.links.map(link => cable_of(survey, link)),
+    unlisted: on_links + on_sockets,
+    devices: chart.devices.map(device => device_of(survey, chart, legend, device)),
+    switch_macs,
+    other_macs: survey.given_macs.filter(mac => not switch_macs.has(mac)),
   }
+}
 
-  for link in chart.links {
-    joint = Joint { spots: link.ends.map(end => spot_of(survey, end)), text: between(survey, link) }
-    visit.cables.push(joint)
-    if link.has_unlisted {
-      visit.unlisted.push(Joint {
-        ..joint,
-        is_named: legend.name_at(link.sockets()[0]) is not none,
-      })
-    }
-  }
+// Whatever the boxes are, the record has the same switches, cables and sockets. Nothing calls this,
+// since it's only here to be proved.
+pub fn boxes_are_no_evidence(
+  survey: Survey,
+  chart: Chart,
+  a: Legend,
+  b: Legend,
+  at: Moment,
+) -> Bool {
+  claim result
 
-  for socket in chart.unlisted {
-    spots = spots_of(survey, chart, :socket(socket))
-    visit.unlisted.push(Joint {
-      spots,
-      text: "on {socket_name(survey, socket)}",
-      is_named: legend.name_at(socket) is not none,
-    })
-  }
+  x = of(survey, chart, a, at)
+  y = of(survey, chart, b, at)
+  x.switches == y.switches
+    and x.switch_macs == y.switch_macs
+    and x.other_macs == y.other_macs
+    and x.cables == y.cables
+    and x.unlisted.map(joint => joint.spots) == y.unlisted.map(joint => joint.spots)
+    and x.devices.map(device => device.mac) == y.devices.map(device => device.mac)
+    and x.devices.map(device => device.spots) == y.devices.map(device => device.spots)
+}
 
-  for device in chart.devices {
-    spots = match device.location {
+fn cable_of(survey: Survey, link: Link) -> Joint {
+  Joint { spots: link.ends.map(end => spot_of(survey, end)), text: between(survey, link) }
+}
+
+fn device_of(survey: Survey, chart: Chart, legend: Legend, device: Placement) -> KnownDevice {
+  KnownDevice {
+    mac: device.mac,
+    name: device_name(survey, legend, device.mac),
+    is_nameless: survey.labels.get(device.mac)?.name is none,
+    spots: match device.location {
       :located(place) => spots_of(survey, chart, place)
       :possible(places) => places.flat_map(place => spots_of(survey, chart, place))
-    }
-
-    text = whereabouts(survey, chart, legend, device.location)
-    visit.devices.push(KnownDevice {
-      mac: device.mac,
-      name: device_name(survey, legend, device.mac),
-      is_nameless: survey.labels.get(device.mac)?.name is none,
-      spots,
-      text,
-      is_on_wifi: legend.is_on_wifi(device),
-    })
+    },
+    text: whereabouts(survey, chart, legend, device.location),
+    is_on_wifi: legend.is_on_wifi(device),
   }
-
-  visit
 }
 
 fn spot_of(survey: Survey, end: End) -> Spot {
