@@ -90,6 +90,7 @@ pub fn draw(survey: Survey) -> Chart {
         and is_part_of(frozen(real.tree, witnesses), real.tree)
     }
   } by {
+    // The sockets that heard a switch really lead to it.
     prove every at in 0..own_sockets.size { lead_to(own_sockets[at], real.tree.rows[at]) }
     frozen_explains(real.tree, own_sockets, witnesses)
   }
