@@ -46,14 +46,15 @@ Set `CONTROLLER_URL` and `ROUTER_URL`, and run `tmp/main`. If they need bearer t
 | Option | Default | |
 |-|-|-|
 | `--visit FILE` | last-visit.json | The record of the last visit. Keep one for each office. |
+| `--boxes FILE` | | A CSV file of the boxes that you know about. See below. |
 | `--save complete\|always\|no` | complete | When to replace that record. `complete` saves unless there are gaps. |
 | `--rounds N` | 3 | More rounds locate more of the quiet devices. |
 | `--pause TIME` | 30s | The wait between rounds. |
 | `--ageing TIME` | 5m | How long a switch keeps an entry. It only matters if tables give no ages. |
 | `--trust FILE` | | A PEM file of more certificates to trust, for self-signed equipment. |
 
-It exits with 0 if all was read, 1 if the report has gaps, which it lists, 2 for a bad option, setting
-or record, 3 if it got no switches from the controller, and 4 if it couldn't print or save.
+It exits with 0 if all was read, 1 if the report has gaps, which it lists, 2 for a bad option, setting,
+record or file of boxes, 3 if it got no switches from the controller, and 4 if it couldn't print or save.
 
 It's a gap if a switch that's online in the record is offline now. If it's going to stay offline,
 save once with `--save always`.
@@ -63,6 +64,36 @@ controller now gives, or, if either side has no switch addresses, no switch id i
 replaced every switch, use `--save always`. **One match is enough, so another office can still replace
 the record** if it has a switch from the first, or the same virtual or placeholder address, or, where
 there are no addresses to go by, an id such as "1".
+
+### The boxes that you know about
+
+List your access points, phones and unmanaged switches in a spreadsheet, save it as CSV in UTF-8, and
+name it with `--boxes`, so that the rest stand out.
+
+    name,kind,address,switch,socket
+    Lobby AP,wifi,02:00:00:00:00:20,,
+    Front phone,phone,02:00:00:00:00:21,,
+    Print hub,switch,,Desk,2
+
+The kind is `wifi`, `phone` or `switch`. Give either the box's own address, or the switch and socket that
+it's plugged into. A switch goes by its id, or else by a name that no other has. Blank rows are ignored.
+Another header, a bad row or a repeated address stops the program, which names the line.
+
+    ├─ socket 4 ── PROBABLE UNLISTED SWITCH with 3 devices (documented here: Front phone)
+    └─ socket 7 ── Lobby AP (wifi) with 2 devices
+
+An unlisted switch takes the names of its `switch` boxes, or else of its only box. But it takes a
+`switch` to account for one between listed switches, and a phone only accounts for two located devices,
+itself included. Any other stays probable. **A name covers all that's on its socket, so a switch beside
+an access point can't be seen,** and its devices are taken to be on Wi-Fi.
+
+A lone device on a box's socket is shown there, "(perhaps through Print hub)". A box's address takes its
+name if the router has none for it. A box that wasn't seen gets a warning, which isn't a gap.
+
+In the changes, a device that's on Wi-Fi at both visits hasn't moved, and those that come and go there
+are only counted. A named switch is never newly found or no longer found, but with `--boxes`, one that
+was named and is now probable is newly found. Otherwise, starting, editing or dropping the file is no
+change.
 
 ### What it asks
 
@@ -123,6 +154,14 @@ Proved whatever the tables say:
   tree, the router failed, a table was empty or never read in full, a switch has gone offline since
   the record, or the record seems to be another office's. Counting a table's rows and rounds, finding
   a switch in the record, and telling offices apart, are only tested.
+- Your file is never evidence. The chart is drawn without it, and whatever it says, the record gets the
+  same switches, cables and unlisted switches, and the same sockets for each device. The rule for gaps,
+  above, holds with any file.
+- An unlisted switch that's drawn gets a name just if its boxes account for it, and only from boxes
+  that it has. Reading the file, looking up a box's switch, and printing the name or "PROBABLE", are
+  only tested.
+- A device is only taken to be on Wi-Fi if every place where it may be is named for a `wifi` box, and
+  it isn't a box's own address. That each such device is, and what the changes then say, are only tested.
 
 Checked on every call: that a list of possible places isn't empty.
 
@@ -140,7 +179,9 @@ Only tested:
 - That rows and leases that can't be understood change nothing else in the chart, and cost no name.
 - That an offline switch's warning says when it wasn't heard, and that older records still open.
 - That the printed tree is the chart's, and that each address is printed once.
+- That with any boxes in generated offices, the tree's names and counts, and the boxes that weren't
+  seen, match a plain model, and that another file's only change is a switch that turns probable.
 - Failing services, and kills and power cuts while saving, in simulation.
-- The built program, on the demo and on 50 switches with 2,000 devices.
+- The built program, on the demo, on 50 switches with 2,000 devices, and with 1,000 boxes.
 
 It has never been run against real equipment. NOTES.md has what it assumes of a network.
