@@ -15,10 +15,14 @@ None.
    `--save always`, my record is never replaced by a visit with a gap.
 7. A row or lease that can't be understood never costs me the ones that can, and never puts a device
    on a socket that it may share.
-8. Records that were saved before still open, with nothing named or on Wi-Fi.
+8. Records that were saved before still open. Those from before `--boxes` have nothing named or on
+   Wi-Fi, and those from before devices were kept have no kept devices.
 9. My file of boxes is never evidence. Whatever it says, the same cables and unlisted switches are
    found, each device has the same possible sockets, and the same visits have gaps.
 10. An unlisted switch that my boxes don't account for is always shown as probable.
+11. A device that a saved visit listed as "Not heard this time" isn't new when it's next heard.
+12. A kept device alters nothing in the report but the changes, and doesn't alter the exit code or
+    whether the visit is saved.
 
 Rule 7 has one accepted limit: a skipped row with no readable port puts no socket in doubt.
 
@@ -75,6 +79,17 @@ Rules 3 and 4 assume what no table can show:
   new or unheard device just because the switch was read at only one of them.
 - A damaged record stops the program before it asks anything, and is left as it is.
 - The date of the last visit is in UTC.
+
+### Devices that were switched off
+- A device that's "Not heard this time" is kept in the record, with its name, its place and when it was
+  last heard, until a saved visit hears it. One that was on Wi-Fi when it was last heard isn't kept.
+- When it's heard again it's "Back" or "Moved", even on Wi-Fi, where it isn't counted as new. It's
+  compared with the last saved visit that heard it, and not with those in between.
+- By rule 5, it's "Back" if it may be where it was, and "Perhaps moved" if a switch of either place
+  was read at only one of those two visits. Each line ends with the date when it was last heard.
+- A kept address that's next heard as a listed switch's own gets no line, and is no longer kept.
+- `--save always` keeps the unheard devices even of a record that seems to be another office's, since
+  it may be this one's with every switch replaced.
 
 ### The file of boxes
 - It's UTF-8, with commas between cells. Spaces around a cell are dropped, and capitals matter, except
