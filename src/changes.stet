@@ -90,9 +90,7 @@ fn device_changes(before: Visit, now: Visit) -> List<Text> {
     }
   }
 
-  present = Set.of(now.devices.map(device => device.mac) + now.switch_macs)
-  for was in before.devices.sorted_by(each => each.mac) {
-    if present.has(was.mac) { continue }
+  for was in before.unheard_at(now).sorted_by(each => each.mac) {
     if was.is_on_wifi {
       unheard_on_wifi += 1
     } else {

@@ -164,7 +164,8 @@ fn run(options: Options) -> Outcome {
     sections.push(report.section("Warnings", found.map(each => each.text)))
   }
 
-  finish(sections.join("\n"), now, file, options.save, has_gaps)
+  record = visit.to_save(before, now, survey)
+  finish(sections.join("\n"), record, file, options.save, has_gaps)
   if has_gaps { :has_gaps } else { :complete }
 }
 

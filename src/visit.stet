@@ -20,6 +20,8 @@ pub data Visit {
   switch_macs: List<Mac> = [],
   // The switches' other addresses, chiefly offline ones', which help to tell offices apart.
   other_macs: List<Mac> = [],
+  // The devices that earlier visits heard, and this one didn't.
+  kept: List<KeptDevice> = [],
 }
 
 pub Visit is Json { is_saved = true }
@@ -69,6 +71,28 @@ pub data KnownDevice {
 
 pub fn KnownDevice.given_name(self) -> Text? {
   if @is_nameless { none } else { @name }
+}
+
+// A device as it was at the last saved visit that heard it.
+pub data KeptDevice { device: KnownDevice, heard_at: Moment }
+
+// This visit's devices that a later one didn't hear.
+pub fn Visit.unheard_at(self, later: Visit) -> List<KnownDevice> {
+  present = Set.of(later.devices.map(device => device.mac) + later.switch_macs)
+  @devices.filter(device => not present.has(device.mac))
+}
+
+// The record that replaces `before`. `survey` has all that was heard now, even switches' addresses.
+pub fn to_save(before: Visit?, now: Visit, survey: Survey) -> Visit {
+  last = before else return now
+  still_unheard = last.kept.filter(each => not survey.addresses.has(each.device.mac))
+
+  // Guests on Wi-Fi would fill the record.
+  newly_unheard = last.unheard_at(now)
+    .filter(device => not device.is_on_wifi)
+    .map(device => KeptDevice { device, heard_at: last.at })
+
+  Visit { ..now, kept: still_unheard + newly_unheard }
 }
 
 pub fn of(survey: Survey, chart: Chart, legend: Legend, at: Moment) -> Visit {

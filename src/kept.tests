@@ -1,0 +1,142 @@
+// These tests run the real main once a day, in an office whose devices are switched off and on.
+import json
+import time
+import server/scenarios { Peers, move_clock, read_file, run_command, write_file }
+import ./main
+import ./scripted {
+  Script, Scripted, core, expect_stop, gateway, in_office, lease, row, switch_item, visit_with,
+}
+import ./visit { Visit }
+
+with scenarios
+with Peers = Scripted()
+
+// ## The office
+
+// A device whose address ends in `id`, on this socket of Core.
+data Host { id: Text, name: Text, port: Int }
+
+fn Host.mac(self) -> Text { "02:00:00:00:00:{@id}" }
+
+const nas = Host { id: "02", name: "nas", port: 2 }
+const pc = Host { id: "03", name: "pc", port: 4 }
+const tablet = Host { id: "30", name: "tablet", port: 7 }
+const mobile = Host { id: "31", name: "mobile", port: 7 }
+const guest = Host { id: "32", name: "guest", port: 7 }
+
+const lobby = "name,kind,address,switch,socket\nLobby AP,wifi,,Core,7\n"
+
+// Core is the only switch, and hears the router and these.
+fn office(hosts: [Host]) -> Script {
+  var tables = Map<Text, List<Text>>()
+  tables["Core"] = [row(gateway, "1")] + hosts.map(host => row(host.mac(), "{host.port}"))
+  Script {
+    switches: [switch_item("Core", [core])],
+    tables,
+    router: gateway,
+    leases: [lease(gateway, "gateway")] + hosts.map(host => lease(host.mac(), host.name)),
+  }
+}
+
+// The simulated clock starts on 1 March 2027, and the first visit is on 2 January.
+fn from_january(scene: fn()) {
+  in_office(() => {
+    move_clock(-24h * 58)
+    write_file("acme.csv", lobby)
+    scene()
+  })
+}
+
+// Returns a visit's changes, and lets a day pass.
+fn day(script: Script, arguments: Str = "") -> List<Text> {
+  run = visit_with(script, arguments)
+  expect run.exit_code == 0
+  move_clock(24h)
+  section = run.report.cut_text("\nChanges since ").1 else return []
+  section.lines()[1..].map(line => copy line.trim())
+}
+
+// ## What the record keeps
+
+fn kept() -> List<Text> {
+  saved = read_file("last-visit.json") else panic("a visit was saved")
+  json.decode_saved<Visit>(saved).kept.map(each => {
+    "{each.device.name else "?"} on {each.device.text}, {time.date(each.heard_at)}"
+  })
+}
+
+const nas_unheard = "Not heard this time: nas (02:00:00:00:00:02): was Core socket 2"
+const pc_unheard = "Not heard this time: pc (02:00:00:00:00:03): was Core socket 4"
+
+test "a device is unheard once, and then kept in silence until it's heard" {
+  from_january(() => {
+    _ = day(office([nas, pc]))
+    expect day(office([pc])) == [nas_unheard]
+    expect day(office([])) == [pc_unheard]
+    expect day(office([])) == ["none"]
+    expect kept() == ["nas on Core socket 2, 2027-01-02", "pc on Core socket 4, 2027-01-03"]
+
+    _ = day(office([nas]))
+    expect kept() == ["pc on Core socket 4, 2027-01-03"]
+  })
+}
+
+test "one that was on Wi-Fi isn't kept" {
+  from_january(() => {
+    _ = day(office([pc, tablet, mobile, guest]), "--boxes acme.csv")
+    _ = day(office([tablet, mobile]), each("--boxes acme.csv", ""))
+    expect kept() == ["pc on Core socket 4, 2027-01-02"]
+  })
+}
+
+// ## Records that were saved before
+
+fn older_device(host: Host) -> Text {
+  is_on_wifi = host.port == 7
+  text = "{if is_on_wifi { "Lobby AP on " } else { "" }}Core socket {host.port}"
+  "\{\"mac\": \"{host.mac()}\", \"name\": \"{host.name}\", \"is_nameless\": false, "
+    + "\"spots\": [\{\"switch\": \"Core\", \"port\": {host.port}\}], \"text\": \"{text}\", "
+    + "\"is_on_wifi\": {is_on_wifi}\}"
+}
+
+fn older_record(unlisted: Str, hosts: [Host]) -> Text {
+  `{"at": "2027-01-02T09:00:00Z", "switches": [{"id": "Core", "name": "Core", "is_online": true}], `
+    + "\"cables\": [], \"unlisted\": [{unlisted}], "
+    + "\"devices\": [{hosts.map(host => older_device(host)).join(", ")}], "
+    + `"switch_macs": ["02:00:00:01:00:00"], "other_macs": []}`
+}
+
+fn record_with_wifi() -> Text {
+  older_record(
+    `{"spots": [{"switch": "Core", "port": 7}], "text": "on Core socket 7", "is_named": true}`,
+    [Host { id: "01", name: "gateway", port: 1 }, nas, pc, tablet, mobile],
+  )
+}
+
+test "an older record opens, with or without devices" {
+  files: [(Literal, Text)] = [("acme.csv", lobby), ("last-visit.json", record_with_wifi())]
+  expect_stop(files, "--boxes acme.csv", "CONTROLLER_URL")
+  expect_stop([("acme.json", older_record("", []))], "--visit acme.json", "CONTROLLER_URL")
+}
+
+test "a run that can't start makes no record" {
+  scenarios.run(main.main, autostart: false, () => {
+    run = run_command("--save no")
+    expect run.exit_code == 2 and run.stdout == "" and run.stderr.contains("CONTROLLER_URL")
+    expect read_file("last-visit.json") is none
+  })
+}
+
+test "a record whose date doesn't exist is damaged" {
+  record = record_with_wifi().replace("2027-01-02", "2027-02-30")
+  expect_stop([("last-visit.json", record)], "--save always", "damaged")
+}
+
+test "an older record has no kept devices, but its own can be kept" {
+  from_january(() => {
+    write_file("last-visit.json", record_with_wifi())
+    expect kept() == []
+    expect day(office([pc])) == [nas_unheard, "On Wi-Fi: 0 new, 2 not heard this time"]
+    expect kept() == ["nas on Core socket 2, 2027-01-02"]
+  })
+}
