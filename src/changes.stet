@@ -1,6 +1,7 @@
 // Compares two visits.
+import time
 import ./trails { Port }
-import ./visit { Joint, KnownDevice, Spot, Visit }
+import ./visit { Joint, KeptDevice, KnownDevice, Spot, Visit }
 
 // `has_boxes` says whether this visit was given a file of boxes.
 pub fn between(before: Visit, now: Visit, has_boxes: Bool = false) -> List<Text> {
@@ -63,30 +64,24 @@ fn may_be_same(a: Spot, b: Spot) -> Bool {
 
 fn device_changes(before: Visit, now: Visit) -> List<Text> {
   earlier = Map.of(before.devices, device => (device.mac, device))
+  kept = Map.of(before.kept, each => (each.device.mac, each))
   var lines = List<Text>(), new_on_wifi = 0, unheard_on_wifi = 0
   for device in now.devices.sorted_by(each => each.mac) {
-    was = earlier.get(device.mac) else {
-      if before.switch_macs.has(device.mac) { continue }
+    if earlier.get(device.mac) is some(was) {
+      if has_moved(was.spots, device.spots) and not (was.is_on_wifi and device.is_on_wifi) {
+        lines.push(move_line(was, before.switches_read(), device, now))
+      }
+
+      if rename_line(was, device) is some(line) { lines.push(line) }
+    } else if kept.get(device.mac) is some(last) {
+      lines.push(return_line(last, device, now))
+      if rename_line(last.device, device) is some(line) { lines.push(line) }
+    } else if not before.switch_macs.has(device.mac) {
       if device.is_on_wifi {
         new_on_wifi += 1
       } else {
         lines.push("New: {title(device)}: {device.text}")
       }
-
-      continue
-    }
-
-    if has_moved(was.spots, device.spots) and not (was.is_on_wifi and device.is_on_wifi) {
-      // A switch that was unlisted or offline at one visit hid what was behind it.
-      is_sure = (was.spots + device.spots).all(
-        spot => before.has_read(spot.switch) and now.has_read(spot.switch)
-      )
-      heading = if is_sure { "Moved" } else { "Perhaps moved" }
-      lines.push("{heading}: {title(device)}: was {was.text}; now {device.text}")
-    }
-
-    if was.given_name() is some(name) and device.given_name() is some(new) and new != name {
-      lines.push("Renamed: {title(device)}: was {name}")
     }
   }
 
@@ -103,6 +98,31 @@ fn device_changes(before: Visit, now: Visit) -> List<Text> {
   }
 
   lines
+}
+
+fn return_line(last: KeptDevice, device: KnownDevice, now: Visit) -> Text {
+  line = if has_moved(last.device.spots, device.spots) {
+    move_line(last.device, last.switches_read, device, now)
+  } else {
+    "Back: {title(device)}: {device.text}"
+  }
+
+  "{line} (last heard {time.date(last.heard_at)})"
+}
+
+// `read_then` has the ids of the switches that were read at the visit that `was` is from.
+fn move_line(was: KnownDevice, read_then: [Text], device: KnownDevice, now: Visit) -> Text {
+  // A switch that was unlisted or offline at one visit hid what was behind it.
+  is_sure =
+    (was.spots + device.spots).all(spot => read_then.has(spot.switch) and now.has_read(spot.switch))
+  heading = if is_sure { "Moved" } else { "Perhaps moved" }
+  "{heading}: {title(device)}: was {was.text}; now {device.text}"
+}
+
+fn rename_line(was: KnownDevice, device: KnownDevice) -> Text? {
+  name = try was.given_name()
+  if (try device.given_name()) == name { return none }
+  "Renamed: {title(device)}: was {name}"
 }
 
 fn has_moved(before: [Spot], now: [Spot]) -> Bool {

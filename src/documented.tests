@@ -303,7 +303,8 @@ test "a phone whose pc is off is neither lost nor found" {
     expect changes(script)
       == ["Not heard this time: pc (02:00:00:00:00:03): was Front phone on Desk socket 4"]
     expect visit(script).report.contains("phone     02:00:00:00:00:21  -  Desk socket 4\n")
-    expect changes(office()) == ["New: pc (02:00:00:00:00:03): Front phone on Desk socket 4"]
+    expect changes(office())
+      == ["Back: pc (02:00:00:00:00:03): Front phone on Desk socket 4 (last heard 2027-03-01)"]
   })
 }
 
@@ -363,7 +364,8 @@ test "a box's own address is never on Wi-Fi" {
   after_a_documented_visit(() => {
     expect changes(office(gone: ["20"]), documented + "Lobby AP,wifi,,Core,7")
       == ["Not heard this time: Lobby AP (02:00:00:00:00:20): was Lobby AP on Core socket 7"]
-    expect changes(office()) == ["New: Lobby AP (02:00:00:00:00:20): Lobby AP on Core socket 7"]
+    expect changes(office())
+      == ["Back: Lobby AP (02:00:00:00:00:20): Lobby AP on Core socket 7 (last heard 2027-03-01)"]
   })
 }
 

@@ -89,6 +89,71 @@ test "one that was on Wi-Fi isn't kept" {
   })
 }
 
+// ## Coming back
+
+fn nas_back(date: Str) -> Text {
+  "Back: nas (02:00:00:00:00:02): Core socket 2 (last heard {date})"
+}
+
+// nas is heard on the 2nd, and is off on the 3rd and 4th.
+fn on_the_fifth(scene: fn()) {
+  from_january(() => {
+    _ = day(office([nas, pc]))
+    expect day(office([pc])) == [nas_unheard]
+    expect day(office([pc])) == ["none"]
+    scene()
+  })
+}
+
+test "a device on its old socket is back, once" {
+  on_the_fifth(() => {
+    report = visit_with(office([nas, pc])).report
+    expect report.ends_with("\nChanges since 2027-01-04\n  {nas_back("2027-01-02")}\n")
+    move_clock(24h)
+    expect day(office([nas, pc])) == ["none"]
+  })
+}
+
+test "one on another socket has moved, and may have been renamed" {
+  script = office([Host { id: "02", name: "store", port: 3 }, pc])
+  on_the_fifth(() => {
+    expect day(script) == [
+      "Moved: store (02:00:00:00:00:02): was Core socket 2; now Core socket 3 (last heard 2027-01-02)",
+      "Renamed: store (02:00:00:00:00:02): was nas",
+    ]
+    expect day(script) == ["none"]
+  })
+}
+
+test "a visit that isn't saved doesn't count" {
+  on_the_fifth(() => {
+    expect day(office([nas, pc]), "--save no") == [nas_back("2027-01-02")]
+    expect day(office([nas, pc])) == [nas_back("2027-01-02")]
+  })
+}
+
+test "once it's back, it can be unheard and kept again" {
+  on_the_fifth(() => {
+    expect day(office([nas, pc])) == [nas_back("2027-01-02")]
+    expect day(office([pc])) == [nas_unheard]
+    expect day(office([nas, pc])) == [nas_back("2027-01-05")]
+  })
+}
+
+test "one that comes back on Wi-Fi gets its line, and a guest is new again" {
+  everyone = office([nas, Host { ..pc, port: 7 }, tablet, mobile, guest])
+  from_january(() => {
+    _ = day(office([nas, pc, tablet, mobile, guest]), "--boxes acme.csv")
+    expect day(office([nas, tablet, mobile]), "--boxes acme.csv")
+      == [pc_unheard, "On Wi-Fi: 0 new, 1 not heard this time"]
+    expect day(everyone, "--boxes acme.csv") == [
+      "Moved: pc (02:00:00:00:00:03): was Core socket 4; now Lobby AP on Core socket 7 "
+        + "(last heard 2027-01-02)",
+      "On Wi-Fi: 1 new, 0 not heard this time",
+    ]
+  })
+}
+
 // ## Records that were saved before
 
 fn older_device(host: Host) -> Text {

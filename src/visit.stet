@@ -42,6 +42,10 @@ pub fn Visit.has_read(self, id: Str) -> Bool {
   @switches.any(switch => switch.id == id and switch.is_online)
 }
 
+pub fn Visit.switches_read(self) -> List<Text> {
+  @switches.filter(switch => switch.is_online).map(switch => copy switch.id)
+}
+
 pub data KnownSwitch { id: Text, name: Text, is_online: Bool }
 
 // Its name, without what may have been added to tell it from a namesake.
@@ -74,7 +78,12 @@ pub fn KnownDevice.given_name(self) -> Text? {
 }
 
 // A device as it was at the last saved visit that heard it.
-pub data KeptDevice { device: KnownDevice, heard_at: Moment }
+pub data KeptDevice {
+  device: KnownDevice,
+  heard_at: Moment,
+  // The ids of the switches that were read then. It may have been behind any other.
+  switches_read: List<Text>,
+}
 
 // This visit's devices that a later one didn't hear.
 pub fn Visit.unheard_at(self, later: Visit) -> List<KnownDevice> {
@@ -90,7 +99,7 @@ pub fn to_save(before: Visit?, now: Visit, survey: Survey) -> Visit {
   // Guests on Wi-Fi would fill the record.
   newly_unheard = last.unheard_at(now)
     .filter(device => not device.is_on_wifi)
-    .map(device => KeptDevice { device, heard_at: last.at })
+    .map(device => KeptDevice { device, heard_at: last.at, switches_read: last.switches_read() })
 
   Visit { ..now, kept: still_unheard + newly_unheard }
 }
