@@ -6,7 +6,7 @@ import ./office { Office, random_office }
 import ./served
 import ./survey { Label, Survey }
 import ./trails { Port }
-import ./visit { KnownSwitch, of }
+import ./visit { KnownSwitch, of, to_save }
 
 fn empty() -> Visit {
   switches = ["a", "b"].map(id => KnownSwitch { id, name: id, is_online: true })
@@ -116,6 +116,25 @@ test "nor is it said for sure, if tables fail or a switch is offline at one visi
       expect lines.filter(line => line.starts_with("Moved")) == []
       if a.switches == b.switches { expect not lines.any(line => line.starts_with("Perhaps")) }
     }
+  }
+}
+
+test "nor of a device that was kept while its switch came and went" (seed: u32) {
+  var rng = random.new(seed)
+  office = random_office(edit rng, has_laptops: false)
+  if office.listed == 1 { return }
+
+  var record: Visit? = none
+  for _ in 0..6 {
+    known = if rng.chance(0.4) { office.with_one_offline() } else { office }
+    var survey = known.read(edit rng, 0.5, has_ages: true, rounds: 3).survey
+    survey.addresses.retain((_, _) => rng.chance(0.6))
+    now = of(survey, draw(survey), Legend {}, Moment.epoch())
+    if record is some(before) {
+      expect between(before, now).filter(line => line.starts_with("Moved")) == []
+    }
+
+    record = to_save(record, now, survey)
   }
 }
 

@@ -4,7 +4,8 @@ import time
 import server/scenarios { Peers, move_clock, read_file, run_command, write_file }
 import ./main
 import ./scripted {
-  Script, Scripted, core, expect_stop, gateway, in_office, lease, row, switch_item, visit_with,
+  Script, Scripted, core, desk, expect_stop, gateway, in_office, lease, row, spare, switch_item,
+  visit_with,
 }
 import ./visit { Visit }
 
@@ -151,6 +152,91 @@ test "one that comes back on Wi-Fi gets its line, and a guest is new again" {
         + "(last heard 2027-01-02)",
       "On Wi-Fi: 1 new, 0 not heard this time",
     ]
+  })
+}
+
+test "one that may be where it was is back, and hasn't moved" {
+  on_the_fifth(() => {
+    expect day(office([nas, Host { ..nas, port: 3 }, pc])) == [
+      "Back: nas (02:00:00:00:00:02): perhaps Core socket 2 or Core socket 3 (last heard 2027-01-02)",
+    ]
+  })
+}
+
+// ## When the switches change meanwhile
+
+// Desk is on Core's socket 5, and pc is on this socket of it, or else off. An offline Desk is
+// silent.
+fn with_desk(is_online: Bool, pc_port: Int?) -> Script {
+  var script = office([nas])
+  script.switches.push(switch_item("Desk", [desk], is_online))
+  script.leases.push(lease(pc.mac(), pc.name))
+  script.tables["Desk"] = [row(gateway, "8"), row(core, "8")]
+  if is_online { script.tables["Core"].push(row(desk, "5")) }
+  if pc_port is some(port) {
+    script.tables["Core"].push(row(pc.mac(), "5"))
+    script.tables["Desk"].push(row(pc.mac(), "{port}"))
+  }
+
+  script
+}
+
+test "one that was behind a switch that wasn't read has only perhaps moved" {
+  from_january(() => {
+    _ = day(with_desk(is_online: false, pc_port: 4))
+    _ = day(with_desk(is_online: true, pc_port: none))
+    expect day(with_desk(is_online: true, pc_port: 4)) == [
+      "Perhaps moved: pc (02:00:00:00:00:03): was Core socket 5; now Desk socket 4 "
+        + "(last heard 2027-01-02)",
+    ]
+  })
+}
+
+test "a switch that was only offline in between puts no move in doubt" {
+  from_january(() => {
+    _ = day(with_desk(is_online: true, pc_port: 4))
+    _ = visit_with(with_desk(is_online: false, pc_port: none), "--save always")
+    expect day(with_desk(is_online: true, pc_port: 6)).last()
+      == "Moved: pc (02:00:00:00:00:03): was Desk socket 4; now Desk socket 6 (last heard 2027-01-02)"
+  })
+}
+
+test "a kept address that becomes a listed switch's is kept just until it's heard" {
+  var unlisted = office([nas])
+  unlisted.tables["Core"].push(row(desk, "5"))
+  var listed = with_desk(is_online: true, pc_port: none)
+  is_heard = each(false, true)
+  if not is_heard { _ = listed.tables["Core"].pop() }
+
+  from_january(() => {
+    _ = day(unlisted)
+    expect day(office([nas])) == ["Not heard this time: {desk}: was Core socket 5"]
+    expect day(listed).filter(line => line.contains(desk)) == []
+    expect kept().is_empty() == is_heard
+    expect day(unlisted).filter(line => line.contains(desk))
+      == if is_heard { [] } else { ["Back: {desk}: Core socket 5 (last heard 2027-01-02)"] }
+  })
+}
+
+test "a device is still kept when every switch has been replaced" {
+  var script = office([nas])
+  script.switches = [switch_item("Core", [spare])]
+  from_january(() => {
+    _ = day(office([nas, pc]))
+    expect visit_with(script, "--save always").report.ends_with("  {pc_unheard}\n")
+    expect kept() == ["pc on Core socket 4, 2027-01-02"]
+  })
+}
+
+// ## Failures
+
+test "whatever fails as a device goes off, it's back when it's next heard" {
+  from_january(() => {
+    _ = day(office([nas, pc]), "--rounds 1")
+    _ = day(office([pc]), "--rounds 1")
+    _ = simulate(() => visit_with(office([]), "--rounds 1"))
+    expect day(office([nas]), "--rounds 1").first() == nas_back("2027-01-02")
+    expect kept() == ["pc on Core socket 4, 2027-01-03"]
   })
 }
 
