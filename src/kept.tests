@@ -1,11 +1,12 @@
 // These tests run the real main once a day, in an office whose devices are switched off and on.
 import json
+import random
 import time
 import server/scenarios { Peers, move_clock, read_file, run_command, write_file }
 import ./main
 import ./scripted {
-  Script, Scripted, core, desk, expect_stop, gateway, in_office, lease, row, spare, switch_item,
-  visit_with,
+  Script, Scripted, Visited, core, desk, expect_stop, gateway, in_office, lease, row, spare,
+  switch_item, visit_with,
 }
 import ./visit { Visit }
 
@@ -53,6 +54,10 @@ fn day(script: Script, arguments: Str = "") -> List<Text> {
   run = visit_with(script, arguments)
   expect run.exit_code == 0
   move_clock(24h)
+  changes_in(run)
+}
+
+fn changes_in(run: Visited) -> List<Text> {
   section = run.report.cut_text("\nChanges since ").1 else return []
   section.lines()[1..].map(line => copy line.trim())
 }
@@ -225,6 +230,121 @@ test "a device is still kept when every switch has been replaced" {
     _ = day(office([nas, pc]))
     expect visit_with(script, "--save always").report.ends_with("  {pc_unheard}\n")
     expect kept() == ["pc on Core socket 4, 2027-01-02"]
+  })
+}
+
+// ## Any run of visits
+
+// What the saved visits know of a host: how it was when one last heard it, and whether any has
+// since missed it.
+data Memory { host: Host, date: Text, is_off: Bool = false }
+
+// Whether it's on the access point's socket. Two others always are, so that the box is drawn.
+fn Host.is_on_wifi(self) -> Bool { @port == 7 }
+
+fn Host.title(self) -> Text { "{@name} ({@mac()})" }
+
+fn Host.place(self) -> Text {
+  if @is_on_wifi() { "Lobby AP on Core socket 7" } else { "Core socket {@port}" }
+}
+
+// The ticket's rules, for hosts that are in the order of their addresses.
+fn model_changes(memories: Map<Text, Memory>, hosts: [Host]) -> List<Text> {
+  var lines = List<Text>(), new = 0
+  for host in hosts {
+    memory = memories.get(host.id) else {
+      if host.is_on_wifi() { new += 1 } else { lines.push("New: {host.title()}: {host.place()}") }
+      continue
+    }
+
+    since = if memory.is_off { " (last heard {memory.date})" } else { "" }
+    if memory.host.port != host.port {
+      lines.push("Moved: {host.title()}: was {memory.host.place()}; now {host.place()}{since}")
+    } else if memory.is_off {
+      lines.push("Back: {host.title()}: {host.place()}{since}")
+    }
+
+    if memory.host.name != host.name {
+      lines.push("Renamed: {host.title()}: was {memory.host.name}")
+    }
+  }
+
+  gone = memories.values()
+    .filter(memory => not memory.is_off and hosts.all(host => host.id != memory.host.id))
+    .map(memory => copy memory.host)
+  for host in gone.sorted_by(each => each.id[..]) {
+    if not host.is_on_wifi() {
+      lines.push("Not heard this time: {host.title()}: was {host.place()}")
+    }
+  }
+
+  unheard = gone.count(host => host.is_on_wifi())
+  if new + unheard > 0 {
+    lines.push("On Wi-Fi: {new} new, {unheard} not heard this time")
+  }
+
+  if lines.is_empty() { ["none"] } else { lines }
+}
+
+fn model_save(edit memories: Map<Text, Memory>, hosts: [Host], date: Str) {
+  memories = Map.of(
+    memories.values().filter(memory => not memory.host.is_on_wifi()),
+    memory => (memory.host.id, Memory { ..memory, is_off: true }),
+  )
+  for host in hosts { memories[host.id] = Memory { host, date } }
+}
+
+// Each of four hosts is off, on Wi-Fi or on one of two sockets of its own, with one of two names.
+fn random_hosts(edit rng: random.Rng) -> List<Host> {
+  var hosts = List<Host>()
+  for id in 11..15 {
+    if rng.chance(0.5) { continue }
+    port = [id, id, id + 10, 7][rng.below(4)]
+    hosts.push(Host { id: "{id}", name: if rng.chance(0.8) { "pc" } else { "till" }, port })
+  }
+
+  hosts + [tablet, mobile]
+}
+
+// What the visit would give if the record had no kept devices.
+fn with_none_kept(script: Script, arguments: Str) -> Visited {
+  saved = read_file("last-visit.json") else panic("a visit was saved")
+  write_file("last-visit.json", json.encode(Visit { ..json.decode_saved<Visit>(saved), kept: [] }))
+  run = visit_with(script, arguments)
+  write_file("last-visit.json", saved)
+  run
+}
+
+fn without_changes(run: Visited) -> Visited {
+  Visited { ..run, report: run.report.cut_text("\nChanges since ").0 }
+}
+
+test "over any week, the changes match a plain model, and kept devices alter nothing else" (
+  seed: u32,
+) {
+  var rng = random.new(seed), memories = Map<Text, Memory>()
+  from_january(() => {
+    first = random_hosts(edit rng)
+    _ = day(office(first), "--boxes acme.csv")
+    model_save(edit memories, first, "2027-01-02")
+    for date in 3..9 {
+      hosts = random_hosts(edit rng)
+      save = ["complete", "complete", "always", "no"][rng.below(4)]
+      arguments = "--boxes acme.csv --save {save}"
+      has_gap = rng.chance(0.25)
+      var script = office(hosts)
+      if has_gap { script.tables["Core"].push(`{"mac": ""}`) }
+
+      plain = with_none_kept(script, arguments)
+      run = visit_with(script, arguments)
+      expect without_changes(run) == without_changes(plain)
+      expect changes_in(run) == model_changes(memories, hosts)
+      if save == "always" or (save == "complete" and not has_gap) {
+        model_save(edit memories, hosts, "2027-01-0{date}")
+      }
+
+      move_clock(24h)
+    }
   })
 }
 
