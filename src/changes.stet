@@ -63,6 +63,12 @@ fn may_be_same(a: Spot, b: Spot) -> Bool {
 }
 
 fn device_changes(before: Visit, now: Visit) -> List<Text> {
+  // No device that the record has is called new, however long it has been off.
+  claim before new_line(new) {
+    (every was in before.devices { was.mac != new.mac })
+      and every each in before.kept { each.device.mac != new.mac }
+  }
+
   earlier = Map.of(before.devices, device => (device.mac, device))
   kept = Map.of(before.kept, each => (each.device.mac, each))
   var lines = List<Text>(), new_on_wifi = 0, unheard_on_wifi = 0
@@ -77,11 +83,7 @@ fn device_changes(before: Visit, now: Visit) -> List<Text> {
       lines.push(return_line(last, device, now))
       if rename_line(last.device, device) is some(line) { lines.push(line) }
     } else if not before.switch_macs.has(device.mac) {
-      if device.is_on_wifi {
-        new_on_wifi += 1
-      } else {
-        lines.push("New: {title(device)}: {device.text}")
-      }
+      if device.is_on_wifi { new_on_wifi += 1 } else { lines.push(new_line(device)) }
     }
   }
 
@@ -99,6 +101,8 @@ fn device_changes(before: Visit, now: Visit) -> List<Text> {
 
   lines
 }
+
+fn new_line(device: KnownDevice) -> Text { "New: {title(device)}: {device.text}" }
 
 fn return_line(last: KeptDevice, device: KnownDevice, now: Visit) -> Text {
   line = if has_moved(last.device.spots, device.spots) {

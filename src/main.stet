@@ -119,6 +119,13 @@ fn run(options: Options) -> Outcome {
 
   claim if options.save is :no { io.save never called }
 
+  // What's saved has the kept devices of the record that it replaces.
+  claim before finish(_, record, _, _, _) {
+    any last_visit(_) returned before {
+      any visit.to_save(before: replaced) returned made { replaced == before and record == made }
+    }
+  }
+
   file: Path = if options.visit is some(named) { named.path() } else { "last-visit.json" }
   before = last_visit(file)
   known = if options.boxes is some(named) { read_boxes(named.path()) } else { [] }

@@ -93,6 +93,35 @@ pub fn Visit.unheard_at(self, later: Visit) -> List<KnownDevice> {
 
 // The record that replaces `before`. `survey` has all that was heard now, even switches' addresses.
 pub fn to_save(before: Visit?, now: Visit, survey: Survey) -> Visit {
+  // Keeping devices changes nothing else in the record.
+  claim result == Visit { ..now, kept: result.kept }
+
+  // A device that isn't heard is kept as it was, with that visit's time, unless it was on Wi-Fi.
+  claim if before is some(last) {
+    every device in last.devices {
+      if not device.is_on_wifi and not now.has_address(device.mac) {
+        any each in result.kept { each.device == device and each.heard_at == last.at }
+      }
+    }
+  }
+
+  // It stays kept, unchanged, until it's heard.
+  claim if before is some(last) {
+    every each in last.kept {
+      if not survey.addresses.has(each.device.mac) { result.kept.has(each) }
+    }
+  }
+
+  // No other is kept.
+  claim if before is some(last) {
+    every each in result.kept {
+      (last.kept.has(each) and not survey.addresses.has(each.device.mac))
+        or (last.devices.has(each.device)
+          and not each.device.is_on_wifi
+          and not now.has_address(each.device.mac))
+    }
+  }
+
   last = before else return now
   still_unheard = last.kept.filter(each => not survey.addresses.has(each.device.mac))
 
@@ -102,6 +131,11 @@ pub fn to_save(before: Visit?, now: Visit, survey: Survey) -> Visit {
     .map(device => KeptDevice { device, heard_at: last.at, switches_read: last.switches_read() })
 
   Visit { ..now, kept: still_unheard + newly_unheard }
+}
+
+// The address is one of the visit's devices, or of its switches.
+spec fn Visit.has_address(self, mac: Mac) -> Bool {
+  @switch_macs.has(mac) or any device in @devices { device.mac == mac }
 }
 
 pub fn of(survey: Survey, chart: Chart, legend: Legend, at: Moment) -> Visit {

@@ -71,6 +71,24 @@ pub fn all(
   warnings
 }
 
+// Kept devices neither make a gap nor hide one, so they don't alter the exit code or saving.
+// Nothing calls this, since it's only here to be proved.
+pub fn kept_devices_are_no_gap(
+  survey: Survey,
+  chart: Chart,
+  legend: Legend,
+  readings: [Reading],
+  router_problem: Text?,
+  before: Visit,
+  now: Visit,
+) -> Bool {
+  claim result
+
+  x = all(survey, chart, legend, readings, router_problem, before, now)
+  y = all(survey, chart, legend, readings, router_problem, Visit { ..before, kept: [] }, now)
+  x.any(warning => warning.is_gap) == y.any(warning => warning.is_gap)
+}
+
 // The table was always empty, or something went wrong in every round.
 spec fn is_lacking(reading: Reading) -> Bool {
   reading.entries == 0 or (reading.complete_rounds == 0 and reading.problem is not none)
