@@ -65,6 +65,20 @@ replaced every switch, use `--save always`. **One match is enough, so another of
 the record** if it has a switch from the first, or the same virtual or placeholder address, or, where
 there are no addresses to go by, an id such as "1".
 
+### Devices that were switched off
+
+A device that's "Not heard this time" is kept in the record, and isn't mentioned again until it's heard,
+however many visits that takes. Then it gets one of these in place of "New", with the date, in UTC, of
+the last saved visit that heard it:
+
+    Back: nas (02:00:00:00:00:02): Core socket 2 (last heard 2027-01-02)
+    Moved: nas (02:00:00:00:00:02): was Core socket 2; now Core socket 3 (last heard 2027-01-02)
+
+It's "Back" if it may be where it was, and "Perhaps moved" if a switch of either place was read at only
+one of the two visits. A device that was on Wi-Fi when it was last heard isn't kept. **Only `--boxes`
+can say what's Wi-Fi, so without it guests are kept too.** Records that were saved before this was
+added have no kept devices, so one that was already off then is "New" once more.
+
 ### The boxes that you know about
 
 List your access points, phones and unmanaged switches in a spreadsheet, save it as CSV in UTF-8, and
@@ -91,9 +105,9 @@ A lone device on a box's socket is shown there, "(perhaps through Print hub)". A
 name if the router has none for it. A box that wasn't seen gets a warning, which isn't a gap.
 
 In the changes, a device that's on Wi-Fi at both visits hasn't moved, and those that come and go there
-are only counted. A named switch is never newly found or no longer found, but with `--boxes`, one that
-was named and is now probable is newly found. Otherwise, starting, editing or dropping the file is no
-change.
+are only counted, unless they were kept. A named switch is never newly found or no longer found, but
+with `--boxes`, one that was named and is now probable is newly found. Otherwise, starting, editing or
+dropping the file is no change.
 
 ### What it asks
 
@@ -162,6 +176,13 @@ Proved whatever the tables say:
   only tested.
 - A device is only taken to be on Wi-Fi if every place where it may be is named for a `wifi` box, and
   it isn't a box's own address. That each such device is, and what the changes then say, are only tested.
+- The record that's handed over to be saved keeps each device that's no longer heard and wasn't on
+  Wi-Fi, with its name, its place and the time of the visit that heard it. It stays kept until it's
+  heard, and no other is kept. Writing the record and reading it back are only tested.
+- No device that the record has, kept or not, gets a "New" line. That a kept one gets its own line, and
+  isn't counted as new on Wi-Fi, is only tested.
+- Kept devices neither make a gap nor hide one. That they alter no other warning, and nothing in the
+  report but the changes, is only tested.
 
 Checked on every call: that a list of possible places isn't empty.
 
@@ -181,7 +202,10 @@ Only tested:
 - That the printed tree is the chart's, and that each address is printed once.
 - That with any boxes in generated offices, the tree's names and counts, and the boxes that weren't
   seen, match a plain model, and that another file's only change is a switch that turns probable.
+- That over a week of visits, some unsaved, the changes match a plain model, and that a kept device
+  isn't "Moved" just because a switch was offline.
 - Failing services, and kills and power cuts while saving, in simulation.
-- The built program, on the demo, on 50 switches with 2,000 devices, and with 1,000 boxes.
+- The built program, on the demo, on 50 switches with 2,000 devices, with 1,000 boxes, and with
+  2,000 kept devices.
 
 It has never been run against real equipment. NOTES.md has what it assumes of a network.
