@@ -134,51 +134,65 @@ Leases that can't be understood are skipped, and counted in a warning.
 
 ## What's proved, and what's tested
 
-The proofs about wiring suppose that the sightings are true: each switch heard the address when it
-seems to have, the address stayed on that side between two such sightings, and the switches form a
-tree, and neither they nor the router are moved. Devices may move, and any row may be missing.
-src/reality.stet says this exactly. **A device that goes away and comes back between two readings
-of a table is outside these proofs,** and can lead to a false cable. That's an accepted limit.
-Otherwise, it's proved of the chart that:
+The proofs about wiring are about the *chart*, which is what the program works out before it prints or
+saves anything. They suppose that:
+- Each switch heard the address when it seems to have, and the address stayed on that side between two
+  such sightings. Devices may move, and any row may be missing.
+- Each address is in one place at a time.
+- The switches form a tree, and neither they nor the router are moved.
+
+src/reality.stet says this exactly. So **an address that's on two sockets at once, as on two VLANs, is
+outside these proofs. So is a device that goes away and comes back between two readings of a table,**
+which can lead to a false cable. The false cable is an accepted limit.
+
+A "listed" switch here is one that's online. An offline one counts as unlisted. It's proved that:
 - A link that's drawn is there. Its switches have no listed switch between them, and each socket
   that's named leads to the others. A plain cable may still hide an unlisted switch.
 - An unlisted switch that's drawn on a link is there: something else really joins that path.
-- A switch that's "somewhere behind" a socket is, and the tables are never called a contradiction.
-- Sightings from before and after a move are never combined to infer a cable. Those of one device
-  that reach the deduction all lead to one place.
-- A device is only placed on a socket that heard it, heard no other address, and has no listed switch
-  behind it. That it hasn't since left is only tested. An address that switches share doesn't count.
+- A switch that's said to be "somewhere behind" a socket is behind it.
+- The tables are never said to contradict each other.
+- Sightings from before and after a move are never combined to infer a cable.
+- A device is only placed straight on a socket that heard it, heard no other address, and has no listed
+  switch behind it. An address that switches share doesn't count. That the device hasn't since left
+  is only tested.
 - An unlisted switch is only drawn on a socket that heard two addresses and has no listed switch
   behind it. That the two were there at once is only tested.
 
-Proved whatever the tables say:
-- The chart has one entry for each address that was recorded, other than the listed switches' own. A
+The rest is proved whatever the tables say. **Passing the rows on to the proved steps, copying the
+chart into the record, writing and reading that file, and wording the report, are only tested.**
+
+Of the tables and the chart:
+- The chart has each address that was heard just once, leaving out the listed switches' addresses. A
   device is only placed on an unlisted switch that the chart has.
 - No device is located straight on a socket that's in doubt. That each skipped row puts its socket in
   doubt is only tested.
-- The window that's worked out for a row holds the time when it was really heard, if its age or
-  `--ageing` is right. A run of sightings never spans one on another socket of that switch, or skips
-  a round that didn't fail. Timing each request, counting the failed rounds, and passing the rows on
-  to those two steps, are only tested.
+- The span of time that's worked out for a row includes when it was really heard, if its age or
+  `--ageing` is right. Timing each request is only tested.
+- Sightings on a socket aren't taken as one stay if, in between, the switch listed the address on
+  another socket, or gave a whole table without it. Counting the rounds that failed is only tested.
 - No address is taken to be two listed switches' own, and no list is read past 10,000 pages.
-- The comparison of a device's recorded places at two visits finds a move only if they have no
-  socket in common. Recording the places and wording the change are only tested.
+
+Of saving:
 - The record is saved only after the report is printed, and never with `--save no`. Without
-  `--save always`, it's saved only if no warning is a gap. There's a gap just if the tables fit no
-  tree, the router failed, a table was empty or never read in full, a switch has gone offline since
-  the record, or the record seems to be another office's. Counting a table's rows and rounds, finding
-  a switch in the record, and telling offices apart, are only tested.
-- Your file is never evidence. The chart is drawn without it, and whatever it says, the record gets the
-  same switches, cables and unlisted switches, and the same sockets for each device. The rule for gaps,
+  `--save always`, it's saved only if there's no gap. That a good visit is saved is only tested.
+- There's a gap just if the tables fit no tree, the router failed, a table was empty or never read in
+  full, a switch has gone offline since the record, or the record seems to be another office's.
+  Noticing each of those, and the exit code, are only tested.
+
+Of your file of boxes:
+- It's never evidence. The chart is drawn without it, and whatever it says, the record gets the same
+  switches, cables and unlisted switches, and the same sockets for each device. The rule for gaps,
   above, holds with any file.
 - An unlisted switch that's drawn gets a name just if its boxes account for it, and only from boxes
-  that it has. Reading the file, looking up a box's switch, and printing the name or "PROBABLE", are
-  only tested.
+  that it has. Reading the file and looking up a box's switch are only tested.
 - A device is only taken to be on Wi-Fi if every place where it may be is named for a `wifi` box, and
-  it isn't a box's own address. That each such device is, and what the changes then say, are only tested.
-- The record that's handed over to be saved keeps each device that's no longer heard and wasn't on
-  Wi-Fi, with its name, its place and the time of the visit that heard it. It stays kept until it's
-  heard, and no other is kept. Writing the record and reading it back are only tested.
+  it isn't a box's own address. That each such device is taken to be on Wi-Fi is only tested.
+
+Of the changes, and devices that were switched off:
+- Comparing a device's recorded places at two visits finds a move only if they have no socket in
+  common. Those places may still be wrong, so that a device that's "Moved" really moved is only tested.
+- Each device that's no longer heard and wasn't on Wi-Fi is kept, with its name, its place and the time
+  of the visit that heard it. It stays kept until it's heard, and no other is kept.
 - No device that the record has, kept or not, gets a "New" line. That a kept one gets its own line, and
   isn't counted as new on Wi-Fi, is only tested.
 - Kept devices neither make a gap nor hide one. That they alter no other warning, and nothing in the
@@ -195,7 +209,10 @@ Only tested:
   or have no address. They're also read over HTTP, in shifting pages, with slow and failing answers.
   An office where a laptop goes away and comes back is only judged if the tables plainly show that.
 - That when the switches all hear each other, no device can remove a link or change its sockets.
-- That an address on two VLANs isn't moved to its stale row, if the tables give ages.
+- That a device that's said to have moved "during this visit" did move. It may have done so just before.
+- That an address on two VLANs isn't moved to its stale row, if the tables give ages and both sockets
+  are on one switch. **If they're on different switches, it can wrongly be said to have moved.** See
+  REVIEWS.md.
 - That a switch going offline renames nothing, and that nothing heard at both visits is new or unheard.
 - That rows and leases that can't be understood change nothing else in the chart, and cost no name.
 - That an offline switch's warning says when it wasn't heard, and that older records still open.
