@@ -86,3 +86,85 @@ These are limits that README.md already gives:
 - A chain of 50 switches with 2,000 devices, also with a loop or no switch heard, took under 3 s.
   A visit with 100,000 kept devices took 0.3 s. 60 rounds with 100 roaming phones took about a second,
   apart from the pauses.
+
+## 2027-01-09, second review, of 854e80d
+
+This one looked where the first didn't. The code is the same, so the first one's bugs still stand.
+The inputs are written as above, and every age is 0 unless it's given.
+
+### Bugs, worst first
+
+**1. Every device is "Moved" if the controller numbers the same switches differently.**
+nas (02) is on Core socket 2, and pc (03) on Sales socket 3. At the first visit Core's id is "1" and
+Sales's is "2". At the second the ids are swapped, as when a controller is set up again. The switches'
+names, addresses and tables are the same, and nothing was unplugged.
+
+- *Right:* no device has moved, by rule 5. The switches' addresses show which is which. Neither README.md
+  nor NOTES.md asks that an id stay the same.
+- *Seen:* `Moved: nas (02:00:00:00:00:02): was Core socket 2; now Core socket 2`, and the like for pc and
+  the router. There's also `Renamed switch: Sales is now Core`, and the reverse, and the one link is both
+  "Newly found" and "No longer found". There's no warning, and it exits with 0.
+- With the new ids "3" and "4", each device is "Perhaps moved" to the socket that it was on.
+
+**2. A laptop that had a socket to itself is located on an unlisted switch, if two addresses shared that socket at another time.**
+Core is the only switch. In round 1, socket 4 has anns-laptop (06) and its virtual machine (07). Ann
+leaves, and Bob plugs straight in. In rounds 2 and 3, the socket has just bobs-laptop (08).
+
+- *Right:* Bob's place includes Core socket 4 itself, by rule 4. He was never listed with another
+  address, and the other two went too soon to have aged out, so the tables show that the plug was pulled.
+  Without the virtual machine, he does get "perhaps Core socket 4 or an unlisted switch on Core socket 4".
+- *Seen:* he's located on `the unlisted switch on Core socket 4`, and the tree has
+  `PROBABLE UNLISTED SWITCH with 3 devices`. There's no warning. The socket's number is right.
+- If Bob is there first, and moves to socket 6 as Ann comes, he has "moved from the unlisted switch on
+  Core socket 4", which he was never on.
+
+**3. An IP address of twelve digits is taken for a box's hardware address.**
+The file of boxes has the row `Lobby AP,wifi,192.168.100.200,,`, and Core socket 7 has the access point
+(20) and two guests.
+
+- *Right:* exit 2, with "line 2: the address isn't a hardware address", as for `192.168.1.20`. README.md
+  says that a bad row stops the program.
+- *Seen:* the file is accepted, and it exits with 0. Socket 7 is a probable unlisted switch, and the
+  only hint is `Lobby AP wasn't seen.`
+
+**4. Spaces around a quoted cell stop the program.**
+The file of boxes has the row `Print hub, switch, , "Core", 2`, or `"AP, lobby" ,wifi,,Core,7`.
+
+- *Right:* both are read, since NOTES.md says that "spaces around a cell are dropped". The first is
+  read if it has no quotes.
+- *Seen:* exit 2, with `line 2: an unquoted cell contains a quote`, or `there's text after a cell's
+  closing quote`.
+
+### For the owner to decide
+
+Each was tried, and could hurt a user, but may be what's wanted.
+
+- **An offline switch's warning loses its caution if only a far switch hears it.** Old is offline, on
+  Sales socket 6, with nas behind it. Core still lists Old's address, at age 280, but Sales doesn't. nas
+  is shown straight on Sales socket 6, and the warning no longer says that it may be behind Old.
+- **Swapping the PC behind a documented phone during a visit** gives "Newly found: a probable unlisted
+  switch", though the socket never had more than two addresses at once.
+- **An empty list of leases wipes the record's names,** with no warning, and exit 0. If nas is off at
+  the next visit, it's "Not heard this time" by its address alone, and comes back with no "Renamed" line.
+- **One bad entry in the list of switches costs the whole visit,** with exit 3. `"macs": [""]` is enough,
+  or an offline switch with `"macs": ["unknown"]`. Bad rows and leases are only skipped.
+- **If the router's `/status` fails or has one odd field, `/leases` isn't asked for,** so no device has
+  a name. It's a gap.
+- **A page that takes over 10 seconds can never be read,** and no option allows longer. Each try at such a
+  table costs 30 s. With eight of them, a visit with no pauses was still going when I ended it at 400 s.
+- **`--trust` isn't enough for a self-signed certificate that doesn't list the host** among its alternative
+  names, such as one with only a common name. It exits with 3, and README.md doesn't say so.
+- **A switch with no `macs` that lists its own address** on port 0 is shown as a device on "Sales socket 0".
+  On the port `"cpu"`, it makes every visit a gap.
+
+### Tried, and found right
+
+- 3,000 random offices whose switches learn, age and forget in real time, with devices that move up to
+  three times, before and during the visit. They had unlisted switches, short pages, failing pages, and
+  switches with no ages. No cable, unlisted switch or move was false, and no device was put where it had
+  never been. Devices always moved to unused sockets, so these couldn't show bug 2.
+- https with `--trust`, odd tokens, URLs with a query, a redirect, a 429 with Retry-After, and a page
+  that's cut short. Leases with a repeated field, half a surrogate pair or a huge number.
+- The largest port and age, in the report, and that port and odd names through the record.
+- Leaving out the pauses, 1,600 rounds with an address on two sockets took 1.3 s. 20 rounds of 50 switches
+  on one unlisted switch, with 2,000 devices and half the rows missing, took 5 s.
