@@ -5,8 +5,8 @@ import time
 import server/scenarios { Peers, move_clock, read_file, run_command, write_file }
 import ./main
 import ./scripted {
-  Script, Scripted, Visited, core, desk, expect_stop, gateway, in_office, lease, row, spare,
-  switch_item, visit_with,
+  Script, Scripted, Visited, changes_in, core, day, desk, expect_stop, gateway, lease, on_january_2,
+  row, spare, switch_item, visit_with,
 }
 import ./visit { Visit }
 
@@ -40,26 +40,11 @@ fn office(hosts: [Host]) -> Script {
   }
 }
 
-// The simulated clock starts on 1 March 2027, and the first visit is on 2 January.
 fn from_january(scene: fn()) {
-  in_office(() => {
-    move_clock(-24h * 58)
+  on_january_2(() => {
     write_file("acme.csv", lobby)
     scene()
   })
-}
-
-// Returns a visit's changes, and lets a day pass.
-fn day(script: Script, arguments: Str = "") -> List<Text> {
-  run = visit_with(script, arguments)
-  expect run.exit_code == 0
-  move_clock(24h)
-  changes_in(run)
-}
-
-fn changes_in(run: Visited) -> List<Text> {
-  section = run.report.cut_text("\nChanges since ").1 else return []
-  section.lines()[1..].map(line => copy line.trim())
 }
 
 // ## What the record keeps

@@ -1,7 +1,7 @@
 // Runs the real main on an office whose answers are given item by item.
 import json
 import server/scenarios {
-  FakeResponse, PeerRequest, Peers, peer_address, read_file, run_command, write_file,
+  FakeResponse, PeerRequest, Peers, move_clock, peer_address, read_file, run_command, write_file,
 }
 import ./main
 
@@ -96,6 +96,27 @@ pub fn in_office(scene: fn()) {
     "ROUTER_URL={peer_address("router")}",
   ]
   scenarios.run(main.main, autostart: false, settings: variables, scene)
+}
+
+// The simulated clock starts on 1 March 2027.
+pub fn on_january_2(scene: fn()) {
+  in_office(() => {
+    move_clock(-24h * 58)
+    scene()
+  })
+}
+
+// Returns a visit's changes, and lets a day pass.
+pub fn day(script: Script, arguments: Str = "") -> List<Text> {
+  run = visit_with(script, arguments)
+  expect run.exit_code == 0
+  move_clock(24h)
+  changes_in(run)
+}
+
+pub fn changes_in(run: Visited) -> List<Text> {
+  section = run.report.cut_text("\nChanges since ").1 else return []
+  section.lines()[1..].map(line => copy line.trim())
 }
 
 // There are no settings, so a run that can open its files stops for want of those.
