@@ -407,3 +407,39 @@ test "whichever of its rows are missed, an address on two VLANs may be where it 
   // Once a table has listed both, a missing row doesn't make it a move.
   if rounds.any(rows => rows.size == 3) { expect not device.has_moved }
 }
+
+// ## An address in several places at once
+
+fn check_several_places(office: Office, tables: Tables, count: Size, edit rng: random.Rng) {
+  if office.devices.size <= count { return }
+  devices = office.devices.last_items(count)
+  mac = Mac { bits: 0x2000 }
+  given = tables.merged(devices, mac, edit rng)
+  twice = given.rows.filter(row => shown.is_listed_twice(given.rows, row))
+  if twice.is_empty() { return }
+
+  found =
+    draw(given.survey).devices.first_where(each => each.mac == mac) else panic("it's left out")
+  expect found.location is :possible(_) and not found.has_moved and found.moved_from is none
+  for device in devices {
+    if twice.any(row => row.mac == device.mac) {
+      expect allows(office, given.survey, found, device.stays[0].jack)
+    }
+  }
+}
+
+test "an address that any switch lists twice may be in both places, and hasn't moved" (seed: u32) {
+  var rng = random.new(seed)
+  for chance in [0.03, 0.2, 0.9] {
+    office = random_office(edit rng, has_laptops: false)
+    tables = office.read(edit rng, chance, has_ages: rng.chance(0.8), rounds: rng.between(1, 4))
+    check_several_places(office, tables, 2, edit rng)
+  }
+}
+
+test "nor has it moved to a third place, while the tables go on listing them all" (seed: u32) {
+  var rng = random.new(seed)
+  office = random_office(edit rng, has_laptops: false)
+  tables = office.read(edit rng, 1.0, has_ages: true, rounds: rng.between(1, 4))
+  check_several_places(office, tables, 3, edit rng)
+}

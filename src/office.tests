@@ -275,3 +275,27 @@ pub fn Office.read(
 
   Tables { rows, full_rounds: List.filled(@listed, List.filled_by(rounds, round => round)), survey }
 }
+
+// The tables, as they'd be if these devices were all one address, on a VLAN each. A switch needn't
+// carry every VLAN. Each table now has two pages. Only these devices' rows are given, each still
+// with its own address.
+pub fn Tables.merged(self, devices: [Device], mac: Mac, edit rng: random.Rng) -> Tables {
+  var survey = @survey, rows = List<Row>()
+  for device in devices {
+    _ = survey.addresses.swap_remove(device.mac)
+    for switch in 0..survey.switches.size {
+      if rng.chance(0.25) { continue }
+      for row in @rows.filter(each => each.mac == device.mac and each.socket.switch == switch) {
+        rows.push(Row { ..row, page: row.round * 2 + rng.below(2) })
+      }
+    }
+  }
+
+  rows.sort_by(row => row.page)
+  for row in rows {
+    heard = Window { earliest: row.heard_at - row.doubt, latest: row.heard_at + row.doubt }
+    survey.add(mac, Sighting { socket: row.socket, round: row.round, page: row.page, heard })
+  }
+
+  Tables { ..self, rows, survey }
+}

@@ -34,6 +34,17 @@ fn suggests_two_vlans(tables: Tables, row: Row) -> Bool {
   }))
 }
 
+// Whether one table has this row and another of `rows`, on another socket, with nothing to show
+// that a laptop just moved between its pages.
+pub fn is_listed_twice(rows: [Row], row: Row) -> Bool {
+  own = rows.filter(each => each.socket.switch == row.socket.switch)
+  is_last_table = own.all(each => each.round <= row.round)
+  own.any(other => {
+    other.socket != row.socket
+      and (other.page == row.page or (is_last_table and other.round == row.round))
+  })
+}
+
 // Whether a device can't still have been where it was for `early` when it was heard for `late`.
 fn shows_move(tables: Tables, early: Row, late: Row) -> Bool {
   if early.socket.switch == late.socket.switch {
