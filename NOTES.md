@@ -46,6 +46,9 @@ Rules 3 and 4 assume what no table can show:
   skipped row named that socket.
 - An address that's on two sockets, with nothing to say which is later, is given both as possible.
   So is one that a switch listed on both at once, even if a later round has only one of them.
+- An address that a switch listed on two sockets at once never moves from behind one of them to behind
+  the other, whichever switches those places are on. Any other move of it takes a later round to show,
+  and not just ages. Two pages of one round count as "at once", unless later rounds have just the second.
 - A socket has a probable unlisted switch if two devices that haven't since moved were listed on it
   at once. If it heard several in any other way, each is perhaps on it and perhaps on such a switch.
 - Unlisted switches that are plugged into each other are shown as one.

@@ -38,6 +38,9 @@ that's heard can't be seen,** and that device is shown on the socket that the bo
 **Nor can the tables say where an offline switch is, if none of its addresses was heard.** A lone device
 behind it is then shown on the socket that leads to it, and a warning says that this may be so.
 
+An address that a switch lists on two sockets at once, as on two VLANs, is given both places as
+possible. **If no switch lists it twice, it may look like a move,** during a visit or between two.
+
 ## In a real office
 
 Set `CONTROLLER_URL` and `ROUTER_URL`, and run `tmp/main`. If they need bearer tokens, set
@@ -210,9 +213,8 @@ Only tested:
   An office where a laptop goes away and comes back is only judged if the tables plainly show that.
 - That when the switches all hear each other, no device can remove a link or change its sockets.
 - That a device that's said to have moved "during this visit" did move. It may have done so just before.
-- That an address on two VLANs isn't moved to its stale row, if the tables give ages and both sockets
-  are on one switch. **If they're on different switches, it can wrongly be said to have moved.** See
-  REVIEWS.md.
+- That an address that a switch lists on two sockets at once may be in both places, and isn't said to
+  have moved between them, on any switches and with any ages.
 - That a switch going offline renames nothing, and that nothing heard at both visits is new or unheard.
 - That rows and leases that can't be understood change nothing else in the chart, and cost no name.
 - That an offline switch's warning says when it wasn't heard, and that older records still open.

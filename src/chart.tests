@@ -255,6 +255,10 @@ test "so it does for a laptop that moves between two pages, and comes back" {
   check_served_office(3711101765)
 }
 
+test "so it does for one that moves between two pages of the last round" {
+  check_served_office(2658261522)
+}
+
 test "with full tables, every cable, box and device is found" (seed: u32) {
   var rng = random.new(seed)
   office = random_office(edit rng, has_laptops: false)

@@ -2,7 +2,7 @@
 import ./bearings { Bearings }
 import ./links { Link }
 import ./mac { Mac }
-import ./trails { Socket, Trail, are_rivals, doubled_sockets, simultaneous, was_heard_on }
+import ./trails { Socket, Trail, doubled_sockets, simultaneous, was_heard_on }
 
 pub type Place =
   | socket(Socket)    // plugged straight into it
@@ -104,7 +104,7 @@ fn history_of(mac: Mac, trails: [Trail], bearings: Bearings) -> History {
 
   if bearings.can_all_agree(trails) { return History { mac, current: trails, past: [] } }
 
-  doubled = doubled_sockets(trails)
+  doubled = doubled_sockets(trails).keys().group_by(socket => socket.switch).values()
 
   // An address that has moved may also have gone away and come back between two sightings, so a
   // trail only says where it was at the last of them.
@@ -117,7 +117,7 @@ fn history_of(mac: Mac, trails: [Trail], bearings: Bearings) -> History {
 
     end = Trail { first: trail.last, last: trail.last }
     if trails.any(
-      later => replaces(later, trail, bearings) and not coexist(later, trail, doubled)
+      later => replaces(later, trail, bearings) and not coexist(later, trail, doubled, bearings)
     ) {
       past.push(end)
     } else {
@@ -159,9 +159,15 @@ fn replaces(later: Trail, trail: Trail, bearings: Bearings) -> Bool {
   later.is_after(trail) and disagree(later, trail, bearings)
 }
 
-// Once a switch has listed an address on two sockets, a row that goes missing shows no move.
-fn coexist(a: Trail, b: Trail, doubled: Set<Socket>) -> Bool {
-  are_rivals(a, b) and doubled.has(a.socket()) and doubled.has(b.socket())
+// Whether the address may be in both places at once. `doubled` has the sockets of each switch that
+// listed it on several at once. After that, ages alone show no move, and nor does any row that goes
+// missing show one from behind one of those sockets to behind another.
+fn coexist(later: Trail, trail: Trail, doubled: [List<Socket>], bearings: Bearings) -> Bool {
+  if doubled.is_empty() { return false }
+  later.last.round <= trail.last.round or doubled.any(sockets => sockets.any(a => {
+    bearings.can_agree(a, trail.socket())
+      and sockets.any(b => b != a and bearings.can_agree(b, later.socket()))
+  }))
 }
 
 fn disagree(a: Trail, b: Trail, bearings: Bearings) -> Bool {

@@ -121,3 +121,20 @@ test "an address on two sockets at once may be on either" {
   expect device.location == :possible([:socket(at(0, 3)), :socket(at(0, 4))])
   expect not device.has_moved
 }
+
+test "an address that was on two sockets at once can still move to a third" {
+  device = placed([
+    [heard(0, 3, 0, 0), heard(0, 4, 0, 0), heard(0, 7, 1, 2), heard(1, 2, 1, 2)],
+  ]).devices[0]
+  expect device.has_moved and device.location == :located(:socket(at(1, 2)))
+}
+
+test "one of its two places can move, and the other stays possible" {
+  doubled = [0, 1, 2].flat_map(round => [heard(0, 3, round, round), heard(0, 7, round, round)])
+  device = placed([doubled + [heard(1, 2, 0, 0), heard(1, 4, 1, 2)]]).devices[0]
+  expect device.has_moved
+    and device.location is :possible(places)
+    and places.has(:socket(at(0, 3)))
+    and places.has(:socket(at(1, 4)))
+    and not places.has(:socket(at(1, 2)))
+}

@@ -45,12 +45,15 @@ pub fn is_listed_twice(rows: [Row], row: Row) -> Bool {
   })
 }
 
+// Whether some switch gave this address's rows as it would if the address were on two VLANs.
+fn may_be_on_two_vlans(tables: Tables, rows: [Row]) -> Bool {
+  rows.any(row => suggests_two_vlans(tables, row) or is_listed_twice(rows, row))
+}
+
 // Whether a device can't still have been where it was for `early` when it was heard for `late`.
 fn shows_move(tables: Tables, early: Row, late: Row) -> Bool {
   if early.socket.switch == late.socket.switch {
-    return early.socket != late.socket
-      and early.round < late.round
-      and not suggests_two_vlans(tables, early)
+    return early.socket != late.socket and early.round < late.round
   }
 
   is_surely_before(early, late) and face_apart(tables, early.socket, late.socket)
@@ -65,6 +68,7 @@ pub fn shows_two_places(tables: Tables, device: Device) -> Bool {
 // The stays of a device that the tables show to be over.
 pub fn stays_left(tables: Tables, device: Device) -> List<Stay> {
   rows = tables.rows.filter(row => row.mac == device.mac)
+  if may_be_on_two_vlans(tables, rows) { return [] }
   var stays = List<Stay>()
   for at, early in rows {
     is_listed_again = rows[at + 1..].any(row => row.socket == early.socket)
@@ -79,7 +83,7 @@ pub fn stays_left(tables: Tables, device: Device) -> List<Stay> {
 // The rows that heard a device at the last of its places, after all that heard it anywhere else.
 pub fn final_rows(tables: Tables, device: Device) -> List<Row> {
   rows = tables.rows.filter(row => row.mac == device.mac)
-  if rows.any(row => suggests_two_vlans(tables, row)) { return [] }
+  if may_be_on_two_vlans(tables, rows) { return [] }
   earlier = rows.filter(row => device.stay_at(row.heard_at) < device.stays.size - 1)
   rows.filter(row => earlier.all(early => early.round < row.round and is_surely_before(early, row)))
 }

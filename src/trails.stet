@@ -67,20 +67,21 @@ pub fn changed_socket(trails: [Trail]) -> Bool {
 }
 
 // Whether these are on two sockets of one switch.
-pub fn are_rivals(a: Trail, b: Trail) -> Bool {
+fn are_rivals(a: Trail, b: Trail) -> Bool {
   a.socket().switch == b.socket().switch and a.socket() != b.socket()
 }
 
 // The sockets on which a switch listed the address at the same time as on another, as it does for
-// different VLANs. It isn't enough to share a round, since a laptop may move between two pages.
+// different VLANs. It isn't enough to share a round, since a laptop may move between two pages,
+// unless no later round says which it was.
 pub fn doubled_sockets(trails: [Trail]) -> Set<Socket> {
   var spans = Map<Socket, Trail>()
   for trail in trails { spans.get_or_insert(trail.socket(), trail).last = trail.last }
 
   doubled = trails.filter(a => trails.any(b => {
-    are_rivals(a, b)
-      and share_a_round(a, b)
-      and spans[a.socket()].was_listed_with(spans[b.socket()])
+    if not are_rivals(a, b) or not share_a_round(a, b) { return false }
+    (x, y) = (spans[a.socket()], spans[b.socket()])
+    x.was_listed_with(y) or x.last.round == y.last.round
   }))
 
   Set.of(doubled.map(trail => trail.socket()))

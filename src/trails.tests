@@ -70,9 +70,11 @@ test "an address that's known to have moved is no evidence" {
   expect switches_in_evidence(sightings).is_empty()
 }
 
-test "sockets on different pages are doubled only if the first is listed again" {
+test "sockets on different pages are doubled, unless just the second is listed again" {
   sightings: List<Sighting> = [seen(0, 3, 0, 0s), Sighting { ..seen(0, 4, 0, 0s), page: 1 }]
-  expect doubled_sockets(trails_of(sightings)).is_empty()
+  expect doubled_sockets(trails_of(sightings)).size == 2
+  expect doubled_sockets(trails_of(sightings + [Sighting { ..seen(0, 4, 1, 30s), page: 2 }]))
+    .is_empty()
   expect doubled_sockets(trails_of(sightings + [Sighting { ..seen(0, 3, 1, 30s), page: 2 }])).size
     == 2
 }
