@@ -108,6 +108,12 @@ test "a laptop that has moved isn't taken to have stayed put between two sightin
     == :possible([:switch(0), :unlisted(at(0, 7))])
 }
 
+test "a laptop isn't said to have moved from a socket that it may be back on" {
+  device = placed([[heard(0, 3, 0, 0), heard(0, 7, 1, 1), heard(1, 8, 2, 2)]]).devices[0]
+  expect device.has_moved and device.location == :possible([:switch(0), :unlisted(at(0, 7))])
+  expect device.moved_from is none
+}
+
 test "after two moves in an unknown order, a laptop may be where either took it" {
   expect location([heard(0, 3, 0, 0), heard(0, 7, 1, 1), heard(1, 2, 0, 0), heard(1, 8, 1, 1)])
     == :possible([:unlisted(at(0, 7)), :switch(1), :switch(0)])
