@@ -68,6 +68,9 @@ pub fn draw(survey: Survey) -> Chart {
     }
   }
 
+  // A device is never said to have moved from where it may be.
+  claim every device in result.devices { device.is_clear_of_old_place() }
+
   // A switch is really behind each socket that's said to lead to it.
   claim every real: Reality {
     if real.explains(survey) {

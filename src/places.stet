@@ -44,6 +44,22 @@ pub spec fn heard_several(addresses: Map<Mac, List<Trail>>, socket: Socket) -> B
   }
 }
 
+// The device can't be on the socket that it's said to have left, or on an unlisted switch there.
+pub spec fn Placement.is_clear_of_old_place(self) -> Bool {
+  left = @moved_from else return true
+  every socket: Socket {
+    if left == :socket(socket) or left == :unlisted(socket) {
+      every place: Place {
+        if @location == :located(place) or (@location is :possible(all) and all.has(place)) {
+          place != :socket(socket)
+            and place != :unlisted(socket)
+            and place != :switch(socket.switch)
+        }
+      }
+    }
+  }
+}
+
 pub fn place_all(
   addresses: Map<Mac, List<Trail>>,
   bearings: Bearings,
@@ -73,6 +89,8 @@ pub fn place_all(
       result.unlisted.has(socket) or links.any(link => link.has_unlisted and link.has(socket))
     }
   }
+
+  claim every device in result.devices { device.is_clear_of_old_place() }
 
   histories = addresses.map((mac, trails) => history_of(mac, trails, bearings))
   prove every history in histories {
@@ -260,6 +278,7 @@ fn crowd_of(occupants: [Occupant], is_doubted: Bool) -> Crowd {
 
 fn place(history: History, wiring: Wiring) -> Placement {
   claim result.mac == history.mac
+  claim result.is_clear_of_old_place()
   claim if result.location is :located(only) { wiring.is_known(only) }
   claim if result.location is :located(:socket(socket)) {
     history.has(socket) and wiring.crowds.get(socket) == :one
