@@ -10,7 +10,7 @@ None.
 3. Sightings from before and after a move are never combined to infer a cable.
 4. I'm never shown a guess as a fact: a cable that's drawn is there, and where a device is said to
    be, or may be, includes where it really was.
-5. I'm not told that a device moved since my last visit if it may be where it was.
+5. I'm never told that a device moved if it may be where that line says it was.
 6. A visit that goes wrong never costs me the record of the last good one. Unless I say
    `--save always`, my record is never replaced by a visit with a gap.
 7. A row or lease that can't be understood never costs me the ones that can, and never puts a device
@@ -40,6 +40,7 @@ Rules 3 and 4 assume what no table can show:
   old place. After several moves, that may be any of its places that no table shows it to have left.
 - Of a device that has moved, only each switch's last sighting counts, since it may have gone away
   and come back between two. If the order of its moves is unknown, it may be where any of them led.
+- One that may be back where it was has just "moved during this visit", with no old place named.
 - Devices are evidence for cables. But one is no evidence if a switch heard it on two sockets, or if
   the addresses of the switches and the router show that it was in two places.
 - The only address ever heard on a socket with no listed switch behind it is placed there, unless a

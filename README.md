@@ -167,6 +167,7 @@ chart into the record, writing and reading that file, and wording the report, ar
 Of the tables and the chart:
 - The chart has each address that was heard just once, leaving out the listed switches' addresses. A
   device is only placed on an unlisted switch that the chart has.
+- A device is never said to have moved, during the visit, from a socket that its places include.
 - No device is located straight on a socket that's in doubt. That each skipped row puts its socket in
   doubt is only tested.
 - The span of time that's worked out for a row includes when it was really heard, if its age or

@@ -284,19 +284,29 @@ fn place(history: History, wiring: Wiring) -> Placement {
     history.has(socket) and wiring.crowds.get(socket) == :one
   }
 
+  places = wiring.places_of(history.since_moving(wiring.bearings))
   Placement {
     mac: history.mac,
-    location: wiring.location_among(wiring.places_of(history.since_moving(wiring.bearings))),
+    location: wiring.location_among(places),
     has_moved: not history.past.is_empty(),
-    moved_from: wiring.place_left(history.past),
+    moved_from: wiring.place_left(history.past, places),
   }
 }
 
-fn Wiring.place_left(self, past: [Trail]) -> Place? {
+// `places` are where it may be now. It may have come back, if those include the one that it left.
+fn Wiring.place_left(self, past: [Trail], places: [Place]) -> Place? {
   on_edges = past.filter(trail => @bearings.is_edge(trail.socket()))
   latest = try on_edges.max_by(trail => trail.last.heard.latest)
   [only] = @places_at(latest.socket()) else return none
-  only
+  (:socket(socket) | :unlisted(socket)) = only else return none
+  if places.any(place => place.includes(socket)) { none } else { only }
+}
+
+fn Place.includes(self, socket: Socket) -> Bool {
+  match self {
+    :socket(own) | :unlisted(own) => own == socket
+    :switch(switch) => switch == socket.switch
+  }
 }
 
 fn Wiring.location_among(self, take places: List<Place>) -> Location {
