@@ -2,7 +2,7 @@
 import json
 import server/scenarios { Peers, move_clock }
 import ./scripted {
-  Script, Scripted, Visited, changes_in, core, gateway, lease, nas, on_january_2, pc, row,
+  Script, Scripted, Visited, changes_in, day, gateway, lease, nas, on_january_2, pc, row,
   visit_with,
 }
 
@@ -11,31 +11,49 @@ with Peers = Scripted()
 
 // ## The office
 
-const sales = "02:00:00:01:00:01"
 const briefly = "--pause 2s"
 
 // A switch as the controller lists it.
 data Listed { id: Text, name: Text?, macs: List<Text>, online: Bool = true }
 Listed is json.Json
 
-const core_switch = Listed { id: "1", name: "Core", macs: [core] }
-const sales_switch = Listed { id: "2", name: "Sales", macs: [sales] }
+fn switch_mac(at: Size) -> Text { "02:00:00:01:00:0{at}" }
 
-// Core's socket 5 is cabled to Sales's socket 8, so those are where each hears the other's devices.
-data Host { mac: Text, core: Int? = 5, sales: Int? = 8 }
+// Core, Sales and Lab, or as many of them as there are ids.
+fn numbered(ids: [Str]) -> List<Listed> {
+  names: [Str] = ["Core", "Sales", "Lab"]
+  List.filled_by(ids.size, at => Listed { id: ids[at], name: names[at], macs: [switch_mac(at)] })
+}
 
-fn office(hosts: [Host], first: Listed = core_switch, second: Listed = sales_switch) -> Script {
-  all = [Host { mac: gateway, core: 1 }] + hosts
+// `switch` is 0 for Core, 1 for Sales or 2 for Lab. Only Core hears a device that's quiet.
+data Host { mac: Text, switch: Size, port: Int, is_quiet: Bool = false }
+
+// Core's socket 5 is cabled to Sales's socket 8, and its socket 6 to Lab's.
+fn Host.port_on(self, switch: Size) -> Int {
+  if switch == @switch { @port } else if switch == 0 { 4 + @switch } else { 8 }
+}
+
+fn office(hosts: [Host], switches: [Listed] = numbered(["1", "2"])) -> Script {
+  all = [Host { mac: gateway, switch: 0, port: 1 }]
+    + List.filled_by(switches.size, at => Host { mac: switch_mac(at), switch: at, port: 0 })
+    + hosts
   var tables = Map<Text, List<Text>>()
-  tables[first.id] = [row(sales, "5")] + all.filter_map(host => row(host.mac, "{try host.core}"))
-  tables[second.id] = [row(core, "8")] + all.filter_map(host => row(host.mac, "{try host.sales}"))
+  for at, switch in switches {
+    heard = all.filter(host => at == 0 or not host.is_quiet)
+    tables[switch.id] = heard.map(host => row(host.mac, "{host.port_on(at)}"))
+  }
+
   Script {
-    switches: [json.encode(first), json.encode(second)],
+    switches: switches.map(switch => json.encode(switch)),
     tables,
     router: gateway,
     leases: [lease(gateway, "gateway"), lease(nas, "nas"), lease(pc, "pc")],
   }
 }
+
+fn on_core(mac: Str, port: Int) -> Host { Host { mac, switch: 0, port } }
+
+fn on_sales(mac: Str, port: Int) -> Host { Host { mac, switch: 1, port } }
 
 // What the lists of devices say of where this one is.
 fn place_of(mac: Str, run: Visited) -> Text {
@@ -65,4 +83,31 @@ test "an address that's listed on two sockets at once may be on either switch, a
       move_clock(24h)
     }
   })
+}
+
+// ## Switches whose ids change
+
+test "a new id is no change, for devices that are kept too, and hides no gap" {
+  at_first = [on_core(nas, 2), on_sales(pc, 3)]
+  at_last = [on_core(nas, 2), on_sales(pc, 4)]
+  on_january_2(() => {
+    _ = day(office(at_first), briefly)
+    expect day(office(at_first, numbered(["2", "1"])), briefly) == ["none"]
+    expect day(office([on_sales(pc, 3)]), briefly)
+      == ["Not heard this time: nas (02:00:00:00:00:02): was Core socket 2"]
+    expect day(office(at_last, numbered(["3", "4"])), briefly) == [
+      "Back: nas (02:00:00:00:00:02): Core socket 2 (last heard 2027-01-03)",
+      "Moved: pc (02:00:00:00:00:03): was Sales socket 3; now Sales socket 4",
+    ]
+
+    var switches = numbered(["4", "3"])
+    switches[1].online = false
+    run = visit_with(office(at_last, switches), briefly)
+    expect run.exit_code == 1 and run.kept_record
+    expect changes_in(run).filter(line => is_about_a_switch(line)) == ["Switch now offline: Sales"]
+  })
+}
+
+fn is_about_a_switch(line: Str) -> Bool {
+  line.starts_with("Switch") or line.starts_with("New switch") or line.starts_with("Renamed switch")
 }
