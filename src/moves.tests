@@ -1,5 +1,6 @@
 // These tests run the real main once a day, and look at what's said to have moved.
 import json
+import random
 import server/scenarios { Peers, move_clock }
 import ./scripted {
   Script, Scripted, Visited, changes_in, day, gateway, lease, nas, on_january_2, pc, row,
@@ -110,4 +111,48 @@ test "a new id is no change, for devices that are kept too, and hides no gap" {
 
 fn is_about_a_switch(line: Str) -> Bool {
   line.starts_with("Switch") or line.starts_with("New switch") or line.starts_with("Renamed switch")
+}
+
+// nas and pc are each off, or on one of two sockets of their own on any switch, and may be quiet.
+fn random_hosts(edit rng: random.Rng, switch_count: Size) -> List<Host> {
+  var hosts = List<Host>()
+  for (mac, port) in [(nas, 10), (pc, 20)] {
+    if rng.chance(0.3) { continue }
+    switch = rng.below(switch_count)
+    hosts.push(Host { mac, switch, port: port + rng.below(2), is_quiet: rng.chance(0.4) })
+  }
+
+  hosts
+}
+
+// Lab may not be there, and it or Sales may be offline. Any may also give an address that doesn't
+// tell switches apart.
+fn random_switches(edit rng: random.Rng) -> List<Listed> {
+  var switches = numbered(["1", "2", "3"][..rng.between(2, 3)])
+  for at, edit switch in switches {
+    switch.online = at == 0 or rng.chance(0.8)
+    if rng.chance(0.3) { switch.macs.push("00:00:00:00:00:00") }
+  }
+
+  if rng.chance(0.3) {
+    for edit switch in switches[..2] { switch.macs.push("00:00:5e:00:01:01") }
+  }
+
+  switches
+}
+
+test "over any week, each visit is the same whatever ids the controller gives" (seed: u32) {
+  var rng = random.new(seed), ids: List<Text> = ["1", "2", "3", "4"]
+  on_january_2(() => {
+    for _ in 0..7 {
+      switches = random_switches(edit rng)
+      hosts = random_hosts(edit rng, switches.size)
+      rng.shuffle(edit ids)
+      renumbered = List.filled_by(switches.size, at => Listed { ..switches[at], id: ids[at] })
+      arguments = "--rounds 1 --save {["complete", "always"][rng.below(2)]}"
+      expect visit_with(office(hosts, renumbered), "{arguments} --visit renumbered.json")
+        == visit_with(office(hosts, switches), "{arguments} --visit steady.json")
+      move_clock(24h)
+    }
+  })
 }
