@@ -1,7 +1,9 @@
 # Notes
 
 ## Open questions
-None.
+- Switches that no address identifies are matched by id, as the ticket says. If the controller swaps
+  the ids of two such switches, their devices are "Moved", which rule 5 would forbid. Should their
+  names be used as well? For now they aren't, and README.md gives the limit.
 
 ## What must always hold
 1. A device is never placed on a socket merely because its traffic passed through there.
@@ -10,7 +12,8 @@ None.
 3. Sightings from before and after a move are never combined to infer a cable.
 4. I'm never shown a guess as a fact: a cable that's drawn is there, and where a device is said to
    be, or may be, includes where it really was.
-5. I'm never told that a device moved if it may be where that line says it was.
+5. I'm never told that a device moved if it may be where that line says it was, whatever the
+   switches' ids.
 6. A visit that goes wrong never costs me the record of the last good one. Unless I say
    `--save always`, my record is never replaced by a visit with a gap.
 7. A row or lease that can't be understood never costs me the ones that can, and never puts a device
@@ -72,7 +75,7 @@ Rules 3 and 4 assume what no table can show:
 - A lease that can't be understood is skipped. One warning counts them, and isn't a gap.
 - A page that isn't a list of items ends that list. So does reaching 10,000 pages.
 - A switch that the controller calls offline isn't read, and is treated as unlisted. It's a gap just
-  if the record has a switch with its id online. Its warning says so if it wasn't heard, and hearing
+  if the record has the same switch online. Its warning says so if it wasn't heard, and hearing
   an address that it shares with another switch doesn't count.
 - An address that an online switch shares with another switch is no evidence, and is shown only in a
   warning, which isn't a gap.
@@ -83,6 +86,15 @@ Rules 3 and 4 assume what no table can show:
   new or unheard device just because the switch was read at only one of them.
 - A damaged record stops the program before it asks anything, and is left as it is.
 - The date of the last visit is in UTC.
+
+### Which switch is which
+- Two switches are matched by address only if each has no other such match. An address doesn't count if
+  switches share it at either visit, even with an offline one.
+- A switch with no name goes by its id, and isn't "renamed" when that changes.
+- The "was" of a change has the switches' names, or ids, as they were at that earlier visit.
+- A place from an earlier visit is matched with this one's switches by the addresses that they had
+  then. Failing that, a switch is what it was matched with from visit to visit, or if it has been
+  unlisted meanwhile, a newly listed one that has its id.
 
 ### Devices that were switched off
 - A device that's "Not heard this time" is kept in the record, with its name, its place and when it was

@@ -68,6 +68,13 @@ replaced every switch, use `--save always`. **One match is enough, so another of
 the record** if it has a switch from the first, or the same virtual or placeholder address, or, where
 there are no addresses to go by, an id such as "1".
 
+### Switches whose ids change
+
+A switch is the same as one in the record if they have an address in common, so a new id is no change
+in itself. All zeros doesn't count, nor does an address that switches share. Those with no such match,
+or several, are matched among themselves by id. So are those of a record that was saved before this
+was added. **If such switches swap ids, they're taken for each other, and their devices seem to move.**
+
 ### Devices that were switched off
 
 A device that's "Not heard this time" is kept in the record, and isn't mentioned again until it's heard,
@@ -194,7 +201,8 @@ Of your file of boxes:
 
 Of the changes, and devices that were switched off:
 - Comparing a device's recorded places at two visits finds a move only if they have no socket in
-  common. Those places may still be wrong, so that a device that's "Moved" really moved is only tested.
+  common, once the switches have been matched. Matching them is only tested. Those places may still be
+  wrong, so that a device that's "Moved" really moved is only tested too.
 - Each device that's no longer heard and wasn't on Wi-Fi is kept, with its name, its place and the time
   of the visit that heard it. It stays kept until it's heard, and no other is kept.
 - No device that the record has, kept or not, gets a "New" line. That a kept one gets its own line, and
@@ -224,6 +232,8 @@ Only tested:
   seen, match a plain model, and that another file's only change is a switch that turns probable.
 - That over a week of visits, some unsaved, the changes match a plain model, and that a kept device
   isn't "Moved" just because a switch was offline.
+- That switches are matched as a plain model says, and that over a week of visits, other ids alter no
+  report, exit code or saving.
 - Failing services, and kills and power cuts while saving, in simulation.
 - The built program, on the demo, on 50 switches with 2,000 devices, with 1,000 boxes, and with
   2,000 kept devices.

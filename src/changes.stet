@@ -1,22 +1,26 @@
 // Compares two visits.
 import time
+import ./matching { LaterIds, later_ids, rosters }
 import ./trails { Port }
 import ./visit { Joint, KeptDevice, KnownDevice, Spot, Visit }
 
 // `has_boxes` says whether this visit was given a file of boxes.
 pub fn between(before: Visit, now: Visit, has_boxes: Bool = false) -> List<Text> {
-  switch_changes(before, now) + joint_changes(before, now, has_boxes) + device_changes(before, now)
+  ids = later_ids(before.switches, now.switches)
+  switch_changes(before, now, ids)
+    + joint_changes(before, now, ids, has_boxes)
+    + device_changes(before, now, ids)
 }
 
-fn switch_changes(before: Visit, now: Visit) -> List<Text> {
+fn switch_changes(before: Visit, now: Visit, ids: LaterIds) -> List<Text> {
   var lines = List<Text>()
   for switch in now.switches {
-    was = before.switches.first_where(each => each.id == switch.id) else {
+    was = before.switches.first_where(each => ids.get(each.id) == switch.id) else {
       lines.push("New switch: {switch.name}")
       continue
     }
 
-    if was.given_name() != switch.given_name() {
+    if was.given_name() != switch.given_name() and not (was.is_nameless and switch.is_nameless) {
       lines.push("Renamed switch: {was.name} is now {switch.name}")
     }
 
@@ -28,41 +32,47 @@ fn switch_changes(before: Visit, now: Visit) -> List<Text> {
   }
 
   for was in before.switches {
-    if now.switches.all(each => each.id != was.id) {
-      lines.push("Switch no longer listed: {was.name}")
-    }
+    if not ids.has(was.id) { lines.push("Switch no longer listed: {was.name}") }
   }
 
   lines
 }
 
 // A cable that isn't found may still be there, so these lines only say what was found.
-fn joint_changes(before: Visit, now: Visit, has_boxes: Bool) -> List<Text> {
+fn joint_changes(before: Visit, now: Visit, ids: LaterIds, has_boxes: Bool) -> List<Text> {
   // With a file, it's news that the boxes no longer account for a switch. Without one, it isn't.
   known = if has_boxes { probable(before) } else { copy before.unlisted }
-  unmatched(now.cables, before.cables, "Newly found: a link")
-    + unmatched(before.cables, now.cables, "No longer found: the link")
-    + unmatched(probable(now), known, "Newly found: a probable unlisted switch")
-    + unmatched(probable(before), now.unlisted, "No longer found: the probable unlisted switch")
+  found(before.cables, now.cables, ids, "a link")
+    + lost(before.cables, now.cables, ids, "the link")
+    + found(known, probable(now), ids, "a probable unlisted switch")
+    + lost(probable(before), now.unlisted, ids, "the probable unlisted switch")
 }
 
 fn probable(visit: Visit) -> List<Joint> { visit.unlisted.filter(joint => not joint.is_named) }
 
-fn unmatched(joints: [Joint], others: [Joint], heading: Str) -> List<Text> {
-  joints
-    .filter(joint => not others.any(other => may_be_same_joint(joint, other)))
-    .map(joint => "{heading} {joint.text}")
+fn found(before: [Joint], now: [Joint], ids: LaterIds, noun: Str) -> List<Text> {
+  now
+    .filter(joint => not before.any(was => may_be_same_joint(was, joint, ids)))
+    .map(joint => "Newly found: {noun} {joint.text}")
 }
 
-fn may_be_same_joint(a: Joint, b: Joint) -> Bool {
-  a.spots.size == b.spots.size and a.spots.all(x => b.spots.any(y => may_be_same(x, y)))
+fn lost(before: [Joint], now: [Joint], ids: LaterIds, noun: Str) -> List<Text> {
+  before
+    .filter(was => not now.any(joint => may_be_same_joint(was, joint, ids)))
+    .map(was => "No longer found: {noun} {was.text}")
 }
 
-fn may_be_same(a: Spot, b: Spot) -> Bool {
-  a.switch == b.switch and (a.port is none or b.port is none or a.port == b.port)
+fn may_be_same_joint(was: Joint, joint: Joint, ids: LaterIds) -> Bool {
+  was.spots.size == joint.spots.size
+    and was.spots.all(a => joint.spots.any(b => may_be_same(a, b, ids)))
 }
 
-fn device_changes(before: Visit, now: Visit) -> List<Text> {
+fn may_be_same(was: Spot, spot: Spot, ids: LaterIds) -> Bool {
+  (was.port is none or spot.port is none or was.port == spot.port)
+    and ids.get(was.switch) == spot.switch
+}
+
+fn device_changes(before: Visit, now: Visit, ids: LaterIds) -> List<Text> {
   // No device that the record has is called new, however long it has been off.
   claim before new_line(new) {
     (every was in before.devices { was.mac != new.mac })
@@ -71,16 +81,17 @@ fn device_changes(before: Visit, now: Visit) -> List<Text> {
 
   earlier = Map.of(before.devices, device => (device.mac, device))
   kept = Map.of(before.kept, each => (each.device.mac, each))
+  visits = rosters(before, now.switches)
   var lines = List<Text>(), new_on_wifi = 0, unheard_on_wifi = 0
   for device in now.devices.sorted_by(each => each.mac) {
     if earlier.get(device.mac) is some(was) {
-      if has_moved(was.spots, device.spots) and not (was.is_on_wifi and device.is_on_wifi) {
-        lines.push(move_line(was, before.switches_read(), device, now))
+      if has_moved(was.spots, device.spots, ids) and not (was.is_on_wifi and device.is_on_wifi) {
+        lines.push(move_line(was, before.switches_read(), device, now, ids))
       }
 
       if rename_line(was, device) is some(line) { lines.push(line) }
     } else if kept.get(device.mac) is some(last) {
-      lines.push(return_line(last, device, now))
+      lines.push(return_line(last, device, now, visits[last.heard_at].ids))
       if rename_line(last.device, device) is some(line) { lines.push(line) }
     } else if not before.switch_macs.has(device.mac) {
       if device.is_on_wifi { new_on_wifi += 1 } else { lines.push(new_line(device)) }
@@ -104,9 +115,9 @@ fn device_changes(before: Visit, now: Visit) -> List<Text> {
 
 fn new_line(device: KnownDevice) -> Text { "New: {title(device)}: {device.text}" }
 
-fn return_line(last: KeptDevice, device: KnownDevice, now: Visit) -> Text {
-  line = if has_moved(last.device.spots, device.spots) {
-    move_line(last.device, last.switches_read, device, now)
+fn return_line(last: KeptDevice, device: KnownDevice, now: Visit, ids: LaterIds) -> Text {
+  line = if has_moved(last.device.spots, device.spots, ids) {
+    move_line(last.device, last.switches_read, device, now, ids)
   } else {
     "Back: {title(device)}: {device.text}"
   }
@@ -114,11 +125,19 @@ fn return_line(last: KeptDevice, device: KnownDevice, now: Visit) -> Text {
   "{line} (last heard {time.date(last.heard_at)})"
 }
 
-// `read_then` has the ids of the switches that were read at the visit that `was` is from.
-fn move_line(was: KnownDevice, read_then: [Text], device: KnownDevice, now: Visit) -> Text {
+// `read_then` has the switches that were read at the visit that `was` is from, and `ids` leads from
+// that visit to this one.
+fn move_line(
+  was: KnownDevice,
+  read_then: [Text],
+  device: KnownDevice,
+  now: Visit,
+  ids: LaterIds,
+) -> Text {
   // A switch that was unlisted or offline at one visit hid what was behind it.
-  is_sure =
-    (was.spots + device.spots).all(spot => read_then.has(spot.switch) and now.has_read(spot.switch))
+  read_twice = read_then.filter_map(id => copy ids.get(id)).filter(id => now.has_read(id))
+  is_sure = was.spots.all(spot => ids.get(spot.switch) is some(id) and read_twice.has(id))
+    and device.spots.all(spot => read_twice.has(spot.switch))
   heading = if is_sure { "Moved" } else { "Perhaps moved" }
   "{heading}: {title(device)}: was {was.text}; now {device.text}"
 }
@@ -129,21 +148,23 @@ fn rename_line(was: KnownDevice, device: KnownDevice) -> Text? {
   "Renamed: {title(device)}: was {name}"
 }
 
-fn has_moved(before: [Spot], now: [Spot]) -> Bool {
+fn has_moved(before: [Spot], now: [Spot], ids: LaterIds) -> Bool {
   // It's a move just when there's no socket where the device may have been both times.
   claim if result {
     every switch: Text, port: Port {
-      not (covers(before, switch, port) and covers(now, switch, port))
+      not (covers(before, switch, port)
+        and ids.get(switch) is some(later)
+        and covers(now, later, port))
     }
   }
 
   claim result or any a in before {
     any b in now {
-      a.switch == b.switch and not (a.port is some(x) and b.port is some(y) and x != y)
+      ids.get(a.switch) == b.switch and not (a.port is some(x) and b.port is some(y) and x != y)
     }
   }
 
-  not before.any(a => now.any(b => may_be_same(a, b)))
+  not before.any(a => now.any(b => may_be_same(a, b, ids)))
 }
 
 spec fn covers(spots: [Spot], switch: Str, port: Port) -> Bool {

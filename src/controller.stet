@@ -33,8 +33,8 @@ pub fn Controller.switches(self) -> Survey {
 
   var online = List<Switch>(), offline = List<Switch>()
   for id, listing in listings {
-    name = if listing.name is some(given) and not given.is_blank() { given } else { id }
-    switch = Switch { id, name, macs: listing.macs }
+    name: Text? = if listing.name is some(given) and not given.is_blank() { given } else { none }
+    switch = Switch { id, name: name else id, macs: listing.macs, is_nameless: name is none }
     if listing.online { online.push(switch) } else { offline.push(switch) }
   }
 

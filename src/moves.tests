@@ -1,10 +1,10 @@
 // These tests run the real main once a day, and look at what's said to have moved.
 import json
 import random
-import server/scenarios { Peers, move_clock }
+import server/scenarios { Peers, move_clock, write_file }
 import ./scripted {
-  Script, Scripted, Visited, changes_in, day, gateway, lease, nas, on_january_2, pc, row,
-  visit_with,
+  Script, Scripted, Visited, changes_in, day, expect_stop, gateway, lease, nas, on_january_2, pc,
+  row, visit_with,
 }
 
 with scenarios
@@ -111,6 +111,105 @@ test "a new id is no change, for devices that are kept too, and hides no gap" {
 
 fn is_about_a_switch(line: Str) -> Bool {
   line.starts_with("Switch") or line.starts_with("New switch") or line.starts_with("Renamed switch")
+}
+
+test "nor is it a new name, for switches that have none or the same" {
+  name: Text? = each(none, "Switch")
+  visits = [["1", "2"], ["2", "3"]].map(ids => numbered(ids).map(each => Listed { ..each, name }))
+  on_january_2(() => {
+    _ = day(office([on_sales(pc, 3)], visits[0]))
+    expect day(office([on_sales(pc, 3)], visits[1])) == ["none"]
+  })
+}
+
+test "all zeros doesn't make two switches the same" {
+  var before = numbered(["1", "2"]), now = numbered(["2", "1"])
+  before[0].macs.push("00:00:00:00:00:00")
+  now[1].macs.push("00:00:00:00:00:00")
+  on_january_2(() => {
+    _ = day(office([], before))
+    expect day(office([], now)) == ["none"]
+  })
+}
+
+test "a device that moves to the socket that has its old one's id and number has moved" {
+  on_january_2(() => {
+    _ = day(office([on_core(nas, 2)]))
+    expect day(office([on_sales(nas, 2)], numbered(["2", "1"])))
+      == ["Moved: nas (02:00:00:00:00:02): was Core socket 2; now Sales socket 2"]
+  })
+}
+
+fn about(mac: Str, lines: [Text]) -> List<Text> { lines.filter(line => line.contains(mac)) }
+
+const pc_back = "Back: pc (02:00:00:00:00:03): Sales socket 3 (last heard 2027-01-02)"
+
+// The same office, but a switch with another address is in Sales's place.
+fn with_sales_replaced(take script: Script) -> Script {
+  spare = "02:00:00:01:00:09"
+  script.switches[1] = script.switches[1].replace(switch_mac(1), spare)
+  for _, edit rows in script.tables { rows = rows.map(each => each.replace(switch_mac(1), spare)) }
+  script
+}
+
+test "a kept device is back on a switch that was away, whichever had its id meanwhile" {
+  meanwhile = each(office([], numbered(["2"])), with_sales_replaced(office([])))
+
+  on_january_2(() => {
+    _ = day(office([on_sales(pc, 3)]))
+    _ = day(meanwhile)
+    expect about(pc, day(office([on_sales(pc, 3)], numbered(["1", "3", "2"])))) == [pc_back]
+  })
+}
+
+test "so it is on one that replaced its own, and then got another id" {
+  on_january_2(() => {
+    _ = day(office([on_sales(pc, 3)]))
+    _ = day(with_sales_replaced(office([])))
+    expect day(with_sales_replaced(office([on_sales(pc, 3)], numbered(["2", "1"])))) == [pc_back]
+  })
+}
+
+test "a switch that the record knows isn't taken for a kept device's by its new id" {
+  var without_sales = office([Host { mac: pc, switch: 2, port: 3 }], numbered(["1", "3", "2"]))
+  _ = without_sales.switches.remove(1)
+  on_january_2(() => {
+    _ = day(office([on_sales(pc, 3)]))
+    _ = day(office([], numbered(["1", "2", "3"])))
+    expect about(pc, day(without_sales)) == [
+      "Perhaps moved: pc (02:00:00:00:00:03): was Sales socket 3; now Lab socket 3 (last heard 2027-01-02)",
+    ]
+  })
+}
+
+// pc is perhaps on Sales, and nas is kept.
+const older_record = `{"at": "2027-01-03T09:00:00Z", "switches": [`
+  + `{"id": "1", "name": "Core", "is_online": true}, {"id": "2", "name": "Sales", "is_online": true}], `
+  + `"cables": [{"spots": [{"switch": "1", "port": 5}, {"switch": "2", "port": 8}], `
+  + `"text": "between Core socket 5 and Sales socket 8", "is_named": false}], "unlisted": [], `
+  + `"devices": [{"mac": "02:00:00:00:00:01", "name": "gateway", "is_nameless": false, `
+  + `"spots": [{"switch": "1", "port": 1}], "text": "Core socket 1", "is_on_wifi": false}, `
+  + `{"mac": "02:00:00:00:00:03", "name": "pc", "is_nameless": false, `
+  + `"spots": [{"switch": "1", "port": 5}, {"switch": "2", "port": 8}, {"switch": "2"}], `
+  + `"text": "perhaps an unlisted switch between Core socket 5 and Sales socket 8 or somewhere on Sales", `
+  + `"is_on_wifi": false}], "switch_macs": ["02:00:00:01:00:00", "02:00:00:01:00:01"], `
+  + `"other_macs": [], "kept": [{"device": {"mac": "02:00:00:00:00:02", "name": "nas", `
+  + `"is_nameless": false, "spots": [{"switch": "1", "port": 2}], "text": "Core socket 2", `
+  + `"is_on_wifi": false}, "heard_at": "2027-01-02T09:00:00.000Z", "switches_read": ["1", "2"]}]}`
+
+test "a record with no addresses for its switches opens" {
+  expect_stop([("last-visit.json", older_record)], "", "CONTROLLER_URL")
+}
+
+test "it goes by ids, and after that its kept devices follow their switches" {
+  on_january_2(() => {
+    write_file("last-visit.json", older_record)
+    move_clock(48h)
+    expect day(office([on_sales(pc, 3)])) == ["none"]
+    expect day(office([on_sales(pc, 3)], numbered(["3", "1"]))) == ["none"]
+    expect day(office([on_core(nas, 2), on_sales(pc, 3)], numbered(["2", "1"])))
+      == ["Back: nas (02:00:00:00:00:02): Core socket 2 (last heard 2027-01-02)"]
+  })
 }
 
 // nas and pc are each off, or on one of two sockets of their own on any switch, and may be quiet.

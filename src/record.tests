@@ -82,6 +82,25 @@ fn have_a_switch_in_common(before: [Listed], now: [Listed]) -> Bool {
   before.any(a => now.any(b => if by_id { a.id == b.id } else { a.macs.any(x => b.macs.has(x)) }))
 }
 
+// Those of `others` that have an address of this switch, which no second switch has on either side.
+fn address_matches(switch: Listed, own: [Listed], others: [Listed]) -> List<Listed> {
+  macs = switch.macs.filter(mac => {
+    own.count(each => each.macs.has(mac)) == 1 and others.count(each => each.macs.has(mac)) == 1
+  })
+
+  others.filter(other => macs.any(mac => other.macs.has(mac)))
+}
+
+fn are_paired(a: Listed, b: Listed, before: [Listed], now: [Listed]) -> Bool {
+  address_matches(a, before, now) == [b] and address_matches(b, now, before) == [a]
+}
+
+fn are_same(a: Listed, b: Listed, before: [Listed], now: [Listed]) -> Bool {
+  is_either_paired = now.any(each => are_paired(a, each, before, now))
+    or before.any(each => are_paired(each, b, before, now))
+  if is_either_paired { are_paired(a, b, before, now) } else { a.id == b.id }
+}
+
 test "whatever the controller lists at two visits, the record is kept just when it should be" (
   seed: u32,
 ) {
@@ -95,8 +114,23 @@ test "whatever the controller lists at two visits, the record is kept just when 
     expect run.warnings.has(another_office) == is_elsewhere
 
     is_gap = is_elsewhere
-      or before.any(a => a.is_online and now.any(b => b.id == a.id and not b.is_online))
+      or before.any(
+        a => a.is_online and now.any(b => are_same(a, b, before, now) and not b.is_online)
+      )
     expect run.kept_record == is_gap and run.exit_code == if is_gap { 1 } else { 0 }
+
+    for b in now {
+      expect run.report.contains("New switch: {b.id}\n")
+        == not before.any(a => are_same(a, b, before, now))
+    }
+
+    for a in before {
+      expect run.report.contains("no longer listed: {a.id}\n")
+        == not now.any(b => are_same(a, b, before, now))
+    }
+
+    // None of them has a name.
+    expect not run.report.contains("Renamed")
   })
 }
 

@@ -91,7 +91,8 @@ fn Server.part<T: Copy>(self, items: [T], from: Size) -> List<T> {
 fn Server.listings(self) -> List<Text> {
   (@office.offline + @office.switches()).map(switch => {
     macs = switch.macs.map(mac => "\"{mac}\"").join(",")
-    "\{\"id\": \"{switch.id}\", \"macs\": [{macs}], \"online\": {not @office.offline.has(switch)}\}"
+    "\{\"id\": \"{switch.id}\", \"name\": \"{switch.name}\", "
+      + "\"macs\": [{macs}], \"online\": {not @office.offline.has(switch)}\}"
   })
 }
 

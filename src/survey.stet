@@ -2,7 +2,8 @@
 import ./mac { Mac }
 import ./trails { Sighting, Socket, Trail, record }
 
-pub data Switch { id: Text, name: Text, macs: List<Mac> }
+// One that's nameless has its id for a name.
+pub data Switch { id: Text, name: Text, macs: List<Mac>, is_nameless: Bool = false }
 
 // No address is given twice, so hearing one shows where just one switch is.
 pub spec fn have_own_macs(switches: [Switch]) -> Bool {

@@ -1,10 +1,11 @@
-// The record of a visit, which is saved to compare with the next one. It names switches by their
-// ids, since the controller may list them in another order next time.
+// The record of a visit, which is saved to compare with the next one. A place names its
+// switch by the id that it had at the visit that the place is from.
 import json { Json }
 import ./chart { Chart }
 import ./legend { Legend }
 import ./links { End, Link }
 import ./mac { Mac }
+import ./matching { Roster, rosters }
 import ./places { Place, Placement }
 import ./survey { Survey }
 import ./trails { Port, Socket }
@@ -22,6 +23,8 @@ pub data Visit {
   other_macs: List<Mac> = [],
   // The devices that earlier visits heard, and this one didn't.
   kept: List<KeptDevice> = [],
+  // The switches of those visits.
+  rosters: List<Roster> = [],
 }
 
 pub Visit is Json { is_saved = true }
@@ -46,7 +49,15 @@ pub fn Visit.switches_read(self) -> List<Text> {
   @switches.filter(switch => switch.is_online).map(switch => copy switch.id)
 }
 
-pub data KnownSwitch { id: Text, name: Text, is_online: Bool }
+pub data KnownSwitch {
+  id: Text,
+  name: Text,
+  is_online: Bool,
+  // The addresses that tell it from any other switch.
+  macs: List<Mac> = [],
+  // The controller had no name for it, so `name` is its id.
+  is_nameless: Bool = false,
+}
 
 // Its name, without what may have been added to tell it from a namesake.
 pub fn KnownSwitch.given_name(self) -> Str { @name.trim_suffix(id_suffix(@id)) }
@@ -94,7 +105,7 @@ pub fn Visit.unheard_at(self, later: Visit) -> List<KnownDevice> {
 // The record that replaces `before`. `survey` has all that was heard now, even switches' addresses.
 pub fn to_save(before: Visit?, now: Visit, survey: Survey) -> Visit {
   // Keeping devices changes nothing else in the record.
-  claim result == Visit { ..now, kept: result.kept }
+  claim result == Visit { ..now, kept: result.kept, rosters: result.rosters }
 
   // A device that isn't heard is kept as it was, with that visit's time, unless it was on Wi-Fi.
   claim if before is some(last) {
@@ -130,7 +141,13 @@ pub fn to_save(before: Visit?, now: Visit, survey: Survey) -> Visit {
     .filter(device => not device.is_on_wifi)
     .map(device => KeptDevice { device, heard_at: last.at, switches_read: last.switches_read() })
 
-  Visit { ..now, kept: still_unheard + newly_unheard }
+  kept = still_unheard + newly_unheard
+  times = Set.of(kept.map(each => each.heard_at))
+  Visit {
+    ..now,
+    kept,
+    rosters: rosters(last, now.switches).values().filter(each => times.has(each.at)),
+  }
 }
 
 // The address is one of the visit's devices, or of its switches.
@@ -157,6 +174,8 @@ pub fn of(survey: Survey, chart: Chart, legend: Legend, at: Moment) -> Visit {
       id: switch.id,
       name: distinct_name(survey, switch),
       is_online: not survey.offline.has(switch),
+      macs: switch.macs.filter(mac => mac.bits != 0),
+      is_nameless: switch.is_nameless,
     }),
     cables: chart.links.map(link => cable_of(survey, link)),
     unlisted: on_links + on_sockets,

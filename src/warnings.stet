@@ -1,6 +1,7 @@
 // What the technician should know before trusting a chart.
 import ./chart { Chart }
 import ./legend { Legend }
+import ./matching { was_read }
 import ./rounds { Reading }
 import ./survey { Survey, Switch }
 import ./visit { Visit }
@@ -24,7 +25,8 @@ pub fn all(
       or router_problem is not none
       or readings.any(reading => is_lacking(reading))
       or (before is some(last) and not last.seems_same_office(now))
-      or (before is some(last) and survey.offline.any(switch => last.has_read(switch.id))))
+      or (before is some(last)
+        and survey.offline.any(switch => was_read(last.switches, now.switches, switch.id))))
 
   var warnings = List<Warning>()
   if before is some(last) and not last.seems_same_office(now) {
@@ -56,7 +58,7 @@ pub fn all(
     warnings.push(Warning { text, is_gap: false })
   }
 
-  for switch in survey.offline { warnings.push(about_offline(survey, switch, before)) }
+  for switch in survey.offline { warnings.push(about_offline(survey, switch, before, now)) }
 
   for mac, owners in survey.shared_macs {
     names = listed(owners.map(switch => distinct_name(survey, switch)), "or")
@@ -85,7 +87,15 @@ pub fn kept_devices_are_no_gap(
   claim result
 
   x = all(survey, chart, legend, readings, router_problem, before, now)
-  y = all(survey, chart, legend, readings, router_problem, Visit { ..before, kept: [] }, now)
+  y = all(
+    survey,
+    chart,
+    legend,
+    readings,
+    router_problem,
+    Visit { ..before, kept: [], rosters: [] },
+    now,
+  )
   x.any(warning => warning.is_gap) == y.any(warning => warning.is_gap)
 }
 
@@ -111,11 +121,14 @@ fn about_table(name: Str, reading: Reading) -> Warning? {
   }
 }
 
-fn about_offline(survey: Survey, switch: Switch, before: Visit?) -> Warning {
+fn about_offline(survey: Survey, switch: Switch, before: Visit?, now: Visit) -> Warning {
   var text = "{distinct_name(survey, switch)} is offline, so it's treated as if it weren't listed."
   if not switch.macs.any(mac => survey.addresses.has(mac)) {
     text += " It wasn't heard, so a device that's shown on a socket may really be behind it."
   }
 
-  Warning { text, is_gap: before is some(last) and last.has_read(switch.id) }
+  Warning {
+    text,
+    is_gap: before is some(last) and was_read(last.switches, now.switches, switch.id),
+  }
 }
