@@ -255,3 +255,51 @@ test "over any week, each visit is the same whatever ids the controller gives" (
     }
   })
 }
+
+// ## Where a device was last located
+
+const quiet_nas = Host { mac: nas, switch: 1, port: 3, is_quiet: true }
+
+const on_sales_somewhere =
+  "perhaps an unlisted switch between Core socket 5 and Sales socket 8 or somewhere on Sales"
+
+const nas_moved =
+  "Moved: nas (02:00:00:00:00:02): was Sales socket 3; now Sales socket 4 (last located 2027-01-02)"
+
+// nas is on Sales socket 3 on the 2nd, and only Core hears it on the 3rd.
+fn on_the_fourth(scene: fn()) {
+  on_january_2(() => {
+    _ = day(office([on_sales(nas, 3)]), briefly)
+    expect day(office([quiet_nas]), briefly) == ["none"]
+    scene()
+  })
+}
+
+test "a move is reported once, though vague visits came in between, or it was off" {
+  on_the_fourth(() => {
+    if each(true, false) {
+      expect day(office([quiet_nas]), briefly) == ["none"]
+    } else {
+      expect day(office([]), briefly)
+        == ["Not heard this time: nas (02:00:00:00:00:02): was {on_sales_somewhere}"]
+    }
+
+    expect day(office([on_sales(nas, 4)]), briefly) == [nas_moved]
+    expect day(office([on_sales(nas, 4)]), briefly) == ["none"]
+  })
+}
+
+test "if it's where it was, or not where it last may have been, the changes are the usual ones" {
+  (host, line) = each(
+    (on_sales(nas, 3), "none"),
+    (
+      on_core(nas, 2),
+      "Moved: nas (02:00:00:00:00:02): was " + on_sales_somewhere + "; now Core socket 2",
+    ),
+  )
+
+  on_the_fourth(() => {
+    expect day(office([quiet_nas]), briefly) == ["none"]
+    expect day(office([host]), briefly) == [line]
+  })
+}
