@@ -18,12 +18,17 @@ const briefly = "--pause 2s"
 data Listed { id: Text, name: Text?, macs: List<Text>, online: Bool = true }
 Listed is json.Json
 
+const switch_names: List<Text> = ["Core", "Sales", "Lab"]
+
 fn switch_mac(at: Size) -> Text { "02:00:00:01:00:0{at}" }
 
 // Core, Sales and Lab, or as many of them as there are ids.
 fn numbered(ids: [Str]) -> List<Listed> {
-  names: [Str] = ["Core", "Sales", "Lab"]
-  List.filled_by(ids.size, at => Listed { id: ids[at], name: names[at], macs: [switch_mac(at)] })
+  List.filled_by(ids.size, at => Listed {
+    id: ids[at],
+    name: switch_names[at],
+    macs: [switch_mac(at)],
+  })
 }
 
 // `switch` is 0 for Core, 1 for Sales or 2 for Lab. Only Core hears a device that's quiet.
@@ -301,5 +306,77 @@ test "if it's where it was, or not where it last may have been, the changes are 
   on_the_fourth(() => {
     expect day(office([quiet_nas]), briefly) == ["none"]
     expect day(office([host]), briefly) == [line]
+  })
+}
+
+fn Host.is_located(self) -> Bool { @switch == 0 or not @is_quiet }
+
+fn Host.may_be_at(self, other: Host) -> Bool {
+  @switch == other.switch and (@port == other.port or not @is_located() or not other.is_located())
+}
+
+fn Host.place(self) -> Text {
+  name = switch_names[@switch]
+  if @is_located() { return "{name} socket {@port}" }
+  "perhaps an unlisted switch between Core socket {@port_on(0)} and {name} socket 8 or somewhere on {name}"
+}
+
+// A host at a saved visit that heard it. `is_latest` says that no saved visit has come since.
+data Heard { host: Host, date: Text, is_latest: Bool = true }
+
+// The ticket's rules, given all the saved visits that heard this host, in order.
+fn model_line(history: [Heard], host: Host) -> Text {
+  title = "{if host.mac == nas { "nas" } else { "pc" }} ({host.mac})"
+  last = history.last() else return "New: {title}: {host.place()}"
+  since = if last.is_latest { "" } else { " (last heard {last.date})" }
+  if not last.host.may_be_at(host) {
+    return "Moved: {title}: was {last.host.place()}; now {host.place()}{since}"
+  }
+
+  if history.find_last_where(each => each.host.is_located()) is some(at) {
+    was = history[at]
+    if history[at..].all(each => each.host.may_be_at(was.host)) and not host.may_be_at(was.host) {
+      return "Moved: {title}: was {was.host.place()}; now {host.place()} (last located {was.date})"
+    }
+  }
+
+  if last.is_latest { "" } else { "Back: {title}: {host.place()}{since}" }
+}
+
+test "however often a device is vague or off, each move is told once, as a plain model says" (
+  seed: u32,
+) {
+  var rng = random.new(seed), ids: List<Text> = ["1", "2", "3"], history = List<Heard>()
+
+  // Where each device was last located, unless it has since been said to have moved.
+  var believed = Map<Text, Text>()
+  on_january_2(() => {
+    _ = day(office([], numbered(ids)), "--rounds 1")
+    for date in 3..15 {
+      // Most stay on one switch, where a vague visit can hide a move.
+      hosts = random_hosts(edit rng, 3)
+        .map(host => if rng.chance(0.7) { Host { ..host, switch: 1 } } else { host })
+      rng.shuffle(edit ids)
+      is_saved = rng.chance(0.8)
+      lines = day(
+        office(hosts, numbered(ids)),
+        if is_saved { "--rounds 1" } else { "--rounds 1 --save no" },
+      )
+      for host in hosts {
+        line = about(host.mac, lines).join("\n")
+        expect line == model_line(history.filter(each => each.host.mac == host.mac), host)
+        if host.is_located() and believed.get(host.mac) is some(place) {
+          expect place == host.place() or line.starts_with("Moved")
+        }
+
+        if is_saved and line.starts_with("Moved") { _ = believed.swap_remove(host.mac) }
+        if is_saved and host.is_located() { believed[host.mac] = host.place() }
+      }
+
+      if is_saved {
+        for edit each in history { each.is_latest = false }
+        history.append(hosts.map(host => Heard { host, date: "2027-01-{date.zero_pad(2)}" }))
+      }
+    }
   })
 }
