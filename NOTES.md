@@ -19,7 +19,8 @@
 7. A row or lease that can't be understood never costs me the ones that can, and never puts a device
    on a socket that it may share.
 8. Records that were saved before still open. Those from before `--boxes` have nothing named or on
-   Wi-Fi, and those from before devices were kept have no kept devices.
+   Wi-Fi, those from before devices were kept have no kept devices, and those from before places
+   were remembered have none to remember.
 9. My file of boxes is never evidence. Whatever it says, the same cables and unlisted switches are
    found, each device has the same possible sockets, and the same visits have gaps.
 10. An unlisted switch that my boxes don't account for is always shown as probable.
@@ -103,9 +104,15 @@ Rules 3 and 4 assume what no table can show:
   compared with the last saved visit that heard it, and not with those in between.
 - By rule 5, it's "Back" if it may be where it was, and "Perhaps moved" if a switch of either place
   was read at only one of those two visits. Each line ends with the date when it was last heard.
+- A "(last located …)" line takes the place of "Back", and doesn't give the date when it was last heard.
 - A kept address that's next heard as a listed switch's own gets no line, and is no longer kept.
 - `--save always` keeps the unheard devices even of a record that seems to be another office's, since
   it may be this one's with every switch replaced.
+
+### Where a device was last located
+- The place is forgotten at the first saved visit that locates the device, or gives it places with no
+  socket in common with that one. That's so even if the line was only "Perhaps moved", or there was
+  none because it was on Wi-Fi both times. It's also forgotten if the device is unheard and isn't kept.
 
 ### The file of boxes
 - It's UTF-8, with commas between cells. Spaces around a cell are dropped, and capitals matter, except

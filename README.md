@@ -89,6 +89,18 @@ one of the two visits. A device that was on Wi-Fi when it was last heard isn't k
 can say what's Wi-Fi, so without it guests are kept too.** Records that were saved before this was
 added have no kept devices, so one that was already off then is "New" once more.
 
+### Devices that couldn't be located for a while
+
+The record remembers where a device was last located, for as long as it isn't located but may still be
+there, even if it's off meanwhile. When it can't be there, you're told once, with the date of the last
+saved visit that located it:
+
+    Moved: nas (02:00:00:00:00:02): was Sales socket 3; now Sales socket 4 (last located 2027-01-02)
+
+That takes the place of no line, or of "Back". A device that has moved since it was last heard gets just
+the usual line. The rules for Wi-Fi and "Perhaps moved" apply between the visit that located it and this
+one. Records that were saved before this was added have no place to remember.
+
 ### The boxes that you know about
 
 List your access points, phones and unmanaged switches in a spreadsheet, save it as CSV in UTF-8, and
@@ -200,9 +212,9 @@ Of your file of boxes:
   it isn't a box's own address. That each such device is taken to be on Wi-Fi is only tested.
 
 Of the changes, and devices that were switched off:
-- Comparing a device's recorded places at two visits finds a move only if they have no socket in
-  common, once the switches have been matched. Matching them is only tested. Those places may still be
-  wrong, so that a device that's "Moved" really moved is only tested too.
+- No line says "Moved" or "Perhaps moved" unless its two places have no socket in common, once the
+  switches have been matched. Matching them is only tested. Those places may still be wrong, so that a
+  device that's "Moved" really moved is only tested too.
 - Each device that's no longer heard and wasn't on Wi-Fi is kept, with its name, its place and the time
   of the visit that heard it. It stays kept until it's heard, and no other is kept.
 - No device that the record has, kept or not, gets a "New" line. That a kept one gets its own line, and
@@ -232,6 +244,8 @@ Only tested:
   seen, match a plain model, and that another file's only change is a switch that turns probable.
 - That over a week of visits, some unsaved, the changes match a plain model, and that a kept device
   isn't "Moved" just because a switch was offline.
+- That where a device was last located is remembered, and each move told once, however often it's vague
+  or off in between.
 - That switches are matched as a plain model says, and that over a week of visits, other ids alter no
   report, exit code or saving.
 - Failing services, and kills and power cuts while saving, in simulation.

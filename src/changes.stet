@@ -1,8 +1,7 @@
 // Compares two visits.
 import time
-import ./matching { LaterIds, later_ids, rosters }
-import ./trails { Port }
-import ./visit { Joint, KeptDevice, KnownDevice, Spot, Visit }
+import ./matching { LaterIds, are_apart, has_moved, later_ids, may_be_same, rosters }
+import ./visit { Joint, KeptDevice, KnownDevice, Visit }
 
 // `has_boxes` says whether this visit was given a file of boxes.
 pub fn between(before: Visit, now: Visit, has_boxes: Bool = false) -> List<Text> {
@@ -67,11 +66,6 @@ fn may_be_same_joint(was: Joint, joint: Joint, ids: LaterIds) -> Bool {
     and was.spots.all(a => joint.spots.any(b => may_be_same(a, b, ids)))
 }
 
-fn may_be_same(was: Spot, spot: Spot, ids: LaterIds) -> Bool {
-  (was.port is none or spot.port is none or was.port == spot.port)
-    and ids.get(was.switch) == spot.switch
-}
-
 fn device_changes(before: Visit, now: Visit, ids: LaterIds) -> List<Text> {
   // No device that the record has is called new, however long it has been off.
   claim before new_line(new) {
@@ -81,17 +75,26 @@ fn device_changes(before: Visit, now: Visit, ids: LaterIds) -> List<Text> {
 
   earlier = Map.of(before.devices, device => (device.mac, device))
   kept = Map.of(before.kept, each => (each.device.mac, each))
+  located = Map.of(before.last_located, each => (each.device.mac, each))
   visits = rosters(before, now.switches)
   var lines = List<Text>(), new_on_wifi = 0, unheard_on_wifi = 0
   for device in now.devices.sorted_by(each => each.mac) {
+    since_located = if located.get(device.mac) is some(last) {
+      late_move_line(last, device, now, visits[last.heard_at].ids)
+    } else {
+      none
+    }
+
     if earlier.get(device.mac) is some(was) {
-      if has_moved(was.spots, device.spots, ids) and not (was.is_on_wifi and device.is_on_wifi) {
+      if is_move_to_report(was, device, ids) {
         lines.push(move_line(was, before.switches_read(), device, now, ids))
+      } else if since_located is some(line) {
+        lines.push(line)
       }
 
       if rename_line(was, device) is some(line) { lines.push(line) }
     } else if kept.get(device.mac) is some(last) {
-      lines.push(return_line(last, device, now, visits[last.heard_at].ids))
+      lines.push(return_line(last, device, now, visits[last.heard_at].ids, since_located))
       if rename_line(last.device, device) is some(line) { lines.push(line) }
     } else if not before.switch_macs.has(device.mac) {
       if device.is_on_wifi { new_on_wifi += 1 } else { lines.push(new_line(device)) }
@@ -115,14 +118,31 @@ fn device_changes(before: Visit, now: Visit, ids: LaterIds) -> List<Text> {
 
 fn new_line(device: KnownDevice) -> Text { "New: {title(device)}: {device.text}" }
 
-fn return_line(last: KeptDevice, device: KnownDevice, now: Visit, ids: LaterIds) -> Text {
-  line = if has_moved(last.device.spots, device.spots, ids) {
-    move_line(last.device, last.switches_read, device, now, ids)
-  } else {
-    "Back: {title(device)}: {device.text}"
+fn is_move_to_report(was: KnownDevice, device: KnownDevice, ids: LaterIds) -> Bool {
+  has_moved(was.spots, device.spots, ids) and not (was.is_on_wifi and device.is_on_wifi)
+}
+
+// The line for a device that can't be where it was last located, though vaguer visits came since.
+fn late_move_line(last: KeptDevice, device: KnownDevice, now: Visit, ids: LaterIds) -> Text? {
+  if not is_move_to_report(last.device, device, ids) { return none }
+  line = move_line(last.device, last.switches_read, device, now, ids)
+  "{line} (last located {time.date(last.heard_at)})"
+}
+
+// `since_located` takes the place of "Back".
+fn return_line(
+  last: KeptDevice,
+  device: KnownDevice,
+  now: Visit,
+  ids: LaterIds,
+  since_located: Text?,
+) -> Text {
+  since = "(last heard {time.date(last.heard_at)})"
+  if has_moved(last.device.spots, device.spots, ids) {
+    return "{move_line(last.device, last.switches_read, device, now, ids)} {since}"
   }
 
-  "{line} (last heard {time.date(last.heard_at)})"
+  since_located else "Back: {title(device)}: {device.text} {since}"
 }
 
 // `read_then` has the switches that were read at the visit that `was` is from, and `ids` leads from
@@ -134,6 +154,9 @@ fn move_line(
   now: Visit,
   ids: LaterIds,
 ) -> Text {
+  // No line says that a device moved if it may be where that line says it was.
+  proved require are_apart(was.spots, device.spots, ids)
+
   // A switch that was unlisted or offline at one visit hid what was behind it.
   read_twice = read_then.filter_map(id => copy ids.get(id)).filter(id => now.has_read(id))
   is_sure = was.spots.all(spot => ids.get(spot.switch) is some(id) and read_twice.has(id))
@@ -146,31 +169,6 @@ fn rename_line(was: KnownDevice, device: KnownDevice) -> Text? {
   name = try was.given_name()
   if (try device.given_name()) == name { return none }
   "Renamed: {title(device)}: was {name}"
-}
-
-fn has_moved(before: [Spot], now: [Spot], ids: LaterIds) -> Bool {
-  // It's a move just when there's no socket where the device may have been both times.
-  claim if result {
-    every switch: Text, port: Port {
-      not (covers(before, switch, port)
-        and ids.get(switch) is some(later)
-        and covers(now, later, port))
-    }
-  }
-
-  claim result or any a in before {
-    any b in now {
-      ids.get(a.switch) == b.switch and not (a.port is some(x) and b.port is some(y) and x != y)
-    }
-  }
-
-  not before.any(a => now.any(b => may_be_same(a, b, ids)))
-}
-
-spec fn covers(spots: [Spot], switch: Str, port: Port) -> Bool {
-  any spot in spots {
-    spot.switch == switch and (spot.port is none or spot.port == port)
-  }
 }
 
 fn title(device: KnownDevice) -> Text {

@@ -6,7 +6,7 @@ import ./office { Office, random_office }
 import ./served
 import ./survey { Label, Survey }
 import ./trails { Port }
-import ./visit { KnownSwitch, of, to_save }
+import ./visit { KnownSwitch, Spot, of, to_save }
 
 fn empty() -> Visit {
   switches = ["a", "b"].map(id => KnownSwitch { id, name: id, is_online: true })

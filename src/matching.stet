@@ -1,6 +1,7 @@
-// Works out which switches of two visits are the same, since a controller that's set up again gives
-// them other ids.
-import ./visit { KnownSwitch, Visit }
+// Works out which switches and places of two visits are the same, since a controller that's set up
+// again gives its switches other ids.
+import ./trails { Port }
+import ./visit { KnownSwitch, Spot, Visit }
 
 // For each switch of an earlier visit that a later one lists, its id then and its id later.
 pub type LaterIds = Map<Text, Text>
@@ -18,11 +19,11 @@ pub fn was_read(before: [KnownSwitch], now: [KnownSwitch], id: Str) -> Bool {
   before.any(was => was.is_online and ids.get(was.id) == id)
 }
 
-// The rosters of the record's own visit and of its kept devices', by their times, with `ids` that
-// lead to the switches that there are now.
+// The rosters of the record's own visit and of each that it has a place from, by their times, with
+// `ids` that lead to the switches that there are now.
 pub fn rosters(record: Visit, now: [KnownSwitch]) -> Map<Moment, Roster> {
   var earlier = Map.of(record.rosters, roster => (roster.at, roster))
-  for each in record.kept {
+  for each in record.kept + record.last_located {
     // An older record has only the ids.
     _ = earlier.get_or_insert_by(each.heard_at, () => {
       switches = each.switches_read.map(id => KnownSwitch { id, name: id, is_online: true })
@@ -72,4 +73,37 @@ fn is_taken(ids: LaterIds, id: Str) -> Bool { ids.any((_, later) => later == id)
 fn same_ids(before: [KnownSwitch], now: [KnownSwitch]) -> LaterIds {
   both = before.filter(was => now.any(switch => switch.id == was.id))
   Map.of(both, switch => (switch.id, switch.id))
+}
+
+// ## Comparing places
+
+pub fn may_be_same(was: Spot, spot: Spot, ids: LaterIds) -> Bool {
+  (was.port is none or spot.port is none or was.port == spot.port)
+    and ids.get(was.switch) == spot.switch
+}
+
+pub fn has_moved(before: [Spot], now: [Spot], ids: LaterIds) -> Bool {
+  // It's a move just when there's no socket where the device may have been both times.
+  claim if result { are_apart(before, now, ids) }
+  claim result or any a in before {
+    any b in now {
+      ids.get(a.switch) == b.switch and not (a.port is some(x) and b.port is some(y) and x != y)
+    }
+  }
+
+  not before.any(a => now.any(b => may_be_same(a, b, ids)))
+}
+
+pub spec fn are_apart(before: [Spot], now: [Spot], ids: LaterIds) -> Bool {
+  every switch: Text, port: Port {
+    not (covers(before, switch, port)
+      and ids.get(switch) is some(later)
+      and covers(now, later, port))
+  }
+}
+
+spec fn covers(spots: [Spot], switch: Str, port: Port) -> Bool {
+  any spot in spots {
+    spot.switch == switch and (spot.port is none or spot.port == port)
+  }
 }

@@ -309,6 +309,68 @@ test "if it's where it was, or not where it last may have been, the changes are 
   })
 }
 
+test "it's remembered from before it went off, and a vague place may rule it out" {
+  on_lab = Host { ..quiet_nas, switch: 2 }
+  switches = numbered(["1", "2", "3"])
+
+  // Core lists it towards both of the others.
+  var on_either = office([quiet_nas], switches)
+  on_either.tables["1"].push(row(nas, "6"))
+  on_january_2(() => {
+    _ = day(office([on_sales(nas, 3)], switches))
+    _ = day(office([], switches))
+    expect day(on_either) is [line] and line.starts_with("Back: ")
+    expect day(office([on_lab], switches)) == [
+      "Moved: nas (02:00:00:00:00:02): was Sales socket 3; now {on_lab.place()} (last located 2027-01-02)",
+    ]
+    expect day(office([on_lab], switches)) == ["none"]
+  })
+}
+
+test "it has only perhaps moved, once, if its switch is offline now" {
+  var switches = numbered(["1", "2"])
+  switches[1].online = false
+  on_the_fourth(() => {
+    script = office([quiet_nas], switches)
+    expect about(nas, changes_in(visit_with(script, "--save always"))) == [
+      "Perhaps moved: nas (02:00:00:00:00:02): was Sales socket 3; "
+        + "now the unlisted switch on Core socket 5 (last located 2027-01-02)",
+    ]
+    expect day(script) == ["none"]
+  })
+}
+
+test "or if its new one wasn't read at the visit that located it" {
+  switches = numbered(["1", "2", "3"])
+  var on_either = office([quiet_nas], switches)
+  on_either.tables["1"].push(row(nas, "6"))
+  on_january_2(() => {
+    _ = day(office([on_sales(nas, 3)]))
+    _ = day(on_either)
+    expect day(office([Host { mac: nas, switch: 2, port: 4 }], switches)) == [
+      "Perhaps moved: nas (02:00:00:00:00:02): was Sales socket 3; now Lab socket 4 (last located 2027-01-02)",
+    ]
+  })
+}
+
+test "one that's on Wi-Fi now has moved just if it wasn't when it was located" {
+  (port, line) = each(
+    (6, "none"),
+    (
+      3,
+      "Moved: nas (02:00:00:00:00:02): was Sales socket 3; now B on Sales socket 7 (last located 2027-01-02)",
+    ),
+  )
+
+  guests = [0, 1, 2, 3].map(at => on_sales("02:00:00:00:00:3{at}", 6 + at / 2))
+  on_january_2(() => {
+    write_file("acme.csv", "name,kind,address,switch,socket\nA,wifi,,Sales,6\nB,wifi,,Sales,7\n")
+    _ = day(office(guests + [on_sales(nas, port)]), "--boxes acme.csv")
+    expect day(office(guests + [quiet_nas]), "--boxes acme.csv") == ["none"]
+    expect day(office(guests + [on_sales(nas, 7)]), "--boxes acme.csv") == [line]
+  })
+}
+
 fn Host.is_located(self) -> Bool { @switch == 0 or not @is_quiet }
 
 fn Host.may_be_at(self, other: Host) -> Bool {

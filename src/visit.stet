@@ -5,7 +5,7 @@ import ./chart { Chart }
 import ./legend { Legend }
 import ./links { End, Link }
 import ./mac { Mac }
-import ./matching { Roster, rosters }
+import ./matching { Roster, has_moved, rosters }
 import ./places { Place, Placement }
 import ./survey { Survey }
 import ./trails { Port, Socket }
@@ -23,7 +23,9 @@ pub data Visit {
   other_macs: List<Mac> = [],
   // The devices that earlier visits heard, and this one didn't.
   kept: List<KeptDevice> = [],
-  // The switches of those visits.
+  // Where a device was last located, if it wasn't when it was last heard, but may still be there.
+  last_located: List<KeptDevice> = [],
+  // The switches of the visits that those two lists are from.
   rosters: List<Roster> = [],
 }
 
@@ -82,18 +84,23 @@ pub data KnownDevice {
   spots: List<Spot>,
   text: Text,
   is_on_wifi: Bool = false,
+  is_located: Bool = false,
 }
 
 pub fn KnownDevice.given_name(self) -> Text? {
   if @is_nameless { none } else { @name }
 }
 
-// A device as it was at the last saved visit that heard it.
+// A device as it was at the last saved visit that heard it, or that located it.
 pub data KeptDevice {
   device: KnownDevice,
   heard_at: Moment,
   // The ids of the switches that were read then. It may have been behind any other.
   switches_read: List<Text>,
+}
+
+fn Visit.to_keep(self, device: KnownDevice) -> KeptDevice {
+  KeptDevice { device, heard_at: @at, switches_read: @switches_read() }
 }
 
 // This visit's devices that a later one didn't hear.
@@ -105,7 +112,12 @@ pub fn Visit.unheard_at(self, later: Visit) -> List<KnownDevice> {
 // The record that replaces `before`. `survey` has all that was heard now, even switches' addresses.
 pub fn to_save(before: Visit?, now: Visit, survey: Survey) -> Visit {
   // Keeping devices changes nothing else in the record.
-  claim result == Visit { ..now, kept: result.kept, rosters: result.rosters }
+  claim result == Visit {
+    ..now,
+    kept: result.kept,
+    last_located: result.last_located,
+    rosters: result.rosters,
+  }
 
   // A device that isn't heard is kept as it was, with that visit's time, unless it was on Wi-Fi.
   claim if before is some(last) {
@@ -137,17 +149,34 @@ pub fn to_save(before: Visit?, now: Visit, survey: Survey) -> Visit {
   still_unheard = last.kept.filter(each => not survey.addresses.has(each.device.mac))
 
   // Guests on Wi-Fi would fill the record.
-  newly_unheard = last.unheard_at(now)
-    .filter(device => not device.is_on_wifi)
-    .map(device => KeptDevice { device, heard_at: last.at, switches_read: last.switches_read() })
+  newly_unheard =
+    last.unheard_at(now).filter(device => not device.is_on_wifi).map(device => last.to_keep(device))
 
   kept = still_unheard + newly_unheard
-  times = Set.of(kept.map(each => each.heard_at))
-  Visit {
-    ..now,
-    kept,
-    rosters: rosters(last, now.switches).values().filter(each => times.has(each.at)),
-  }
+  visits = rosters(last, now.switches)
+  last_located = places_to_remember(last, now, kept, visits)
+  times = Set.of(kept.map(each => each.heard_at) + last_located.map(each => each.heard_at))
+  Visit { ..now, kept, last_located, rosters: visits.values().filter(each => times.has(each.at)) }
+}
+
+// Where devices were last located, for those that are vague now, or were before they went off.
+fn places_to_remember(
+  last: Visit,
+  now: Visit,
+  kept: [KeptDevice],
+  visits: Map<Moment, Roster>,
+) -> List<KeptDevice> {
+  off = Set.of(kept.map(each => each.device.mac))
+  vague =
+    Map.of(now.devices.filter(device => not device.is_located), device => (device.mac, device))
+  located = last.last_located
+    + last.kept.filter(each => each.device.is_located)
+    + last.devices.filter(device => device.is_located).map(device => last.to_keep(device))
+
+  last.last_located.filter(each => off.has(each.device.mac)) + located.filter(each => {
+    device = vague.get(each.device.mac) else return false
+    not has_moved(each.device.spots, device.spots, visits[each.heard_at].ids)
+  })
 }
 
 // The address is one of the visit's devices, or of its switches.
@@ -222,6 +251,7 @@ fn device_of(survey: Survey, chart: Chart, legend: Legend, device: Placement) ->
     },
     text: whereabouts(survey, chart, legend, device.location),
     is_on_wifi: legend.is_on_wifi(device),
+    is_located: device.location is :located(_),
   }
 }
 

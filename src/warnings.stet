@@ -93,7 +93,7 @@ pub fn kept_devices_are_no_gap(
     legend,
     readings,
     router_problem,
-    Visit { ..before, kept: [], rosters: [] },
+    Visit { ..before, kept: [], last_located: [], rosters: [] },
     now,
   )
   x.any(warning => warning.is_gap) == y.any(warning => warning.is_gap)
