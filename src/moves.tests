@@ -442,3 +442,35 @@ test "however often a device is vague or off, each move is told once, as a plain
     }
   })
 }
+
+// ## A socket that's taken over
+
+const ann = "02:00:00:00:00:06"
+const anns_vm = "02:00:00:00:00:07"
+const bob = "02:00:00:00:00:08"
+
+// Core is the only switch, and has the first of these hosts in round 1.
+fn changing(first: [Host], later: [Host]) -> Script {
+  var script = office(later, numbered(["1"]))
+  script.at_first = office(first, numbered(["1"])).tables
+  script.leases.append([lease(ann, "anns-laptop"), lease(bob, "bobs-laptop")])
+  script
+}
+
+test "a laptop that follows two others on a socket isn't located on their unlisted switch" {
+  on_january_2(() => {
+    run = visit_with(changing([on_core(ann, 4), on_core(anns_vm, 4)], [on_core(bob, 4)]), briefly)
+    expect place_of(bob, run) == "perhaps Core socket 4 or an unlisted switch on Core socket 4"
+    expect place_of(ann, run) == "the unlisted switch on Core socket 4"
+    expect run.report.contains("socket 4 ── PROBABLE UNLISTED SWITCH with 2 devices\n")
+    expect run.exit_code == 0
+  })
+}
+
+test "nor has one that they follow moved from it" {
+  script = changing([on_core(bob, 4)], [on_core(bob, 6), on_core(ann, 4), on_core(anns_vm, 4)])
+  on_january_2(() => {
+    run = visit_with(script, briefly)
+    expect place_of(bob, run) == "Core socket 6 (moved during this visit)" and run.exit_code == 0
+  })
+}

@@ -5,15 +5,18 @@ import server/scenarios {
 }
 import ./main
 
-// Every round is alike. `tables` has each switch's rows, by its id.
+// `tables` has each switch's rows, by its id. Every round is alike, unless `at_first` has other
+// rows for the first.
 pub data Script {
   switches: List<Text>,
   tables: Map<Text, List<Text>>,
   router: Text,
   leases: List<Text>,
+  at_first: Map<Text, List<Text>> = Map(),
 }
 
-pub shared type Scripted { script: Script }
+// `rounds` counts the times that each table has been started.
+pub shared type Scripted { script: Script, rounds: Map<Text, Int> = Map() }
 
 pub fn Scripted.new() -> Scripted { Scripted { script: two_switches() } }
 
@@ -21,7 +24,11 @@ pub Scripted is Peers {
   fn respond(edit self, request: PeerRequest) -> FakeResponse {
     match request.route[1..] {
       ["switches"] => page(request, @script.switches)
-      ["switches", id, "addresses"] => page(request, @script.tables[id])
+      ["switches", id, "addresses"] => {
+        if not request.query.has("cursor") { @rounds.increment(id) }
+        is_first = @rounds[id] == 1 and @script.at_first.has(id)
+        page(request, if is_first { @script.at_first[id] } else { @script.tables[id] })
+      }
       ["status"] => FakeResponse { body: "\{\"mac\": \"{@script.router}\"\}" }
       ["leases"] => page(request, @script.leases)
       else => FakeResponse { status: 404 }
@@ -29,7 +36,10 @@ pub Scripted is Peers {
   }
 }
 
-fn Scripted.follow(edit self, take script: Script) { @script = script }
+fn Scripted.follow(edit self, take script: Script) {
+  @script = script
+  @rounds = Map()
+}
 
 with Peers = Scripted()
 
