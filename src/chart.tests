@@ -447,3 +447,56 @@ test "nor has it moved to a third place, while the tables go on listing them all
   tables = office.read(edit rng, 1.0, has_ages: true, rounds: rng.between(1, 4))
   check_several_places(office, tables, 3, edit rng)
 }
+
+// ## Devices that take turns on sockets
+
+// In each round, each of five devices is on any of three sockets of the only switch, or is silent.
+// Some rounds fail partway, and so lack rows.
+fn random_turns(edit rng: random.Rng) -> List<(Mac, Sighting)> {
+  var rows = List<(Mac, Sighting)>(), failed_rounds = 0, ports = List.filled(5, u32(0))
+  for round in 0..rng.between(1, 5) {
+    for at, edit port in ports {
+      if round == 0 or rng.chance(0.2) { port = u32(rng.below(3)) }
+      if rng.chance(0.4) { continue }
+      heard = Window { earliest: 30s * round - 1s, latest: 30s * round }
+      socket = Socket { switch: 0, port }
+      page = round * 2 + at / 3
+      rows.push((Mac { bits: 10 + at }, Sighting { socket, round, page, heard, failed_rounds }))
+    }
+
+    failed_rounds = if rng.chance(0.3) { failed_rounds + 1 } else { 0 }
+  }
+
+  rows
+}
+
+test "a device is on a socket's unlisted switch just if a round listed it there with another" (
+  seed: u32,
+) {
+  var rng = random.new(seed)
+  var survey = Survey { switches: [Switch { id: "1", name: "1", macs: [] }] }
+  rows = random_turns(edit rng)
+  for (mac, sighting) in rows { survey.add(mac, sighting) }
+
+  chart = draw(survey)
+  for device in chart.devices {
+    own = rows.filter(((mac, _)) => mac == device.mac).map(((_, sighting)) => sighting)
+    shared = own
+      .filter(
+        a => rows.any(
+          ((mac, b)) => mac != device.mac and (a.socket, a.round) == (b.socket, b.round)
+        )
+      )
+      .map(sighting => sighting.socket)
+    if device.moved_from is some(:unlisted(left)) { expect shared.has(left) }
+
+    socket = own[own.size - 1].socket
+    if chart.unlisted.has(socket) and shared.has(socket) {
+      expect device.location == :located(:unlisted(socket))
+    } else if rows.any(((mac, other)) => mac != device.mac and other.socket == socket) {
+      expect device.location == :possible([:socket(socket), :unlisted(socket)])
+    } else {
+      expect device.location == :located(:socket(socket))
+    }
+  }
+}
