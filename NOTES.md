@@ -56,6 +56,8 @@ Rules 3 and 4 assume what no table can show:
   and not just ages. Two pages of one round count as "at once", unless later rounds have just the second.
 - A socket has a probable unlisted switch if two devices that haven't since moved were listed on it
   at once. If it heard several in any other way, each is perhaps on it and perhaps on such a switch.
+- A device is only located on such a switch, counted on it or said to have moved from it if some round
+  listed it there with another address. One that switches share, or a skipped row's, doesn't count.
 - Unlisted switches that are plugged into each other are shown as one.
 - If the tables fit no tree, no cable is drawn, no device is located, and the report has a gap.
 - The other gaps are a table that was never read in full or was always empty, a router that couldn't

@@ -35,6 +35,10 @@ An unlisted switch is anything that puts several addresses on one cable, so it m
 access point, a phone with a PC behind it, or a host of virtual machines. **One with a single device
 that's heard can't be seen,** and that device is shown on the socket that the box is plugged into.
 
+A device that no round lists together with another address on such a socket may have had it to itself,
+so it's perhaps on the socket and perhaps on the unlisted switch. **If it takes over the socket within
+one round, between two pages of the table, it's still located on that switch.**
+
 **Nor can the tables say where an offline switch is, if none of its addresses was heard.** A lone device
 behind it is then shown on the socket that leads to it, and a warning says that this may be so.
 
@@ -185,7 +189,9 @@ chart into the record, writing and reading that file, and wording the report, ar
 
 Of the tables and the chart:
 - The chart has each address that was heard just once, leaving out the listed switches' addresses. A
-  device is only placed on an unlisted switch that the chart has.
+  device is only placed on an unlisted switch that the chart has, or said to have moved from one.
+- Unless that switch is on a link, the device was noted as listed on its socket together with another
+  address, in one round. Noting that is only tested.
 - A device is never said to have moved, during the visit, from a socket that its places include.
 - No device is located straight on a socket that's in doubt. That each skipped row puts its socket in
   doubt is only tested.

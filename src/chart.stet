@@ -60,11 +60,14 @@ pub fn draw(survey: Survey) -> Chart {
     }
   }
 
-  // A device is only put on an unlisted switch that's drawn.
+  // A device is only put on an unlisted switch that's drawn, or said to have moved from one. Unless
+  // that's on a link, a round listed the device there together with another address.
   claim every device in result.devices {
-    if device.location is :located(:unlisted(socket)) {
-      result.unlisted.has(socket)
-        or result.links.any(link => link.has_unlisted and link.has(socket))
+    every socket: Socket {
+      if device.location == :located(:unlisted(socket)) or device.moved_from == :unlisted(socket) {
+        (result.unlisted.has(socket) and survey.accompanied.has((device.mac, socket)))
+          or result.links.any(link => link.has_unlisted and link.has(socket))
+      }
     }
   }
 
@@ -115,7 +118,7 @@ pub fn draw(survey: Survey) -> Chart {
     }
   }
 
-  placed = place_all(devices, known, cables, survey.doubted)
+  placed = place_all(devices, known, cables, survey.doubted, survey.accompanied)
 
   // Placing never sees the switches' own addresses, but no edge socket can have heard one.
   prove every real: Reality, socket: Socket {

@@ -28,7 +28,14 @@ data Occupant { mac: Mac, trail: Trail, is_current: Bool }
 // How many devices a socket has, if there's no listed switch behind it.
 type Crowd = one | perhaps_several | several
 
-data Wiring { bearings: read Bearings, links: [Link], crowds: Map<Socket, Crowd> }
+// What's known of the office, for placing the device with this address.
+data Wiring {
+  mac: Mac,
+  bearings: read Bearings,
+  links: [Link],
+  crowds: read Map<Socket, Crowd>,
+  accompanied: read Set<(Mac, Socket)>,
+}
 
 // The socket heard this address, and no other.
 pub spec fn heard_only(addresses: Map<Mac, List<Trail>>, socket: Socket, mac: Mac) -> Bool {
@@ -65,6 +72,7 @@ pub fn place_all(
   bearings: Bearings,
   links: [Link],
   doubted: Set<Socket>,
+  accompanied: Set<(Mac, Socket)>,
 ) -> Placements {
   // Each address comes once.
   claim result.devices.map(device => device.mac) == addresses.keys()
@@ -83,10 +91,13 @@ pub fn place_all(
     bearings.is_edge(socket) and heard_several(addresses, socket)
   }
 
-  // A device is only put on an unlisted switch that has been found.
+  // A device is only put on an unlisted switch that has been found, and that it shared.
   claim every device in result.devices {
-    if device.location is :located(:unlisted(socket)) {
-      result.unlisted.has(socket) or links.any(link => link.has_unlisted and link.has(socket))
+    every socket: Socket {
+      if device.location == :located(:unlisted(socket)) or device.moved_from == :unlisted(socket) {
+        (result.unlisted.has(socket) and accompanied.has((device.mac, socket)))
+          or links.any(link => link.has_unlisted and link.has(socket))
+      }
     }
   }
 
@@ -103,10 +114,16 @@ pub fn place_all(
     any history in histories { history.mac == mac }
   }
 
-  wiring = Wiring { bearings, links, crowds: crowds_of(histories, bearings, doubted) }
+  crowds = crowds_of(histories, bearings, doubted)
   Placements {
-    devices: histories.map(history => place(history, wiring)),
-    unlisted: wiring.crowds.keys().filter(socket => wiring.crowds[socket] is :several).sorted(),
+    devices: histories.map(history => place(history, Wiring {
+      mac: history.mac,
+      bearings,
+      links,
+      crowds,
+      accompanied,
+    })),
+    unlisted: crowds.keys().filter(socket => crowds[socket] is :several).sorted(),
   }
 }
 
@@ -280,6 +297,7 @@ fn place(history: History, wiring: Wiring) -> Placement {
   claim result.mac == history.mac
   claim result.is_clear_of_old_place()
   claim if result.location is :located(only) { wiring.is_known(only) }
+  claim if result.moved_from is some(left) { wiring.is_known(left) }
   claim if result.location is :located(:socket(socket)) {
     history.has(socket) and wiring.crowds.get(socket) == :one
   }
@@ -299,7 +317,7 @@ fn Wiring.place_left(self, past: [Trail], places: [Place]) -> Place? {
   latest = try on_edges.max_by(trail => trail.last.heard.latest)
   [only] = @places_at(latest.socket()) else return none
   (:socket(socket) | :unlisted(socket)) = only else return none
-  if places.any(place => place.includes(socket)) { none } else { only }
+  if @is_known(only) and not places.any(place => place.includes(socket)) { only } else { none }
 }
 
 fn Place.includes(self, socket: Socket) -> Bool {
@@ -317,9 +335,15 @@ fn Wiring.is_known(self, place: Place) -> Bool {
   match place {
     :socket(socket) => @bearings.is_edge(socket)
     :unlisted(socket) =>
-      @crowds.get(socket) == :several or @links.any(link => link.has_unlisted and link.has(socket))
+      @has_shared(socket) or @links.any(link => link.has_unlisted and link.has(socket))
     :switch(_) => false
   }
+}
+
+// Whether the device was among those that show an unlisted switch on this socket. Otherwise it may
+// have had the socket to itself, before or after them.
+fn Wiring.has_shared(self, socket: Socket) -> Bool {
+  @crowds.get(socket) == :several and @accompanied.has((@mac, socket))
 }
 
 // A socket is only named with no unlisted switch beside it if it has one device.
@@ -421,9 +445,6 @@ fn Wiring.places_at(self, socket: Socket) -> List<Place> {
     if @bearings.port_towards(socket.switch, switch) == socket.port { return [:unlisted(socket)] }
   }
 
-  match @crowds.get(socket) {
-    some(:one) => [:socket(socket)]
-    some(:several) => [:unlisted(socket)]
-    some(:perhaps_several) | none => [:socket(socket), :unlisted(socket)]
-  }
+  if @crowds.get(socket) == :one { return [:socket(socket)] }
+  if @has_shared(socket) { [:unlisted(socket)] } else { [:socket(socket), :unlisted(socket)] }
 }

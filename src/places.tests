@@ -20,10 +20,19 @@ fn heard(switch: Size, port: Port, first: Size = 0, last: Size = 2) -> Trail {
 }
 
 fn placed(devices: [List<Trail>], witnesses: [List<Socket>] = []) -> Placements {
-  var addresses = Map<Mac, List<Trail>>()
+  var addresses = Map<Mac, List<Trail>>(), accompanied = Set<(Mac, Socket)>()
   for index, trails in devices { addresses[Mac { bits: index + 1 }] = trails }
+  for mac, trails in addresses {
+    others = addresses.filter((other, _) => other != mac).values().join([])
+    for a in trails {
+      if others.any(b => a.socket() == b.socket() and a.was_listed_with(b)) {
+        accompanied.add((mac, a.socket()))
+      }
+    }
+  }
+
   known = deduce([[at(1, 8)], [at(0, 7)]], witnesses)
-  place_all(addresses, known, find(known), Set())
+  place_all(addresses, known, find(known), Set(), accompanied)
 }
 
 fn location(trails: List<Trail>) -> Location { placed([trails]).devices[0].location }
@@ -43,7 +52,7 @@ test "a device's socket is remembered after its entry ages out" {
 test "a socket that may lead to a switch locates nothing" {
   known = deduce([[], []], [])
   addresses = Map.of_pairs([(Mac { bits: 1 }, List.filled(1, heard(0, 3)))])
-  expect place_all(addresses, known, [], Set()).devices[0].location
+  expect place_all(addresses, known, [], Set(), Set()).devices[0].location
     == :possible([:socket(at(0, 3)), :unlisted(at(0, 3)), :switch(1)])
 }
 
@@ -97,7 +106,7 @@ test "a laptop that moved isn't put on a socket that it may have had before" {
   // Nothing shows whether socket 5 or 6 of switch 0 leads to switch 1.
   known = deduce([[at(1, 8)], []], [])
   trails: List<Trail> = [heard(0, 5, 0, 0), heard(1, 2, 1, 1), heard(0, 6, 2, 2)]
-  device = place_all(Map.of_pairs([(Mac { bits: 1 }, trails)]), known, [], Set()).devices[0]
+  device = place_all(Map.of_pairs([(Mac { bits: 1 }, trails)]), known, [], Set(), Set()).devices[0]
   expect device.has_moved
   expect device.location == :possible([:socket(at(0, 6)), :unlisted(at(0, 6)), :switch(1)])
 }

@@ -29,6 +29,10 @@ pub data Survey {
   // Every address that the controller gives for a switch, whether or not it's shared or offline.
   given_macs: List<Mac> = [],
   addresses: Map<Mac, List<Trail>> = Map(),
+  // Each address, with each socket on which some round listed it together with another.
+  accompanied: Set<(Mac, Socket)> = Set(),
+  // The first address that each socket listed in each round.
+  first_listed: Map<(Socket, Size), Mac> = Map(),
   // The sockets that skipped rows named. Each may have heard an address that isn't known.
   doubted: Set<Socket> = Set(),
   router: Mac? = none,
@@ -93,5 +97,10 @@ pub fn Survey.add(edit self, mac: Mac, sighting: Sighting) {
       and not @shared_macs.has(mac)
       and not @switches[sighting.socket.switch].macs.has(mac) {
     record(edit @addresses.get_or_insert(mac, []), sighting)
+    first = @first_listed.get_or_insert((sighting.socket, sighting.round), mac)
+    if first != mac {
+      @accompanied.add((first, sighting.socket))
+      @accompanied.add((mac, sighting.socket))
+    }
   }
 }
