@@ -29,6 +29,12 @@ test "a spreadsheet's file opens, beside an older record" {
   expect_stop(files, "--boxes acme.csv", "CONTROLLER_URL")
 }
 
+test "an address may be spelled in many ways" {
+  rows = "A,wifi,0200.0000.0020,,\nB,wifi,020000000021,,\nC,wifi,020000-000022,,\n"
+    + "D,phone,02-00-00-00-00-23,,\nE,phone,02.00.00.00.00.24,,\nF,switch,1821.6810.0200,,\n"
+  expect_stop([("acme.csv", heading + rows)], "--boxes acme.csv", "CONTROLLER_URL")
+}
+
 test "a bad row stops the program, which names the file and the line" {
   (rows, line) = each(
     ("Lobby AP,wifi,,Core,7\nPrint hub,printer,,Core,2\n", 3),
@@ -38,6 +44,17 @@ test "a bad row stops the program, which names the file and the line" {
 
   files: [(Literal, Text)] = [("acme.csv", heading + rows), ("last-visit.json", older_record)]
   expect_stop(files, "--boxes acme.csv --save always", "acme.csv, line {line}: ")
+}
+
+test "so does an IP address in place of a hardware one" {
+  (rows, line) = each(
+    ("Lobby AP,wifi,192.168.1.20,,\n", 2),
+    ("Lobby AP,wifi,192.168.100.200,,\n", 2),
+    ("Lobby AP,wifi,02:00:00:00:00:20,,\n\nFront phone,phone, 010.000.000.021 ,,\n", 4),
+  )
+
+  reason = "acme.csv, line {line}: the address isn't a hardware address"
+  expect_stop([("acme.csv", heading + rows)], "--boxes acme.csv", reason)
 }
 
 test "so does a file that's missing" { expect_stop([], "--boxes acme.csv", "acme.csv") }
