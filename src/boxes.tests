@@ -1,3 +1,6 @@
+import addr { Addr }
+import random
+
 const heading = "name,kind,address,switch,socket"
 
 test "it reads a file as a spreadsheet saves it" {
@@ -62,6 +65,34 @@ test "a bad row is refused with its line, counting blank ones and those inside a
   text =
     "{heading}\r\n\r\n\"Lobby\nAP\",wifi,02:00:00:00:00:2a,,\r\n{row}\r\nHub,switch,,Core,2\r\n"
   expect parse(text) fails BadLine { line: 5, .. }
+}
+
+fn with_address(text: Str) -> Text { "{heading}\nAP,wifi,{text},,\n" }
+
+test "no IPv4 address is a box's, with or without leading zeros" (bytes: [u8; 4]) {
+  width = each(1, 3)
+  text = bytes.map(byte => Int(byte).zero_pad(width)).join(".")
+  expect parse(with_address(text)) fails BadLine { line: 2, .. }
+}
+
+test "nor is an IPv6 address, whichever of its groups are zero" (seed: u32) {
+  var rng = random.new(seed)
+  groups = List.filled_by(8, _ => [0, 0, rng.below(0x100), rng.below(0x10000)][rng.below(4)])
+  in_full = groups.map(group => group.hex(1)).join(":")
+  shortest = Addr.read(in_full) else panic("eight groups are an address")
+  expect parse(with_address(each(in_full, "{shortest}"))) fails BadLine { line: 2, .. }
+}
+
+test "any hardware address is, however it's grouped" (mac: Mac) {
+  digits = mac.bits.hex(12)
+  size = each(2, 4, 6, 12)
+  text = List.filled_by(12 / size, at => digits[at * size..][..size]).join(each(":", "-", "."))
+  expect parse(with_address(text)) == [KnownBox { name: "AP", kind: :wifi, clue: :address(mac) }]
+}
+
+test "so is one in four groups that isn't an IP address" {
+  text = each("020.000.000.02a", "020.000.000.256", "020-000-000-021", "0200.00.000.021")
+  expect parse(with_address(text)).size == 1
 }
 
 test "a file that isn't UTF-8 is refused" {
