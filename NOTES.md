@@ -119,6 +119,8 @@ Rules 3 and 4 assume what no table can show:
 ### The file of boxes
 - It's UTF-8, with commas between cells. Spaces around a cell are dropped, and capitals matter, except
   in an address. A row is blank if all its cells are, and any other has to have five.
+- An IPv4 address, even with leading zeros, or an IPv6 one is a bad address. Any other spelling of
+  twelve hex digits is read, such as 020.000.000.256. The controller and router aren't held to this.
 - A bad file stops the program before it asks anything. A line is counted as a text editor would.
 - Offline switches count when a box's switch is looked up. If no switch has that id, and none or
   several have that name, the file isn't bad: the box "wasn't seen".

@@ -117,7 +117,7 @@ name it with `--boxes`, so that the rest stand out.
 
 The kind is `wifi`, `phone` or `switch`. Give either the box's own address, or the switch and socket that
 it's plugged into. A switch goes by its id, or else by a name that no other has. Blank rows are ignored.
-Another header, a bad row or a repeated address stops the program, which names the line.
+Another header, a bad row, an IP address or a repeated address stops the program, which names the line.
 
     ├─ socket 4 ── PROBABLE UNLISTED SWITCH with 3 devices (documented here: Front phone)
     └─ socket 7 ── Lobby AP (wifi) with 2 devices

@@ -1,4 +1,5 @@
 // Reads the technician's file of the boxes that they know about.
+import addr
 import csv
 import unicode
 import ./mac { Mac }
@@ -71,11 +72,24 @@ fn Row.box(self) -> KnownBox {
 fn Row.clue(self, address: Str, switch: Str, socket: Str) -> Clue {
   match (address.is_empty(), switch.is_empty(), socket.is_empty()) {
     (false, true, true) =>
-      :address(Mac.read(address) else fail @fault("the address isn't a hardware address"))
+      :address(mac_of(address) else fail @fault("the address isn't a hardware address"))
     (true, false, false) =>
       :socket(switch, port_of(socket) else fail @fault("the socket isn't a socket's number"))
     else => fail @fault("a box needs either an address, or a switch and a socket")
   }
+}
+
+// An IP address may have twelve digits too.
+fn mac_of(text: Str) -> Mac? {
+  if is_ip_address(text) { none } else { Mac.read(text) }
+}
+
+// `addr.parse` doesn't take leading zeros, which a spreadsheet may have so that it sorts well.
+fn is_ip_address(text: Str) -> Bool {
+  parts = text.split('.').list()
+  addr.parse(text) is not none
+    or (parts.size == 4
+      and parts.all(part => part.size <= 3 and part.parse_digits(10) is some(n) and n <= 255))
 }
 
 fn port_of(digits: Str) -> Port? { Port.of(try digits.parse_digits(10)) }
