@@ -53,7 +53,8 @@ Rules 3 and 4 assume what no table can show:
   So is one that a switch listed on both at once, even if a later round has only one of them.
 - An address that a switch listed on two sockets at once never moves from behind one of them to behind
   the other, whichever switches those places are on. Any other move of it takes a later round to show,
-  and not just ages. Two pages of one round count as "at once", unless later rounds have just the second.
+  and not just ages. Two pages of one round count as "at once", unless later rounds have just the
+  second socket, and its ages allow that it was heard after the first.
 - A socket has a probable unlisted switch if two devices that haven't since moved were listed on it
   at once. If it heard several in any other way, each is perhaps on it and perhaps on such a switch.
 - A device is only located on such a switch, counted on it or said to have moved from it if some round

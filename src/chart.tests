@@ -448,6 +448,21 @@ test "nor has it moved to a third place, while the tables go on listing them all
   check_several_places(office, tables, 3, edit rng)
 }
 
+test "nor if it's on two pages, and only the row that was heard earlier is listed again" {
+  var survey = survey_of([[(2, 0, 7, 0s), (1, 1, 8, 0s), (9, 0, 2, 0s), (9, 1, 3, 100s)]])
+  heard = Window { earliest: -101s, latest: -100s }
+  for round in 0..2 {
+    socket = Socket { switch: 0, port: 7 }
+    survey.add(Mac { bits: 9 }, Sighting { socket, round, page: round + 1, heard })
+  }
+
+  device = draw(survey).devices[0]
+  expect not device.has_moved
+    and device.location is :possible(places)
+    and places.has(:socket(Socket { switch: 0, port: 2 }))
+    and places.has(:socket(Socket { switch: 1, port: 3 }))
+}
+
 // ## Devices that take turns on sockets
 
 // In each round, each of five devices is on any of three sockets of the only switch, or is silent.

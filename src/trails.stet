@@ -73,7 +73,7 @@ fn are_rivals(a: Trail, b: Trail) -> Bool {
 
 // The sockets on which a switch listed the address at the same time as on another, as it does for
 // different VLANs. It isn't enough to share a round, since a laptop may move between two pages,
-// unless no later round says which it was.
+// unless the switch never shows either socket to be the later.
 pub fn doubled_sockets(trails: [Trail]) -> Set<Socket> {
   var spans = Map<Socket, Trail>()
   for trail in trails { spans.get_or_insert(trail.socket(), trail).last = trail.last }
@@ -81,7 +81,7 @@ pub fn doubled_sockets(trails: [Trail]) -> Set<Socket> {
   doubled = trails.filter(a => trails.any(b => {
     if not are_rivals(a, b) or not share_a_round(a, b) { return false }
     (x, y) = (spans[a.socket()], spans[b.socket()])
-    x.was_listed_with(y) or x.last.round == y.last.round
+    x.was_listed_with(y) or not (x.is_after(y) or y.is_after(x))
   }))
 
   Set.of(doubled.map(trail => trail.socket()))
