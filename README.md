@@ -255,7 +255,7 @@ Only tested:
 - That switches are matched as a plain model says, and that over a week of visits, other ids alter no
   report, exit code or saving.
 - Failing services, and kills and power cuts while saving, in simulation.
-- The built program, on the demo, on 50 switches with 2,000 devices, with 1,000 boxes, and with
-  2,000 kept devices.
+- The built program, on the demo, on 50 switches with 2,000 devices, with 1,000 boxes, with 2,000
+  kept devices, and with 2,000 that move while they're vague and the switches' ids change.
 
 It has never been run against real equipment. NOTES.md has what it assumes of a network.

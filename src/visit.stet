@@ -1,5 +1,5 @@
-// The record of a visit, which is saved to compare with the next one. A place names its
-// switch by the id that it had at the visit that the place is from.
+// The record of a visit, which is saved to compare with the next one. A place names its switch by
+// the id that it had at the visit that the place is from.
 import json { Json }
 import ./chart { Chart }
 import ./legend { Legend }
