@@ -106,8 +106,8 @@ Rules 3 and 4 assume what no table can show:
 - When it's heard again it's "Back" or "Moved", even on Wi-Fi, where it isn't counted as new. It's
   compared with the last saved visit that heard it, and not with those in between.
 - By rule 5, it's "Back" if it may be where it was, and "Perhaps moved" if a switch of either place
-  was read at only one of those two visits. Each line ends with the date when it was last heard.
-- A "(last located …)" line takes the place of "Back", and doesn't give the date when it was last heard.
+  was read at only one of those two visits. Each line ends with the date when it was last heard, but
+  for a "(last located …)" line that takes the place of "Back".
 - A kept address that's next heard as a listed switch's own gets no line, and is no longer kept.
 - `--save always` keeps the unheard devices even of a record that seems to be another office's, since
   it may be this one's with every switch replaced.

@@ -35,12 +35,12 @@ An unlisted switch is anything that puts several addresses on one cable, so it m
 access point, a phone with a PC behind it, or a host of virtual machines. **One with a single device
 that's heard can't be seen,** and that device is shown on the socket that the box is plugged into.
 
-A device that no round lists together with another address on such a socket may have had it to itself,
-so it's perhaps on the socket and perhaps on the unlisted switch. **If it takes over the socket within
-one round, between two pages of the table, it's still located on that switch.**
-
 **Nor can the tables say where an offline switch is, if none of its addresses was heard.** A lone device
 behind it is then shown on the socket that leads to it, and a warning says that this may be so.
+
+A device that no round lists together with another address on an unlisted switch's socket may have had
+the socket to itself, so it's perhaps on either. **If devices swap on a socket within one round, between
+two pages of the table, the one that was alone may still be located on that switch.**
 
 An address that a switch lists on two sockets at once, as on two VLANs, is given both places as
 possible. **If no switch lists it twice, it may look like a move,** during a visit or between two.
@@ -188,9 +188,9 @@ The rest is proved whatever the tables say. **Passing the rows on to the proved 
 chart into the record, writing and reading that file, and wording the report, are only tested.**
 
 Of the tables and the chart:
-- The chart has each address that was heard just once, leaving out the listed switches' addresses. A
-  device is only placed on an unlisted switch that the chart has, or said to have moved from one.
-- Unless that switch is on a link, the device was noted as listed on its socket together with another
+- The chart has each address that was heard just once, leaving out the listed switches' addresses.
+- If a device is placed on an unlisted switch, or said to have left one during the visit, the chart has
+  that switch. Unless it's on a link, the device was noted as listed on its socket together with another
   address, in one round. Noting that is only tested.
 - A device is never said to have moved, during the visit, from a socket that its places include.
 - No device is located straight on a socket that's in doubt. That each skipped row puts its socket in
@@ -250,12 +250,12 @@ Only tested:
   seen, match a plain model, and that another file's only change is a switch that turns probable.
 - That over a week of visits, some unsaved, the changes match a plain model, and that a kept device
   isn't "Moved" just because a switch was offline.
-- That where a device was last located is remembered, and each move told once, however often it's vague
-  or off in between.
+- That where a device was last located is remembered, and that you're told once when it can't be there,
+  however often it's unlocated or off in between.
 - That switches are matched as a plain model says, and that over a week of visits, other ids alter no
   report, exit code or saving.
 - Failing services, and kills and power cuts while saving, in simulation.
 - The built program, on the demo, on 50 switches with 2,000 devices, with 1,000 boxes, with 2,000
-  kept devices, and with 2,000 that move while they're vague and the switches' ids change.
+  kept devices, and with 2,000 that move while they're unlocated and the switches' ids change.
 
 It has never been run against real equipment. NOTES.md has what it assumes of a network.
