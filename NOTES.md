@@ -1,10 +1,5 @@
 # Notes
 
-## Open questions
-- Switches that no address identifies are matched by id, as the ticket says. If the controller swaps
-  the ids of two such switches, their devices are "Moved", which rule 5 would forbid. Should their
-  names be used as well? For now they aren't, and README.md gives the limit.
-
 ## What must always hold
 1. A device is never placed on a socket merely because its traffic passed through there.
 2. Each address appears once in the list of devices, either located or with its possible
@@ -28,7 +23,9 @@
 12. A kept device alters nothing in the report but the changes, and doesn't alter the exit code or
     whether the visit is saved.
 
-Rule 7 has one accepted limit: a skipped row with no readable port puts no socket in doubt.
+Rule 5 has one accepted limit: switches with no address to go by are taken for each other if they swap
+ids. Names aren't used to match switches. Rule 7 has one too: a skipped row with no readable port puts no
+socket in doubt.
 
 Rules 3 and 4 assume what no table can show:
 - A device that a switch lists twice running on one socket stayed on that side of it in between,
@@ -118,11 +115,13 @@ Rules 3 and 4 assume what no table can show:
   none because it was on Wi-Fi both times. It's also forgotten if the device is unheard and isn't kept.
 
 ### The file of boxes
-- It's UTF-8, with commas between cells. Spaces around a cell are dropped, and capitals matter, except
-  in an address. A row is blank if all its cells are, and any other has to have five.
+- It's UTF-8, with commas between cells. Spaces at either end of a cell are dropped, but spaces outside
+  a quoted cell's quotes are refused. Capitals matter, except in an address. A row is blank if all its
+  cells are, and any other has to have five.
 - An IPv4 address, even with leading zeros, or an IPv6 one is a bad address. Any other spelling of
   twelve hex digits is read, such as 020.000.000.256. The controller and router aren't held to this.
-- A bad file stops the program before it asks anything. A line is counted as a text editor would.
+- A bad file stops the program before it asks anything. A line is counted as a text editor would, except
+  that a file with CR line ends that isn't UTF-8 is blamed on line 1.
 - Offline switches count when a box's switch is looked up. If no switch has that id, and none or
   several have that name, the file isn't bad: the box "wasn't seen".
 - An unlisted switch that's drawn has each box whose address is located on it, or whose socket it's
