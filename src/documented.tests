@@ -1,7 +1,7 @@
 // These tests run the real main with a file of boxes.
 import server/scenarios { Peers, write_file }
 import ./scripted {
-  Script, Scripted, Visited, core, desk, expect_stop, gateway, in_office, lease, row, switch_item,
+  Listed, Script, Scripted, Visited, core, sales, expect_stop, gateway, in_office, lease, row,
   visit_with,
 }
 
@@ -39,7 +39,7 @@ test "a bad row stops the program, which names the file and the line" {
   (rows, line) = each(
     ("Lobby AP,wifi,,Core,7\nPrint hub,printer,,Core,2\n", 3),
     ("Lobby AP,wifi,02:00:00:00:00:2a,,\n\nBack AP,wifi,0200.0000.002A,,\n", 4),
-    ("Front phone,phone,02:00:00:00:00:21,Desk,4\n", 2),
+    ("Front phone,phone,02:00:00:00:00:21,Sales,4\n", 2),
   )
 
   files: [(Literal, Text)] = [("acme.csv", heading + rows), ("last-visit.json", older_record)]
@@ -61,29 +61,29 @@ test "so does a file that's missing" { expect_stop([], "--boxes acme.csv", "acme
 
 // ## The office
 
-// A device whose address ends in `id`. Core's socket 5 is cabled to Desk's socket 8, so those are
+// A device whose address ends in `id`. Core's socket 5 is cabled to Sales's socket 8, so those are
 // where each hears the other's devices.
-data Host { id: Text, name: Text?, core: Int = 5, desk: Int = 8 }
+data Host { id: Text, name: Text?, core: Int = 5, sales: Int = 8 }
 
 const hosts: List<Host> = [
   Host { id: "01", name: "gateway", core: 1 },
   Host { id: "20", name: none, core: 7 },
   Host { id: "30", name: "tablet", core: 7 },
   Host { id: "31", name: "mobile", core: 7 },
-  Host { id: "07", name: "printer", desk: 2 },
-  Host { id: "05", name: "till", desk: 3 },
-  Host { id: "06", name: "scanner", desk: 3 },
-  Host { id: "21", name: "phone", desk: 4 },
-  Host { id: "03", name: "pc", desk: 4 },
-  Host { id: "04", name: "laptop", desk: 6 },
-  Host { id: "33", name: "reader", desk: 6 },
+  Host { id: "07", name: "printer", sales: 2 },
+  Host { id: "05", name: "till", sales: 3 },
+  Host { id: "06", name: "scanner", sales: 3 },
+  Host { id: "21", name: "phone", sales: 4 },
+  Host { id: "03", name: "pc", sales: 4 },
+  Host { id: "04", name: "laptop", sales: 6 },
+  Host { id: "33", name: "reader", sales: 6 },
 ]
 
 const documented = """
   Lobby AP,wifi,02:00:00:00:00:20,,
-  Back AP,wifi,,Desk,6
+  Back AP,wifi,,Sales,6
   Front phone,phone,02:00:00:00:00:21,,
-  Print hub,switch,,Desk,2
+  Print hub,switch,,Sales,2
   Attic hub,switch,,Core,9
 
   """
@@ -95,22 +95,22 @@ fn office(changed: [Host] = [], gone: [Text] = []) -> Script {
   kept = hosts.filter(host => not gone.has(host.id) and changed.all(each => each.id != host.id))
   all = kept + changed
   var tables = Map<Text, List<Text>>()
-  tables["Core"] = [row(desk, "5")] + all.map(host => row(host.mac(), "{host.core}"))
-  tables["Desk"] = [row(core, "8")] + all.map(host => row(host.mac(), "{host.desk}"))
+  tables["Core"] = [row(sales, "5")] + all.map(host => row(host.mac(), "{host.core}"))
+  tables["Sales"] = [row(core, "8")] + all.map(host => row(host.mac(), "{host.sales}"))
   Script {
-    switches: [switch_item("Core", [core]), switch_item("Desk", [desk])],
+    switches: [Listed { id: "Core", macs: [core] }, Listed { id: "Sales", macs: [sales] }],
     tables,
     router: gateway,
     leases: all.filter_map(host => lease(host.mac(), try host.name)),
   }
 }
 
-// The phone and the pc are on the cable between Core and Desk.
+// The phone and the pc are on the cable between Core and Sales.
 fn with_phone_between() -> Script {
   office([Host { id: "21", name: "phone" }, Host { id: "03", name: "pc" }])
 }
 
-fn with_cam() -> Script { office([Host { id: "08", name: "cam", desk: 4 }]) }
+fn with_cam() -> Script { office([Host { id: "08", name: "cam", sales: 4 }]) }
 
 // With no rows, there's no file.
 fn visit(script: Script, rows: Str? = documented) -> Visited {
@@ -126,7 +126,7 @@ test "the boxes name the unlisted switches that they account for" {
     expect visit(office()).report.starts_with("""
       Switches
         Core (02:00:00:01:00:00)
-        ├─ socket 5 ── socket 8 of Desk (02:00:00:01:00:01)
+        ├─ socket 5 ── socket 8 of Sales (02:00:00:01:00:01)
         │  ├─ socket 3 ── PROBABLE UNLISTED SWITCH with 2 devices
         │  ├─ socket 4 ── Front phone (phone) with 1 device
         │  └─ socket 6 ── Back AP (wifi) with 2 devices
@@ -139,7 +139,7 @@ test "the boxes name the unlisted switches that they account for" {
 
 test "a phone doesn't account for a third device, however it's given" {
   in_office(() => {
-    rows = each(documented, "Front phone,phone,,Desk,4")
+    rows = each(documented, "Front phone,phone,,Sales,4")
     expect visit(with_cam(), rows).report.contains(
       "socket 4 ── PROBABLE UNLISTED SWITCH with 3 devices (documented here: Front phone)\n"
     )
@@ -150,12 +150,12 @@ test "only a switch accounts for one between listed switches" {
   in_office(() => {
     expect visit(with_phone_between()).report.contains(
       "socket 5 ── PROBABLE UNLISTED SWITCH with 2 devices (documented here: Front phone)\n"
-        + "  │  └─ socket 8 of Desk"
+        + "  │  └─ socket 8 of Sales"
     )
 
-    rows = documented + each("Rack hub,switch,,Desk,8", "Rack hub,switch,,Core,5")
+    rows = documented + each("Rack hub,switch,,Sales,8", "Rack hub,switch,,Core,5")
     expect visit(with_phone_between(), rows).report
-      .contains("socket 5 ── Rack hub (switch) with 2 devices\n  │  └─ socket 8 of Desk")
+      .contains("socket 5 ── Rack hub (switch) with 2 devices\n  │  └─ socket 8 of Sales")
   })
 }
 
@@ -205,13 +205,13 @@ test "devices are listed on the boxes, or perhaps through them" {
         Lobby AP  02:00:00:00:00:20  -  Lobby AP on Core socket 7
         tablet    02:00:00:00:00:30  -  Lobby AP on Core socket 7
         mobile    02:00:00:00:00:31  -  Lobby AP on Core socket 7
-        printer   02:00:00:00:00:07  -  Desk socket 2 (perhaps through Print hub)
-        till      02:00:00:00:00:05  -  the unlisted switch on Desk socket 3
-        scanner   02:00:00:00:00:06  -  the unlisted switch on Desk socket 3
-        pc        02:00:00:00:00:03  -  Front phone on Desk socket 4
-        phone     02:00:00:00:00:21  -  Front phone on Desk socket 4
-        laptop    02:00:00:00:00:04  -  Back AP on Desk socket 6
-        reader    02:00:00:00:00:33  -  Back AP on Desk socket 6
+        printer   02:00:00:00:00:07  -  Sales socket 2 (perhaps through Print hub)
+        till      02:00:00:00:00:05  -  the unlisted switch on Sales socket 3
+        scanner   02:00:00:00:00:06  -  the unlisted switch on Sales socket 3
+        pc        02:00:00:00:00:03  -  Front phone on Sales socket 4
+        phone     02:00:00:00:00:21  -  Front phone on Sales socket 4
+        laptop    02:00:00:00:00:04  -  Back AP on Sales socket 6
+        reader    02:00:00:00:00:33  -  Back AP on Sales socket 6
 
       """
   })
@@ -221,10 +221,10 @@ test "a box between listed switches is a place, even a possible one" {
   var script = with_phone_between()
   script.tables["Core"].push(row("02:00:00:00:00:09", "5"))
   in_office(() => {
-    report = visit(script, documented + "Rack hub,switch,,Desk,8").report
-    place = "Rack hub between Core socket 5 and Desk socket 8"
+    report = visit(script, documented + "Rack hub,switch,,Sales,8").report
+    place = "Rack hub between Core socket 5 and Sales socket 8"
     expect report.contains("pc        02:00:00:00:00:03  -  {place}\n")
-    expect report.contains("02:00:00:00:00:09  -  perhaps {place} or somewhere on Desk\n")
+    expect report.contains("02:00:00:00:00:09  -  perhaps {place} or somewhere on Sales\n")
   })
 }
 
@@ -232,8 +232,8 @@ test "an unlisted switch that isn't drawn takes no name" {
   var script = office()
   script.tables["Core"].push(row("02:00:00:00:00:09", "5"))
   in_office(() => {
-    expect visit(script, "Rack hub,switch,,Desk,8").report.contains(
-      "perhaps an unlisted switch between Core socket 5 and Desk socket 8 or somewhere on Desk\n"
+    expect visit(script, "Rack hub,switch,,Sales,8").report.contains(
+      "perhaps an unlisted switch between Core socket 5 and Sales socket 8 or somewhere on Sales\n"
     )
   })
 }
@@ -260,11 +260,11 @@ test "a box is seen by its address anywhere, or by what's surely on its socket" 
     Alone,wifi,02:00:00:00:00:07,,
     Unlocated,wifi,02:00:00:00:00:09,,
     Unheard,wifi,02:00:00:00:00:99,,
-    Listed,switch,{desk},,
-    On a plain cable,switch,,Desk,8
+    Listed,switch,{sales},,
+    On a plain cable,switch,,Sales,8
     On no known switch,switch,,Attic,3
-    Naming,switch,,Desk,3
-    Not naming,phone,,Desk,3
+    Naming,switch,,Sales,3
+    Not naming,phone,,Sales,3
     """
   var script = office()
   script.tables["Core"].push(row("02:00:00:00:00:09", "5"))
@@ -272,7 +272,7 @@ test "a box is seen by its address anywhere, or by what's surely on its socket" 
     run = visit(script, rows)
     unseen: List<Text> = ["Unheard", "Listed", "On a plain cable", "On no known switch"]
     expect run.warnings == unseen.map(name => "{name} wasn't seen.") and run.exit_code == 0
-    expect visit(with_phone_between(), "Rack hub,switch,,Desk,8").warnings == []
+    expect visit(with_phone_between(), "Rack hub,switch,,Sales,8").warnings == []
   })
 }
 
@@ -296,7 +296,7 @@ test "starting, adding to or dropping the file is no change" {
     _ = visit(office(), none)
     expect changes(office()) == ["none"]
     if each(false, true) {
-      edited = documented.replace("Lobby AP,wifi", "Hall hub,switch") + "Till hub,switch,,Desk,3"
+      edited = documented.replace("Lobby AP,wifi", "Hall hub,switch") + "Till hub,switch,,Sales,3"
       expect changes(office(), edited) == ["none"]
     }
 
@@ -307,8 +307,8 @@ test "starting, adding to or dropping the file is no change" {
 test "a switch behind a phone is newly found, once" {
   after_a_documented_visit(() => {
     expect changes(with_cam()) == [
-      "Newly found: a probable unlisted switch on Desk socket 4",
-      "New: cam (02:00:00:00:00:08): the unlisted switch on Desk socket 4",
+      "Newly found: a probable unlisted switch on Sales socket 4",
+      "New: cam (02:00:00:00:00:08): the unlisted switch on Sales socket 4",
     ]
     expect changes(with_cam()) == ["none"]
   })
@@ -318,40 +318,40 @@ test "a phone whose pc is off is neither lost nor found" {
   after_a_documented_visit(() => {
     script = office(gone: ["03"])
     expect changes(script)
-      == ["Not heard this time: pc (02:00:00:00:00:03): was Front phone on Desk socket 4"]
-    expect visit(script).report.contains("phone     02:00:00:00:00:21  -  Desk socket 4\n")
+      == ["Not heard this time: pc (02:00:00:00:00:03): was Front phone on Sales socket 4"]
+    expect visit(script).report.contains("phone     02:00:00:00:00:21  -  Sales socket 4\n")
     expect changes(office())
-      == ["Back: pc (02:00:00:00:00:03): Front phone on Desk socket 4 (last heard 2027-03-01)"]
+      == ["Back: pc (02:00:00:00:00:03): Front phone on Sales socket 4 (last heard 2027-03-01)"]
   })
 }
 
 test "one that the file no longer accounts for is newly found, even if the file has no boxes" {
   in_office(() => {
-    _ = visit(with_phone_between(), "Rack hub,switch,,Desk,8")
+    _ = visit(with_phone_between(), "Rack hub,switch,,Sales,8")
     expect changes(with_phone_between(), "")
-      == ["Newly found: a probable unlisted switch between Core socket 5 and Desk socket 8"]
+      == ["Newly found: a probable unlisted switch between Core socket 5 and Sales socket 8"]
   })
 }
 
 test "one that was probable is no longer found, whatever the file now says" {
   after_a_documented_visit(() => {
-    expect changes(office(gone: ["06"]), documented + "Till hub,switch,,Desk,3") == [
-      "No longer found: the probable unlisted switch on Desk socket 3",
-      "Not heard this time: scanner (02:00:00:00:00:06): was the unlisted switch on Desk socket 3",
+    expect changes(office(gone: ["06"]), documented + "Till hub,switch,,Sales,3") == [
+      "No longer found: the probable unlisted switch on Sales socket 3",
+      "Not heard this time: scanner (02:00:00:00:00:06): was the unlisted switch on Sales socket 3",
     ]
   })
 }
 
 // ## Wi-Fi
 
-const roamed_tablet = Host { id: "30", name: "tablet", desk: 6 }
+const roamed_tablet = Host { id: "30", name: "tablet", sales: 6 }
 const guest = Host { id: "32", name: "guest", core: 7 }
 
 test "devices on Wi-Fi don't move, and those that come and go are only counted" {
   after_a_documented_visit(() => {
     script = office([roamed_tablet, Host { id: "04", name: "laptop", core: 3 }, guest], ["31"])
     expect changes(script) == [
-      "Moved: laptop (02:00:00:00:00:04): was Back AP on Desk socket 6; now Core socket 3",
+      "Moved: laptop (02:00:00:00:00:04): was Back AP on Sales socket 6; now Core socket 3",
       "On Wi-Fi: 1 new, 1 not heard this time",
     ]
   })
@@ -371,7 +371,7 @@ test "a device that joins Wi-Fi has moved, and one on it can be renamed" {
     script =
       office([Host { id: "07", name: "printer", core: 7 }, Host { ..roamed_tablet, name: "pad" }])
     expect changes(script) == [
-      "Moved: printer (02:00:00:00:00:07): was Desk socket 2; now Lobby AP on Core socket 7",
+      "Moved: printer (02:00:00:00:00:07): was Sales socket 2; now Lobby AP on Core socket 7",
       "Renamed: pad (02:00:00:00:00:30): was tablet",
     ]
   })
@@ -392,13 +392,13 @@ test "a device that isn't located is on Wi-Fi only if all its places are" {
     (
       "3",
       "New: guest (02:00:00:00:00:32): "
-        + "perhaps an unlisted switch on Desk socket 3 or Lobby AP on Core socket 7",
+        + "perhaps an unlisted switch on Sales socket 3 or Lobby AP on Core socket 7",
     ),
   )
 
   var script = office([guest])
-  _ = script.tables["Desk"].pop()
-  script.tables["Desk"].push(row(guest.mac(), port))
+  _ = script.tables["Sales"].pop()
+  script.tables["Sales"].push(row(guest.mac(), port))
   after_a_documented_visit(() => { expect changes(script) == [line] })
 }
 
@@ -406,7 +406,7 @@ test "each visit is judged by its own file" {
   after_a_documented_visit(() => {
     expect changes(office([roamed_tablet, guest], ["31"]), none) == [
       "Moved: tablet (02:00:00:00:00:30): was Lobby AP on Core socket 7; "
-        + "now the unlisted switch on Desk socket 6",
+        + "now the unlisted switch on Sales socket 6",
       "New: guest (02:00:00:00:00:32): the unlisted switch on Core socket 7",
       "On Wi-Fi: 0 new, 1 not heard this time",
     ]

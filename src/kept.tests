@@ -5,8 +5,8 @@ import time
 import server/scenarios { Peers, move_clock, read_file, run_command, write_file }
 import ./main
 import ./scripted {
-  Script, Scripted, Visited, changes_in, core, day, desk, expect_stop, gateway, lease, on_january_2,
-  row, spare, switch_item, visit_with,
+  Listed, Script, Scripted, Visited, changes_in, core, day, sales, expect_stop, gateway, lease,
+  on_january_2, row, spare, visit_with,
 }
 import ./visit { Visit }
 
@@ -33,7 +33,7 @@ fn office(hosts: [Host]) -> Script {
   var tables = Map<Text, List<Text>>()
   tables["Core"] = [row(gateway, "1")] + hosts.map(host => row(host.mac(), "{host.port}"))
   Script {
-    switches: [switch_item("Core", [core])],
+    switches: [Listed { id: "Core", macs: [core] }],
     tables,
     router: gateway,
     leases: [lease(gateway, "gateway")] + hosts.map(host => lease(host.mac(), host.name)),
@@ -155,17 +155,17 @@ test "one that may be where it was is back, and hasn't moved" {
 
 // ## When the switches change meanwhile
 
-// Desk is on Core's socket 5, and pc is on this socket of it, or else off. An offline Desk is
+// Sales is on Core's socket 5, and pc is on this socket of it, or else off. An offline Sales is
 // silent.
-fn with_desk(is_online: Bool, pc_port: Int?) -> Script {
+fn with_sales(is_online: Bool, pc_port: Int?) -> Script {
   var script = office([nas])
-  script.switches.push(switch_item("Desk", [desk], is_online))
+  script.switches.push(Listed { id: "Sales", macs: [sales], online: is_online })
   script.leases.push(lease(pc.mac(), pc.name))
-  script.tables["Desk"] = [row(gateway, "8"), row(core, "8")]
-  if is_online { script.tables["Core"].push(row(desk, "5")) }
+  script.tables["Sales"] = [row(gateway, "8"), row(core, "8")]
+  if is_online { script.tables["Core"].push(row(sales, "5")) }
   if pc_port is some(port) {
     script.tables["Core"].push(row(pc.mac(), "5"))
-    script.tables["Desk"].push(row(pc.mac(), "{port}"))
+    script.tables["Sales"].push(row(pc.mac(), "{port}"))
   }
 
   script
@@ -173,10 +173,10 @@ fn with_desk(is_online: Bool, pc_port: Int?) -> Script {
 
 test "one that was behind a switch that wasn't read has only perhaps moved" {
   from_january(() => {
-    _ = day(with_desk(is_online: false, pc_port: 4))
-    _ = day(with_desk(is_online: true, pc_port: none))
-    expect day(with_desk(is_online: true, pc_port: 4)) == [
-      "Perhaps moved: pc (02:00:00:00:00:03): was Core socket 5; now Desk socket 4 "
+    _ = day(with_sales(is_online: false, pc_port: 4))
+    _ = day(with_sales(is_online: true, pc_port: none))
+    expect day(with_sales(is_online: true, pc_port: 4)) == [
+      "Perhaps moved: pc (02:00:00:00:00:03): was Core socket 5; now Sales socket 4 "
         + "(last heard 2027-01-02)",
     ]
   })
@@ -184,33 +184,33 @@ test "one that was behind a switch that wasn't read has only perhaps moved" {
 
 test "a switch that was only offline in between puts no move in doubt" {
   from_january(() => {
-    _ = day(with_desk(is_online: true, pc_port: 4))
-    _ = visit_with(with_desk(is_online: false, pc_port: none), "--save always")
-    expect day(with_desk(is_online: true, pc_port: 6)).last()
-      == "Moved: pc (02:00:00:00:00:03): was Desk socket 4; now Desk socket 6 (last heard 2027-01-02)"
+    _ = day(with_sales(is_online: true, pc_port: 4))
+    _ = visit_with(with_sales(is_online: false, pc_port: none), "--save always")
+    expect day(with_sales(is_online: true, pc_port: 6)).last()
+      == "Moved: pc (02:00:00:00:00:03): was Sales socket 4; now Sales socket 6 (last heard 2027-01-02)"
   })
 }
 
 test "a kept address that becomes a listed switch's is kept just until it's heard" {
   var unlisted = office([nas])
-  unlisted.tables["Core"].push(row(desk, "5"))
-  var listed = with_desk(is_online: true, pc_port: none)
+  unlisted.tables["Core"].push(row(sales, "5"))
+  var listed = with_sales(is_online: true, pc_port: none)
   is_heard = each(false, true)
   if not is_heard { _ = listed.tables["Core"].pop() }
 
   from_january(() => {
     _ = day(unlisted)
-    expect day(office([nas])) == ["Not heard this time: {desk}: was Core socket 5"]
-    expect day(listed).filter(line => line.contains(desk)) == []
+    expect day(office([nas])) == ["Not heard this time: {sales}: was Core socket 5"]
+    expect day(listed).filter(line => line.contains(sales)) == []
     expect kept().is_empty() == is_heard
-    expect day(unlisted).filter(line => line.contains(desk))
-      == if is_heard { [] } else { ["Back: {desk}: Core socket 5 (last heard 2027-01-02)"] }
+    expect day(unlisted).filter(line => line.contains(sales))
+      == if is_heard { [] } else { ["Back: {sales}: Core socket 5 (last heard 2027-01-02)"] }
   })
 }
 
 test "a device is still kept when every switch has been replaced" {
   var script = office([nas])
-  script.switches = [switch_item("Core", [spare])]
+  script.switches = [Listed { id: "Core", macs: [spare] }]
   from_january(() => {
     _ = day(office([nas, pc]))
     expect visit_with(script, "--save always").report.ends_with("  {pc_unheard}\n")

@@ -1,10 +1,9 @@
 // These tests run the real main once a day, and look at what's said to have moved.
-import json
 import random
 import server/scenarios { Peers, move_clock, write_file }
 import ./scripted {
-  Script, Scripted, Visited, changes_in, day, expect_stop, gateway, lease, nas, on_january_2, pc,
-  row, visit_with,
+  Listed, Script, Scripted, Visited, changes_in, day, expect_stop, gateway, lease, nas,
+  on_january_2, pc, row, visit_with,
 }
 
 with scenarios
@@ -13,10 +12,6 @@ with Peers = Scripted()
 // ## The office
 
 const briefly = "--pause 2s"
-
-// A switch as the controller lists it.
-data Listed { id: Text, name: Text?, macs: List<Text>, online: Bool = true }
-Listed is json.Json
 
 const switch_names: List<Text> = ["Core", "Sales", "Lab"]
 
@@ -50,7 +45,7 @@ fn office(hosts: [Host], switches: [Listed] = numbered(["1", "2"])) -> Script {
   }
 
   Script {
-    switches: switches.map(switch => json.encode(switch)),
+    switches,
     tables,
     router: gateway,
     leases: [lease(gateway, "gateway"), lease(nas, "nas"), lease(pc, "pc")],
@@ -152,7 +147,7 @@ const pc_back = "Back: pc (02:00:00:00:00:03): Sales socket 3 (last heard 2027-0
 // The same office, but a switch with another address is in Sales's place.
 fn with_sales_replaced(take script: Script) -> Script {
   spare = "02:00:00:01:00:09"
-  script.switches[1] = script.switches[1].replace(switch_mac(1), spare)
+  script.switches[1].macs = [spare]
   for _, edit rows in script.tables { rows = rows.map(each => each.replace(switch_mac(1), spare)) }
   script
 }

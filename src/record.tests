@@ -3,7 +3,7 @@
 import random
 import server/scenarios { Behavior, Peers, set_peer_behavior, write_file }
 import ./scripted {
-  Script, Scripted, core, desk, expect_stop, gateway, in_office, lease, pc, row, spare, switch_item,
+  Listed, Script, Scripted, core, sales, expect_stop, gateway, in_office, lease, pc, row, spare,
   two_switches, visit_with,
 }
 
@@ -26,12 +26,12 @@ const another_office = "The record has none of these switches, so it may be anot
 test "another office replaces the record only if that's asked for" {
   after_a_saved_visit(() => {
     var script = two_switches()
-    script.switches = [switch_item("Core", [spare])]
+    script.switches = [Listed { id: "Core", macs: [spare] }]
     script.router = "02:00:00:00:00:09"
     script.tables["Core"] = [row(script.router, "1"), row(pc, "2")]
     run = visit_with(script)
     expect run.warnings == [another_office] and run.exit_code == 1 and run.kept_record
-    expect run.report.contains("Switch no longer listed: Desk\n")
+    expect run.report.contains("Switch no longer listed: Sales\n")
 
     forced = visit_with(script, "--save always")
     expect forced.exit_code == 1 and not forced.kept_record
@@ -42,15 +42,13 @@ test "another office replaces the record only if that's asked for" {
 test "an office with one switch swapped is still the same office" {
   after_a_saved_visit(() => {
     var script = two_switches()
-    script.switches[1] = switch_item("New", [spare])
+    script.switches[1] = Listed { id: "New", macs: [spare] }
     script.tables["Core"][2] = row(spare, "5")
-    script.tables["New"] = script.tables["Desk"]
+    script.tables["New"] = script.tables["Sales"]
     run = visit_with(script)
     expect run.warnings == [] and run.exit_code == 0 and not run.kept_record
   })
 }
-
-data Listed { id: Text, macs: List<Text>, is_online: Bool }
 
 // There are few ids and addresses, so that two lists often have some in common, and two switches
 // often share an address. At least one switch is online.
@@ -60,10 +58,10 @@ fn random_listing(edit rng: random.Rng) -> List<Listed> {
   var switches = ids[..rng.between(1, 3)].map(id => Listed {
     id,
     macs: List.filled_by(rng.below(3), _ => "02:00:00:01:00:0{rng.below(5)}"),
-    is_online: rng.chance(0.4),
+    online: rng.chance(0.4),
   })
 
-  switches[0].is_online = true
+  switches[0].online = true
   rng.shuffle(edit switches)
   switches
 }
@@ -72,7 +70,7 @@ fn random_listing(edit rng: random.Rng) -> List<Listed> {
 fn script_of(switches: [Listed]) -> Script {
   Script {
     ..two_switches(),
-    switches: switches.map(each => switch_item(each.id, each.macs, each.is_online)),
+    switches,
     tables: Map.of(switches, each => (each.id, List.filled(1, row(gateway, "1")))),
   }
 }
@@ -114,9 +112,7 @@ test "whatever the controller lists at two visits, the record is kept just when 
     expect run.warnings.has(another_office) == is_elsewhere
 
     is_gap = is_elsewhere
-      or before.any(
-        a => a.is_online and now.any(b => are_same(a, b, before, now) and not b.is_online)
-      )
+      or before.any(a => a.online and now.any(b => are_same(a, b, before, now) and not b.online))
     expect run.kept_record == is_gap and run.exit_code == if is_gap { 1 } else { 0 }
 
     for b in now {
@@ -153,11 +149,11 @@ test "a switch's own address and a multicast one are passed over, whatever their
 const nas_in_doubt = """
   Switches
     Core (02:00:00:01:00:00)
-    └─ socket 5 ── socket 8 of Desk (02:00:00:01:00:01)
+    └─ socket 5 ── socket 8 of Sales (02:00:00:01:00:01)
 
   Devices
     gateway  02:00:00:00:00:01  -  Core socket 1
-    pc       02:00:00:00:00:03  -  Desk socket 4
+    pc       02:00:00:00:00:03  -  Sales socket 4
 
   Devices that couldn't be located
     nas  02:00:00:00:00:02  -  perhaps Core socket 2 or an unlisted switch on Core socket 2
@@ -240,21 +236,24 @@ test "odd leases of any kind, anywhere, cost no name" (seed: u32) {
 const is_offline = "is offline, so it's treated as if it weren't listed."
 const not_heard = "It wasn't heard, so a device that's shown on a socket may really be behind it."
 
-fn with_desk_offline() -> Script {
+fn with_sales_offline() -> Script {
   Script {
     ..two_switches(),
-    switches: [switch_item("Core", [core]), switch_item("Desk", [desk], false)],
+    switches: [
+      Listed { id: "Core", macs: [core] },
+      Listed { id: "Sales", macs: [sales], online: false },
+    ],
   }
 }
 
 test "a switch that has gone offline is a gap, until the record has it offline too" {
   after_a_saved_visit(() => {
-    var script = with_desk_offline()
+    var script = with_sales_offline()
     _ = script.tables["Core"].remove(2)
     run = visit_with(script)
     expect run.report.contains("pc       {pc}  -  Core socket 5\n")
     expect run.exit_code == 1 and run.kept_record
-    expect run.warnings == ["Desk {is_offline} {not_heard}"]
+    expect run.warnings == ["Sales {is_offline} {not_heard}"]
 
     expect not visit_with(script, "--save always").kept_record
     next = visit_with(script)
@@ -264,9 +263,9 @@ test "a switch that has gone offline is a gap, until the record has it offline t
 
 test "it's a gap even if it's heard, but then no device seems to be on its cable" {
   after_a_saved_visit(() => {
-    run = visit_with(with_desk_offline())
+    run = visit_with(with_sales_offline())
     expect run.report.contains("pc       {pc}  -  the unlisted switch on Core socket 5\n")
-    expect run.warnings == ["Desk {is_offline}"] and run.exit_code == 1 and run.kept_record
+    expect run.warnings == ["Sales {is_offline}"] and run.exit_code == 1 and run.kept_record
   })
 }
 
@@ -275,7 +274,7 @@ test "each offline switch is said to be unheard, unless an address that's only i
 ) {
   var rng = random.new(seed)
   switches = random_listing(edit rng)
-  offline = switches.filter(each => not each.is_online)
+  offline = switches.filter(each => not each.online)
   heard = offline.flat_map(each => each.macs).filter(_ => rng.chance(0.5))
   var script = script_of(switches)
   for switch in switches {
@@ -296,9 +295,9 @@ test "each offline switch is said to be unheard, unless an address that's only i
 test "a table with only its switch's own address is empty" {
   after_a_saved_visit(() => {
     var script = two_switches()
-    script.tables["Desk"] = [row(desk, "0")]
+    script.tables["Sales"] = [row(sales, "0")]
     run = visit_with(script)
-    expect run.warnings == ["The table of Desk was empty."]
+    expect run.warnings == ["The table of Sales was empty."]
     expect run.exit_code == 1 and run.kept_record
   })
 }
@@ -309,13 +308,13 @@ test "a table is empty just when it has no address but its switch's own, or no d
   var rng = random.new(seed), script = two_switches()
   virtual = "00:00:5e:00:01:01"
   script.switches = [
-    switch_item("Core", [core, virtual]),
-    switch_item("Desk", [desk, spare, virtual]),
+    Listed { id: "Core", macs: [core, virtual] },
+    Listed { id: "Sales", macs: [sales, spare, virtual] },
   ]
 
   var rows = List<Text>()
   for _ in 0..rng.below(5) {
-    mac = [desk, spare, virtual, "ff:ff:ff:ff:ff:ff", "01:00:5e:00:00:01"][rng.below(5)]
+    mac = [sales, spare, virtual, "ff:ff:ff:ff:ff:ff", "01:00:5e:00:00:01"][rng.below(5)]
     rows.push(row(mac, ["0", "8", `"CPU"`][rng.below(3)], ["0", "-1"][rng.below(2)]))
   }
 
@@ -325,10 +324,10 @@ test "a table is empty just when it has no address but its switch's own, or no d
     rows.insert(rng.below(rows.size + 1), row([core, pc][rng.below(2)], "8"))
   }
 
-  script.tables["Desk"] = rows
+  script.tables["Sales"] = rows
   in_office(() => {
     run = visit_with(script)
-    expect run.warnings.has("The table of Desk was empty.") == is_empty
+    expect run.warnings.has("The table of Sales was empty.") == is_empty
     expect run.kept_record == is_empty and run.exit_code == if is_empty { 1 } else { 0 }
   })
 }
@@ -373,10 +372,10 @@ test "a record with a port that isn't a number is damaged" {
 // The first release recorded no switch addresses, and the second none of an offline switch.
 test "an older record still opens, and is told from another office's" {
   (record, switch, is_same) = each(
-    (first_record, switch_item("Core", [spare]), true),
-    (first_record, switch_item("Desk", [core]), false),
-    (second_record(), switch_item("Core", [spare]), false),
-    (second_record(), switch_item("Desk", [core]), true),
+    (first_record, Listed { id: "Core", macs: [spare] }, true),
+    (first_record, Listed { id: "Sales", macs: [core] }, false),
+    (second_record(), Listed { id: "Core", macs: [spare] }, false),
+    (second_record(), Listed { id: "Sales", macs: [core] }, true),
   )
 
   in_office(() => {

@@ -5,10 +5,14 @@ import server/scenarios {
 }
 import ./main
 
+// A switch as the controller lists it.
+pub data Listed { id: Text, name: Text? = none, macs: List<Text>, online: Bool = true }
+pub Listed is json.Json
+
 // `tables` has each switch's rows, by its id. Every round is alike, unless `at_first` has other
 // rows for the first.
 pub data Script {
-  switches: List<Text>,
+  switches: List<Listed>,
   tables: Map<Text, List<Text>>,
   router: Text,
   leases: List<Text>,
@@ -23,7 +27,7 @@ pub fn Scripted.new() -> Scripted { Scripted { script: two_switches() } }
 pub Scripted is Peers {
   fn respond(edit self, request: PeerRequest) -> FakeResponse {
     match request.route[1..] {
-      ["switches"] => page(request, @script.switches)
+      ["switches"] => page(request, @script.switches.map(switch => json.encode(switch)))
       ["switches", id, "addresses"] => {
         if not request.query.has("cursor") { @rounds.increment(id) }
         is_first = @rounds[id] == 1 and @script.at_first.has(id)
@@ -53,15 +57,11 @@ fn page(request: PeerRequest, items: [Text]) -> FakeResponse {
 }
 
 pub const core = "02:00:00:01:00:00"
-pub const desk = "02:00:00:01:00:01"
+pub const sales = "02:00:00:01:00:01"
 pub const spare = "02:00:00:01:00:02"
 pub const gateway = "02:00:00:00:00:01"
 pub const nas = "02:00:00:00:00:02"
 pub const pc = "02:00:00:00:00:03"
-
-pub fn switch_item(id: Str, macs: [Text], is_online: Bool = true) -> Text {
-  json.object().put("id", id).texts("macs", macs).put("online", is_online).finish()
-}
 
 // `port` and `age` are JSON, so they needn't be numbers.
 pub fn row(mac: Str, port: Str, age: Str = "0") -> Text {
@@ -74,10 +74,10 @@ pub fn lease(mac: Str, name: Str) -> Text {
 
 pub fn two_switches() -> Script {
   var tables = Map<Text, List<Text>>()
-  tables["Core"] = [row(gateway, "1"), row(nas, "2"), row(desk, "5"), row(pc, "5")]
-  tables["Desk"] = [row(gateway, "8"), row(core, "8"), row(pc, "4")]
+  tables["Core"] = [row(gateway, "1"), row(nas, "2"), row(sales, "5"), row(pc, "5")]
+  tables["Sales"] = [row(gateway, "8"), row(core, "8"), row(pc, "4")]
   Script {
-    switches: [switch_item("Core", [core]), switch_item("Desk", [desk])],
+    switches: [Listed { id: "Core", macs: [core] }, Listed { id: "Sales", macs: [sales] }],
     tables,
     router: gateway,
     leases: [lease(gateway, "gateway"), lease(nas, "nas"), lease(pc, "pc")],
