@@ -1,64 +1,21 @@
 // These tests run the real main once a day, and look at what's said to have moved.
 import random
 import server/scenarios { Peers, move_clock, write_file }
+import ./hosts {
+  Host, core, lab, listed, nas, numbered, office, pc, sales, spare_mac, switch_names,
+}
 import ./scripted {
-  Listed, Script, Scripted, Visited, changes_in, day, expect_stop, gateway, lease, nas,
-  on_january_2, pc, row, visit_with,
+  Listed, Script, Scripted, Visited, changes_in, day, expect_stop, on_january_2, row, visit_with,
 }
 
 with scenarios
 with Peers = Scripted()
 
-// ## The office
-
 const briefly = "--pause 2s"
 
-const switch_names: List<Text> = ["Core", "Sales", "Lab"]
-
-fn switch_mac(at: Size) -> Text { "02:00:00:01:00:0{at}" }
-
-// Core, Sales and Lab, or as many of them as there are ids.
-fn numbered(ids: [Str]) -> List<Listed> {
-  List.filled_by(ids.size, at => Listed {
-    id: ids[at],
-    name: switch_names[at],
-    macs: [switch_mac(at)],
-  })
-}
-
-// `switch` is 0 for Core, 1 for Sales or 2 for Lab. Only Core hears a device that's quiet.
-data Host { mac: Text, switch: Size, port: Int, is_quiet: Bool = false }
-
-// Core's socket 5 is cabled to Sales's socket 8, and its socket 6 to Lab's.
-fn Host.port_on(self, switch: Size) -> Int {
-  if switch == @switch { @port } else if switch == 0 { 4 + @switch } else { 8 }
-}
-
-fn office(hosts: [Host], switches: [Listed] = numbered(["1", "2"])) -> Script {
-  all = [Host { mac: gateway, switch: 0, port: 1 }]
-    + List.filled_by(switches.size, at => Host { mac: switch_mac(at), switch: at, port: 0 })
-    + hosts
-  var tables = Map<Text, List<Text>>()
-  for at, switch in switches {
-    heard = all.filter(host => at == 0 or not host.is_quiet)
-    tables[switch.id] = heard.map(host => row(host.mac, "{host.port_on(at)}"))
-  }
-
-  Script {
-    switches,
-    tables,
-    router: gateway,
-    leases: [lease(gateway, "gateway"), lease(nas, "nas"), lease(pc, "pc")],
-  }
-}
-
-fn on_core(mac: Str, port: Int) -> Host { Host { mac, switch: 0, port } }
-
-fn on_sales(mac: Str, port: Int) -> Host { Host { mac, switch: 1, port } }
-
 // What the lists of devices say of where this one is.
-fn place_of(mac: Str, run: Visited) -> Text {
-  rest = run.report.cut_text("{mac}  -  ").1 else panic("it's listed")
+fn place_of(host: Host, run: Visited) -> Text {
+  rest = run.report.cut_text("{host.mac}  -  ").1 else panic("it's listed")
   copy rest.lines()[0]
 }
 
@@ -67,8 +24,8 @@ fn place_of(mac: Str, run: Visited) -> Text {
 // nas is on Core socket 2 and Sales socket 3, and was last heard on each so many seconds ago.
 fn on_two_vlans(core_age: Str, sales_age: Str) -> Script {
   var script = office([])
-  script.tables["1"].append([row(nas, "2", core_age), row(nas, "5", sales_age)])
-  script.tables["2"].append([row(nas, "8", core_age), row(nas, "3", sales_age)])
+  script.tables["1"].append([row(nas.mac, "2", core_age), row(nas.mac, "5", sales_age)])
+  script.tables["2"].append([row(nas.mac, "8", core_age), row(nas.mac, "3", sales_age)])
   script
 }
 
@@ -89,12 +46,12 @@ test "an address that's listed on two sockets at once may be on either switch, a
 // ## Switches whose ids change
 
 test "a new id is no change, for devices that are kept too, and hides no gap" {
-  at_first = [on_core(nas, 2), on_sales(pc, 3)]
-  at_last = [on_core(nas, 2), on_sales(pc, 4)]
+  at_first = [nas.on(core, 2), pc.on(sales, 3)]
+  at_last = [nas.on(core, 2), pc.on(sales, 4)]
   on_january_2(() => {
     _ = day(office(at_first), briefly)
     expect day(office(at_first, numbered(["2", "1"])), briefly) == ["none"]
-    expect day(office([on_sales(pc, 3)]), briefly)
+    expect day(office([pc.on(sales, 3)]), briefly)
       == ["Not heard this time: nas (02:00:00:00:00:02): was Core socket 2"]
     expect day(office(at_last, numbered(["3", "4"])), briefly) == [
       "Back: nas (02:00:00:00:00:02): Core socket 2 (last heard 2027-01-03)",
@@ -102,7 +59,7 @@ test "a new id is no change, for devices that are kept too, and hides no gap" {
     ]
 
     var switches = numbered(["4", "3"])
-    switches[1].online = false
+    switches[sales].online = false
     run = visit_with(office(at_last, switches), briefly)
     expect run.exit_code == 1 and run.kept_record
     expect changes_in(run).filter(line => is_about_a_switch(line)) == ["Switch now offline: Sales"]
@@ -117,15 +74,15 @@ test "nor is it a new name, for switches that have none or the same" {
   name: Text? = each(none, "Switch")
   visits = [["1", "2"], ["2", "3"]].map(ids => numbered(ids).map(each => Listed { ..each, name }))
   on_january_2(() => {
-    _ = day(office([on_sales(pc, 3)], visits[0]))
-    expect day(office([on_sales(pc, 3)], visits[1])) == ["none"]
+    _ = day(office([pc.on(sales, 3)], visits[0]))
+    expect day(office([pc.on(sales, 3)], visits[1])) == ["none"]
   })
 }
 
 test "all zeros doesn't make two switches the same" {
   var before = numbered(["1", "2"]), now = numbered(["2", "1"])
-  before[0].macs.push("00:00:00:00:00:00")
-  now[1].macs.push("00:00:00:00:00:00")
+  before[core].macs.push("00:00:00:00:00:00")
+  now[sales].macs.push("00:00:00:00:00:00")
   on_january_2(() => {
     _ = day(office([], before))
     expect day(office([], now)) == ["none"]
@@ -134,47 +91,46 @@ test "all zeros doesn't make two switches the same" {
 
 test "a device that moves to the socket that has its old one's id and number has moved" {
   on_january_2(() => {
-    _ = day(office([on_core(nas, 2)]))
-    expect day(office([on_sales(nas, 2)], numbered(["2", "1"])))
+    _ = day(office([nas.on(core, 2)]))
+    expect day(office([nas.on(sales, 2)], numbered(["2", "1"])))
       == ["Moved: nas (02:00:00:00:00:02): was Core socket 2; now Sales socket 2"]
   })
 }
 
-fn about(mac: Str, lines: [Text]) -> List<Text> { lines.filter(line => line.contains(mac)) }
+fn about(host: Host, lines: [Text]) -> List<Text> { lines.filter(line => line.contains(host.mac)) }
 
 const pc_back = "Back: pc (02:00:00:00:00:03): Sales socket 3 (last heard 2027-01-02)"
 
-// The same office, but a switch with another address is in Sales's place.
-fn with_sales_replaced(take script: Script) -> Script {
-  spare = "02:00:00:01:00:09"
-  script.switches[1].macs = [spare]
-  for _, edit rows in script.tables { rows = rows.map(each => each.replace(switch_mac(1), spare)) }
-  script
+// A switch with another address is in Sales's place.
+fn with_sales_replaced(ids: [Str]) -> List<Listed> {
+  var switches = numbered(ids)
+  switches[sales].macs = [spare_mac]
+  switches
 }
 
 test "a kept device is back on a switch that was away, whichever had its id meanwhile" {
-  meanwhile = each(office([], numbered(["2"])), with_sales_replaced(office([])))
+  meanwhile = each(office([], numbered(["2"])), office([], with_sales_replaced(["1", "2"])))
 
   on_january_2(() => {
-    _ = day(office([on_sales(pc, 3)]))
+    _ = day(office([pc.on(sales, 3)]))
     _ = day(meanwhile)
-    expect about(pc, day(office([on_sales(pc, 3)], numbered(["1", "3", "2"])))) == [pc_back]
+    expect about(pc, day(office([pc.on(sales, 3)], numbered(["1", "3", "2"])))) == [pc_back]
   })
 }
 
 test "so it is on one that replaced its own, and then got another id" {
   on_january_2(() => {
-    _ = day(office([on_sales(pc, 3)]))
-    _ = day(with_sales_replaced(office([])))
-    expect day(with_sales_replaced(office([on_sales(pc, 3)], numbered(["2", "1"])))) == [pc_back]
+    _ = day(office([pc.on(sales, 3)]))
+    _ = day(office([], with_sales_replaced(["1", "2"])))
+    expect day(office([pc.on(sales, 3)], with_sales_replaced(["2", "1"]))) == [pc_back]
   })
 }
 
 test "a switch that the record knows isn't taken for a kept device's by its new id" {
-  var without_sales = office([Host { mac: pc, switch: 2, port: 3 }], numbered(["1", "3", "2"]))
-  _ = without_sales.switches.remove(1)
+  var without_sales = office([pc.on(lab, 3)], numbered(["1", "3", "2"]))
+  _ = without_sales.switches.remove(sales)
   on_january_2(() => {
-    _ = day(office([on_sales(pc, 3)]))
+    _ = day(office([pc.on(sales, 3)]))
     _ = day(office([], numbered(["1", "2", "3"])))
     expect about(pc, day(without_sales)) == [
       "Perhaps moved: pc (02:00:00:00:00:03): was Sales socket 3; now Lab socket 3 (last heard 2027-01-02)",
@@ -205,9 +161,9 @@ test "it goes by ids, and after that its kept devices follow their switches" {
   on_january_2(() => {
     write_file("last-visit.json", older_record)
     move_clock(48h)
-    expect day(office([on_sales(pc, 3)])) == ["none"]
-    expect day(office([on_sales(pc, 3)], numbered(["3", "1"]))) == ["none"]
-    expect day(office([on_core(nas, 2), on_sales(pc, 3)], numbered(["2", "1"])))
+    expect day(office([pc.on(sales, 3)])) == ["none"]
+    expect day(office([pc.on(sales, 3)], numbered(["3", "1"]))) == ["none"]
+    expect day(office([nas.on(core, 2), pc.on(sales, 3)], numbered(["2", "1"])))
       == ["Back: nas (02:00:00:00:00:02): Core socket 2 (last heard 2027-01-02)"]
   })
 }
@@ -215,10 +171,10 @@ test "it goes by ids, and after that its kept devices follow their switches" {
 // nas and pc are each off, or on one of two sockets of their own on any switch, and may be quiet.
 fn random_hosts(edit rng: random.Rng, switch_count: Size) -> List<Host> {
   var hosts = List<Host>()
-  for (mac, port) in [(nas, 10), (pc, 20)] {
+  for (host, port) in [(nas, 10), (pc, 20)] {
     if rng.chance(0.3) { continue }
     switch = rng.below(switch_count)
-    hosts.push(Host { mac, switch, port: port + rng.below(2), is_quiet: rng.chance(0.4) })
+    hosts.push(Host { ..host, switch, port: port + rng.below(2), is_quiet: rng.chance(0.4) })
   }
 
   hosts
@@ -229,7 +185,7 @@ fn random_hosts(edit rng: random.Rng, switch_count: Size) -> List<Host> {
 fn random_switches(edit rng: random.Rng) -> List<Listed> {
   var switches = numbered(["1", "2", "3"][..rng.between(2, 3)])
   for at, edit switch in switches {
-    switch.online = at == 0 or rng.chance(0.8)
+    switch.online = at == core or rng.chance(0.8)
     if rng.chance(0.3) { switch.macs.push("00:00:00:00:00:00") }
   }
 
@@ -258,7 +214,7 @@ test "over any week, each visit is the same whatever ids the controller gives" (
 
 // ## Where a device was last located
 
-const quiet_nas = Host { mac: nas, switch: 1, port: 3, is_quiet: true }
+const quiet_nas = Host { ..nas, switch: sales, port: 3, is_quiet: true }
 
 const on_sales_somewhere =
   "perhaps an unlisted switch between Core socket 5 and Sales socket 8 or somewhere on Sales"
@@ -269,7 +225,7 @@ const nas_moved =
 // nas is on Sales socket 3 on the 2nd, and only Core hears it on the 3rd.
 fn on_the_fourth(scene: fn()) {
   on_january_2(() => {
-    _ = day(office([on_sales(nas, 3)]), briefly)
+    _ = day(office([nas.on(sales, 3)]), briefly)
     expect day(office([quiet_nas]), briefly) == ["none"]
     scene()
   })
@@ -284,16 +240,16 @@ test "a move is reported once, though vague visits came in between, or it was of
         == ["Not heard this time: nas (02:00:00:00:00:02): was {on_sales_somewhere}"]
     }
 
-    expect day(office([on_sales(nas, 4)]), briefly) == [nas_moved]
-    expect day(office([on_sales(nas, 4)]), briefly) == ["none"]
+    expect day(office([nas.on(sales, 4)]), briefly) == [nas_moved]
+    expect day(office([nas.on(sales, 4)]), briefly) == ["none"]
   })
 }
 
 test "if it's where it was, or not where it last may have been, the changes are the usual ones" {
   (host, line) = each(
-    (on_sales(nas, 3), "none"),
+    (nas.on(sales, 3), "none"),
     (
-      on_core(nas, 2),
+      nas.on(core, 2),
       "Moved: nas (02:00:00:00:00:02): was " + on_sales_somewhere + "; now Core socket 2",
     ),
   )
@@ -305,14 +261,14 @@ test "if it's where it was, or not where it last may have been, the changes are 
 }
 
 test "it's remembered from before it went off, and a vague place may rule it out" {
-  on_lab = Host { ..quiet_nas, switch: 2 }
+  on_lab = Host { ..quiet_nas, switch: lab }
   switches = numbered(["1", "2", "3"])
 
   // Core lists it towards both of the others.
   var on_either = office([quiet_nas], switches)
-  on_either.tables["1"].push(row(nas, "6"))
+  on_either.tables["1"].push(row(nas.mac, "6"))
   on_january_2(() => {
-    _ = day(office([on_sales(nas, 3)], switches))
+    _ = day(office([nas.on(sales, 3)], switches))
     _ = day(office([], switches))
     expect day(on_either) is [line] and line.starts_with("Back: ")
     expect day(office([on_lab], switches)) == [
@@ -324,7 +280,7 @@ test "it's remembered from before it went off, and a vague place may rule it out
 
 test "it has only perhaps moved, once, if its switch is offline now" {
   var switches = numbered(["1", "2"])
-  switches[1].online = false
+  switches[sales].online = false
   on_the_fourth(() => {
     script = office([quiet_nas], switches)
     expect about(nas, changes_in(visit_with(script, "--save always"))) == [
@@ -338,11 +294,11 @@ test "it has only perhaps moved, once, if its switch is offline now" {
 test "or if its new one wasn't read at the visit that located it" {
   switches = numbered(["1", "2", "3"])
   var on_either = office([quiet_nas], switches)
-  on_either.tables["1"].push(row(nas, "6"))
+  on_either.tables["1"].push(row(nas.mac, "6"))
   on_january_2(() => {
-    _ = day(office([on_sales(nas, 3)]))
+    _ = day(office([nas.on(sales, 3)]))
     _ = day(on_either)
-    expect day(office([Host { mac: nas, switch: 2, port: 4 }], switches)) == [
+    expect day(office([nas.on(lab, 4)], switches)) == [
       "Perhaps moved: nas (02:00:00:00:00:02): was Sales socket 3; now Lab socket 4 (last located 2027-01-02)",
     ]
   })
@@ -357,16 +313,17 @@ test "one that's on Wi-Fi now has moved just if it wasn't when it was located" {
     ),
   )
 
-  guests = [0, 1, 2, 3].map(at => on_sales("02:00:00:00:00:3{at}", 6 + at / 2))
+  guests =
+    [0, 1, 2, 3].map(at => Host { mac: "02:00:00:00:00:3{at}", switch: sales, port: 6 + at / 2 })
   on_january_2(() => {
     write_file("acme.csv", "name,kind,address,switch,socket\nA,wifi,,Sales,6\nB,wifi,,Sales,7\n")
-    _ = day(office(guests + [on_sales(nas, port)]), "--boxes acme.csv")
+    _ = day(office(guests + [nas.on(sales, port)]), "--boxes acme.csv")
     expect day(office(guests + [quiet_nas]), "--boxes acme.csv") == ["none"]
-    expect day(office(guests + [on_sales(nas, 7)]), "--boxes acme.csv") == [line]
+    expect day(office(guests + [nas.on(sales, 7)]), "--boxes acme.csv") == [line]
   })
 }
 
-fn Host.is_located(self) -> Bool { @switch == 0 or not @is_quiet }
+fn Host.is_located(self) -> Bool { @switch == core or not @is_quiet }
 
 fn Host.may_be_at(self, other: Host) -> Bool {
   @switch == other.switch and (@port == other.port or not @is_located() or not other.is_located())
@@ -375,7 +332,7 @@ fn Host.may_be_at(self, other: Host) -> Bool {
 fn Host.place(self) -> Text {
   name = switch_names[@switch]
   if @is_located() { return "{name} socket {@port}" }
-  "perhaps an unlisted switch between Core socket {@port_on(0)} and {name} socket 8 or somewhere on {name}"
+  "perhaps an unlisted switch between Core socket {@port_on(core)} and {name} socket 8 or somewhere on {name}"
 }
 
 // A host at a saved visit that heard it. `is_latest` says that no saved visit has come since.
@@ -383,7 +340,7 @@ data Heard { host: Host, date: Text, is_latest: Bool = true }
 
 // The ticket's rules, given all the saved visits that heard this host, in order.
 fn model_line(history: [Heard], host: Host) -> Text {
-  title = "{if host.mac == nas { "nas" } else { "pc" }} ({host.mac})"
+  title = host.title()
   last = history.last() else return "New: {title}: {host.place()}"
   since = if last.is_latest { "" } else { " (last heard {last.date})" }
   if not last.host.may_be_at(host) {
@@ -412,7 +369,7 @@ test "however often a device is vague or off, each move is told once, as a plain
     for date in 3..15 {
       // Most stay on one switch, where a vague visit can hide a move.
       hosts = random_hosts(edit rng, 3)
-        .map(host => if rng.chance(0.7) { Host { ..host, switch: 1 } } else { host })
+        .map(host => if rng.chance(0.7) { Host { ..host, switch: sales } } else { host })
       rng.shuffle(edit ids)
       is_saved = rng.chance(0.8)
       lines = day(
@@ -420,7 +377,7 @@ test "however often a device is vague or off, each move is told once, as a plain
         if is_saved { "--rounds 1" } else { "--rounds 1 --save no" },
       )
       for host in hosts {
-        line = about(host.mac, lines).join("\n")
+        line = about(host, lines).join("\n")
         expect line == model_line(history.filter(each => each.host.mac == host.mac), host)
         if host.is_located() and believed.get(host.mac) is some(place) {
           expect place == host.place() or line.starts_with("Moved")
@@ -440,21 +397,20 @@ test "however often a device is vague or off, each move is told once, as a plain
 
 // ## A socket that's taken over
 
-const ann = "02:00:00:00:00:06"
-const anns_vm = "02:00:00:00:00:07"
-const bob = "02:00:00:00:00:08"
+const ann = Host { mac: "02:00:00:00:00:06", name: "anns-laptop", port: 4 }
+const anns_vm = Host { mac: "02:00:00:00:00:07", port: 4 }
+const bob = Host { mac: "02:00:00:00:00:08", name: "bobs-laptop", port: 4 }
 
 // Core is the only switch, and has the first of these hosts in round 1.
 fn changing(first: [Host], later: [Host]) -> Script {
-  var script = office(later, numbered(["1"]))
-  script.at_first = office(first, numbered(["1"])).tables
-  script.leases.append([lease(ann, "anns-laptop"), lease(bob, "bobs-laptop")])
+  var script = office(later, listed(1))
+  script.at_first = office(first, listed(1)).tables
   script
 }
 
 test "a laptop that follows two others on a socket isn't located on their unlisted switch" {
   on_january_2(() => {
-    run = visit_with(changing([on_core(ann, 4), on_core(anns_vm, 4)], [on_core(bob, 4)]), briefly)
+    run = visit_with(changing([ann, anns_vm], [bob]), briefly)
     expect place_of(bob, run) == "perhaps Core socket 4 or an unlisted switch on Core socket 4"
     expect place_of(ann, run) == "the unlisted switch on Core socket 4"
     expect run.report.contains("socket 4 ── PROBABLE UNLISTED SWITCH with 2 devices\n")
@@ -463,7 +419,7 @@ test "a laptop that follows two others on a socket isn't located on their unlist
 }
 
 test "nor has one that they follow moved from it" {
-  script = changing([on_core(bob, 4)], [on_core(bob, 6), on_core(ann, 4), on_core(anns_vm, 4)])
+  script = changing([bob], [bob.on(core, 6), ann, anns_vm])
   on_january_2(() => {
     run = visit_with(script, briefly)
     expect place_of(bob, run) == "Core socket 6 (moved during this visit)" and run.exit_code == 0

@@ -1,0 +1,86 @@
+// The office that the tests of the real main visit. Core's socket 5 is cabled to Sales's socket 8,
+// and its socket 6 to Lab's socket 8. A test says which switches are listed, and where the devices
+// are.
+import ./scripted { Listed, Script, lease, row }
+
+// ## Switches
+
+// Each switch's position in the controller's list.
+pub const core = 0
+pub const sales = 1
+pub const lab = 2
+
+pub const switch_names: List<Text> = ["Core", "Sales", "Lab"]
+
+pub fn switch_mac(switch: Size) -> Text { "02:00:00:01:00:0{switch}" }
+
+// The address of a switch that the office didn't have at first.
+pub const spare_mac = "02:00:00:01:00:09"
+
+// The first `count` switches. The controller has no names for them, but their ids read as names.
+pub fn listed(count: Size) -> List<Listed> {
+  List.filled_by(count, at => Listed { id: switch_names[at], macs: [switch_mac(at)] })
+}
+
+// As many switches as there are ids, each with its name.
+pub fn numbered(ids: [Str]) -> List<Listed> {
+  List.filled_by(ids.size, at => Listed {
+    id: ids[at],
+    name: switch_names[at],
+    macs: [switch_mac(at)],
+  })
+}
+
+// ## Devices
+
+// A device on this socket of this switch. Only Core hears one that's quiet.
+pub data Host {
+  mac: Text,
+  name: Text? = none,
+  switch: Size = core,
+  port: Int,
+  is_quiet: Bool = false,
+}
+
+pub const gateway = Host { mac: "02:00:00:00:00:01", name: "gateway", port: 1 }
+pub const nas = Host { mac: "02:00:00:00:00:02", name: "nas", port: 2 }
+pub const pc = Host { mac: "02:00:00:00:00:03", name: "pc", port: 4 }
+
+pub fn Host.on(self, switch: Size, port: Int) -> Host { Host { ..self, switch, port } }
+
+// The port on which this switch hears it.
+pub fn Host.port_on(self, switch: Size) -> Int {
+  if switch == @switch { @port } else if switch == core { 4 + @switch } else { 8 }
+}
+
+// How the changes name it.
+pub fn Host.title(self) -> Text {
+  if @name is some(name) { "{name} ({@mac})" } else { @mac }
+}
+
+// These hosts, with those of `changed` added or in place of their old selves.
+pub fn with_changes(hosts: [Host], changed: [Host]) -> List<Host> {
+  hosts.filter(host => changed.all(each => each.mac != host.mac)) + changed
+}
+
+// ## Tables
+
+// Each switch hears the router, every switch and these hosts. The router still has leases for nas
+// and pc while they're off.
+pub fn office(hosts: [Host], switches: [Listed] = numbered(["1", "2"])) -> Script {
+  own = List.filled_by(switches.size, at => Host { mac: switches[at].macs[0], switch: at, port: 0 })
+  all = with_changes([gateway] + own, hosts)
+  var tables = Map<Text, List<Text>>()
+  for at, switch in switches {
+    heard = all.filter(host => at == core or not host.is_quiet)
+    tables[switch.id] = heard.map(host => row(host.mac, "{host.port_on(at)}"))
+  }
+
+  named = with_changes([gateway, nas, pc], hosts)
+  Script {
+    switches,
+    tables,
+    router: gateway.mac,
+    leases: named.filter_map(host => lease(host.mac, try host.name)),
+  }
+}
