@@ -1,9 +1,9 @@
 // These tests run the real main with a file of boxes.
 import server/scenarios { Peers, write_file }
-import ./scripted {
-  Listed, Script, Scripted, Visited, core, sales, expect_stop, gateway, in_office, lease, row,
-  visit_with,
+import ./hosts {
+  Host, core, gateway, guest, listed, mobile, office, pc, sales, switch_mac, tablet, with_changes,
 }
+import ./scripted { Script, Scripted, Visited, changes_in, expect_stop, in_office, row, visit_with }
 
 with scenarios
 with Peers = Scripted()
@@ -61,23 +61,29 @@ test "so does a file that's missing" { expect_stop([], "--boxes acme.csv", "acme
 
 // ## The office
 
-// A device whose address ends in `id`. Core's socket 5 is cabled to Sales's socket 8, so those are
-// where each hears the other's devices.
-data Host { id: Text, name: Text?, core: Int = 5, sales: Int = 8 }
+const access_point = Host { mac: "02:00:00:00:00:20", port: 7 }
+const printer = Host { mac: "02:00:00:00:00:07", name: "printer", switch: sales, port: 2 }
+const till = Host { mac: "02:00:00:00:00:05", name: "till", switch: sales, port: 3 }
+const scanner = Host { mac: "02:00:00:00:00:06", name: "scanner", switch: sales, port: 3 }
+const phone = Host { mac: "02:00:00:00:00:21", name: "phone", switch: sales, port: 4 }
+const laptop = Host { mac: "02:00:00:00:00:04", name: "laptop", switch: sales, port: 6 }
+const reader = Host { mac: "02:00:00:00:00:33", name: "reader", switch: sales, port: 6 }
 
-const hosts: List<Host> = [
-  Host { id: "01", name: "gateway", core: 1 },
-  Host { id: "20", name: none, core: 7 },
-  Host { id: "30", name: "tablet", core: 7 },
-  Host { id: "31", name: "mobile", core: 7 },
-  Host { id: "07", name: "printer", sales: 2 },
-  Host { id: "05", name: "till", sales: 3 },
-  Host { id: "06", name: "scanner", sales: 3 },
-  Host { id: "21", name: "phone", sales: 4 },
-  Host { id: "03", name: "pc", sales: 4 },
-  Host { id: "04", name: "laptop", sales: 6 },
-  Host { id: "33", name: "reader", sales: 6 },
+const usual: List<Host> = [
+  access_point,
+  tablet,
+  mobile,
+  printer,
+  till,
+  scanner,
+  phone,
+  pc.on(sales, 4),
+  laptop,
+  reader,
 ]
+
+// It's somewhere behind Core's cable to Sales.
+const quiet = Host { mac: "02:00:00:00:00:09", switch: sales, port: 9, is_quiet: true }
 
 const documented = """
   Lobby AP,wifi,02:00:00:00:00:20,,
@@ -88,29 +94,18 @@ const documented = """
 
   """
 
-fn Host.mac(self) -> Text { "02:00:00:00:00:{@id}" }
-
-// The office, with these hosts added or moved, and those with these ids gone.
-fn office(changed: [Host] = [], gone: [Text] = []) -> Script {
-  kept = hosts.filter(host => not gone.has(host.id) and changed.all(each => each.id != host.id))
-  all = kept + changed
-  var tables = Map<Text, List<Text>>()
-  tables["Core"] = [row(sales, "5")] + all.map(host => row(host.mac(), "{host.core}"))
-  tables["Sales"] = [row(core, "8")] + all.map(host => row(host.mac(), "{host.sales}"))
-  Script {
-    switches: [Listed { id: "Core", macs: [core] }, Listed { id: "Sales", macs: [sales] }],
-    tables,
-    router: gateway,
-    leases: all.filter_map(host => lease(host.mac(), try host.name)),
-  }
+// The usual office, with some hosts added or moved, and others gone.
+fn acme(changed: [Host] = [], gone: [Host] = []) -> Script {
+  present = usual.filter(host => gone.all(each => each.mac != host.mac))
+  office(with_changes(present, changed), listed(2))
 }
 
-// The phone and the pc are on the cable between Core and Sales.
-fn with_phone_between() -> Script {
-  office([Host { id: "21", name: "phone" }, Host { id: "03", name: "pc" }])
-}
+// These are on the cable between Core and Sales.
+const between: List<Host> = [phone.on(core, 5), pc.on(core, 5)]
 
-fn with_cam() -> Script { office([Host { id: "08", name: "cam", sales: 4 }]) }
+fn with_cam() -> Script {
+  acme([Host { mac: "02:00:00:00:00:08", name: "cam", switch: sales, port: 4 }])
+}
 
 // With no rows, there's no file.
 fn visit(script: Script, rows: Str? = documented) -> Visited {
@@ -123,7 +118,7 @@ fn visit(script: Script, rows: Str? = documented) -> Visited {
 
 test "the boxes name the unlisted switches that they account for" {
   in_office(() => {
-    expect visit(office()).report.starts_with("""
+    expect visit(acme()).report.starts_with("""
       Switches
         Core (02:00:00:01:00:00)
         ├─ socket 5 ── socket 8 of Sales (02:00:00:01:00:01)
@@ -148,13 +143,13 @@ test "a phone doesn't account for a third device, however it's given" {
 
 test "only a switch accounts for one between listed switches" {
   in_office(() => {
-    expect visit(with_phone_between()).report.contains(
+    expect visit(acme(between)).report.contains(
       "socket 5 ── PROBABLE UNLISTED SWITCH with 2 devices (documented here: Front phone)\n"
         + "  │  └─ socket 8 of Sales"
     )
 
     rows = documented + each("Rack hub,switch,,Sales,8", "Rack hub,switch,,Core,5")
-    expect visit(with_phone_between(), rows).report
+    expect visit(acme(between), rows).report
       .contains("socket 5 ── Rack hub (switch) with 2 devices\n  │  └─ socket 8 of Sales")
   })
 }
@@ -176,7 +171,7 @@ test "several boxes come in the file's order, and only those that name it aren't
   )
 
   in_office(() => {
-    expect visit(office(), rows).report.contains("socket 7 ── {text}\n")
+    expect visit(acme(), rows).report.contains("socket 7 ── {text}\n")
   })
 }
 
@@ -189,7 +184,7 @@ test "one with the router on it may be the router, unless it's named" {
     ),
   )
 
-  script = office([Host { id: "01", name: "gateway", core: 7 }])
+  script = acme([gateway.on(core, 7)])
   in_office(() => {
     expect visit(script, rows).report.contains("socket 7 ── {text}\n")
   })
@@ -199,7 +194,7 @@ test "one with the router on it may be the router, unless it's named" {
 
 test "devices are listed on the boxes, or perhaps through them" {
   in_office(() => {
-    expect visit(office()).report.cut_text("\n\n").1 == """
+    expect visit(acme()).report.cut_text("\n\n").1 == """
       Devices
         gateway   02:00:00:00:00:01  -  Core socket 1
         Lobby AP  02:00:00:00:00:20  -  Lobby AP on Core socket 7
@@ -218,8 +213,7 @@ test "devices are listed on the boxes, or perhaps through them" {
 }
 
 test "a box between listed switches is a place, even a possible one" {
-  var script = with_phone_between()
-  script.tables["Core"].push(row("02:00:00:00:00:09", "5"))
+  script = acme(between + [quiet])
   in_office(() => {
     report = visit(script, documented + "Rack hub,switch,,Sales,8").report
     place = "Rack hub between Core socket 5 and Sales socket 8"
@@ -229,8 +223,7 @@ test "a box between listed switches is a place, even a possible one" {
 }
 
 test "an unlisted switch that isn't drawn takes no name" {
-  var script = office()
-  script.tables["Core"].push(row("02:00:00:00:00:09", "5"))
+  script = acme([quiet])
   in_office(() => {
     expect visit(script, "Rack hub,switch,,Sales,8").report.contains(
       "perhaps an unlisted switch between Core socket 5 and Sales socket 8 or somewhere on Sales\n"
@@ -239,9 +232,9 @@ test "an unlisted switch that isn't drawn takes no name" {
 }
 
 test "a router that gives itself no name takes its box's" {
-  script = office([Host { id: "01", name: none, core: 1 }])
+  script = acme([Host { ..gateway, name: none }])
   in_office(() => {
-    expect visit(script, "Hall AP,wifi,{gateway},,").report.contains("Hall AP    {gateway}")
+    expect visit(script, "Hall AP,wifi,{gateway.mac},,").report.contains("Hall AP    {gateway.mac}")
   })
 }
 
@@ -249,7 +242,7 @@ test "a router that gives itself no name takes its box's" {
 
 test "a box that wasn't seen gets a warning, which isn't a gap" {
   in_office(() => {
-    run = visit(office())
+    run = visit(acme())
     expect run.warnings == ["Attic hub wasn't seen."]
     expect run.exit_code == 0 and not run.kept_record
   })
@@ -260,47 +253,44 @@ test "a box is seen by its address anywhere, or by what's surely on its socket" 
     Alone,wifi,02:00:00:00:00:07,,
     Unlocated,wifi,02:00:00:00:00:09,,
     Unheard,wifi,02:00:00:00:00:99,,
-    Listed,switch,{sales},,
+    Listed,switch,{switch_mac(sales)},,
     On a plain cable,switch,,Sales,8
     On no known switch,switch,,Attic,3
     Naming,switch,,Sales,3
     Not naming,phone,,Sales,3
     """
-  var script = office()
-  script.tables["Core"].push(row("02:00:00:00:00:09", "5"))
+  script = acme([quiet])
   in_office(() => {
     run = visit(script, rows)
     unseen: List<Text> = ["Unheard", "Listed", "On a plain cable", "On no known switch"]
     expect run.warnings == unseen.map(name => "{name} wasn't seen.") and run.exit_code == 0
-    expect visit(with_phone_between(), "Rack hub,switch,,Sales,8").warnings == []
+    expect visit(acme(between), "Rack hub,switch,,Sales,8").warnings == []
   })
 }
 
 // ## Changes
 
 fn changes(script: Script, rows: Str? = documented) -> List<Text> {
-  report = visit(script, rows).report
-  section = report.cut_text("\nChanges since ").1 else panic("there's a record")
-  section.lines()[1..].map(line => copy line.trim())
+  changes_in(visit(script, rows))
 }
 
 fn after_a_documented_visit(scene: fn()) {
   in_office(() => {
-    expect not visit(office()).kept_record
+    expect not visit(acme()).kept_record
     scene()
   })
 }
 
 test "starting, adding to or dropping the file is no change" {
   in_office(() => {
-    _ = visit(office(), none)
-    expect changes(office()) == ["none"]
+    _ = visit(acme(), none)
+    expect changes(acme()) == ["none"]
     if each(false, true) {
       edited = documented.replace("Lobby AP,wifi", "Hall hub,switch") + "Till hub,switch,,Sales,3"
-      expect changes(office(), edited) == ["none"]
+      expect changes(acme(), edited) == ["none"]
     }
 
-    expect changes(office(), none) == ["none"]
+    expect changes(acme(), none) == ["none"]
   })
 }
 
@@ -316,26 +306,26 @@ test "a switch behind a phone is newly found, once" {
 
 test "a phone whose pc is off is neither lost nor found" {
   after_a_documented_visit(() => {
-    script = office(gone: ["03"])
+    script = acme(gone: [pc])
     expect changes(script)
       == ["Not heard this time: pc (02:00:00:00:00:03): was Front phone on Sales socket 4"]
     expect visit(script).report.contains("phone     02:00:00:00:00:21  -  Sales socket 4\n")
-    expect changes(office())
+    expect changes(acme())
       == ["Back: pc (02:00:00:00:00:03): Front phone on Sales socket 4 (last heard 2027-03-01)"]
   })
 }
 
 test "one that the file no longer accounts for is newly found, even if the file has no boxes" {
   in_office(() => {
-    _ = visit(with_phone_between(), "Rack hub,switch,,Sales,8")
-    expect changes(with_phone_between(), "")
+    _ = visit(acme(between), "Rack hub,switch,,Sales,8")
+    expect changes(acme(between), "")
       == ["Newly found: a probable unlisted switch between Core socket 5 and Sales socket 8"]
   })
 }
 
 test "one that was probable is no longer found, whatever the file now says" {
   after_a_documented_visit(() => {
-    expect changes(office(gone: ["06"]), documented + "Till hub,switch,,Sales,3") == [
+    expect changes(acme(gone: [scanner]), documented + "Till hub,switch,,Sales,3") == [
       "No longer found: the probable unlisted switch on Sales socket 3",
       "Not heard this time: scanner (02:00:00:00:00:06): was the unlisted switch on Sales socket 3",
     ]
@@ -344,12 +334,11 @@ test "one that was probable is no longer found, whatever the file now says" {
 
 // ## Wi-Fi
 
-const roamed_tablet = Host { id: "30", name: "tablet", sales: 6 }
-const guest = Host { id: "32", name: "guest", core: 7 }
+const roamed_tablet = tablet.on(sales, 6)
 
 test "devices on Wi-Fi don't move, and those that come and go are only counted" {
   after_a_documented_visit(() => {
-    script = office([roamed_tablet, Host { id: "04", name: "laptop", core: 3 }, guest], ["31"])
+    script = acme([roamed_tablet, laptop.on(core, 3), guest], [mobile])
     expect changes(script) == [
       "Moved: laptop (02:00:00:00:00:04): was Back AP on Sales socket 6; now Core socket 3",
       "On Wi-Fi: 1 new, 1 not heard this time",
@@ -359,17 +348,15 @@ test "devices on Wi-Fi don't move, and those that come and go are only counted" 
 
 test "the count is printed unless both parts are 0" {
   after_a_documented_visit(() => {
-    expect changes(office([guest])) == ["On Wi-Fi: 1 new, 0 not heard this time"]
-    expect changes(office(gone: ["31"])) == ["On Wi-Fi: 0 new, 2 not heard this time"]
-    expect changes(office([roamed_tablet, Host { id: "04", name: "laptop", core: 7 }], ["31"]))
-      == ["none"]
+    expect changes(acme([guest])) == ["On Wi-Fi: 1 new, 0 not heard this time"]
+    expect changes(acme(gone: [mobile])) == ["On Wi-Fi: 0 new, 2 not heard this time"]
+    expect changes(acme([roamed_tablet, laptop.on(core, 7)], [mobile])) == ["none"]
   })
 }
 
 test "a device that joins Wi-Fi has moved, and one on it can be renamed" {
   after_a_documented_visit(() => {
-    script =
-      office([Host { id: "07", name: "printer", core: 7 }, Host { ..roamed_tablet, name: "pad" }])
+    script = acme([printer.on(core, 7), Host { ..roamed_tablet, name: "pad" }])
     expect changes(script) == [
       "Moved: printer (02:00:00:00:00:07): was Sales socket 2; now Lobby AP on Core socket 7",
       "Renamed: pad (02:00:00:00:00:30): was tablet",
@@ -379,9 +366,9 @@ test "a device that joins Wi-Fi has moved, and one on it can be renamed" {
 
 test "a box's own address is never on Wi-Fi" {
   after_a_documented_visit(() => {
-    expect changes(office(gone: ["20"]), documented + "Lobby AP,wifi,,Core,7")
+    expect changes(acme(gone: [access_point]), documented + "Lobby AP,wifi,,Core,7")
       == ["Not heard this time: Lobby AP (02:00:00:00:00:20): was Lobby AP on Core socket 7"]
-    expect changes(office())
+    expect changes(acme())
       == ["Back: Lobby AP (02:00:00:00:00:20): Lobby AP on Core socket 7 (last heard 2027-03-01)"]
   })
 }
@@ -396,15 +383,15 @@ test "a device that isn't located is on Wi-Fi only if all its places are" {
     ),
   )
 
-  var script = office([guest])
-  _ = script.tables["Sales"].pop()
-  script.tables["Sales"].push(row(guest.mac(), port))
+  var script = acme([guest])
+  script.forget("Sales", guest.mac)
+  script.tables["Sales"].push(row(guest.mac, port))
   after_a_documented_visit(() => { expect changes(script) == [line] })
 }
 
 test "each visit is judged by its own file" {
   after_a_documented_visit(() => {
-    expect changes(office([roamed_tablet, guest], ["31"]), none) == [
+    expect changes(acme([roamed_tablet, guest], [mobile]), none) == [
       "Moved: tablet (02:00:00:00:00:30): was Lobby AP on Core socket 7; "
         + "now the unlisted switch on Sales socket 6",
       "New: guest (02:00:00:00:00:32): the unlisted switch on Core socket 7",
@@ -416,7 +403,7 @@ test "each visit is judged by its own file" {
 test "an older record has nothing named or on Wi-Fi" {
   in_office(() => {
     write_file("last-visit.json", older_record)
-    lines = changes(office(gone: ["03", "21"]), "AP,wifi,,Core,4")
+    lines = changes(acme(gone: [pc, phone]), "AP,wifi,,Core,4")
     expect lines.has("No longer found: the probable unlisted switch on Core socket 4")
     expect lines.count(line => line.starts_with("Not heard this time: ")) == 2
     expect not lines.any(line => line.starts_with("On Wi-Fi"))

@@ -46,6 +46,11 @@ pub const gateway = Host { mac: "02:00:00:00:00:01", name: "gateway", port: 1 }
 pub const nas = Host { mac: "02:00:00:00:00:02", name: "nas", port: 2 }
 pub const pc = Host { mac: "02:00:00:00:00:03", name: "pc", port: 4 }
 
+// These share a socket, where a file of boxes may put an access point.
+pub const tablet = Host { mac: "02:00:00:00:00:30", name: "tablet", port: 7 }
+pub const mobile = Host { mac: "02:00:00:00:00:31", name: "mobile", port: 7 }
+pub const guest = Host { mac: "02:00:00:00:00:32", name: "guest", port: 7 }
+
 pub fn Host.on(self, switch: Size, port: Int) -> Host { Host { ..self, switch, port } }
 
 // The port on which this switch hears it.
@@ -84,3 +89,6 @@ pub fn office(hosts: [Host], switches: [Listed] = numbered(["1", "2"])) -> Scrip
     leases: named.filter_map(host => lease(host.mac, try host.name)),
   }
 }
+
+// The office with Core as its only switch.
+pub fn core_with(hosts: [Host]) -> Script { office(hosts, listed(1)) }

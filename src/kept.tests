@@ -3,42 +3,20 @@ import json
 import random
 import time
 import server/scenarios { Peers, move_clock, read_file, run_command, write_file }
+import ./hosts {
+  Host, core, core_with, gateway, guest, listed, mobile, nas, office, pc, sales, spare_mac,
+  switch_mac, tablet,
+}
 import ./main
 import ./scripted {
-  Listed, Script, Scripted, Visited, changes_in, core, day, sales, expect_stop, gateway, lease,
-  on_january_2, row, spare, visit_with,
+  Listed, Script, Scripted, Visited, changes_in, day, expect_stop, on_january_2, visit_with,
 }
 import ./visit { Visit }
 
 with scenarios
 with Peers = Scripted()
 
-// ## The office
-
-// A device whose address ends in `id`, on this socket of Core.
-data Host { id: Text, name: Text, port: Int }
-
-fn Host.mac(self) -> Text { "02:00:00:00:00:{@id}" }
-
-const nas = Host { id: "02", name: "nas", port: 2 }
-const pc = Host { id: "03", name: "pc", port: 4 }
-const tablet = Host { id: "30", name: "tablet", port: 7 }
-const mobile = Host { id: "31", name: "mobile", port: 7 }
-const guest = Host { id: "32", name: "guest", port: 7 }
-
 const lobby = "name,kind,address,switch,socket\nLobby AP,wifi,,Core,7\n"
-
-// Core is the only switch, and hears the router and these.
-fn office(hosts: [Host]) -> Script {
-  var tables = Map<Text, List<Text>>()
-  tables["Core"] = [row(gateway, "1")] + hosts.map(host => row(host.mac(), "{host.port}"))
-  Script {
-    switches: [Listed { id: "Core", macs: [core] }],
-    tables,
-    router: gateway,
-    leases: [lease(gateway, "gateway")] + hosts.map(host => lease(host.mac(), host.name)),
-  }
-}
 
 fn from_january(scene: fn()) {
   on_january_2(() => {
@@ -61,21 +39,21 @@ const pc_unheard = "Not heard this time: pc (02:00:00:00:00:03): was Core socket
 
 test "a device is unheard once, and then kept in silence until it's heard" {
   from_january(() => {
-    _ = day(office([nas, pc]))
-    expect day(office([pc])) == [nas_unheard]
-    expect day(office([])) == [pc_unheard]
-    expect day(office([])) == ["none"]
+    _ = day(core_with([nas, pc]))
+    expect day(core_with([pc])) == [nas_unheard]
+    expect day(core_with([])) == [pc_unheard]
+    expect day(core_with([])) == ["none"]
     expect kept() == ["nas on Core socket 2, 2027-01-02", "pc on Core socket 4, 2027-01-03"]
 
-    _ = day(office([nas]))
+    _ = day(core_with([nas]))
     expect kept() == ["pc on Core socket 4, 2027-01-03"]
   })
 }
 
 test "one that was on Wi-Fi isn't kept" {
   from_january(() => {
-    _ = day(office([pc, tablet, mobile, guest]), "--boxes acme.csv")
-    _ = day(office([tablet, mobile]), each("--boxes acme.csv", ""))
+    _ = day(core_with([pc, tablet, mobile, guest]), "--boxes acme.csv")
+    _ = day(core_with([tablet, mobile]), each("--boxes acme.csv", ""))
     expect kept() == ["pc on Core socket 4, 2027-01-02"]
   })
 }
@@ -89,24 +67,24 @@ fn nas_back(date: Str) -> Text {
 // nas is heard on the 2nd, and is off on the 3rd and 4th.
 fn on_the_fifth(scene: fn()) {
   from_january(() => {
-    _ = day(office([nas, pc]))
-    expect day(office([pc])) == [nas_unheard]
-    expect day(office([pc])) == ["none"]
+    _ = day(core_with([nas, pc]))
+    expect day(core_with([pc])) == [nas_unheard]
+    expect day(core_with([pc])) == ["none"]
     scene()
   })
 }
 
 test "a device on its old socket is back, once" {
   on_the_fifth(() => {
-    report = visit_with(office([nas, pc])).report
+    report = visit_with(core_with([nas, pc])).report
     expect report.ends_with("\nChanges since 2027-01-04\n  {nas_back("2027-01-02")}\n")
     move_clock(24h)
-    expect day(office([nas, pc])) == ["none"]
+    expect day(core_with([nas, pc])) == ["none"]
   })
 }
 
 test "one on another socket has moved, and may have been renamed" {
-  script = office([Host { id: "02", name: "store", port: 3 }, pc])
+  script = core_with([Host { ..nas, name: "store", port: 3 }, pc])
   on_the_fifth(() => {
     expect day(script) == [
       "Moved: store (02:00:00:00:00:02): was Core socket 2; now Core socket 3 (last heard 2027-01-02)",
@@ -118,24 +96,24 @@ test "one on another socket has moved, and may have been renamed" {
 
 test "a visit that isn't saved doesn't count" {
   on_the_fifth(() => {
-    expect day(office([nas, pc]), "--save no") == [nas_back("2027-01-02")]
-    expect day(office([nas, pc])) == [nas_back("2027-01-02")]
+    expect day(core_with([nas, pc]), "--save no") == [nas_back("2027-01-02")]
+    expect day(core_with([nas, pc])) == [nas_back("2027-01-02")]
   })
 }
 
 test "once it's back, it can be unheard and kept again" {
   on_the_fifth(() => {
-    expect day(office([nas, pc])) == [nas_back("2027-01-02")]
-    expect day(office([pc])) == [nas_unheard]
-    expect day(office([nas, pc])) == [nas_back("2027-01-05")]
+    expect day(core_with([nas, pc])) == [nas_back("2027-01-02")]
+    expect day(core_with([pc])) == [nas_unheard]
+    expect day(core_with([nas, pc])) == [nas_back("2027-01-05")]
   })
 }
 
 test "one that comes back on Wi-Fi gets its line, and a guest is new again" {
-  everyone = office([nas, Host { ..pc, port: 7 }, tablet, mobile, guest])
+  everyone = core_with([nas, pc.on(core, 7), tablet, mobile, guest])
   from_january(() => {
-    _ = day(office([nas, pc, tablet, mobile, guest]), "--boxes acme.csv")
-    expect day(office([nas, tablet, mobile]), "--boxes acme.csv")
+    _ = day(core_with([nas, pc, tablet, mobile, guest]), "--boxes acme.csv")
+    expect day(core_with([nas, tablet, mobile]), "--boxes acme.csv")
       == [pc_unheard, "On Wi-Fi: 0 new, 1 not heard this time"]
     expect day(everyone, "--boxes acme.csv") == [
       "Moved: pc (02:00:00:00:00:03): was Core socket 4; now Lobby AP on Core socket 7 "
@@ -147,7 +125,7 @@ test "one that comes back on Wi-Fi gets its line, and a guest is new again" {
 
 test "one that may be where it was is back, and hasn't moved" {
   on_the_fifth(() => {
-    expect day(office([nas, Host { ..nas, port: 3 }, pc])) == [
+    expect day(core_with([nas, nas.on(core, 3), pc])) == [
       "Back: nas (02:00:00:00:00:02): perhaps Core socket 2 or Core socket 3 (last heard 2027-01-02)",
     ]
   })
@@ -155,19 +133,13 @@ test "one that may be where it was is back, and hasn't moved" {
 
 // ## When the switches change meanwhile
 
-// Sales is on Core's socket 5, and pc is on this socket of it, or else off. An offline Sales is
-// silent.
+// pc is on this socket of Sales, or else off. An offline Sales is silent.
 fn with_sales(is_online: Bool, pc_port: Int?) -> Script {
-  var script = office([nas])
-  script.switches.push(Listed { id: "Sales", macs: [sales], online: is_online })
-  script.leases.push(lease(pc.mac(), pc.name))
-  script.tables["Sales"] = [row(gateway, "8"), row(core, "8")]
-  if is_online { script.tables["Core"].push(row(sales, "5")) }
-  if pc_port is some(port) {
-    script.tables["Core"].push(row(pc.mac(), "5"))
-    script.tables["Sales"].push(row(pc.mac(), "{port}"))
-  }
-
+  var switches = listed(2), hosts: List<Host> = [nas]
+  switches[sales].online = is_online
+  if pc_port is some(port) { hosts.push(pc.on(sales, port)) }
+  var script = office(hosts, switches)
+  if not is_online { script.forget("Core", switch_mac(sales)) }
   script
 }
 
@@ -192,27 +164,26 @@ test "a switch that was only offline in between puts no move in doubt" {
 }
 
 test "a kept address that becomes a listed switch's is kept just until it's heard" {
-  var unlisted = office([nas])
-  unlisted.tables["Core"].push(row(sales, "5"))
-  var listed = with_sales(is_online: true, pc_port: none)
+  mac = switch_mac(sales)
+  unlisted = core_with([nas, Host { mac, port: 5 }])
+  var as_switch = with_sales(is_online: true, pc_port: none)
   is_heard = each(false, true)
-  if not is_heard { _ = listed.tables["Core"].pop() }
+  if not is_heard { as_switch.forget("Core", mac) }
 
   from_january(() => {
     _ = day(unlisted)
-    expect day(office([nas])) == ["Not heard this time: {sales}: was Core socket 5"]
-    expect day(listed).filter(line => line.contains(sales)) == []
+    expect day(core_with([nas])) == ["Not heard this time: {mac}: was Core socket 5"]
+    expect day(as_switch).filter(line => line.contains(mac)) == []
     expect kept().is_empty() == is_heard
-    expect day(unlisted).filter(line => line.contains(sales))
-      == if is_heard { [] } else { ["Back: {sales}: Core socket 5 (last heard 2027-01-02)"] }
+    expect day(unlisted).filter(line => line.contains(mac))
+      == if is_heard { [] } else { ["Back: {mac}: Core socket 5 (last heard 2027-01-02)"] }
   })
 }
 
 test "a device is still kept when every switch has been replaced" {
-  var script = office([nas])
-  script.switches = [Listed { id: "Core", macs: [spare] }]
+  script = office([nas], [Listed { id: "Core", macs: [spare_mac] }])
   from_january(() => {
-    _ = day(office([nas, pc]))
+    _ = day(core_with([nas, pc]))
     expect visit_with(script, "--save always").report.ends_with("  {pc_unheard}\n")
     expect kept() == ["pc on Core socket 4, 2027-01-02"]
   })
@@ -227,8 +198,6 @@ data Memory { host: Host, date: Text, is_off: Bool = false }
 // Whether it's on the access point's socket. Two others always are, so that the box is drawn.
 fn Host.is_on_wifi(self) -> Bool { @port == 7 }
 
-fn Host.title(self) -> Text { "{@name} ({@mac()})" }
-
 fn Host.place(self) -> Text {
   if @is_on_wifi() { "Lobby AP on Core socket 7" } else { "Core socket {@port}" }
 }
@@ -237,7 +206,7 @@ fn Host.place(self) -> Text {
 fn model_changes(memories: Map<Text, Memory>, hosts: [Host]) -> List<Text> {
   var lines = List<Text>(), new = 0
   for host in hosts {
-    memory = memories.get(host.id) else {
+    memory = memories.get(host.mac) else {
       if host.is_on_wifi() { new += 1 } else { lines.push("New: {host.title()}: {host.place()}") }
       continue
     }
@@ -250,14 +219,14 @@ fn model_changes(memories: Map<Text, Memory>, hosts: [Host]) -> List<Text> {
     }
 
     if memory.host.name != host.name {
-      lines.push("Renamed: {host.title()}: was {memory.host.name}")
+      lines.push("Renamed: {host.title()}: was {memory.host.name else "?"}")
     }
   }
 
   gone = memories.values()
-    .filter(memory => not memory.is_off and hosts.all(host => host.id != memory.host.id))
+    .filter(memory => not memory.is_off and hosts.all(host => host.mac != memory.host.mac))
     .map(memory => copy memory.host)
-  for host in gone.sorted_by(each => each.id[..]) {
+  for host in gone.sorted_by(each => each.mac[..]) {
     if not host.is_on_wifi() {
       lines.push("Not heard this time: {host.title()}: was {host.place()}")
     }
@@ -274,9 +243,9 @@ fn model_changes(memories: Map<Text, Memory>, hosts: [Host]) -> List<Text> {
 fn model_save(edit memories: Map<Text, Memory>, hosts: [Host], date: Str) {
   memories = Map.of(
     memories.values().filter(memory => not memory.host.is_on_wifi()),
-    memory => (memory.host.id, Memory { ..memory, is_off: true }),
+    memory => (memory.host.mac, Memory { ..memory, is_off: true }),
   )
-  for host in hosts { memories[host.id] = Memory { host, date } }
+  for host in hosts { memories[host.mac] = Memory { host, date } }
 }
 
 // Each of four hosts is off, on Wi-Fi or on one of two sockets of its own, with one of two names.
@@ -285,7 +254,8 @@ fn random_hosts(edit rng: random.Rng) -> List<Host> {
   for id in 11..15 {
     if rng.chance(0.5) { continue }
     port = [id, id, id + 10, 7][rng.below(4)]
-    hosts.push(Host { id: "{id}", name: if rng.chance(0.8) { "pc" } else { "till" }, port })
+    name = if rng.chance(0.8) { "pc" } else { "till" }
+    hosts.push(Host { mac: "02:00:00:00:00:{id}", name, port })
   }
 
   hosts + [tablet, mobile]
@@ -310,14 +280,14 @@ test "over any week, the changes match a plain model, and kept devices alter not
   var rng = random.new(seed), memories = Map<Text, Memory>()
   from_january(() => {
     first = random_hosts(edit rng)
-    _ = day(office(first), "--boxes acme.csv")
+    _ = day(core_with(first), "--boxes acme.csv")
     model_save(edit memories, first, "2027-01-02")
     for date in 3..9 {
       hosts = random_hosts(edit rng)
       save = ["complete", "complete", "always", "no"][rng.below(4)]
       arguments = "--boxes acme.csv --save {save}"
       has_gap = rng.chance(0.25)
-      var script = office(hosts)
+      var script = core_with(hosts)
       if has_gap { script.tables["Core"].push(`{"mac": ""}`) }
 
       plain = with_none_kept(script, arguments)
@@ -337,10 +307,10 @@ test "over any week, the changes match a plain model, and kept devices alter not
 
 test "whatever fails as a device goes off, it's back when it's next heard" {
   from_january(() => {
-    _ = day(office([nas, pc]), "--rounds 1")
-    _ = day(office([pc]), "--rounds 1")
-    _ = simulate(() => visit_with(office([]), "--rounds 1"))
-    expect day(office([nas]), "--rounds 1").first() == nas_back("2027-01-02")
+    _ = day(core_with([nas, pc]), "--rounds 1")
+    _ = day(core_with([pc]), "--rounds 1")
+    _ = simulate(() => visit_with(core_with([]), "--rounds 1"))
+    expect day(core_with([nas]), "--rounds 1").first() == nas_back("2027-01-02")
     expect kept() == ["pc on Core socket 4, 2027-01-03"]
   })
 }
@@ -350,7 +320,7 @@ test "whatever fails as a device goes off, it's back when it's next heard" {
 fn older_device(host: Host) -> Text {
   is_on_wifi = host.port == 7
   text = "{if is_on_wifi { "Lobby AP on " } else { "" }}Core socket {host.port}"
-  "\{\"mac\": \"{host.mac()}\", \"name\": \"{host.name}\", \"is_nameless\": false, "
+  "\{\"mac\": \"{host.mac}\", \"name\": \"{host.name else "?"}\", \"is_nameless\": false, "
     + "\"spots\": [\{\"switch\": \"Core\", \"port\": {host.port}\}], \"text\": \"{text}\", "
     + "\"is_on_wifi\": {is_on_wifi}\}"
 }
@@ -365,7 +335,7 @@ fn older_record(unlisted: Str, hosts: [Host]) -> Text {
 fn record_with_wifi() -> Text {
   older_record(
     `{"spots": [{"switch": "Core", "port": 7}], "text": "on Core socket 7", "is_named": true}`,
-    [Host { id: "01", name: "gateway", port: 1 }, nas, pc, tablet, mobile],
+    [gateway, nas, pc, tablet, mobile],
   )
 }
 
@@ -392,7 +362,7 @@ test "an older record has no kept devices, but its own can be kept" {
   from_january(() => {
     write_file("last-visit.json", record_with_wifi())
     expect kept() == []
-    expect day(office([pc])) == [nas_unheard, "On Wi-Fi: 0 new, 2 not heard this time"]
+    expect day(core_with([pc])) == [nas_unheard, "On Wi-Fi: 0 new, 2 not heard this time"]
     expect kept() == ["nas on Core socket 2, 2027-01-02"]
   })
 }

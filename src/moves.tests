@@ -2,7 +2,7 @@
 import random
 import server/scenarios { Peers, move_clock, write_file }
 import ./hosts {
-  Host, core, lab, listed, nas, numbered, office, pc, sales, spare_mac, switch_names,
+  Host, core, core_with, lab, nas, numbered, office, pc, sales, spare_mac, switch_names,
 }
 import ./scripted {
   Listed, Script, Scripted, Visited, changes_in, day, expect_stop, on_january_2, row, visit_with,
@@ -403,8 +403,8 @@ const bob = Host { mac: "02:00:00:00:00:08", name: "bobs-laptop", port: 4 }
 
 // Core is the only switch, and has the first of these hosts in round 1.
 fn changing(first: [Host], later: [Host]) -> Script {
-  var script = office(later, listed(1))
-  script.at_first = office(first, listed(1)).tables
+  var script = core_with(later)
+  script.at_first = core_with(first).tables
   script
 }
 

@@ -19,6 +19,11 @@ pub data Script {
   at_first: Map<Text, List<Text>> = Map(),
 }
 
+// Takes an address's rows out of the table of the switch with this id.
+pub fn Script.forget(edit self, id: Str, mac: Str) {
+  @tables[id].retain(each => not each.contains(mac))
+}
+
 // `rounds` counts the times that each table has been started.
 pub shared type Scripted { script: Script, rounds: Map<Text, Int> = Map() }
 
