@@ -37,6 +37,7 @@ pub fn numbered(ids: [Str]) -> List<Listed> {
 pub data Host {
   mac: Text,
   name: Text? = none,
+  ip: Text? = none,
   switch: Size = core,
   port: Int,
   is_quiet: Bool = false,
@@ -86,9 +87,14 @@ pub fn office(hosts: [Host], switches: [Listed] = numbered(["1", "2"])) -> Scrip
     switches,
     tables,
     router: gateway.mac,
-    leases: named.filter_map(host => lease(host.mac, try host.name)),
+    leases: named.filter_map(host => lease(host.mac, try host.name, host.ip)),
   }
 }
 
 // The office with Core as its only switch.
 pub fn core_with(hosts: [Host]) -> Script { office(hosts, listed(1)) }
+
+// Core has nas, and Sales has pc.
+pub fn two_switches(switches: [Listed] = listed(2)) -> Script {
+  office([nas, pc.on(sales, 4)], switches)
+}

@@ -2,10 +2,10 @@
 // them can be odd. They look at what becomes of the record.
 import random
 import server/scenarios { Behavior, Peers, set_peer_behavior, write_file }
-import ./scripted {
-  Listed, Script, Scripted, core, sales, expect_stop, gateway, in_office, lease, pc, row, spare,
-  two_switches, visit_with,
+import ./hosts {
+  Host, core, gateway, listed, office, pc, sales, spare_mac, switch_mac, two_switches,
 }
+import ./scripted { Listed, Script, Scripted, expect_stop, in_office, lease, row, visit_with }
 
 with scenarios
 with Peers = Scripted()
@@ -26,9 +26,9 @@ const another_office = "The record has none of these switches, so it may be anot
 test "another office replaces the record only if that's asked for" {
   after_a_saved_visit(() => {
     var script = two_switches()
-    script.switches = [Listed { id: "Core", macs: [spare] }]
+    script.switches = [Listed { id: "Core", macs: [spare_mac] }]
     script.router = "02:00:00:00:00:09"
-    script.tables["Core"] = [row(script.router, "1"), row(pc, "2")]
+    script.tables["Core"] = [row(script.router, "1"), row(pc.mac, "2")]
     run = visit_with(script)
     expect run.warnings == [another_office] and run.exit_code == 1 and run.kept_record
     expect run.report.contains("Switch no longer listed: Sales\n")
@@ -41,11 +41,7 @@ test "another office replaces the record only if that's asked for" {
 
 test "an office with one switch swapped is still the same office" {
   after_a_saved_visit(() => {
-    var script = two_switches()
-    script.switches[1] = Listed { id: "New", macs: [spare] }
-    script.tables["Core"][2] = row(spare, "5")
-    script.tables["New"] = script.tables["Sales"]
-    run = visit_with(script)
+    run = visit_with(two_switches(listed(1) + [Listed { id: "New", macs: [spare_mac] }]))
     expect run.warnings == [] and run.exit_code == 0 and not run.kept_record
   })
 }
@@ -71,7 +67,7 @@ fn script_of(switches: [Listed]) -> Script {
   Script {
     ..two_switches(),
     switches,
-    tables: Map.of(switches, each => (each.id, List.filled(1, row(gateway, "1")))),
+    tables: Map.of(switches, each => (each.id, List.filled(1, row(gateway.mac, "1")))),
   }
 }
 
@@ -139,7 +135,7 @@ test "a switch's own address and a multicast one are passed over, whatever their
     var script = two_switches()
     plain = visit_with(script)
     script.tables["Core"] =
-      [row(core, `"CPU"`), row("01:80:c2:00:00:00", "1", "-1")] + script.tables["Core"]
+      [row(switch_mac(core), `"CPU"`), row("01:80:c2:00:00:00", "1", "-1")] + script.tables["Core"]
     run = visit_with(script)
     expect run.report == plain.report and run.report.ends_with(unchanged)
     expect run.warnings == [] and run.exit_code == 0
@@ -180,8 +176,8 @@ test "an odd lease is skipped and counted, and isn't a gap" {
     plain = visit_with(script)
     script.leases.insert(0, lease("", "nobody"))
     if each(false, true) {
-      script.tables["Core"] =
-        [row(core, `"CPU"`), row("01:80:c2:00:00:00", "1", "-1")] + script.tables["Core"]
+      script.tables["Core"] = [row(switch_mac(core), `"CPU"`), row("01:80:c2:00:00:00", "1", "-1")]
+        + script.tables["Core"]
     }
 
     run = visit_with(script)
@@ -237,21 +233,17 @@ const is_offline = "is offline, so it's treated as if it weren't listed."
 const not_heard = "It wasn't heard, so a device that's shown on a socket may really be behind it."
 
 fn with_sales_offline() -> Script {
-  Script {
-    ..two_switches(),
-    switches: [
-      Listed { id: "Core", macs: [core] },
-      Listed { id: "Sales", macs: [sales], online: false },
-    ],
-  }
+  var switches = listed(2)
+  switches[sales].online = false
+  two_switches(switches)
 }
 
 test "a switch that has gone offline is a gap, until the record has it offline too" {
   after_a_saved_visit(() => {
     var script = with_sales_offline()
-    _ = script.tables["Core"].remove(2)
+    script.forget("Core", switch_mac(sales))
     run = visit_with(script)
-    expect run.report.contains("pc       {pc}  -  Core socket 5\n")
+    expect run.report.contains("pc       {pc.mac}  -  Core socket 5\n")
     expect run.exit_code == 1 and run.kept_record
     expect run.warnings == ["Sales {is_offline} {not_heard}"]
 
@@ -264,7 +256,7 @@ test "a switch that has gone offline is a gap, until the record has it offline t
 test "it's a gap even if it's heard, but then no device seems to be on its cable" {
   after_a_saved_visit(() => {
     run = visit_with(with_sales_offline())
-    expect run.report.contains("pc       {pc}  -  the unlisted switch on Core socket 5\n")
+    expect run.report.contains("pc       {pc.mac}  -  the unlisted switch on Core socket 5\n")
     expect run.warnings == ["Sales {is_offline}"] and run.exit_code == 1 and run.kept_record
   })
 }
@@ -295,7 +287,7 @@ test "each offline switch is said to be unheard, unless an address that's only i
 test "a table with only its switch's own address is empty" {
   after_a_saved_visit(() => {
     var script = two_switches()
-    script.tables["Sales"] = [row(sales, "0")]
+    script.tables["Sales"] = [row(switch_mac(sales), "0")]
     run = visit_with(script)
     expect run.warnings == ["The table of Sales was empty."]
     expect run.exit_code == 1 and run.kept_record
@@ -307,21 +299,25 @@ test "a table is empty just when it has no address but its switch's own, or no d
 ) {
   var rng = random.new(seed), script = two_switches()
   virtual = "00:00:5e:00:01:01"
-  script.switches = [
-    Listed { id: "Core", macs: [core, virtual] },
-    Listed { id: "Sales", macs: [sales, spare, virtual] },
-  ]
+  script.switches[core].macs.push(virtual)
+  script.switches[sales].macs.append([spare_mac, virtual])
 
   var rows = List<Text>()
   for _ in 0..rng.below(5) {
-    mac = [sales, spare, virtual, "ff:ff:ff:ff:ff:ff", "01:00:5e:00:00:01"][rng.below(5)]
+    mac = [
+      switch_mac(sales),
+      spare_mac,
+      virtual,
+      "ff:ff:ff:ff:ff:ff",
+      "01:00:5e:00:00:01",
+    ][rng.below(5)]
     rows.push(row(mac, ["0", "8", `"CPU"`][rng.below(3)], ["0", "-1"][rng.below(2)]))
   }
 
   if rng.chance(0.3) { rows.push(row("00:00:00:00:00:00", "8")) }
   is_empty = rng.chance(0.5)
   if not is_empty {
-    rows.insert(rng.below(rows.size + 1), row([core, pc][rng.below(2)], "8"))
+    rows.insert(rng.below(rows.size + 1), row([switch_mac(core), pc.mac][rng.below(2)], "8"))
   }
 
   script.tables["Sales"] = rows
@@ -372,10 +368,10 @@ test "a record with a port that isn't a number is damaged" {
 // The first release recorded no switch addresses, and the second none of an offline switch.
 test "an older record still opens, and is told from another office's" {
   (record, switch, is_same) = each(
-    (first_record, Listed { id: "Core", macs: [spare] }, true),
-    (first_record, Listed { id: "Sales", macs: [core] }, false),
-    (second_record(), Listed { id: "Core", macs: [spare] }, false),
-    (second_record(), Listed { id: "Sales", macs: [core] }, true),
+    (first_record, Listed { id: "Core", macs: [spare_mac] }, true),
+    (first_record, Listed { id: "Sales", macs: [switch_mac(core)] }, false),
+    (second_record(), Listed { id: "Core", macs: [spare_mac] }, false),
+    (second_record(), Listed { id: "Sales", macs: [switch_mac(core)] }, true),
   )
 
   in_office(() => {

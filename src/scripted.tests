@@ -25,12 +25,19 @@ pub fn Script.forget(edit self, id: Str, mac: Str) {
 }
 
 // `rounds` counts the times that each table has been started.
-pub shared type Scripted { script: Script, rounds: Map<Text, Int> = Map() }
+pub shared type Scripted {
+  script: Script = Script { switches: [], tables: Map(), router: "", leases: [] },
+  rounds: Map<Text, Int> = Map(),
+  needs_tokens: Bool = false,
+}
 
-pub fn Scripted.new() -> Scripted { Scripted { script: two_switches() } }
+pub fn Scripted.new() -> Scripted { Scripted {} }
 
 pub Scripted is Peers {
   fn respond(edit self, request: PeerRequest) -> FakeResponse {
+    expect request.route[0] == "GET"
+    token: Text? = if @needs_tokens { "Bearer {request.peer}-token" } else { none }
+    expect request.header("authorization") == token
     match request.route[1..] {
       ["switches"] => page(request, @script.switches.map(switch => json.encode(switch)))
       ["switches", id, "addresses"] => {
@@ -45,10 +52,14 @@ pub Scripted is Peers {
   }
 }
 
-fn Scripted.follow(edit self, take script: Script) {
+pub fn Scripted.follow(edit self, take script: Script) {
   @script = script
   @rounds = Map()
 }
+
+pub fn Scripted.rounds_of(self, id: Str) -> Int { @rounds[id] }
+
+fn Scripted.require_tokens(edit self) { @needs_tokens = true }
 
 with Peers = Scripted()
 
@@ -61,32 +72,15 @@ fn page(request: PeerRequest, items: [Text]) -> FakeResponse {
   }
 }
 
-pub const core = "02:00:00:01:00:00"
-pub const sales = "02:00:00:01:00:01"
-pub const spare = "02:00:00:01:00:02"
-pub const gateway = "02:00:00:00:00:01"
-pub const nas = "02:00:00:00:00:02"
-pub const pc = "02:00:00:00:00:03"
-
 // `port` and `age` are JSON, so they needn't be numbers.
 pub fn row(mac: Str, port: Str, age: Str = "0") -> Text {
   "\{\"mac\": \"{mac}\", \"port\": {port}, \"age\": {age}\}"
 }
 
-pub fn lease(mac: Str, name: Str) -> Text {
-  json.object().put("mac", mac).put("name", name).finish()
-}
-
-pub fn two_switches() -> Script {
-  var tables = Map<Text, List<Text>>()
-  tables["Core"] = [row(gateway, "1"), row(nas, "2"), row(sales, "5"), row(pc, "5")]
-  tables["Sales"] = [row(gateway, "8"), row(core, "8"), row(pc, "4")]
-  Script {
-    switches: [Listed { id: "Core", macs: [core] }, Listed { id: "Sales", macs: [sales] }],
-    tables,
-    router: gateway,
-    leases: [lease(gateway, "gateway"), lease(nas, "nas"), lease(pc, "pc")],
-  }
+// A router may spell addresses in its own way.
+pub fn lease(mac: Str, name: Str, ip: Str? = none) -> Text {
+  fields = json.object().put("mac", mac.replace(":", "")).put("name", name)
+  if ip is some(given) { fields.put("ip", given).finish() } else { fields.finish() }
 }
 
 // What a visit gave, and whether it left the record as it was.
@@ -105,12 +99,19 @@ pub fn visit_with(script: Script, arguments: Str = "") -> Visited {
   }
 }
 
-pub fn in_office(scene: fn()) {
-  variables: [Str] = [
+pub fn in_office(scene: fn()) { with_settings([], scene) }
+
+pub fn with_tokens(scene: fn()) {
+  Peers.require_tokens()
+  with_settings(["CONTROLLER_TOKEN=controller-token", "ROUTER_TOKEN=router-token"], scene)
+}
+
+fn with_settings(others: [Str], scene: fn()) {
+  urls: [Str] = [
     "CONTROLLER_URL={peer_address("controller")}",
     "ROUTER_URL={peer_address("router")}",
   ]
-  scenarios.run(main.main, autostart: false, settings: variables, scene)
+  scenarios.run(main.main, autostart: false, settings: urls + others, scene)
 }
 
 // The simulated clock starts on 1 March 2027.
