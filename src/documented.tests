@@ -3,6 +3,7 @@ import server/scenarios { Peers, write_file }
 import ./hosts {
   Host, core, gateway, guest, listed, mobile, office, pc, sales, switch_mac, tablet, with_changes,
 }
+import ./older_records { record_before_boxes }
 import ./scripted { Script, Scripted, Visited, changes_in, expect_stop, in_office, row, visit_with }
 
 with scenarios
@@ -12,20 +13,11 @@ const heading = "name,kind,address,switch,socket\n"
 
 // ## Opening the file
 
-const older_record = `{"at": "2027-01-08T09:00:00Z", `
-  + `"switches": [{"id": "Core", "name": "Core", "is_online": true}], "cables": [], `
-  + `"unlisted": [{"spots": [{"switch": "Core", "port": 4}], "text": "on Core socket 4"}], `
-  + `"devices": [{"mac": "02:00:00:00:00:03", "name": "pc", "is_nameless": false, `
-  + `"spots": [{"switch": "Core", "port": 4}], "text": "the unlisted switch on Core socket 4"}, `
-  + `{"mac": "02:00:00:00:00:21", "is_nameless": true, `
-  + `"spots": [{"switch": "Core", "port": 4}], "text": "the unlisted switch on Core socket 4"}], `
-  + `"switch_macs": ["02:00:00:01:00:00"], "other_macs": ["02:00:00:01:00:01"]}`
-
 test "a spreadsheet's file opens, beside an older record" {
   saved = "\u{feff}name,kind,address,switch,socket\r\n"
     + "\"Phone, front desk\",phone,02-00-00-00-00-21,,\r\n,,,,\r\n\r\n"
     + "Lobby AP,wifi,,Core,7\r\nRack hub,switch,,Core,7\r\n"
-  files: [(Literal, Text)] = [("acme.csv", saved), ("last-visit.json", older_record)]
+  files: [(Literal, Text)] = [("acme.csv", saved), ("last-visit.json", record_before_boxes)]
   expect_stop(files, "--boxes acme.csv", "CONTROLLER_URL")
 }
 
@@ -42,7 +34,10 @@ test "a bad row stops the program, which names the file and the line" {
     ("Front phone,phone,02:00:00:00:00:21,Sales,4\n", 2),
   )
 
-  files: [(Literal, Text)] = [("acme.csv", heading + rows), ("last-visit.json", older_record)]
+  files: [(Literal, Text)] = [
+    ("acme.csv", heading + rows),
+    ("last-visit.json", record_before_boxes),
+  ]
   expect_stop(files, "--boxes acme.csv --save always", "acme.csv, line {line}: ")
 }
 
@@ -402,7 +397,7 @@ test "each visit is judged by its own file" {
 
 test "an older record has nothing named or on Wi-Fi" {
   in_office(() => {
-    write_file("last-visit.json", older_record)
+    write_file("last-visit.json", record_before_boxes)
     lines = changes(acme(gone: [pc, phone]), "AP,wifi,,Core,4")
     expect lines.has("No longer found: the probable unlisted switch on Core socket 4")
     expect lines.count(line => line.starts_with("Not heard this time: ")) == 2

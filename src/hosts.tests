@@ -52,6 +52,8 @@ pub const tablet = Host { mac: "02:00:00:00:00:30", name: "tablet", port: 7 }
 pub const mobile = Host { mac: "02:00:00:00:00:31", name: "mobile", port: 7 }
 pub const guest = Host { mac: "02:00:00:00:00:32", name: "guest", port: 7 }
 
+pub const lobby = "name,kind,address,switch,socket\nLobby AP,wifi,,Core,7\n"
+
 pub fn Host.on(self, switch: Size, port: Int) -> Host { Host { ..self, switch, port } }
 
 // The port on which this switch hears it.

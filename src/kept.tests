@@ -4,10 +4,10 @@ import random
 import time
 import server/scenarios { Peers, move_clock, read_file, run_command, write_file }
 import ./hosts {
-  Host, core, core_with, gateway, guest, listed, mobile, nas, office, pc, sales, spare_mac,
+  Host, core, core_with, gateway, guest, listed, lobby, mobile, nas, office, pc, sales, spare_mac,
   switch_mac, tablet,
 }
-import ./main
+import ./older_records { record_with_wifi }
 import ./scripted {
   Listed, Script, Scripted, Visited, changes_in, day, expect_stop, on_january_2, visit_with,
 }
@@ -15,8 +15,6 @@ import ./visit { Visit }
 
 with scenarios
 with Peers = Scripted()
-
-const lobby = "name,kind,address,switch,socket\nLobby AP,wifi,,Core,7\n"
 
 fn from_january(scene: fn()) {
   on_january_2(() => {
@@ -316,47 +314,6 @@ test "whatever fails as a device goes off, it's back when it's next heard" {
 }
 
 // ## Records that were saved before
-
-fn older_device(host: Host) -> Text {
-  is_on_wifi = host.port == 7
-  text = "{if is_on_wifi { "Lobby AP on " } else { "" }}Core socket {host.port}"
-  "\{\"mac\": \"{host.mac}\", \"name\": \"{host.name else "?"}\", \"is_nameless\": false, "
-    + "\"spots\": [\{\"switch\": \"Core\", \"port\": {host.port}\}], \"text\": \"{text}\", "
-    + "\"is_on_wifi\": {is_on_wifi}\}"
-}
-
-fn older_record(unlisted: Str, hosts: [Host]) -> Text {
-  `{"at": "2027-01-02T09:00:00Z", "switches": [{"id": "Core", "name": "Core", "is_online": true}], `
-    + "\"cables\": [], \"unlisted\": [{unlisted}], "
-    + "\"devices\": [{hosts.map(host => older_device(host)).join(", ")}], "
-    + `"switch_macs": ["02:00:00:01:00:00"], "other_macs": []}`
-}
-
-fn record_with_wifi() -> Text {
-  older_record(
-    `{"spots": [{"switch": "Core", "port": 7}], "text": "on Core socket 7", "is_named": true}`,
-    [gateway, nas, pc, tablet, mobile],
-  )
-}
-
-test "an older record opens, with or without devices" {
-  files: [(Literal, Text)] = [("acme.csv", lobby), ("last-visit.json", record_with_wifi())]
-  expect_stop(files, "--boxes acme.csv", "CONTROLLER_URL")
-  expect_stop([("acme.json", older_record("", []))], "--visit acme.json", "CONTROLLER_URL")
-}
-
-test "a run that can't start makes no record" {
-  scenarios.run(main.main, autostart: false, () => {
-    run = run_command("--save no")
-    expect run.exit_code == 2 and run.stdout == "" and run.stderr.contains("CONTROLLER_URL")
-    expect read_file("last-visit.json") is none
-  })
-}
-
-test "a record whose date doesn't exist is damaged" {
-  record = record_with_wifi().replace("2027-01-02", "2027-02-30")
-  expect_stop([("last-visit.json", record)], "--save always", "damaged")
-}
 
 test "an older record has no kept devices, but its own can be kept" {
   from_january(() => {

@@ -7,6 +7,7 @@ import server/scenarios {
 import ./hosts {
   Host, core, gateway, listed, nas, numbered, office, sales, spare_mac, switch_mac, with_changes,
 }
+import ./older_records { first_shop_record }
 import ./scripted { Listed, Script, Scripted, changes_in, row, visit_with, with_tokens }
 
 with scenarios
@@ -276,14 +277,16 @@ test "tables that fit no tree don't replace the record" {
 
 test "a record from the first release is still compared" {
   in_shop(() => {
-    _ = run_command("")
-    saved = read_file("last-visit.json") else panic("it was saved")
-    (kept, some(_)) = saved.cut_text(`,"switch_macs"`) else panic("that's the last field")
-    write_file(
-      "last-visit.json",
-      kept.replace(`"is_nameless":true,`, "").replace(`"is_nameless":false,`, "") + `}`,
-    )
+    write_file("last-visit.json", first_shop_record)
     expect changes_at(shop([moved_nas])) == [nas_moved]
+  })
+}
+
+test "a run that can't start makes no record" {
+  scenarios.run(main, autostart: false, () => {
+    run = run_command("--save no")
+    expect run.exit_code == 2 and run.stdout == "" and run.stderr.contains("CONTROLLER_URL")
+    expect read_file("last-visit.json") is none
   })
 }
 

@@ -4,6 +4,7 @@ import server/scenarios { Peers, move_clock, write_file }
 import ./hosts {
   Host, core, core_with, lab, nas, numbered, office, pc, sales, spare_mac, switch_names,
 }
+import ./older_records { record_before_addresses }
 import ./scripted {
   Listed, Script, Scripted, Visited, changes_in, day, expect_stop, on_january_2, row, visit_with,
 }
@@ -138,28 +139,9 @@ test "a switch that the record knows isn't taken for a kept device's by its new 
   })
 }
 
-// pc is perhaps on Sales, and nas is kept.
-const older_record = `{"at": "2027-01-03T09:00:00Z", "switches": [`
-  + `{"id": "1", "name": "Core", "is_online": true}, {"id": "2", "name": "Sales", "is_online": true}], `
-  + `"cables": [{"spots": [{"switch": "1", "port": 5}, {"switch": "2", "port": 8}], `
-  + `"text": "between Core socket 5 and Sales socket 8", "is_named": false}], "unlisted": [], `
-  + `"devices": [{"mac": "02:00:00:00:00:01", "name": "gateway", "is_nameless": false, `
-  + `"spots": [{"switch": "1", "port": 1}], "text": "Core socket 1", "is_on_wifi": false}, `
-  + `{"mac": "02:00:00:00:00:03", "name": "pc", "is_nameless": false, `
-  + `"spots": [{"switch": "1", "port": 5}, {"switch": "2", "port": 8}, {"switch": "2"}], `
-  + `"text": "perhaps an unlisted switch between Core socket 5 and Sales socket 8 or somewhere on Sales", `
-  + `"is_on_wifi": false}], "switch_macs": ["02:00:00:01:00:00", "02:00:00:01:00:01"], `
-  + `"other_macs": [], "kept": [{"device": {"mac": "02:00:00:00:00:02", "name": "nas", `
-  + `"is_nameless": false, "spots": [{"switch": "1", "port": 2}], "text": "Core socket 2", `
-  + `"is_on_wifi": false}, "heard_at": "2027-01-02T09:00:00.000Z", "switches_read": ["1", "2"]}]}`
-
-test "a record with no addresses for its switches opens" {
-  expect_stop([("last-visit.json", older_record)], "", "CONTROLLER_URL")
-}
-
-test "it goes by ids, and after that its kept devices follow their switches" {
+test "a record with no address for each switch goes by ids, and after that its kept devices follow their switches" {
   on_january_2(() => {
-    write_file("last-visit.json", older_record)
+    write_file("last-visit.json", record_before_addresses)
     move_clock(48h)
     expect day(office([pc.on(sales, 3)])) == ["none"]
     expect day(office([pc.on(sales, 3)], numbered(["3", "1"]))) == ["none"]

@@ -20,7 +20,7 @@ fn after_a_saved_visit(scene: fn()) {
 
 // ## Another office's record
 
-const another_office = "The record has none of these switches, so it may be another office's. "
+pub const another_office = "The record has none of these switches, so it may be another office's. "
   + "Name this office's with --visit."
 
 test "another office replaces the record only if that's asked for" {
@@ -325,59 +325,5 @@ test "a table is empty just when it has no address but its switch's own, or no d
     run = visit_with(script)
     expect run.warnings.has("The table of Sales was empty.") == is_empty
     expect run.kept_record == is_empty and run.exit_code == if is_empty { 1 } else { 0 }
-  })
-}
-
-// ## Opening a record
-
-const first_record = `{"at": "2027-01-08T09:00:00Z", `
-  + `"switches": [{"id": "Core", "name": "Core", "is_online": true}], "cables": [], "unlisted": [], `
-  + `"devices": [{"mac": "02:00:00:00:00:02", "name": "nas", `
-  + `"spots": [{"switch": "Core", "port": 2}], "text": "Core socket 2"}]}`
-
-fn second_record() -> Text {
-  first_record.replace(`"nas", `, `"nas", "is_nameless": false, `).trim_suffix(`}`)
-    + `, "switch_macs": ["02:00:00:01:00:00"]}`
-}
-
-test "a record from the first release opens" {
-  expect_stop([("last-visit.json", first_record)], "", "CONTROLLER_URL")
-}
-
-test "so does one from the second, and only the one that's named is opened" {
-  files: [(Literal, Text)] = [("acme.json", second_record()), ("last-visit.json", `{`)]
-  expect_stop(files, "--visit acme.json", "CONTROLLER_URL")
-}
-
-test "a record that's cut short is damaged, even with --save always" {
-  expect_stop(
-    [("last-visit.json", first_record.cut_text(`: [], "devices"`).0)],
-    "--save always",
-    "damaged",
-  )
-}
-
-test "a record with a port that isn't a number is damaged" {
-  expect_stop(
-    [("last-visit.json", second_record().replace(`"port": 2`, `"port": "CPU"`))],
-    "",
-    "damaged",
-  )
-}
-
-// The first release recorded no switch addresses, and the second none of an offline switch.
-test "an older record still opens, and is told from another office's" {
-  (record, switch, is_same) = each(
-    (first_record, Listed { id: "Core", macs: [spare_mac] }, true),
-    (first_record, Listed { id: "Sales", macs: [switch_mac(core)] }, false),
-    (second_record(), Listed { id: "Core", macs: [spare_mac] }, false),
-    (second_record(), Listed { id: "Sales", macs: [switch_mac(core)] }, true),
-  )
-
-  in_office(() => {
-    write_file("last-visit.json", record)
-    run = visit_with(Script { ..two_switches(), switches: [switch] })
-    expect run.report.contains("Changes since 2027-01-08\n") and run.kept_record == not is_same
-    expect run.warnings.has(another_office) == not is_same
   })
 }
