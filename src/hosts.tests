@@ -1,7 +1,8 @@
 // The office that the tests of the real main visit. Core's socket 5 is cabled to Sales's socket 8,
 // and its socket 6 to Lab's socket 8. A test says which switches are listed, and where the devices
 // are.
-import ./scripted { Listed, Script, lease, row }
+import random
+import ./scripted { Listed, Script, Visited, lease, row }
 
 // ## Switches
 
@@ -71,6 +72,18 @@ pub fn with_changes(hosts: [Host], changed: [Host]) -> List<Host> {
   hosts.filter(host => changed.all(each => each.mac != host.mac)) + changed
 }
 
+// nas and pc are each off, or on one of two sockets of their own on any switch, and may be quiet.
+pub fn random_hosts(edit rng: random.Rng, switch_count: Size) -> List<Host> {
+  var hosts = List<Host>()
+  for (host, port) in [(nas, 10), (pc, 20)] {
+    if rng.chance(0.3) { continue }
+    switch = rng.below(switch_count)
+    hosts.push(Host { ..host, switch, port: port + rng.below(2), is_quiet: rng.chance(0.4) })
+  }
+
+  hosts
+}
+
 // ## Tables
 
 // Each switch hears the router, every switch and these hosts. The router still has leases for nas
@@ -99,4 +112,17 @@ pub fn core_with(hosts: [Host]) -> Script { office(hosts, listed(1)) }
 // Core has nas, and Sales has pc.
 pub fn two_switches(switches: [Listed] = listed(2)) -> Script {
   office([nas, pc.on(sales, 4)], switches)
+}
+
+// ## Finding a device in a report
+
+// What the lists of devices say of where this one is.
+pub fn place_of(host: Host, run: Visited) -> Text {
+  rest = run.report.cut_text("{host.mac}  -  ").1 else panic("it's listed")
+  copy rest.lines()[0]
+}
+
+// The lines that name it.
+pub fn about(host: Host, lines: [Text]) -> List<Text> {
+  lines.filter(line => line.contains(host.mac))
 }

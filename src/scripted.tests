@@ -83,6 +83,8 @@ pub fn lease(mac: Str, name: Str, ip: Str? = none) -> Text {
   if ip is some(given) { fields.put("ip", given).finish() } else { fields.finish() }
 }
 
+pub const briefly = "--pause 2s"
+
 // What a visit gave, and whether it left the record as it was.
 pub data Visited { exit_code: Int?, report: Text, warnings: List<Text>, kept_record: Bool }
 
