@@ -2,7 +2,7 @@
 // and its socket 6 to Lab's socket 8. A test says which switches are listed, and where the devices
 // are.
 import random
-import ./scripted { Listed, Script, Visited, lease, row }
+import ./scripted { Listed, Script, Visited, in_office, lease, row, visit_with }
 
 // ## Switches
 
@@ -30,6 +30,22 @@ pub fn numbered(ids: [Str]) -> List<Listed> {
     name: switch_names[at],
     macs: [switch_mac(at)],
   })
+}
+
+// There are few ids and addresses, so that two lists often have some in common, and two switches
+// often share an address. At least one switch is online.
+pub fn random_listing(edit rng: random.Rng) -> List<Listed> {
+  var ids: List<Text> = ["a", "b", "c", "d"]
+  rng.shuffle(edit ids)
+  var switches = ids[..rng.between(1, 3)].map(id => Listed {
+    id,
+    macs: List.filled_by(rng.below(3), _ => "02:00:00:01:00:0{rng.below(5)}"),
+    online: rng.chance(0.4),
+  })
+
+  switches[0].online = true
+  rng.shuffle(edit switches)
+  switches
 }
 
 // ## Devices
@@ -112,6 +128,23 @@ pub fn core_with(hosts: [Host]) -> Script { office(hosts, listed(1)) }
 // Core has nas, and Sales has pc.
 pub fn two_switches(switches: [Listed] = listed(2)) -> Script {
   office([nas, pc.on(sales, 4)], switches)
+}
+
+pub fn after_a_saved_visit(scene: fn()) {
+  in_office(() => {
+    first = visit_with(two_switches())
+    expect first.exit_code == 0 and not first.kept_record
+    scene()
+  })
+}
+
+// Each switch hears only the router, so nothing in the tables is a gap.
+pub fn hearing_only_router(switches: [Listed]) -> Script {
+  Script {
+    ..two_switches(),
+    switches,
+    tables: Map.of(switches, each => (each.id, List.filled(1, row(gateway.mac, "1")))),
+  }
 }
 
 // ## Finding a device in a report

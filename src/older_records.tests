@@ -3,7 +3,7 @@ import server/scenarios { Peers, write_file }
 import ./hosts {
   Host, core, gateway, lobby, mobile, nas, pc, spare_mac, switch_mac, tablet, two_switches,
 }
-import ./record { another_office }
+import ./other_offices { another_office }
 import ./scripted { Listed, Script, Scripted, expect_stop, in_office, visit_with }
 
 with scenarios
