@@ -41,11 +41,17 @@ test "a bad row stops the program, which names the file and the line" {
   expect_stop(files, "--boxes acme.csv --save always", "acme.csv, line {line}: ")
 }
 
+test "another header stops the program, which counts the blank lines before it" {
+  text = "\n,,,,\nname;kind;address;switch;socket\nLobby AP;wifi;;Core;7\n"
+  expect_stop([("acme.csv", text)], "--boxes acme.csv", "acme.csv, line 3: ")
+}
+
 test "so does an IP address in place of a hardware one" {
   (rows, line) = each(
     ("Lobby AP,wifi,192.168.1.20,,\n", 2),
     ("Lobby AP,wifi,192.168.100.200,,\n", 2),
     ("Lobby AP,wifi,02:00:00:00:00:20,,\n\nFront phone,phone, 010.000.000.021 ,,\n", 4),
+    ("Lobby AP,wifi,,Core,7\nBack AP,wifi,fe80::1234:5678,,\n", 3),
   )
 
   reason = "acme.csv, line {line}: the address isn't a hardware address"

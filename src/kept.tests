@@ -4,12 +4,13 @@ import random
 import time
 import server/scenarios { Peers, move_clock, read_file, run_command, write_file }
 import ./hosts {
-  Host, core, core_with, gateway, guest, listed, lobby, mobile, nas, office, pc, sales, spare_mac,
-  switch_mac, tablet,
+  Host, core, core_with, gateway, guest, listed, lobby, mobile, nas, office, pc, place_of, sales,
+  spare_mac, switch_mac, tablet,
 }
 import ./older_records { record_with_wifi }
 import ./scripted {
-  Listed, Script, Scripted, Visited, changes_in, day, expect_stop, on_january_2, visit_with,
+  Listed, Script, Scripted, Visited, briefly, changes_in, day, expect_stop, on_january_2,
+  visit_with,
 }
 import ./visit { Visit }
 
@@ -53,6 +54,29 @@ test "one that was on Wi-Fi isn't kept" {
     _ = day(core_with([pc, tablet, mobile, guest]), "--boxes acme.csv")
     _ = day(core_with([tablet, mobile]), each("--boxes acme.csv", ""))
     expect kept() == ["pc on Core socket 4, 2027-01-02"]
+  })
+}
+
+test "an access point's only guest isn't taken to be on Wi-Fi, so it's kept" {
+  phone = Host { ..tablet, name: "phone" }
+  days: List<(Bool, List<Text>)> = [
+    (false, []),
+    (true, ["New: phone (02:00:00:00:00:30): Core socket 7"]),
+    (false, ["Not heard this time: phone (02:00:00:00:00:30): was Core socket 7"]),
+    (true, ["Back: phone (02:00:00:00:00:30): Core socket 7 (last heard 2027-01-03)"]),
+  ]
+
+  from_january(() => {
+    for (is_heard, lines) in days {
+      run = visit_with(core_with(if is_heard { [phone] } else { [] }), "{briefly} --boxes acme.csv")
+      expect run.exit_code == 0 and not run.kept_record and changes_in(run) == lines
+      expect run.warnings == if is_heard { [] } else { ["Lobby AP wasn't seen."] }
+      if is_heard {
+        expect place_of(phone, run) == "Core socket 7 (perhaps through Lobby AP)"
+      }
+
+      move_clock(24h)
+    }
   })
 }
 

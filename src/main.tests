@@ -8,7 +8,9 @@ import ./hosts {
   Host, core, gateway, listed, nas, numbered, office, sales, spare_mac, switch_mac, with_changes,
 }
 import ./older_records { first_shop_record }
-import ./scripted { Listed, Script, Scripted, changes_in, row, visit_with, with_tokens }
+import ./scripted {
+  Listed, Script, Scripted, changes_in, expect_stop, row, visit_with, with_tokens,
+}
 
 with scenarios
 with Peers = Scripted()
@@ -188,6 +190,10 @@ test "a bad option or setting is refused before anything is asked" {
       each("--rounds 0", "--pause=-1s", "ROUTER_URL=nonsense", "CONTROLLER_URL=http://192.0.2.1")
     expect run_command(arguments).exit_code == 2 and since.outgoing_calls("GET").is_empty()
   })
+}
+
+test "a bad option is refused before a damaged record is" {
+  expect_stop([("last-visit.json", "my notes")], "--rounds 0", "at least 1")
 }
 
 // ## From one visit to the next

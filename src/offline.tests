@@ -1,11 +1,11 @@
-// These tests run the real main on an office with a switch that's offline.
+// These tests run the real main on an office with a switch that's offline, or no longer listed.
 import random
 import server/scenarios { Peers }
 import ./hosts {
-  after_a_saved_visit, hearing_only_router, listed, pc, random_listing, sales, switch_mac,
-  two_switches,
+  after_a_saved_visit, core, core_with, hearing_only_router, listed, nas, office, pc,
+  random_listing, sales, switch_mac, two_switches,
 }
-import ./scripted { Script, Scripted, in_office, row, visit_with }
+import ./scripted { Script, Scripted, briefly, changes_in, day, in_office, row, visit_with }
 
 with scenarios
 with Peers = Scripted()
@@ -60,5 +60,18 @@ test "each offline switch is said to be unheard, unless an address that's only i
         is_heard = heard.any(mac => switches.filter(each => each.macs.has(mac)) == [switch])
         "{switch.id} {is_offline}" + if is_heard { "" } else { " {not_heard}" }
       })
+  })
+}
+
+test "a switch that's no longer listed is a change, but no gap" {
+  in_office(() => {
+    _ = day(office([nas, pc.on(sales, 3)], listed(2)), briefly)
+    run = visit_with(core_with([nas, pc.on(core, 5)]), briefly)
+    expect run.exit_code == 0 and run.warnings == [] and not run.kept_record
+    expect changes_in(run) == [
+      "Switch no longer listed: Sales",
+      "No longer found: the link between Core socket 5 and Sales socket 8",
+      "Perhaps moved: pc (02:00:00:00:00:03): was Sales socket 3; now Core socket 5",
+    ]
   })
 }

@@ -1,10 +1,12 @@
 // Records as each earlier release saved them, oldest first, and tests that they still open.
+import json
 import server/scenarios { Peers, write_file }
 import ./hosts {
   Host, core, gateway, lobby, mobile, nas, pc, spare_mac, switch_mac, tablet, two_switches,
 }
 import ./other_offices { another_office }
 import ./scripted { Listed, Script, Scripted, expect_stop, in_office, visit_with }
+import ./visit { Visit }
 
 with scenarios
 with Peers = Scripted()
@@ -88,6 +90,32 @@ pub const record_before_addresses = `{"at": "2027-01-03T09:00:00Z", "switches": 
   + `"is_nameless": false, "spots": [{"switch": "1", "port": 2}], "text": "Core socket 2", `
   + `"is_on_wifi": false}, "heard_at": "2027-01-02T09:00:00.000Z", "switches_read": ["1", "2"]}]}`
 
+// The switches have swapped ids since the 2nd, when pc was last heard and nas last located. This is
+// byte for byte what's saved today.
+pub const record_with_rosters = `{"at":"2027-01-03T09:00:00.000Z",`
+  + `"switches":[{"id":"2","name":"Core","is_online":true,"macs":["02:00:00:01:00:00"],`
+  + `"is_nameless":false},{"id":"1","name":"Sales","is_online":true,`
+  + `"macs":["02:00:00:01:00:01"],"is_nameless":false}],"cables":[{"spots":[{"switch":"2",`
+  + `"port":5},{"switch":"1","port":8}],"text":"between Core socket 5 and Sales socket 8",`
+  + `"is_named":false}],"unlisted":[],"devices":[{"mac":"02:00:00:00:00:01","name":"gateway",`
+  + `"is_nameless":false,"spots":[{"switch":"2","port":1}],"text":"Core socket 1",`
+  + `"is_on_wifi":false,"is_located":true},{"mac":"02:00:00:00:00:02","name":"nas",`
+  + `"is_nameless":false,"spots":[{"switch":"2","port":5},{"switch":"1","port":8},`
+  + `{"switch":"1"}],`
+  + `"text":"perhaps an unlisted switch between Core socket 5 and Sales socket 8 or somewhere on Sales",`
+  + `"is_on_wifi":false,"is_located":false}],"switch_macs":["02:00:00:01:00:00",`
+  + `"02:00:00:01:00:01"],"other_macs":[],"kept":[{"device":{"mac":"02:00:00:00:00:03",`
+  + `"name":"pc","is_nameless":false,"spots":[{"switch":"1","port":2}],`
+  + `"text":"Core socket 2","is_on_wifi":false,"is_located":true},`
+  + `"heard_at":"2027-01-02T09:00:00.000Z","switches_read":["1","2"]}],`
+  + `"last_located":[{"device":{"mac":"02:00:00:00:00:02","name":"nas","is_nameless":false,`
+  + `"spots":[{"switch":"2","port":3}],"text":"Sales socket 3","is_on_wifi":false,`
+  + `"is_located":true},"heard_at":"2027-01-02T09:00:00.000Z","switches_read":["1","2"]}],`
+  + `"rosters":[{"at":"2027-01-02T09:00:00.000Z","switches":[{"id":"1","name":"Core",`
+  + `"is_online":true,"macs":["02:00:00:01:00:00"],"is_nameless":false},{"id":"2",`
+  + `"name":"Sales","is_online":true,"macs":["02:00:00:01:00:01"],"is_nameless":false}],`
+  + `"ids":{"1":"2","2":"1"}}]}`
+
 // ## Opening them
 
 test "a record from the first release opens" {
@@ -145,4 +173,17 @@ test "a record whose date doesn't exist is damaged" {
 
 test "a record with no addresses for its switches opens" {
   expect_stop([("last-visit.json", record_before_addresses)], "", "CONTROLLER_URL")
+}
+
+test "today's record opens, and is written as it was read" {
+  expect_stop([("last-visit.json", record_with_rosters)], "", "CONTROLLER_URL")
+  expect json.encode(json.decode_saved<Visit>(record_with_rosters)) == record_with_rosters
+}
+
+test "a record whose roster lists its ids is damaged, which is said before a bad box is" {
+  files: [(Literal, Text)] = [
+    ("last-visit.json", record_with_rosters.replace(`"ids":{"1":"2","2":"1"}`, `"ids":["2","1"]`)),
+    ("acme.csv", "name,kind,address,switch,socket\nPrint hub,printer,,Core,2\n"),
+  ]
+  expect_stop(files, "--boxes acme.csv", "damaged")
 }

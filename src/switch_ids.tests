@@ -2,7 +2,7 @@
 import random
 import server/scenarios { Peers, move_clock, write_file }
 import ./hosts { about, core, lab, nas, numbered, office, pc, random_hosts, sales, spare_mac }
-import ./older_records { record_before_addresses }
+import ./older_records { record_before_addresses, record_with_rosters }
 import ./scripted { Listed, Scripted, briefly, changes_in, day, on_january_2, visit_with }
 
 with scenarios
@@ -107,6 +107,20 @@ test "a record with no address for each switch goes by ids, and after that its k
     expect day(office([pc.on(sales, 3)], numbered(["3", "1"]))) == ["none"]
     expect day(office([nas.on(core, 2), pc.on(sales, 3)], numbered(["2", "1"])))
       == ["Back: nas (02:00:00:00:00:02): Core socket 2 (last heard 2027-01-02)"]
+  })
+}
+
+test "a kept device and a remembered place follow their switches through two changes of id" {
+  on_january_2(() => {
+    write_file("last-visit.json", record_with_rosters)
+    move_clock(48h)
+    run = visit_with(office([nas.on(sales, 4), pc.on(core, 2)], numbered(["3", "4"])), briefly)
+    expect run.exit_code == 0 and not run.kept_record
+    expect run.report.contains("\nChanges since 2027-01-03\n")
+      and changes_in(run) == [
+        "Moved: nas (02:00:00:00:00:02): was Sales socket 3; now Sales socket 4 (last located 2027-01-02)",
+        "Back: pc (02:00:00:00:00:03): Core socket 2 (last heard 2027-01-02)",
+      ]
   })
 }
 
