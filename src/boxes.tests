@@ -75,7 +75,7 @@ test "no IPv4 address is a box's, with or without leading zeros" (bytes: [u8; 4]
   expect parse(with_address(text)) fails BadLine { line: 2, .. }
 }
 
-test "nor is an IPv6 address, whichever of its groups are zero" (seed: u32) {
+test "no IPv6 address is a box's, whichever of its groups are zero" (seed: u32) {
   var rng = random.new(seed)
   groups = List.filled_by(8, _ => [0, 0, rng.below(0x100), rng.below(0x10000)][rng.below(4)])
   in_full = groups.map(group => group.hex(1)).join(":")
@@ -83,14 +83,14 @@ test "nor is an IPv6 address, whichever of its groups are zero" (seed: u32) {
   expect parse(with_address(each(in_full, "{shortest}"))) fails BadLine { line: 2, .. }
 }
 
-test "any hardware address is, however it's grouped" (mac: Mac) {
+test "any hardware address can be a box's, however it's grouped" (mac: Mac) {
   digits = mac.bits.hex(12)
   size = each(2, 4, 6, 12)
   text = List.filled_by(12 / size, at => digits[at * size..][..size]).join(each(":", "-", "."))
   expect parse(with_address(text)) == [KnownBox { name: "AP", kind: :wifi, clue: :address(mac) }]
 }
 
-test "so is one in four groups that isn't an IP address" {
+test "an address in four groups can be a box's, if it isn't an IP address" {
   text = each("020.000.000.02a", "020.000.000.256", "020-000-000-021", "0200.00.000.021")
   expect parse(with_address(text)).size == 1
 }

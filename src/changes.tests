@@ -99,7 +99,9 @@ test "in an office where nothing moved, nothing is said to have, whatever aged o
   }
 }
 
-test "nor is it said for sure, if tables fail or a switch is offline at one visit" (seed: u32) {
+test "nothing that stayed put is said for sure to have moved, if tables fail or a switch is offline at one visit" (
+  seed: u32,
+) {
   var rng = random.new(seed)
   office = random_office(edit rng, has_laptops: false)
   if office.listed == 1 { return }
@@ -119,7 +121,9 @@ test "nor is it said for sure, if tables fail or a switch is offline at one visi
   }
 }
 
-test "nor of a device that was kept while its switch came and went" (seed: u32) {
+test "a kept device isn't said for sure to have moved because its switch came and went" (
+  seed: u32,
+) {
   var rng = random.new(seed)
   office = random_office(edit rng, has_laptops: false)
   if office.listed == 1 { return }

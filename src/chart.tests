@@ -214,11 +214,13 @@ fn check_awkward_offices(seed: u32) {
   }
 }
 
-test "so it does where switches are offline or lack addresses, and laptops move again" (seed: u32) {
+test "the chart is right where switches are offline or lack addresses, and laptops move again" (
+  seed: u32,
+) {
   check_awkward_offices(seed)
 }
 
-test "so it does when a laptop goes away and comes back" (seed: u32) {
+test "the chart is right when a laptop goes away and comes back" (seed: u32) {
   var rng = random.new(seed)
   for chance in [0.2, 0.5, 0.9] {
     office = office_with_round_trip(edit rng)
@@ -247,15 +249,15 @@ fn check_served_office(seed: u32) {
   }
 }
 
-test "so it does when tables come in pages, slowly, and fail partway" (seed: u32) {
+test "the chart is right when tables come in pages, slowly, and fail partway" (seed: u32) {
   check_served_office(seed)
 }
 
-test "so it does for a laptop that moves between two pages, and comes back" {
+test "the chart is right for a laptop that moves between two pages, and comes back" {
   check_served_office(3711101765)
 }
 
-test "so it does for one that moves between two pages of the last round" {
+test "the chart is right for a laptop that moves between two pages of the last round" {
   check_served_office(2658261522)
 }
 
@@ -441,14 +443,16 @@ test "an address that any switch lists twice may be in both places, and hasn't m
   }
 }
 
-test "nor has it moved to a third place, while the tables go on listing them all" (seed: u32) {
+test "an address in three places hasn't moved, while the tables go on listing them all" (
+  seed: u32,
+) {
   var rng = random.new(seed)
   office = random_office(edit rng, has_laptops: false)
   tables = office.read(edit rng, 1.0, has_ages: true, rounds: rng.between(1, 4))
   check_several_places(office, tables, 3, edit rng)
 }
 
-test "nor if it's on two pages, and only the row that was heard earlier is listed again" {
+test "an address on two pages hasn't moved, if only the row that was heard earlier is listed again" {
   var survey = survey_of([[(2, 0, 7, 0s), (1, 1, 8, 0s), (9, 0, 2, 0s), (9, 1, 3, 100s)]])
   heard = Window { earliest: -101s, latest: -100s }
   for round in 0..2 {

@@ -46,7 +46,7 @@ test "another header stops the program, which counts the blank lines before it" 
   expect_stop([("acme.csv", text)], "--boxes acme.csv", "acme.csv, line 3: ")
 }
 
-test "so does an IP address in place of a hardware one" {
+test "an IP address in place of a hardware one stops the program" {
   (rows, line) = each(
     ("Lobby AP,wifi,192.168.1.20,,\n", 2),
     ("Lobby AP,wifi,192.168.100.200,,\n", 2),
@@ -58,7 +58,9 @@ test "so does an IP address in place of a hardware one" {
   expect_stop([("acme.csv", heading + rows)], "--boxes acme.csv", reason)
 }
 
-test "so does a file that's missing" { expect_stop([], "--boxes acme.csv", "acme.csv") }
+test "a file of boxes that's missing stops the program" {
+  expect_stop([], "--boxes acme.csv", "acme.csv")
+}
 
 // ## The office
 
@@ -176,7 +178,7 @@ test "several boxes come in the file's order, and only those that name it aren't
   })
 }
 
-test "one with the router on it may be the router, unless it's named" {
+test "an unlisted switch with the router on it may be the router, unless it's named" {
   (rows, text) = each(
     ("AP,wifi,,Core,7", "AP (wifi) with 4 devices"),
     (
@@ -316,7 +318,7 @@ test "a phone whose pc is off is neither lost nor found" {
   })
 }
 
-test "one that the file no longer accounts for is newly found, even if the file has no boxes" {
+test "a switch that the file no longer accounts for is newly found, even if the file has no boxes" {
   in_office(() => {
     _ = visit(acme(between), "Rack hub,switch,,Sales,8")
     expect changes(acme(between), "")
@@ -324,7 +326,7 @@ test "one that the file no longer accounts for is newly found, even if the file 
   })
 }
 
-test "one that was probable is no longer found, whatever the file now says" {
+test "a switch that was probable is no longer found, whatever the file now says" {
   after_a_documented_visit(() => {
     expect changes(acme(gone: [scanner]), documented + "Till hub,switch,,Sales,3") == [
       "No longer found: the probable unlisted switch on Sales socket 3",

@@ -49,7 +49,7 @@ test "a device is unheard once, and then kept in silence until it's heard" {
   })
 }
 
-test "one that was on Wi-Fi isn't kept" {
+test "a device that was on Wi-Fi isn't kept" {
   from_january(() => {
     _ = day(core_with([pc, tablet, mobile, guest]), "--boxes acme.csv")
     _ = day(core_with([tablet, mobile]), each("--boxes acme.csv", ""))
@@ -105,7 +105,7 @@ test "a device on its old socket is back, once" {
   })
 }
 
-test "one on another socket has moved, and may have been renamed" {
+test "a kept device on another socket has moved, and may have been renamed" {
   script = core_with([Host { ..nas, name: "store", port: 3 }, pc])
   on_the_fifth(() => {
     expect day(script) == [
@@ -123,7 +123,7 @@ test "a visit that isn't saved doesn't count" {
   })
 }
 
-test "once it's back, it can be unheard and kept again" {
+test "once a device is back, it can be unheard and kept again" {
   on_the_fifth(() => {
     expect day(core_with([nas, pc])) == [nas_back("2027-01-02")]
     expect day(core_with([pc])) == [nas_unheard]
@@ -131,7 +131,7 @@ test "once it's back, it can be unheard and kept again" {
   })
 }
 
-test "one that comes back on Wi-Fi gets its line, and a guest is new again" {
+test "a kept device that comes back on Wi-Fi gets its line, and a guest is new again" {
   everyone = core_with([nas, pc.on(core, 7), tablet, mobile, guest])
   from_january(() => {
     _ = day(core_with([nas, pc, tablet, mobile, guest]), "--boxes acme.csv")
@@ -145,7 +145,7 @@ test "one that comes back on Wi-Fi gets its line, and a guest is new again" {
   })
 }
 
-test "one that may be where it was is back, and hasn't moved" {
+test "a kept device that may be where it was is back, and hasn't moved" {
   on_the_fifth(() => {
     expect day(core_with([nas, nas.on(core, 3), pc])) == [
       "Back: nas (02:00:00:00:00:02): perhaps Core socket 2 or Core socket 3 (last heard 2027-01-02)",
@@ -165,7 +165,7 @@ fn with_sales(is_online: Bool, pc_port: Int?) -> Script {
   script
 }
 
-test "one that was behind a switch that wasn't read has only perhaps moved" {
+test "a kept device that was behind a switch that wasn't read has only perhaps moved" {
   from_january(() => {
     _ = day(with_sales(is_online: false, pc_port: 4))
     _ = day(with_sales(is_online: true, pc_port: none))
@@ -224,7 +224,8 @@ fn Host.place(self) -> Text {
   if @is_on_wifi() { "Lobby AP on Core socket 7" } else { "Core socket {@port}" }
 }
 
-// The ticket's rules, for hosts that are in the order of their addresses.
+// A host is compared with the last saved visit that heard it, and is unheard just once. Those that
+// come and go on Wi-Fi are only counted. `hosts` are in the order of their addresses.
 fn model_changes(memories: Map<Text, Memory>, hosts: [Host]) -> List<Text> {
   var lines = List<Text>(), new = 0
   for host in hosts {

@@ -38,7 +38,7 @@ test "a move is reported once, though vague visits came in between, or it was of
   })
 }
 
-test "if it's where it was, or not where it last may have been, the changes are the usual ones" {
+test "a device gets the usual changes if it's where it was located, or not where it last may have been" {
   (host, line) = each(
     (nas.on(sales, 3), "none"),
     (
@@ -53,7 +53,7 @@ test "if it's where it was, or not where it last may have been, the changes are 
   })
 }
 
-test "it's remembered from before it went off, and a vague place may rule it out" {
+test "a place is remembered from before its device went off, and a vague place may rule it out" {
   on_lab = Host { ..quiet_nas, switch: lab }
   switches = numbered(["1", "2", "3"])
 
@@ -71,7 +71,7 @@ test "it's remembered from before it went off, and a vague place may rule it out
   })
 }
 
-test "it has only perhaps moved, once, if its switch is offline now" {
+test "a device has only perhaps moved, once, if the switch that located it is offline now" {
   var switches = numbered(["1", "2"])
   switches[sales].online = false
   on_the_fourth(() => {
@@ -84,7 +84,7 @@ test "it has only perhaps moved, once, if its switch is offline now" {
   })
 }
 
-test "or if its new one wasn't read at the visit that located it" {
+test "a device has only perhaps moved if its new switch wasn't read at the visit that located it" {
   switches = numbered(["1", "2", "3"])
   var on_either = office([quiet_nas], switches)
   on_either.tables["1"].push(row(nas.mac, "6"))
@@ -97,7 +97,7 @@ test "or if its new one wasn't read at the visit that located it" {
   })
 }
 
-test "one that's on Wi-Fi now has moved just if it wasn't when it was located" {
+test "a device that's on Wi-Fi now has moved just if it wasn't when it was located" {
   (port, line) = each(
     (6, "none"),
     (
@@ -131,7 +131,8 @@ fn Host.place(self) -> Text {
 // A host at a saved visit that heard it. `is_latest` says that no saved visit has come since.
 data Heard { host: Host, date: Text, is_latest: Bool = true }
 
-// The ticket's rules, given all the saved visits that heard this host, in order.
+// A host has moved if it can't be where it was last heard, or else if this is the first visit to
+// rule out where it was last located. `history` has all the saved visits that heard it, in order.
 fn model_line(history: [Heard], host: Host) -> Text {
   title = host.title()
   last = history.last() else return "New: {title}: {host.place()}"

@@ -54,8 +54,9 @@ fn record_of(survey: Survey, chart: Chart, boxes: [KnownBox]) -> Visit {
   visit.of(survey, chart, Legend.of(survey, chart, boxes), Moment.epoch())
 }
 
-// The ticket's words, applied to a record that was made with no boxes. It returns each unlisted
-// switch's line in the tree, and the boxes that they have.
+// An unlisted switch is named by its `switch` boxes, or else by its only box, unless it's between
+// listed switches or is too much for a phone. Given a record that was made with no boxes, this
+// returns each unlisted switch's line in the tree, and the boxes that they have.
 fn model(plain: Visit, boxes: [KnownBox]) -> (List<Text>, List<KnownBox>) {
   var lines = List<Text>(), had = List<KnownBox>()
   for joint in plain.unlisted {

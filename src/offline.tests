@@ -34,7 +34,7 @@ test "a switch that has gone offline is a gap, until the record has it offline t
   })
 }
 
-test "it's a gap even if it's heard, but then no device seems to be on its cable" {
+test "a newly offline switch is a gap even if it's heard, but then no device seems to be on its cable" {
   after_a_saved_visit(() => {
     run = visit_with(with_sales_offline())
     expect run.report.contains("pc       {pc.mac}  -  the unlisted switch on Core socket 5\n")

@@ -144,7 +144,7 @@ test "an address that was on two sockets at once can still move to a third" {
   expect device.has_moved and device.location == :located(:socket(at(1, 2)))
 }
 
-test "one of its two places can move, and the other stays possible" {
+test "one of an address's two places can move, and the other stays possible" {
   doubled = [0, 1, 2].flat_map(round => [heard(0, 3, round, round), heard(0, 7, round, round)])
   device = placed([doubled + [heard(1, 2, 0, 0), heard(1, 4, 1, 2)]]).devices[0]
   expect device.has_moved

@@ -97,7 +97,7 @@ test "a name can't add a line or control the terminal" {
   expect text.lines().size == 5 and not text.contains("\u{1b}") and not text.contains("\r")
 }
 
-test "nor can a box's" {
+test "a box's name can't add a line or control the terminal" {
   survey = survey_of(["Core"], [(16, [(0, 2)]), (17, [(0, 2)])])
   box = KnownBox { name: "a\nb\u{1b}[2J", kind: :wifi, clue: :address(Mac { bits: 16 }) }
   text = printed(survey, [box])

@@ -33,7 +33,7 @@ fn is_about_a_switch(line: Str) -> Bool {
   line.starts_with("Switch") or line.starts_with("New switch") or line.starts_with("Renamed switch")
 }
 
-test "nor is it a new name, for switches that have none or the same" {
+test "a new id is no new name, for switches that have none or the same" {
   name: Text? = each(none, "Switch")
   visits = [["1", "2"], ["2", "3"]].map(ids => numbered(ids).map(each => Listed { ..each, name }))
   on_january_2(() => {
@@ -79,7 +79,7 @@ test "a kept device is back on a switch that was away, whichever had its id mean
   })
 }
 
-test "so it is on one that replaced its own, and then got another id" {
+test "a kept device is back on a switch that replaced its own, and then got another id" {
   on_january_2(() => {
     _ = day(office([pc.on(sales, 3)]))
     _ = day(office([], with_sales_replaced(["1", "2"])))

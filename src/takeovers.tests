@@ -27,7 +27,7 @@ test "a laptop that follows two others on a socket isn't located on their unlist
   })
 }
 
-test "nor has one that they follow moved from it" {
+test "a laptop that two others follow on a socket hasn't moved from their unlisted switch" {
   script = changing([bob], [bob.on(core, 6), ann, anns_vm])
   on_january_2(() => {
     run = visit_with(script, briefly)
