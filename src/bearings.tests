@@ -1,4 +1,4 @@
-fn at(switch: Size, port: Port) -> Socket { Socket { switch, port } }
+import ./sightings { at }
 
 test "a switch that hears another's address knows the way to it, but not the way back" {
   found = deduce([[], [at(0, 7)]], [])

@@ -9,8 +9,8 @@ import ./office {
 import ./places { Location, Place }
 import ./served
 import ./shown { Ways }
-import ./survey { Switch }
-import ./trails { Sighting, Window }
+import ./sightings { Aged, Seen, at, in_rounds, seen, survey_of, time_of }
+import ./trails { Sighting }
 
 // ## Nothing is false
 
@@ -284,11 +284,10 @@ test "wherever a device is heard, it can't change the cables that the switches' 
   var survey = office.read(edit rng, 1.0, has_ages: true, rounds: 3).survey
   before = draw(survey)
   for switch in 0..office.listed {
-    socket = Socket { switch, port: u32(rng.between(1, office.free_ports[switch])) }
+    socket = at(switch, u32(rng.between(1, office.free_ports[switch])))
     for round in rng.below(4)..3 {
-      at = 30s * round - 1s * rng.below(30)
-      heard = Window { earliest: at, latest: at }
-      survey.add(Mac { bits: 0x2000 }, Sighting { socket, round, page: round, heard })
+      time = time_of(round) - 1s * rng.below(30)
+      survey.add(Mac { bits: 0x2000 }, seen(socket, round, time, doubt: 0s))
     }
   }
 
@@ -298,86 +297,46 @@ test "wherever a device is heard, it can't change the cables that the switches' 
 }
 
 test "if a switch is moved during the visit, no cable is drawn and no device located" {
-  switches = [1, 2].map(bits => Switch { id: "{bits}", name: "{bits}", macs: [Mac { bits }] })
-  var survey = Survey { switches }
-  for (bits, port, round) in [(2, u32(7), 0), (9, 3, 0), (2, 6, 1)] {
-    heard = Window { earliest: 30s * round, latest: 30s * round }
-    survey.add(
-      Mac { bits },
-      Sighting { socket: Socket { switch: 0, port }, round, page: round, heard },
-    )
-  }
-
-  chart = draw(survey)
+  rows = in_rounds([[(2, 0, 7, 0s), (9, 0, 3, 0s)], [(2, 0, 6, 0s)]], doubt: 0s)
+  chart = draw(survey_of(rows))
   expect chart.contradiction == Contradiction { a: 0, b: 1 } and chart.links.is_empty()
   expect chart.devices is [only] and only.location is :possible(_)
 }
 
 test "a router that a switch heard on two sockets is no evidence for a cable" {
-  switches = [1, 2].map(bits => Switch { id: "{bits}", name: "{bits}", macs: [Mac { bits }] })
-  var survey = Survey { switches, router: Mac { bits: 9 } }
-
   // It's moved from socket 1 of switch 0 to switch 1, whose table isn't read again.
-  rows: [(Int, Size, u32, Size)] = [
-    (2, 0, 7, 0),
-    (1, 1, 8, 0),
-    (9, 0, 1, 0),
-    (9, 1, 8, 0),
-    (9, 0, 7, 1),
-  ]
-  for (bits, switch, port, round) in rows {
-    heard = Window { earliest: 30s * round, latest: 30s * round }
-    survey.add(
-      Mac { bits },
-      Sighting { socket: Socket { switch, port }, round, page: round, heard },
-    )
-  }
-
+  first: List<Aged> = [(2, 0, 7, 0s), (1, 1, 8, 0s), (9, 0, 1, 0s), (9, 1, 8, 0s)]
+  var survey = survey_of(in_rounds([first, [(9, 0, 7, 0s)]], doubt: 0s))
+  survey.router = Mac { bits: 9 }
   expect draw(survey).links is [cable] and not cable.has_unlisted
 }
 
-// Switch n has the address n + 1. Each round's rows are an address, a switch, a port and an age.
-fn survey_of(rounds: [List<(Int, Size, u32, Duration)>]) -> Survey {
-  switches = [1, 2].map(bits => Switch { id: "{bits}", name: "{bits}", macs: [Mac { bits }] })
-  var survey = Survey { switches }
-  for round, rows in rounds {
-    for (bits, switch, port, age) in rows {
-      heard = Window { earliest: 30s * round - age - 1s, latest: 30s * round - age }
-      survey.add(
-        Mac { bits },
-        Sighting { socket: Socket { switch, port }, round, page: round, heard },
-      )
-    }
-  }
-
-  survey
-}
-
 test "a laptop that's on another switch for one round doesn't make its own socket a cable" {
-  chart = draw(survey_of([[(9, 0, 3, 0s), (1, 1, 8, 0s)], [(9, 1, 2, 0s)], [(9, 0, 3, 0s)]]))
-  expect chart.links is [cable] and cable.sockets() == [Socket { switch: 1, port: 8 }]
+  chart =
+    draw(survey_of(in_rounds([[(9, 0, 3, 0s), (1, 1, 8, 0s)], [(9, 1, 2, 0s)], [(9, 0, 3, 0s)]])))
+  expect chart.links is [cable] and cable.sockets() == [at(1, 8)]
 }
 
 test "a socket that's borrowed for one round has no unlisted switch" {
-  chart = draw(survey_of([[(9, 0, 3, 0s), (2, 0, 7, 0s)], [(10, 0, 3, 0s)], [(9, 0, 3, 0s)]]))
+  chart =
+    draw(survey_of(in_rounds([[(9, 0, 3, 0s), (2, 0, 7, 0s)], [(10, 0, 3, 0s)], [(9, 0, 3, 0s)]])))
   expect chart.unlisted.is_empty()
 }
 
 test "a phone that roams to another switch and back between rounds costs no cable" {
-  steady: List<(Int, Size, u32, Duration)> = [(2, 0, 7, 0s), (1, 1, 8, 0s), (9, 0, 3, 0s)]
-  chart = draw(survey_of([steady, steady + [(9, 1, 2, 15s)]]))
+  steady: List<Aged> = [(2, 0, 7, 0s), (1, 1, 8, 0s), (9, 0, 3, 0s)]
+  chart = draw(survey_of(in_rounds([steady, steady + [(9, 1, 2, 15s)]])))
   expect chart.contradiction is none and chart.links.size == 1
   expect chart.devices is [phone] and phone.has_moved
-  expect chart.devices[0].location == :located(:socket(Socket { switch: 0, port: 3 }))
+  expect chart.devices[0].location == :located(:socket(at(0, 3)))
 }
 
 test "a device doesn't move back to its stale row when its fresh one is missed" {
-  var first: List<(Int, Size, u32, Duration)> = [(2, 0, 7, 0s), (9, 0, 4, 0s)]
+  var first: List<Aged> = [(2, 0, 7, 0s), (9, 0, 4, 0s)]
   if each(true, false) { first.push((9, 0, 3, 200s)) }
-  device = draw(survey_of([first, [(9, 0, 3, 230s)]])).devices[0]
+  device = draw(survey_of(in_rounds([first, [(9, 0, 3, 230s)]]))).devices[0]
   expect not device.has_moved
-  expect device.location
-    == :possible([:socket(Socket { switch: 0, port: 4 }), :socket(Socket { switch: 0, port: 3 })])
+  expect device.location == :possible([:socket(at(0, 4)), :socket(at(0, 3))])
 }
 
 test "whichever of its rows are missed, an address on two VLANs may be where it was last heard" (
@@ -388,24 +347,24 @@ test "whichever of its rows are missed, an address on two VLANs may be where it 
   // Each socket either keeps hearing it, or last did so before the visit.
   ages = [0, 1].map(_ => 1s * rng.below(25))
   is_stale = [0, 1].map(_ => rng.chance(0.5))
-  var rounds = List<List<(Int, Size, u32, Duration)>>(), heard = List<(Duration, u32)>()
+  var rounds = List<List<Aged>>(), heard = List<(Duration, u32)>()
   for round in 0..3 {
-    var rows: List<(Int, Size, u32, Duration)> = [(2, 0, 7, 0s)]
+    var rows: List<Aged> = [(2, 0, 7, 0s)]
     for port in 0..2 {
       if rng.chance(0.3) { continue }
-      age = ages[port] + if is_stale[port] { 30s * round } else { 0s }
+      age = ages[port] + if is_stale[port] { time_of(round) } else { 0s }
       rows.push((9, 0, u32(port), age))
-      heard.push((30s * round - age, u32(port)))
+      heard.push((time_of(round) - age, u32(port)))
     }
 
     rounds.push(rows)
   }
 
   (latest, _) = heard.max() else return
-  device = draw(survey_of(rounds)).devices[0]
+  device = draw(survey_of(in_rounds(rounds))).devices[0]
   if device.location is :located(:socket(socket)) {
     // An age is only good to a second.
-    expect heard.any(((at, port)) => port == socket.port and at >= latest - 1s)
+    expect heard.any(((time, port)) => port == socket.port and time >= latest - 1s)
   } else {
     expect device.location is :possible([:socket(_), :socket(_)])
   }
@@ -453,34 +412,30 @@ test "an address in three places hasn't moved, while the tables go on listing th
 }
 
 test "an address on two pages hasn't moved, if only the row that was heard earlier is listed again" {
-  var survey = survey_of([[(2, 0, 7, 0s), (1, 1, 8, 0s), (9, 0, 2, 0s), (9, 1, 3, 100s)]])
-  heard = Window { earliest: -101s, latest: -100s }
+  var rows = in_rounds([[(2, 0, 7, 0s), (1, 1, 8, 0s), (9, 0, 2, 0s), (9, 1, 3, 100s)]])
   for round in 0..2 {
-    socket = Socket { switch: 0, port: 7 }
-    survey.add(Mac { bits: 9 }, Sighting { socket, round, page: round + 1, heard })
+    rows.push((9, Sighting { ..seen(at(0, 7), round, -100s), page: round + 1 }))
   }
 
-  device = draw(survey).devices[0]
+  device = draw(survey_of(rows)).devices[0]
   expect not device.has_moved
     and device.location is :possible(places)
-    and places.has(:socket(Socket { switch: 0, port: 2 }))
-    and places.has(:socket(Socket { switch: 1, port: 3 }))
+    and places.has(:socket(at(0, 2)))
+    and places.has(:socket(at(1, 3)))
 }
 
 // ## Devices that take turns on sockets
 
 // In each round, each of five devices is on any of three sockets of the only switch, or is silent.
 // Some rounds fail partway, and so lack rows.
-fn random_turns(edit rng: random.Rng) -> List<(Mac, Sighting)> {
-  var rows = List<(Mac, Sighting)>(), failed_rounds = 0, ports = List.filled(5, u32(0))
+fn random_turns(edit rng: random.Rng) -> List<Seen> {
+  var rows = List<Seen>(), failed_rounds = 0, ports = List.filled(5, u32(0))
   for round in 0..rng.between(1, 5) {
-    for at, edit port in ports {
+    for device, edit port in ports {
       if round == 0 or rng.chance(0.2) { port = u32(rng.below(3)) }
       if rng.chance(0.4) { continue }
-      heard = Window { earliest: 30s * round - 1s, latest: 30s * round }
-      socket = Socket { switch: 0, port }
-      page = round * 2 + at / 3
-      rows.push((Mac { bits: 10 + at }, Sighting { socket, round, page, heard, failed_rounds }))
+      page = round * 2 + device / 3
+      rows.push((10 + device, Sighting { ..seen(at(0, port), round), page, failed_rounds }))
     }
 
     failed_rounds = if rng.chance(0.3) { failed_rounds + 1 } else { 0 }
@@ -493,17 +448,14 @@ test "a device is on a socket's unlisted switch just if a round listed it there 
   seed: u32,
 ) {
   var rng = random.new(seed)
-  var survey = Survey { switches: [Switch { id: "1", name: "1", macs: [] }] }
   rows = random_turns(edit rng)
-  for (mac, sighting) in rows { survey.add(mac, sighting) }
-
-  chart = draw(survey)
+  chart = draw(survey_of(rows, ["A"]))
   for device in chart.devices {
-    own = rows.filter(((mac, _)) => mac == device.mac).map(((_, sighting)) => sighting)
+    own = rows.filter(((bits, _)) => bits == device.mac.bits).map(((_, sighting)) => sighting)
     shared = own
       .filter(
         a => rows.any(
-          ((mac, b)) => mac != device.mac and (a.socket, a.round) == (b.socket, b.round)
+          ((bits, b)) => bits != device.mac.bits and (a.socket, a.round) == (b.socket, b.round)
         )
       )
       .map(sighting => sighting.socket)
@@ -512,7 +464,7 @@ test "a device is on a socket's unlisted switch just if a round listed it there 
     socket = own[own.size - 1].socket
     if chart.unlisted.has(socket) and shared.has(socket) {
       expect device.location == :located(:unlisted(socket))
-    } else if rows.any(((mac, other)) => mac != device.mac and other.socket == socket) {
+    } else if rows.any(((bits, other)) => bits != device.mac.bits and other.socket == socket) {
       expect device.location == :possible([:socket(socket), :unlisted(socket)])
     } else {
       expect device.location == :located(:socket(socket))

@@ -1,6 +1,5 @@
 import ./bearings { deduce }
-
-fn at(switch: Size, port: Port) -> Socket { Socket { switch, port } }
+import ./sightings { at }
 
 fn joining(sockets: [Socket], has_unlisted: Bool = false) -> Link {
   Link { ends: sockets.map(each => End { switch: each.switch, port: each.port }), has_unlisted }

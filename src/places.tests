@@ -1,22 +1,12 @@
 // In these tests, socket 7 of switch 0 has a cable to socket 8 of switch 1.
 import ./bearings { deduce }
 import ./links { find }
-import ./trails { Port, Sighting, Window }
-
-fn at(switch: Size, port: Port) -> Socket { Socket { switch, port } }
-
-fn sighting(socket: Socket, round: Size) -> Sighting {
-  Sighting {
-    socket,
-    round,
-    page: round,
-    heard: Window { earliest: 30s * round, latest: 30s * round + 1s },
-  }
-}
+import ./sightings { at, seen }
+import ./trails { Port }
 
 // Heard afresh in each round from `first` to `last`.
 fn heard(switch: Size, port: Port, first: Size = 0, last: Size = 2) -> Trail {
-  Trail { first: sighting(at(switch, port), first), last: sighting(at(switch, port), last) }
+  Trail { first: seen(at(switch, port), first), last: seen(at(switch, port), last) }
 }
 
 fn placed(devices: [List<Trail>], witnesses: [List<Socket>] = []) -> Placements {

@@ -4,32 +4,15 @@ import ./chart { draw }
 import ./links { End, Link }
 import ./mac { Mac }
 import ./office { awkward_office, random_office }
-import ./survey { Label, Switch }
-import ./trails { Port, Sighting, Socket, Window }
+import ./sightings { Seen, at, in_rounds, seen, survey_of }
+import ./survey { Label }
+import ./trails { Port }
 
-// Switch n has the address n + 1. Each row is an address, and the sockets that keep hearing it.
-fn survey_of(names: [Str], rows: [(u8, List<(Size, Port)>)]) -> Survey {
-  var survey = Survey {
-    switches: List.filled_by(names.size, at => Switch {
-      id: "s{at}",
-      name: names[at],
-      macs: [Mac { bits: at + 1 }],
-    }),
-  }
-
-  for round in 0..2 {
-    for (bits, sockets) in rows {
-      for (switch, port) in sockets {
-        heard = Window { earliest: 30s * round, latest: 30s * round + 1s }
-        survey.add(
-          Mac { bits },
-          Sighting { socket: Socket { switch, port }, round, page: round, heard },
-        )
-      }
-    }
-  }
-
-  survey
+// Each row is an address, and the sockets that hear it in both of two rounds.
+fn steady(rows: [(Int, List<(Size, Port)>)]) -> List<Seen> {
+  table =
+    rows.flat_map(((bits, sockets)) => sockets.map(((switch, port)) => (bits, switch, port, 0s)))
+  in_rounds([table, table])
 }
 
 fn printed(survey: Survey, boxes: [KnownBox] = []) -> Text {
@@ -39,14 +22,14 @@ fn printed(survey: Survey, boxes: [KnownBox] = []) -> Text {
 
 test "the tree starts at the router's switch, and shows an unlisted switch between listed ones" {
   var survey = survey_of(
-    ["Lab", "Store", "Core"],
-    [
+    steady([
       (1, [(1, 8), (2, 7)]),
       (2, [(0, 5), (2, 7)]),
       (16, [(0, 5), (1, 8), (2, 1)]),
       (17, [(0, 5), (1, 8), (2, 7)]),
       (18, [(2, 1)]),
-    ],
+    ]),
+    ["Lab", "Store", "Core"],
   )
   survey.router = Mac { bits: 16 }
   expect printed(survey) == """
@@ -66,16 +49,16 @@ test "the tree starts at the router's switch, and shows an unlisted switch betwe
 }
 
 test "the tree still starts there if a skipped row named the router's socket" {
-  var survey = survey_of(["Desk", "Core"], [(1, [(1, 5)]), (2, [(0, 8)]), (16, [(0, 8), (1, 1)])])
+  var survey =
+    survey_of(steady([(1, [(1, 5)]), (2, [(0, 8)]), (16, [(0, 8), (1, 1)])]), ["Desk", "Core"])
   survey.router = Mac { bits: 16 }
-  survey.doubted.add(Socket { switch: 1, port: 1 })
+  survey.doubted.add(at(1, 1))
   expect printed(survey).starts_with("Switches\n  Core ")
 }
 
 test "switches in an unknown order are drawn apart, and ids tell namesakes apart" {
-  expect printed(
-    survey_of(["Core", "Desk", "Desk"], [(2, [(0, 7)]), (3, [(0, 7)]), (16, [(0, 7)])])
-  ) == """
+  rows = steady([(2, [(0, 7)]), (3, [(0, 7)]), (16, [(0, 7)])])
+  expect printed(survey_of(rows, ["Core", "Desk", "Desk"])) == """
     Switches
       Core (00:00:00:00:00:01)
       Desk [s1] (00:00:00:00:00:02), somewhere behind Core socket 7
@@ -91,24 +74,22 @@ test "switches in an unknown order are drawn apart, and ids tell namesakes apart
 }
 
 test "a name can't add a line or control the terminal" {
-  var survey = survey_of(["Co\nre\u{1b}[2J"], [(16, [(0, 2)])])
+  var survey = survey_of(steady([(16, [(0, 2)])]), ["Co\nre\u{1b}[2J"])
   survey.labels[Mac { bits: 16 }] = Label { name: "a\nb\u{1b}[2J", ip: "\r" }
   text = printed(survey)
   expect text.lines().size == 5 and not text.contains("\u{1b}") and not text.contains("\r")
 }
 
 test "a box's name can't add a line or control the terminal" {
-  survey = survey_of(["Core"], [(16, [(0, 2)]), (17, [(0, 2)])])
+  survey = survey_of(steady([(16, [(0, 2)]), (17, [(0, 2)])]), ["Core"])
   box = KnownBox { name: "a\nb\u{1b}[2J", kind: :wifi, clue: :address(Mac { bits: 16 }) }
   text = printed(survey, [box])
   expect text.lines().size == 7 and not text.contains("\u{1b}")
 }
 
 test "a box names the place that a device left, and the one it's perhaps through comes last" {
-  var survey = survey_of(["Core"], [(16, [(0, 7)]), (17, [(0, 7)]), (18, [(0, 7)])])
-  heard = Window { earliest: 60s, latest: 61s }
-  socket = Socket { switch: 0, port: 2 }
-  survey.add(Mac { bits: 18 }, Sighting { socket, round: 2, page: 2, heard })
+  at_first = steady([(16, [(0, 7)]), (17, [(0, 7)]), (18, [(0, 7)])])
+  survey = survey_of(at_first + [(18, seen(at(0, 2), 2))], ["Core"])
   boxes = [
     KnownBox { name: "Hub", kind: :switch, clue: :socket("Core", 2) },
     KnownBox { name: "AP", kind: :wifi, clue: :socket("Core", 7) },
@@ -123,7 +104,7 @@ test "each address is printed once" (seed: u32) {
   var rng = random.new(seed)
   var survey =
     random_office(edit rng, has_laptops: true).read(edit rng, 0.2, has_ages: true, rounds: 3).survey
-  for at, edit switch in survey.switches { switch.name = "s{at}" }
+  for index, edit switch in survey.switches { switch.name = "s{index}" }
   text = printed(survey)
   for mac, _ in survey.addresses { expect text.count("{mac}") == 1 }
 }
