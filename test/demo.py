@@ -1,19 +1,8 @@
 #!/usr/bin/env python3
 # Visits the demo's office twice with the built program, over real sockets and in real time.
-import os
-import pathlib
-import sys
+from visits import Demo, changes_in, visit
 
-sys.path.insert(0, str(pathlib.Path(__file__).resolve().parent.parent / "demo"))
-from office import Demo
-
-
-def visit(is_later):
-    command = [os.environ["PROGRAM"], "--pause", "2s"]
-    return Demo(is_later).run(command, check=True, capture_output=True, encoding="utf-8").stdout
-
-
-first = visit(is_later=False)
+first = visit(Demo(is_later=False), "--pause", "2s")
 assert first == """\
 Switches
   Core (02:00:00:01:00:00)
@@ -36,9 +25,9 @@ Devices that couldn't be located
   printer  02:00:00:00:00:07  10.0.0.7  perhaps an unlisted switch between Core socket 5 and Sales socket 8 or somewhere on Sales
 """, first
 
-second = visit(is_later=True)
-assert second.split("Changes since ")[1].splitlines()[1:] == [
-    "  Moved: nas (02:00:00:00:00:02): was Core socket 2; now Lab socket 6",
-    "  New: scanner (02:00:00:00:00:09): Store socket 2",
-    "  Not heard this time: fax (02:00:00:00:00:08): was Store socket 2",
+second = visit(Demo(is_later=True), "--pause", "2s")
+assert changes_in(second) == [
+    "Moved: nas (02:00:00:00:00:02): was Core socket 2; now Lab socket 6",
+    "New: scanner (02:00:00:00:00:09): Store socket 2",
+    "Not heard this time: fax (02:00:00:00:00:08): was Store socket 2",
 ], second
