@@ -3,10 +3,11 @@ import ./chart { draw }
 import ./legend { Legend }
 import ./mac { Mac }
 import ./office { Office, random_office }
+import ./recording { record_of }
 import ./served
 import ./survey { Label, Survey }
 import ./trails { Port }
-import ./visit { KnownSwitch, Spot, of, to_save }
+import ./visit { KnownSwitch, Spot, to_save }
 
 fn empty() -> Visit {
   switches = ["a", "b"].map(id => KnownSwitch { id, name: id, is_online: true })
@@ -89,7 +90,7 @@ test "in an office where nothing moved, nothing is said to have, whatever aged o
   var visits = List<Visit>()
   for chance in [0.03, 0.2, 1.0] {
     survey = office.read(edit rng, chance, has_ages: rng.chance(0.7), rounds: 3).survey
-    visits.push(of(survey, draw(survey), Legend {}, Moment.epoch()))
+    visits.push(record_of(survey, draw(survey), Legend {}, Moment.epoch()))
   }
 
   for a in visits {
@@ -109,7 +110,7 @@ test "nothing that stayed put is said for sure to have moved, if tables fail or 
   var visits = List<Visit>()
   for known in [office, office, office.with_one_offline()] {
     survey = served.read(known, edit rng, [0.1, 0.9][rng.below(2)]).survey
-    visits.push(of(survey, draw(survey), Legend {}, Moment.epoch()))
+    visits.push(record_of(survey, draw(survey), Legend {}, Moment.epoch()))
   }
 
   for a in visits {
@@ -133,7 +134,7 @@ test "a kept device isn't said for sure to have moved because its switch came an
     known = if rng.chance(0.4) { office.with_one_offline() } else { office }
     var survey = known.read(edit rng, 0.5, has_ages: true, rounds: 3).survey
     survey.addresses.retain((_, _) => rng.chance(0.6))
-    now = of(survey, draw(survey), Legend {}, Moment.epoch())
+    now = record_of(survey, draw(survey), Legend {}, Moment.epoch())
     if record is some(before) {
       expect between(before, now).filter(line => line.starts_with("Moved")) == []
     }
@@ -169,8 +170,8 @@ test "if only what's known has changed, nothing is renamed, and nothing that's h
   for a in surveys {
     for b in surveys {
       lines = between(
-        of(a, draw(a), Legend {}, Moment.epoch()),
-        of(b, draw(b), Legend {}, Moment.epoch()),
+        record_of(a, draw(a), Legend {}, Moment.epoch()),
+        record_of(b, draw(b), Legend {}, Moment.epoch()),
       )
       expect lines.filter(line => line.starts_with("Renamed")) == []
 

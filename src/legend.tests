@@ -2,6 +2,7 @@ import random
 import ./changes
 import ./chart { draw }
 import ./office { awkward_office }
+import ./recording { record_of }
 import ./survey { Switch }
 import ./trails { Port }
 import ./tree
@@ -50,8 +51,8 @@ fn random_boxes(edit rng: random.Rng, survey: Survey) -> List<KnownBox> {
   })
 }
 
-fn record_of(survey: Survey, chart: Chart, boxes: [KnownBox]) -> Visit {
-  visit.of(survey, chart, Legend.of(survey, chart, boxes), Moment.epoch())
+fn recorded(survey: Survey, chart: Chart, boxes: [KnownBox]) -> Visit {
+  record_of(survey, chart, Legend.of(survey, chart, boxes), Moment.epoch())
 }
 
 // An unlisted switch is named by its `switch` boxes, or else by its only box, unless it's between
@@ -95,7 +96,7 @@ test "the tree and the unseen boxes match a plain model" (seed: u32) {
   var rng = random.new(seed)
   survey = random_survey(edit rng)
   chart = draw(survey)
-  plain = record_of(survey, chart, [])
+  plain = recorded(survey, chart, [])
   for _ in 0..10 {
     boxes = random_boxes(edit rng, survey)
     legend = Legend.of(survey, chart, boxes)
@@ -124,10 +125,10 @@ test "whatever the files say, the same is found, and only a switch that turns pr
   var rng = random.new(seed)
   survey = random_survey(edit rng)
   chart = draw(survey)
-  plain = record_of(survey, chart, [])
-  before = record_of(survey, chart, random_boxes(edit rng, survey))
+  plain = recorded(survey, chart, [])
+  before = recorded(survey, chart, random_boxes(edit rng, survey))
   boxes = random_boxes(edit rng, survey)
-  now = record_of(survey, chart, boxes)
+  now = recorded(survey, chart, boxes)
   expect now.cables == plain.cables
   expect now.unlisted.map(joint => joint.spots) == plain.unlisted.map(joint => joint.spots)
   expect now.devices.map(each => (each.mac, each.spots))

@@ -15,6 +15,7 @@ import ./changes
 import ./chart { draw }
 import ./controller { Controller }
 import ./legend { Legend }
+import ./recording { record_of }
 import ./report
 import ./rounds { Plan, read_tables }
 import ./router { Router }
@@ -158,7 +159,7 @@ fn run(options: Options) -> Outcome {
 
   chart = draw(survey)
   legend = Legend.of(survey, chart, known)
-  now = visit.of(survey, chart, legend, Clock.now())
+  now = record_of(survey, chart, legend, Clock.now())
   found = warnings.all(survey, chart, legend, readings, router_problem, before, now)
   has_gaps = found.any(warning => warning.is_gap)
   var sections = report.wiring(survey, chart, legend)

@@ -1,15 +1,11 @@
 // The record of a visit, which is saved to compare with the next one. A place names its switch by
 // the id that it had at the visit that the place is from.
 import json { Json }
-import ./chart { Chart }
-import ./legend { Legend }
-import ./links { End, Link }
 import ./mac { Mac }
 import ./matching { Roster, has_moved, rosters }
-import ./places { Place, Placement }
 import ./survey { Survey }
-import ./trails { Port, Socket }
-import ./wording { between, device_name, distinct_name, id_suffix, socket_name, whereabouts }
+import ./trails { Port }
+import ./wording { id_suffix }
 
 pub data Visit {
   at: Moment,
@@ -182,89 +178,4 @@ fn places_to_remember(
 // The address is one of the visit's devices, or of its switches.
 spec fn Visit.has_address(self, mac: Mac) -> Bool {
   @switch_macs.has(mac) or any device in @devices { device.mac == mac }
-}
-
-pub fn of(survey: Survey, chart: Chart, legend: Legend, at: Moment) -> Visit {
-  switch_macs = survey.switches.flat_map(switch => switch.macs) + survey.shared_macs.keys()
-  on_links = chart.links.filter(link => link.has_unlisted).map(link => Joint {
-    ..cable_of(survey, link),
-    is_named: legend.name_at(link.sockets()[0]) is not none,
-  })
-
-  on_sockets = chart.unlisted.map(socket => Joint {
-    spots: spots_of(survey, chart, :socket(socket)),
-    text: "on {socket_name(survey, socket)}",
-    is_named: legend.name_at(socket) is not none,
-  })
-
-  Visit {
-    at,
-    switches: (survey.switches + survey.offline).map(switch => KnownSwitch {
-      id: switch.id,
-      name: distinct_name(survey, switch),
-      is_online: not survey.offline.has(switch),
-      macs: switch.macs.filter(mac => mac.bits != 0),
-      is_nameless: switch.is_nameless,
-    }),
-    cables: chart.links.map(link => cable_of(survey, link)),
-    unlisted: on_links + on_sockets,
-    devices: chart.devices.map(device => device_of(survey, chart, legend, device)),
-    switch_macs,
-    other_macs: survey.given_macs.filter(mac => not switch_macs.has(mac)),
-  }
-}
-
-// Whatever the boxes are, the record has the same switches, cables and sockets. Nothing calls this,
-// since it's only here to be proved.
-pub fn boxes_are_no_evidence(
-  survey: Survey,
-  chart: Chart,
-  a: Legend,
-  b: Legend,
-  at: Moment,
-) -> Bool {
-  claim result
-
-  x = of(survey, chart, a, at)
-  y = of(survey, chart, b, at)
-  x.switches == y.switches
-    and x.switch_macs == y.switch_macs
-    and x.other_macs == y.other_macs
-    and x.cables == y.cables
-    and x.unlisted.map(joint => joint.spots) == y.unlisted.map(joint => joint.spots)
-    and x.devices.map(device => device.mac) == y.devices.map(device => device.mac)
-    and x.devices.map(device => device.spots) == y.devices.map(device => device.spots)
-}
-
-fn cable_of(survey: Survey, link: Link) -> Joint {
-  Joint { spots: link.ends.map(end => spot_of(survey, end)), text: between(survey, link) }
-}
-
-fn device_of(survey: Survey, chart: Chart, legend: Legend, device: Placement) -> KnownDevice {
-  KnownDevice {
-    mac: device.mac,
-    name: device_name(survey, legend, device.mac),
-    is_nameless: survey.labels.get(device.mac)?.name is none,
-    spots: match device.location {
-      :located(place) => spots_of(survey, chart, place)
-      :possible(places) => places.flat_map(place => spots_of(survey, chart, place))
-    },
-    text: whereabouts(survey, chart, legend, device.location),
-    is_on_wifi: legend.is_on_wifi(device),
-    is_located: device.location is :located(_),
-  }
-}
-
-fn spot_of(survey: Survey, end: End) -> Spot {
-  Spot { switch: survey.switches[end.switch].id, port: end.port }
-}
-
-fn spots_of(survey: Survey, chart: Chart, place: Place) -> List<Spot> {
-  ends: List<End> = match place {
-    :unlisted(socket) if chart.link_at(socket) is some(link) => copy link.ends
-    :socket(socket) | :unlisted(socket) => [End { switch: socket.switch, port: socket.port }]
-    :switch(switch) => [End { switch, port: none }]
-  }
-
-  ends.map(end => spot_of(survey, end))
 }
