@@ -1,7 +1,8 @@
 // Compares two visits.
 import time
-import ./matching { LaterIds, are_apart, has_moved, later_ids, may_be_same, rosters }
-import ./visit { Joint, KeptDevice, KnownDevice, Visit }
+import ./matching { are_apart, has_moved, later_ids, may_be_same }
+import ./memory { rosters }
+import ./visit { Joint, KeptDevice, KnownDevice, LaterIds, Visit }
 
 // `has_boxes` says whether this visit was given a file of boxes.
 pub fn between(before: Visit, now: Visit, has_boxes: Bool = false) -> List<Text> {

@@ -2,12 +2,13 @@ import random
 import ./chart { draw }
 import ./legend { Legend }
 import ./mac { Mac }
+import ./memory { to_save }
 import ./office { Office, random_office }
 import ./recording { record_of }
 import ./served
 import ./survey { Label, Survey }
 import ./trails { Port }
-import ./visit { KnownSwitch, Spot, to_save }
+import ./visit { KnownSwitch, Spot }
 
 fn empty() -> Visit {
   switches = ["a", "b"].map(id => KnownSwitch { id, name: id, is_online: true })

@@ -15,6 +15,7 @@ import ./changes
 import ./chart { draw }
 import ./controller { Controller }
 import ./legend { Legend }
+import ./memory
 import ./recording { record_of }
 import ./report
 import ./rounds { Plan, read_tables }
@@ -123,7 +124,7 @@ fn run(options: Options) -> Outcome {
   // What's saved has the kept devices of the record that it replaces.
   claim before finish(_, record, _, _, _) {
     any last_visit(_) returned before {
-      any visit.to_save(before: replaced) returned made { replaced == before and record == made }
+      any memory.to_save(before: replaced) returned made { replaced == before and record == made }
     }
   }
 
@@ -172,7 +173,7 @@ fn run(options: Options) -> Outcome {
     sections.push(report.section("Warnings", found.map(each => each.text)))
   }
 
-  record = visit.to_save(before, now, survey)
+  record = memory.to_save(before, now, survey)
   finish(sections.join("\n"), record, file, options.save, has_gaps)
   if has_gaps { :has_gaps } else { :complete }
 }

@@ -1,13 +1,7 @@
 // Works out which switches and places of two visits are the same, since a controller that's set up
 // again gives its switches other ids.
 import ./trails { Port }
-import ./visit { KnownSwitch, Spot, Visit }
-
-// For each switch of an earlier visit that a later one lists, its id then and its id later.
-pub type LaterIds = Map<Text, Text>
-
-// The switches of a saved visit. `ids` leads from them to those of the record that holds it.
-pub data Roster { at: Moment, switches: List<KnownSwitch>, ids: LaterIds }
+import ./visit { KnownSwitch, LaterIds, Roster, Spot }
 
 pub fn later_ids(before: [KnownSwitch], now: [KnownSwitch]) -> LaterIds {
   matched(before, now, same_ids(before, now))
@@ -19,34 +13,17 @@ pub fn was_read(before: [KnownSwitch], now: [KnownSwitch], id: Str) -> Bool {
   before.any(was => was.is_online and ids.get(was.id) == id)
 }
 
-// The rosters of the record's own visit and of each that it has a place from, by their times, with
-// `ids` that lead to the switches that there are now.
-pub fn rosters(record: Visit, now: [KnownSwitch]) -> Map<Moment, Roster> {
-  var earlier = Map.of(record.rosters, roster => (roster.at, roster))
-  for each in record.kept + record.last_located {
-    // An older record has only the ids.
-    _ = earlier.get_or_insert_by(each.heard_at, () => {
-      switches = each.switches_read.map(id => KnownSwitch { id, name: id, is_online: true })
-      Roster { at: each.heard_at, switches, ids: same_ids(switches, record.switches) }
-    })
-  }
-
-  ids = later_ids(record.switches, now)
-  for _, edit roster in earlier { roster.advance(ids, now) }
-  earlier[record.at] = Roster { at: record.at, switches: record.switches, ids }
-  earlier
-}
-
-// `step` leads from the record's switches to `now`. Where addresses don't say, a switch is what it
-// was matched with from visit to visit, or if the record lacks it, a new one that has its id.
-fn Roster.advance(edit self, step: LaterIds, now: [KnownSwitch]) {
-  var by_id = same_ids(@switches, now)
-  by_id.retain((id, _) => not @ids.has(id) and not is_taken(step, id))
-  for id, recorded in @ids {
+// The roster's ids, once they lead to `now`. `step` leads there from the record's switches. Where
+// addresses don't say, a switch is what it was matched with from visit to visit, or if the record
+// lacks it, a new one that has its id.
+pub fn followed_ids(roster: Roster, step: LaterIds, now: [KnownSwitch]) -> LaterIds {
+  var by_id = same_ids(roster.switches, now)
+  by_id.retain((id, _) => not roster.ids.has(id) and not is_taken(step, id))
+  for id, recorded in roster.ids {
     if step.get(recorded) is some(later) { by_id[id] = later }
   }
 
-  @ids = matched(@switches, now, by_id)
+  matched(roster.switches, now, by_id)
 }
 
 // `by_id` pairs the switches that addresses don't.
@@ -70,7 +47,7 @@ fn share_address(a: KnownSwitch, b: KnownSwitch) -> Bool { a.macs.any(mac => b.m
 
 fn is_taken(ids: LaterIds, id: Str) -> Bool { ids.any((_, later) => later == id) }
 
-fn same_ids(before: [KnownSwitch], now: [KnownSwitch]) -> LaterIds {
+pub fn same_ids(before: [KnownSwitch], now: [KnownSwitch]) -> LaterIds {
   both = before.filter(was => now.any(switch => switch.id == was.id))
   Map.of(both, switch => (switch.id, switch.id))
 }

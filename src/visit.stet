@@ -1,9 +1,7 @@
-// The record of a visit, which is saved to compare with the next one. A place names its switch by
+// The record of a visit, as it's saved to compare with the next one. A place names its switch by
 // the id that it had at the visit that the place is from.
 import json { Json }
 import ./mac { Mac }
-import ./matching { Roster, has_moved, rosters }
-import ./survey { Survey }
 import ./trails { Port }
 import ./wording { id_suffix }
 
@@ -95,87 +93,14 @@ pub data KeptDevice {
   switches_read: List<Text>,
 }
 
-fn Visit.to_keep(self, device: KnownDevice) -> KeptDevice {
-  KeptDevice { device, heard_at: @at, switches_read: @switches_read() }
-}
+// For each switch of an earlier visit that a later one lists, its id then and its id later.
+pub type LaterIds = Map<Text, Text>
+
+// The switches of a saved visit. `ids` leads from them to those of the record that holds it.
+pub data Roster { at: Moment, switches: List<KnownSwitch>, ids: LaterIds }
 
 // This visit's devices that a later one didn't hear.
 pub fn Visit.unheard_at(self, later: Visit) -> List<KnownDevice> {
   present = Set.of(later.devices.map(device => device.mac) + later.switch_macs)
   @devices.filter(device => not present.has(device.mac))
-}
-
-// The record that replaces `before`. `survey` has all that was heard now, even switches' addresses.
-pub fn to_save(before: Visit?, now: Visit, survey: Survey) -> Visit {
-  // Keeping devices changes nothing else in the record.
-  claim result == Visit {
-    ..now,
-    kept: result.kept,
-    last_located: result.last_located,
-    rosters: result.rosters,
-  }
-
-  // A device that isn't heard is kept as it was, with that visit's time, unless it was on Wi-Fi.
-  claim if before is some(last) {
-    every device in last.devices {
-      if not device.is_on_wifi and not now.has_address(device.mac) {
-        any each in result.kept { each.device == device and each.heard_at == last.at }
-      }
-    }
-  }
-
-  // It stays kept, unchanged, until it's heard.
-  claim if before is some(last) {
-    every each in last.kept {
-      if not survey.addresses.has(each.device.mac) { result.kept.has(each) }
-    }
-  }
-
-  // No other is kept.
-  claim if before is some(last) {
-    every each in result.kept {
-      (last.kept.has(each) and not survey.addresses.has(each.device.mac))
-        or (last.devices.has(each.device)
-          and not each.device.is_on_wifi
-          and not now.has_address(each.device.mac))
-    }
-  }
-
-  last = before else return now
-  still_unheard = last.kept.filter(each => not survey.addresses.has(each.device.mac))
-
-  // Guests on Wi-Fi would fill the record.
-  newly_unheard =
-    last.unheard_at(now).filter(device => not device.is_on_wifi).map(device => last.to_keep(device))
-
-  kept = still_unheard + newly_unheard
-  visits = rosters(last, now.switches)
-  last_located = places_to_remember(last, now, kept, visits)
-  times = Set.of(kept.map(each => each.heard_at) + last_located.map(each => each.heard_at))
-  Visit { ..now, kept, last_located, rosters: visits.values().filter(each => times.has(each.at)) }
-}
-
-// Where devices were last located, for those that are vague now, or were before they went off.
-fn places_to_remember(
-  last: Visit,
-  now: Visit,
-  kept: [KeptDevice],
-  visits: Map<Moment, Roster>,
-) -> List<KeptDevice> {
-  off = Set.of(kept.map(each => each.device.mac))
-  vague =
-    Map.of(now.devices.filter(device => not device.is_located), device => (device.mac, device))
-  located = last.last_located
-    + last.kept.filter(each => each.device.is_located)
-    + last.devices.filter(device => device.is_located).map(device => last.to_keep(device))
-
-  last.last_located.filter(each => off.has(each.device.mac)) + located.filter(each => {
-    device = vague.get(each.device.mac) else return false
-    not has_moved(each.device.spots, device.spots, visits[each.heard_at].ids)
-  })
-}
-
-// The address is one of the visit's devices, or of its switches.
-spec fn Visit.has_address(self, mac: Mac) -> Bool {
-  @switch_macs.has(mac) or any device in @devices { device.mac == mac }
 }
