@@ -2,7 +2,7 @@
 import time
 import ./matching { are_apart, has_moved, later_ids, may_be_same }
 import ./memory { rosters }
-import ./visit { Joint, KeptDevice, KnownDevice, LaterIds, Visit }
+import ./visit { Joint, PastDevice, KnownDevice, LaterIds, Visit }
 
 // `has_boxes` says whether this visit was given a file of boxes.
 pub fn between(before: Visit, now: Visit, has_boxes: Bool = false) -> List<Text> {
@@ -81,7 +81,7 @@ fn device_changes(before: Visit, now: Visit, ids: LaterIds) -> List<Text> {
   var lines = List<Text>(), new_on_wifi = 0, unheard_on_wifi = 0
   for device in now.devices.sorted_by(each => each.mac) {
     since_located = if located.get(device.mac) is some(last) {
-      late_move_line(last, device, now, visits[last.heard_at].ids)
+      late_move_line(last, device, now, visits[last.visit_at].ids)
     } else {
       none
     }
@@ -95,7 +95,7 @@ fn device_changes(before: Visit, now: Visit, ids: LaterIds) -> List<Text> {
 
       if rename_line(was, device) is some(line) { lines.push(line) }
     } else if kept.get(device.mac) is some(last) {
-      lines.push(return_line(last, device, now, visits[last.heard_at].ids, since_located))
+      lines.push(return_line(last, device, now, visits[last.visit_at].ids, since_located))
       if rename_line(last.device, device) is some(line) { lines.push(line) }
     } else if not before.switch_macs.has(device.mac) {
       if device.is_on_wifi { new_on_wifi += 1 } else { lines.push(new_line(device)) }
@@ -124,21 +124,21 @@ fn is_move_to_report(was: KnownDevice, device: KnownDevice, ids: LaterIds) -> Bo
 }
 
 // The line for a device that can't be where it was last located, though vaguer visits came since.
-fn late_move_line(last: KeptDevice, device: KnownDevice, now: Visit, ids: LaterIds) -> Text? {
+fn late_move_line(last: PastDevice, device: KnownDevice, now: Visit, ids: LaterIds) -> Text? {
   if not is_move_to_report(last.device, device, ids) { return none }
   line = move_line(last.device, last.switches_read, device, now, ids)
-  "{line} (last located {time.date(last.heard_at)})"
+  "{line} (last located {time.date(last.visit_at)})"
 }
 
 // `since_located` takes the place of "Back".
 fn return_line(
-  last: KeptDevice,
+  last: PastDevice,
   device: KnownDevice,
   now: Visit,
   ids: LaterIds,
   since_located: Text?,
 ) -> Text {
-  since = "(last heard {time.date(last.heard_at)})"
+  since = "(last heard {time.date(last.visit_at)})"
   if has_moved(last.device.spots, device.spots, ids) {
     return "{move_line(last.device, last.switches_read, device, now, ids)} {since}"
   }

@@ -29,7 +29,7 @@ fn from_january(scene: fn()) {
 fn kept() -> List<Text> {
   saved = read_file("last-visit.json") else panic("a visit was saved")
   json.decode_saved<Visit>(saved).kept.map(each => {
-    "{each.device.name else "?"} on {each.device.text}, {time.date(each.heard_at)}"
+    "{each.device.name else "?"} on {each.device.text}, {time.date(each.visit_at)}"
   })
 }
 

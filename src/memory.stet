@@ -2,7 +2,7 @@
 import ./mac { Mac }
 import ./matching { followed_ids, has_moved, later_ids, same_ids }
 import ./survey { Survey }
-import ./visit { KeptDevice, KnownDevice, KnownSwitch, Roster, Visit }
+import ./visit { PastDevice, KnownDevice, KnownSwitch, Roster, Visit }
 
 // The rosters of the record's own visit and of each that it has a place from, by their times, with
 // `ids` that lead to the switches that there are now.
@@ -10,9 +10,9 @@ pub fn rosters(record: Visit, now: [KnownSwitch]) -> Map<Moment, Roster> {
   var earlier = Map.of(record.rosters, roster => (roster.at, roster))
   for each in record.kept + record.last_located {
     // An older record has only the ids.
-    _ = earlier.get_or_insert_by(each.heard_at, () => {
+    _ = earlier.get_or_insert_by(each.visit_at, () => {
       switches = each.switches_read.map(id => KnownSwitch { id, name: id, is_online: true })
-      Roster { at: each.heard_at, switches, ids: same_ids(switches, record.switches) }
+      Roster { at: each.visit_at, switches, ids: same_ids(switches, record.switches) }
     })
   }
 
@@ -22,8 +22,8 @@ pub fn rosters(record: Visit, now: [KnownSwitch]) -> Map<Moment, Roster> {
   earlier
 }
 
-fn to_keep(visit: Visit, device: KnownDevice) -> KeptDevice {
-  KeptDevice { device, heard_at: visit.at, switches_read: visit.switches_read() }
+fn as_past(visit: Visit, device: KnownDevice) -> PastDevice {
+  PastDevice { device, visit_at: visit.at, switches_read: visit.switches_read() }
 }
 
 // The record that replaces `before`. `survey` has all that was heard now, even switches' addresses.
@@ -40,7 +40,7 @@ pub fn to_save(before: Visit?, now: Visit, survey: Survey) -> Visit {
   claim if before is some(last) {
     every device in last.devices {
       if not device.is_on_wifi and not has_address(now, device.mac) {
-        any each in result.kept { each.device == device and each.heard_at == last.at }
+        any each in result.kept { each.device == device and each.visit_at == last.at }
       }
     }
   }
@@ -68,12 +68,12 @@ pub fn to_save(before: Visit?, now: Visit, survey: Survey) -> Visit {
   // Guests on Wi-Fi would fill the record.
   newly_unheard = last.unheard_at(now)
     .filter(device => not device.is_on_wifi)
-    .map(device => to_keep(last, device))
+    .map(device => as_past(last, device))
 
   kept = still_unheard + newly_unheard
   visits = rosters(last, now.switches)
   last_located = places_to_remember(last, now, kept, visits)
-  times = Set.of(kept.map(each => each.heard_at) + last_located.map(each => each.heard_at))
+  times = Set.of(kept.map(each => each.visit_at) + last_located.map(each => each.visit_at))
   Visit { ..now, kept, last_located, rosters: visits.values().filter(each => times.has(each.at)) }
 }
 
@@ -81,19 +81,19 @@ pub fn to_save(before: Visit?, now: Visit, survey: Survey) -> Visit {
 fn places_to_remember(
   last: Visit,
   now: Visit,
-  kept: [KeptDevice],
+  kept: [PastDevice],
   visits: Map<Moment, Roster>,
-) -> List<KeptDevice> {
+) -> List<PastDevice> {
   off = Set.of(kept.map(each => each.device.mac))
   vague =
     Map.of(now.devices.filter(device => not device.is_located), device => (device.mac, device))
   located = last.last_located
     + last.kept.filter(each => each.device.is_located)
-    + last.devices.filter(device => device.is_located).map(device => to_keep(last, device))
+    + last.devices.filter(device => device.is_located).map(device => as_past(last, device))
 
   last.last_located.filter(each => off.has(each.device.mac)) + located.filter(each => {
     device = vague.get(each.device.mac) else return false
-    not has_moved(each.device.spots, device.spots, visits[each.heard_at].ids)
+    not has_moved(each.device.spots, device.spots, visits[each.visit_at].ids)
   })
 }
 

@@ -15,10 +15,11 @@ pub data Visit {
   switch_macs: List<Mac> = [],
   // The switches' other addresses, chiefly offline ones', which help to tell offices apart.
   other_macs: List<Mac> = [],
-  // The devices that earlier visits heard, and this one didn't.
-  kept: List<KeptDevice> = [],
-  // Where a device was last located, if it wasn't when it was last heard, but may still be there.
-  last_located: List<KeptDevice> = [],
+  // The devices that this visit didn't hear, each as of the last saved visit that did.
+  kept: List<PastDevice> = [],
+  // The devices that weren't located when they were last heard, each as of the last saved visit
+  // that did locate it, for as long as it may still be there.
+  last_located: List<PastDevice> = [],
   // The switches of the visits that those two lists are from.
   rosters: List<Roster> = [],
 }
@@ -85,13 +86,16 @@ pub fn KnownDevice.given_name(self) -> Text? {
   if @is_nameless { none } else { @name }
 }
 
-// A device as it was at the last saved visit that heard it, or that located it.
-pub data KeptDevice {
+// A device as an earlier visit had it.
+pub data PastDevice {
   device: KnownDevice,
-  heard_at: Moment,
+  visit_at: Moment,
   // The ids of the switches that were read then. It may have been behind any other.
   switches_read: List<Text>,
 }
+
+// Records had only kept devices when the field was named.
+pub PastDevice is Json { visit_at as "heard_at" }
 
 // For each switch of an earlier visit that a later one lists, its id then and its id later.
 pub type LaterIds = Map<Text, Text>
