@@ -1,15 +1,15 @@
 // Compares two visits.
 import time
-import ./matching { are_apart, has_moved, later_ids, may_be_same }
-import ./memory { rosters }
-import ./visit { Joint, PastDevice, KnownDevice, LaterIds, Visit }
+import ./matching { are_apart, has_moved, may_be_same }
+import ./memory { EarlierVisit, PastVisits }
+import ./visit { Joint, KnownDevice, LaterIds, Visit }
 
 // `has_boxes` says whether this visit was given a file of boxes.
 pub fn between(before: Visit, now: Visit, has_boxes: Bool = false) -> List<Text> {
-  ids = later_ids(before.switches, now.switches)
-  switch_changes(before, now, ids)
-    + joint_changes(before, now, ids, has_boxes)
-    + device_changes(before, now, ids)
+  last = EarlierVisit.of(before, now)
+  switch_changes(before, now, last.ids)
+    + joint_changes(before, now, last.ids, has_boxes)
+    + device_changes(before, now, last)
 }
 
 fn switch_changes(before: Visit, now: Visit, ids: LaterIds) -> List<Text> {
@@ -67,7 +67,7 @@ fn may_be_same_joint(was: Joint, joint: Joint, ids: LaterIds) -> Bool {
     and was.spots.all(a => joint.spots.any(b => may_be_same(a, b, ids)))
 }
 
-fn device_changes(before: Visit, now: Visit, ids: LaterIds) -> List<Text> {
+fn device_changes(before: Visit, now: Visit, last: EarlierVisit) -> List<Text> {
   // No device that the record has is called new, however long it has been off.
   claim before new_line(new) {
     (every was in before.devices { was.mac != new.mac })
@@ -77,26 +77,26 @@ fn device_changes(before: Visit, now: Visit, ids: LaterIds) -> List<Text> {
   earlier = Map.of(before.devices, device => (device.mac, device))
   kept = Map.of(before.kept, each => (each.device.mac, each))
   located = Map.of(before.last_located, each => (each.device.mac, each))
-  visits = rosters(before, now.switches)
+  visits = PastVisits.of(before, now)
   var lines = List<Text>(), new_on_wifi = 0, unheard_on_wifi = 0
   for device in now.devices.sorted_by(each => each.mac) {
-    since_located = if located.get(device.mac) is some(last) {
-      late_move_line(last, device, now, visits[last.visit_at].ids)
+    since_located = if located.get(device.mac) is some(past) {
+      late_move_line(past.device, visits.visit_of(past), device, now)
     } else {
       none
     }
 
     if earlier.get(device.mac) is some(was) {
-      if is_move_to_report(was, device, ids) {
-        lines.push(move_line(was, before.switches_read(), device, now, ids))
+      if is_move_to_report(was, last, device) {
+        lines.push(move_line(was, last, device, now))
       } else if since_located is some(line) {
         lines.push(line)
       }
 
       if rename_line(was, device) is some(line) { lines.push(line) }
-    } else if kept.get(device.mac) is some(last) {
-      lines.push(return_line(last, device, now, visits[last.visit_at].ids, since_located))
-      if rename_line(last.device, device) is some(line) { lines.push(line) }
+    } else if kept.get(device.mac) is some(past) {
+      lines.push(return_line(past.device, visits.visit_of(past), device, now, since_located))
+      if rename_line(past.device, device) is some(line) { lines.push(line) }
     } else if not before.switch_macs.has(device.mac) {
       if device.is_on_wifi { new_on_wifi += 1 } else { lines.push(new_line(device)) }
     }
@@ -119,49 +119,41 @@ fn device_changes(before: Visit, now: Visit, ids: LaterIds) -> List<Text> {
 
 fn new_line(device: KnownDevice) -> Text { "New: {title(device)}: {device.text}" }
 
-fn is_move_to_report(was: KnownDevice, device: KnownDevice, ids: LaterIds) -> Bool {
-  has_moved(was.spots, device.spots, ids) and not (was.is_on_wifi and device.is_on_wifi)
+// From here on, `was` is a device as the visit `then` had it, and `device` is as it is now.
+fn is_move_to_report(was: KnownDevice, then: EarlierVisit, device: KnownDevice) -> Bool {
+  has_moved(was.spots, device.spots, then.ids) and not (was.is_on_wifi and device.is_on_wifi)
 }
 
 // The line for a device that can't be where it was last located, though vaguer visits came since.
-fn late_move_line(last: PastDevice, device: KnownDevice, now: Visit, ids: LaterIds) -> Text? {
-  if not is_move_to_report(last.device, device, ids) { return none }
-  line = move_line(last.device, last.switches_read, device, now, ids)
-  "{line} (last located {time.date(last.visit_at)})"
+fn late_move_line(was: KnownDevice, then: EarlierVisit, device: KnownDevice, now: Visit) -> Text? {
+  if not is_move_to_report(was, then, device) { return none }
+  "{move_line(was, then, device, now)} (last located {time.date(then.at)})"
 }
 
-// `since_located` takes the place of "Back".
+// The line for a kept device. `since_located` takes the place of "Back".
 fn return_line(
-  last: PastDevice,
+  was: KnownDevice,
+  then: EarlierVisit,
   device: KnownDevice,
   now: Visit,
-  ids: LaterIds,
   since_located: Text?,
 ) -> Text {
-  since = "(last heard {time.date(last.visit_at)})"
-  if has_moved(last.device.spots, device.spots, ids) {
-    return "{move_line(last.device, last.switches_read, device, now, ids)} {since}"
+  since = "(last heard {time.date(then.at)})"
+  if has_moved(was.spots, device.spots, then.ids) {
+    return "{move_line(was, then, device, now)} {since}"
   }
 
   since_located else "Back: {title(device)}: {device.text} {since}"
 }
 
-// `read_then` has the switches that were read at the visit that `was` is from, and `ids` leads from
-// that visit to this one.
-fn move_line(
-  was: KnownDevice,
-  read_then: [Text],
-  device: KnownDevice,
-  now: Visit,
-  ids: LaterIds,
-) -> Text {
+fn move_line(was: KnownDevice, then: EarlierVisit, device: KnownDevice, now: Visit) -> Text {
   // No line says that a device moved if it may be where that line says it was.
-  proved require are_apart(was.spots, device.spots, ids)
+  proved require are_apart(was.spots, device.spots, then.ids)
 
   // A switch that was unlisted or offline at one visit hid what was behind it.
-  read_twice = read_then.filter_map(id => copy ids.get(id)).filter(id => now.has_read(id))
-  is_sure = was.spots.all(spot => ids.get(spot.switch) is some(id) and read_twice.has(id))
-    and device.spots.all(spot => read_twice.has(spot.switch))
+  at_both = now.switches_read().filter(id => then.switches_read.has(id))
+  is_sure = was.spots.all(spot => then.ids.get(spot.switch) is some(id) and at_both.has(id))
+    and device.spots.all(spot => at_both.has(spot.switch))
   heading = if is_sure { "Moved" } else { "Perhaps moved" }
   "{heading}: {title(device)}: was {was.text}; now {device.text}"
 }

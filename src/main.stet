@@ -92,10 +92,12 @@ fn last_visit(file: Path) -> Visit? {
     fail Failure { outcome: :bad_setup, message: "can't read the last visit: {e.text()}" }
   }
 
-  json.decode_saved<Visit>(saved) catch e {
+  record = json.decode_saved<Visit>(saved) catch e {
     message = "the record of the last visit is damaged, so move it away or name another: {e}"
     fail Failure { outcome: :bad_setup, message }
   }
+
+  memory.with_every_roster(record)
 }
 
 fn read_boxes(file: Path) -> List<KnownBox> {

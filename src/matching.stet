@@ -7,12 +7,6 @@ pub fn later_ids(before: [KnownSwitch], now: [KnownSwitch]) -> LaterIds {
   matched(before, now, same_ids(before, now))
 }
 
-// Whether the switch that has this id now was listed and online before.
-pub fn was_read(before: [KnownSwitch], now: [KnownSwitch], id: Str) -> Bool {
-  ids = later_ids(before, now)
-  before.any(was => was.is_online and ids.get(was.id) == id)
-}
-
 // The roster's ids, once they lead to `now`. `step` leads there from the record's switches. Where
 // addresses don't say, a switch is what it was matched with from visit to visit, or if the record
 // lacks it, a new one that has its id.

@@ -2,25 +2,82 @@
 import ./mac { Mac }
 import ./matching { followed_ids, has_moved, later_ids, same_ids }
 import ./survey { Survey }
-import ./visit { PastDevice, KnownDevice, KnownSwitch, Roster, Visit }
+import ./visit { KnownDevice, KnownSwitch, LaterIds, PastDevice, Roster, Visit }
 
-// The rosters of the record's own visit and of each that it has a place from, by their times, with
-// `ids` that lead to the switches that there are now.
-pub fn rosters(record: Visit, now: [KnownSwitch]) -> Map<Moment, Roster> {
-  var earlier = Map.of(record.rosters, roster => (roster.at, roster))
-  for each in record.kept + record.last_located {
-    // An older record has only the ids.
-    _ = earlier.get_or_insert_by(each.visit_at, () => {
-      switches = each.switches_read.map(id => KnownSwitch { id, name: id, is_online: true })
-      Roster { at: each.visit_at, switches, ids: same_ids(switches, record.switches) }
+// Gives a record that has just been opened a roster for each visit that it has a device from, which
+// the rest of this module relies on. An older record has only those visits' ids to make them from.
+pub fn with_every_roster(take record: Visit) -> Visit {
+  times = Set.of(record.rosters.map(roster => roster.at))
+  var missing = Map<Moment, Roster>()
+  for each in past_devices(record) {
+    if times.has(each.visit_at) or missing.has(each.visit_at) { continue }
+    switches = each.switches_read.map(id => KnownSwitch { id, name: id, is_online: true })
+    ids = same_ids(switches, record.switches)
+    missing[each.visit_at] = Roster { at: each.visit_at, switches, ids }
+  }
+
+  record.rosters.append(missing.values())
+  record
+}
+
+fn past_devices(record: Visit) -> List<read PastDevice> {
+  var all = List<read PastDevice>()
+  for each in record.kept { all.push(each) }
+  for each in record.last_located { all.push(each) }
+  all
+}
+
+// The record's rosters and one for its own visit, by their times, with `ids` that lead to `now`.
+fn rosters(record: Visit, now: Visit) -> Map<Moment, Roster> {
+  step = later_ids(record.switches, now.switches)
+  var by_time = Map.of(record.rosters, roster => (roster.at, roster))
+  for _, edit roster in by_time { roster.ids = followed_ids(roster, step, now.switches) }
+  by_time[record.at] = Roster { at: record.at, switches: record.switches, ids: step }
+  by_time
+}
+
+// ## Looking back
+
+// An earlier visit, as it bears on this one.
+pub data EarlierVisit {
+  at: Moment,
+  // These lead from its switches to this visit's.
+  ids: LaterIds,
+  // The switches that it read, by the ids that they have now.
+  switches_read: Set<Text>,
+}
+
+fn EarlierVisit.new(at: Moment, take ids: LaterIds, read_then: [Text]) -> EarlierVisit {
+  switches_read = Set.of(read_then.filter_map(id => copy ids.get(id)))
+  EarlierVisit { at, ids, switches_read }
+}
+
+// The visit that saved the record.
+pub fn EarlierVisit.of(record: Visit, now: Visit) -> EarlierVisit {
+  EarlierVisit(record.at, later_ids(record.switches, now.switches), record.switches_read())
+}
+
+// The visits that a record's past devices are from. If a clock gave two of them the same time, they
+// have one roster, so it takes a device's own list to say which switches its visit read.
+pub type PastVisits { visits: Map<(Moment, List<Text>), EarlierVisit> }
+
+pub fn PastVisits.of(record: Visit, now: Visit) -> PastVisits {
+  by_time = rosters(record, now)
+  var visits = Map<(Moment, List<Text>), EarlierVisit>()
+  for each in past_devices(record) {
+    _ = visits.get_or_insert_by((each.visit_at, each.switches_read), () => {
+      EarlierVisit(each.visit_at, by_time[each.visit_at].ids, each.switches_read)
     })
   }
 
-  ids = later_ids(record.switches, now)
-  for _, edit roster in earlier { roster.ids = followed_ids(roster, ids, now) }
-  earlier[record.at] = Roster { at: record.at, switches: record.switches, ids }
-  earlier
+  PastVisits { visits }
 }
+
+pub fn PastVisits.visit_of(self, past: PastDevice) -> read EarlierVisit {
+  @visits[(past.visit_at, past.switches_read)]
+}
+
+// ## Carrying forward
 
 fn as_past(visit: Visit, device: KnownDevice) -> PastDevice {
   PastDevice { device, visit_at: visit.at, switches_read: visit.switches_read() }
@@ -71,7 +128,7 @@ pub fn to_save(before: Visit?, now: Visit, survey: Survey) -> Visit {
     .map(device => as_past(last, device))
 
   kept = still_unheard + newly_unheard
-  visits = rosters(last, now.switches)
+  visits = rosters(last, now)
   last_located = places_to_remember(last, now, kept, visits)
   times = Set.of(kept.map(each => each.visit_at) + last_located.map(each => each.visit_at))
   Visit { ..now, kept, last_located, rosters: visits.values().filter(each => times.has(each.at)) }

@@ -37,11 +37,7 @@ pub fn Visit.seems_same_office(self, other: Visit) -> Bool {
   macs.any(mac => theirs.has(mac))
 }
 
-// Whether the switch with this id was listed and online.
-pub fn Visit.has_read(self, id: Str) -> Bool {
-  @switches.any(switch => switch.id == id and switch.is_online)
-}
-
+// The ids of the switches that were listed and online.
 pub fn Visit.switches_read(self) -> List<Text> {
   @switches.filter(switch => switch.is_online).map(switch => copy switch.id)
 }

@@ -1,7 +1,7 @@
 // What the technician should know before trusting a chart.
 import ./chart { Chart }
 import ./legend { Legend }
-import ./matching { was_read }
+import ./memory { EarlierVisit }
 import ./rounds { Reading }
 import ./survey { Survey, Switch }
 import ./visit { Visit }
@@ -26,7 +26,7 @@ pub fn all(
       or readings.any(reading => is_lacking(reading))
       or (before is some(last) and not last.seems_same_office(now))
       or (before is some(last)
-        and survey.offline.any(switch => was_read(last.switches, now.switches, switch.id))))
+        and survey.offline.any(switch => EarlierVisit.of(last, now).switches_read.has(switch.id))))
 
   var warnings = List<Warning>()
   if before is some(last) and not last.seems_same_office(now) {
@@ -129,6 +129,6 @@ fn about_offline(survey: Survey, switch: Switch, before: Visit?, now: Visit) -> 
 
   Warning {
     text,
-    is_gap: before is some(last) and was_read(last.switches, now.switches, switch.id),
+    is_gap: before is some(last) and EarlierVisit.of(last, now).switches_read.has(switch.id),
   }
 }
