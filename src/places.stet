@@ -1,8 +1,10 @@
 // Decides where each device is, or may be.
 import ./bearings { Bearings }
+import ./crowds { Crowd, crowds_of }
 import ./links { Link }
 import ./mac { Mac }
-import ./trails { Socket, Trail, doubled_sockets, simultaneous, was_heard_on }
+import ./moves { History, disagree, history_of }
+import ./trails { Socket, Trail, simultaneous, was_heard_on }
 
 pub type Place =
   | socket(Socket)    // plugged straight into it
@@ -18,15 +20,6 @@ pub data Placement { mac: Mac, location: Location, has_moved: Bool, moved_from: 
 
 // `unlisted` has the sockets with an unlisted switch that isn't on a link.
 pub data Placements { devices: List<Placement>, unlisted: List<Socket> }
-
-// An address's trails, split by whether a later one shows that it has left.
-data History { mac: Mac, current: List<Trail>, past: List<Trail> }
-
-// One of an address's trails, among those of the others on its socket.
-data Occupant { mac: Mac, trail: Trail, is_current: Bool }
-
-// How many devices a socket has, if there's no listed switch behind it.
-type Crowd = one | perhaps_several | several
 
 // What's known of the office, for placing the device with this address.
 data Wiring {
@@ -125,170 +118,6 @@ pub fn place_all(
     })),
     unlisted: crowds.keys().filter(socket => crowds[socket] is :several).sorted(),
   }
-}
-
-// ## Noticing moves
-
-spec fn History.has(self, socket: Socket) -> Bool {
-  was_heard_on(@current, socket) or was_heard_on(@past, socket)
-}
-
-fn history_of(mac: Mac, trails: [Trail], bearings: Bearings) -> History {
-  claim result.mac == mac
-  claim every socket: Socket { result.has(socket) == was_heard_on(trails, socket) }
-
-  if bearings.can_all_agree(trails) { return History { mac, current: trails, past: [] } }
-
-  doubled = doubled_sockets(trails).keys().group_by(socket => socket.switch).values()
-
-  // An address that has moved may also have gone away and come back between two sightings, so a
-  // trail only says where it was at the last of them.
-  var current = List<Trail>(), past = List<Trail>()
-  for at, trail in trails {
-    invariant every socket: Socket {
-      (was_heard_on(current, socket) or was_heard_on(past, socket))
-        == was_heard_on(trails[..at], socket)
-    }
-
-    end = Trail { first: trail.last, last: trail.last }
-    if trails.any(
-      later => replaces(later, trail, bearings) and not coexist(later, trail, doubled, bearings)
-    ) {
-      past.push(end)
-    } else {
-      current.push(end)
-    }
-  }
-
-  // If the ages and the rounds contradict each other, nothing says which trail is the latest.
-  if current.is_empty() { return History { mac, current: past, past: [] } }
-
-  past.retain(trail => current.all(other => other.socket() != trail.socket()))
-  History { mac, current, past }
-}
-
-// A current trail may still be from before a move that other switches noticed. This returns groups
-// of trails, of which at least one comes after every move. It's one group if that's known to do so.
-fn History.since_moving(self, bearings: Bearings) -> List<List<Trail>> {
-  claim every group in result {
-    every trail in group { @current.has(trail) }
-  }
-
-  latest = @current.filter(trail => @past.all(left => @is_since(trail, left, bearings)))
-  if not latest.is_empty() { return [latest] }
-
-  // Nothing says which of the moves was the last.
-  groups = @past
-    .map(left => @current.filter(trail => replaces(trail, left, bearings)))
-    .filter(group => not group.is_empty())
-  if groups.is_empty() { [@current] } else { groups }
-}
-
-fn History.is_since(self, trail: Trail, left: Trail, bearings: Bearings) -> Bool {
-  disagree(trail, left, bearings) or @current.any(arrival => {
-    replaces(arrival, left, bearings) and arrival.first.heard.latest <= trail.last.heard.earliest
-  })
-}
-
-fn replaces(later: Trail, trail: Trail, bearings: Bearings) -> Bool {
-  later.is_after(trail) and disagree(later, trail, bearings)
-}
-
-// Whether the address may be in both places at once. `doubled` has the sockets of each switch that
-// listed it on several at once. After that, ages alone show no move, and nor does any row that goes
-// missing show one from behind one of those sockets to behind another.
-fn coexist(later: Trail, trail: Trail, doubled: [List<Socket>], bearings: Bearings) -> Bool {
-  if doubled.is_empty() { return false }
-  later.last.round <= trail.last.round or doubled.any(sockets => sockets.any(a => {
-    bearings.can_agree(a, trail.socket())
-      and sockets.any(b => b != a and bearings.can_agree(b, later.socket()))
-  }))
-}
-
-fn disagree(a: Trail, b: Trail, bearings: Bearings) -> Bool {
-  not bearings.can_agree(a.socket(), b.socket())
-}
-
-// ## Sockets that devices share
-
-spec fn is_unshared(histories: [History], socket: Socket) -> Bool {
-  every a in histories {
-    every b in histories {
-      if a.has(socket) and b.has(socket) { a.mac == b.mac }
-    }
-  }
-}
-
-fn crowds_of(histories: [History], bearings: Bearings, doubted: Set<Socket>) -> Map<Socket, Crowd> {
-  claim every socket, crowd in result {
-    bearings.is_edge(socket)
-      and if is_unshared(histories, socket) {
-        crowd == if doubted.has(socket) { :perhaps_several } else { :one }
-      } else {
-        crowd is not :one
-      }
-  }
-
-  occupants = occupants_of(histories)
-  by_socket = occupants.group_by(each => each.trail.socket())
-  prove every socket, all in by_socket {
-    (every each in all { occupants.has(each) and each.trail.socket() == socket })
-      and every each in occupants {
-        if each.trail.socket() == socket { all.has(each) }
-      }
-  }
-
-  prove every socket, all in by_socket {
-    (every a in all {
-      every b in all { a.mac == b.mac }
-    }) == is_unshared(histories, socket)
-  }
-
-  var crowds = Map<Socket, Crowd>()
-  for socket, all in by_socket {
-    if bearings.is_edge(socket) { crowds[socket] = crowd_of(all, doubted.has(socket)) }
-  }
-
-  crowds
-}
-
-fn occupants_of(histories: [History]) -> List<Occupant> {
-  claim every each in result {
-    any history in histories { history.mac == each.mac and history.has(each.trail.socket()) }
-  }
-
-  claim every history in histories {
-    every socket: Socket {
-      if history.has(socket) {
-        any each in result { each.mac == history.mac and each.trail.socket() == socket }
-      }
-    }
-  }
-
-  histories.flat_map(history => {
-    history.current.map(trail => Occupant { mac: history.mac, trail, is_current: true })
-      + history.past.map(trail => Occupant { mac: history.mac, trail, is_current: false })
-  })
-}
-
-fn crowd_of(occupants: [Occupant], is_doubted: Bool) -> Crowd {
-  spec is_alone = every a in occupants {
-    every b in occupants { a.mac == b.mac }
-  }
-
-  claim (result is :one) == (is_alone and not is_doubted)
-  claim if result is :several { not is_alone }
-
-  // A row that was skipped may have been another device's, or this one's.
-  if occupants.all(each => each.mac == occupants[0].mac) {
-    return if is_doubted { :perhaps_several } else { :one }
-  }
-
-  // Devices that were never listed together may have taken turns, or one may have aged out.
-  current = occupants.filter(each => each.is_current)
-  is_shared =
-    current.any(a => current.any(b => a.mac != b.mac and a.trail.was_listed_with(b.trail)))
-  if is_shared { :several } else { :perhaps_several }
 }
 
 // ## Placing one device
