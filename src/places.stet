@@ -21,9 +21,8 @@ pub data Placement { mac: Mac, location: Location, has_moved: Bool, moved_from: 
 // `unlisted` has the sockets with an unlisted switch that isn't on a link.
 pub data Placements { devices: List<Placement>, unlisted: List<Socket> }
 
-// What's known of the office, for placing the device with this address.
+// What's known of the office.
 data Wiring {
-  mac: Mac,
   bearings: read Bearings,
   links: [Link],
   crowds: read Map<Socket, Crowd>,
@@ -108,14 +107,9 @@ pub fn place_all(
   }
 
   crowds = crowds_of(histories, bearings, doubted)
+  wiring = Wiring { bearings, links, crowds, accompanied }
   Placements {
-    devices: histories.map(history => place(history, Wiring {
-      mac: history.mac,
-      bearings,
-      links,
-      crowds,
-      accompanied,
-    })),
+    devices: histories.map(history => place(history, wiring)),
     unlisted: crowds.keys().filter(socket => crowds[socket] is :several).sorted(),
   }
 }
@@ -125,28 +119,32 @@ pub fn place_all(
 fn place(history: History, wiring: Wiring) -> Placement {
   claim result.mac == history.mac
   claim result.is_clear_of_old_place()
-  claim if result.location is :located(only) { wiring.is_known(only) }
-  claim if result.moved_from is some(left) { wiring.is_known(left) }
+  claim if result.location is :located(only) { wiring.is_known(only, history.mac) }
+  claim if result.moved_from is some(left) { wiring.is_known(left, history.mac) }
   claim if result.location is :located(:socket(socket)) {
     history.has(socket) and wiring.crowds.get(socket) == :one
   }
 
-  places = wiring.places_of(history.since_moving(wiring.bearings))
+  places = wiring.narrowed(wiring.places_of(history.since_moving(wiring.bearings)), history.mac)
   Placement {
     mac: history.mac,
-    location: wiring.location_among(places),
+    location: wiring.location_among(places, history.mac),
     has_moved: not history.past.is_empty(),
-    moved_from: wiring.place_left(history.past, places),
+    moved_from: wiring.place_left(history, places),
   }
 }
 
 // `places` are where it may be now. It may have come back, if those include the one that it left.
-fn Wiring.place_left(self, past: [Trail], places: [Place]) -> Place? {
-  on_edges = past.filter(trail => @bearings.is_edge(trail.socket()))
+fn Wiring.place_left(self, history: History, places: [Place]) -> Place? {
+  on_edges = history.past.filter(trail => @bearings.is_edge(trail.socket()))
   latest = try on_edges.max_by(trail => trail.last.heard.latest)
-  [only] = @places_at(latest.socket()) else return none
+  [only] = @narrowed(@places_at(latest.socket()), history.mac) else return none
   (:socket(socket) | :unlisted(socket)) = only else return none
-  if @is_known(only) and not places.any(place => place.includes(socket)) { only } else { none }
+  if @is_known(only, history.mac) and not places.any(place => place.includes(socket)) {
+    only
+  } else {
+    none
+  }
 }
 
 fn Place.includes(self, socket: Socket) -> Bool {
@@ -156,24 +154,32 @@ fn Place.includes(self, socket: Socket) -> Bool {
   }
 }
 
-fn Wiring.location_among(self, take places: List<Place>) -> Location {
-  if places is [only] and @is_known(only) { :located(only) } else { :possible(places) }
+fn Wiring.location_among(self, take places: List<Place>, mac: Mac) -> Location {
+  if places is [only] and @is_known(only, mac) { :located(only) } else { :possible(places) }
 }
 
-fn Wiring.is_known(self, place: Place) -> Bool {
+fn Wiring.is_known(self, place: Place, mac: Mac) -> Bool {
   match place {
     :socket(socket) => @bearings.is_edge(socket)
     :unlisted(socket) =>
-      @has_shared(socket) or @links.any(link => link.has_unlisted and link.has(socket))
+      @has_shared(socket, mac) or @links.any(link => link.has_unlisted and link.has(socket))
     :switch(_) => false
   }
 }
 
 // Whether the device was among those that show an unlisted switch on this socket. Otherwise it may
 // have had the socket to itself, before or after them.
-fn Wiring.has_shared(self, socket: Socket) -> Bool {
-  @crowds.get(socket) == :several and @accompanied.has((@mac, socket))
+fn Wiring.has_shared(self, socket: Socket, mac: Mac) -> Bool {
+  @crowds.get(socket) == :several and @accompanied.has((mac, socket))
 }
+
+// A device isn't straight on a socket that it has shared.
+fn Wiring.narrowed(self, take places: List<Place>, mac: Mac) -> List<Place> {
+  places.retain(place => not (place is :socket(socket) and @has_shared(socket, mac)))
+  places
+}
+
+// ## Where trails may lead, whoever left them
 
 // A socket is only named with no unlisted switch beside it if it has one device.
 spec fn Wiring.is_hedged(self, places: [Place]) -> Bool {
@@ -234,10 +240,10 @@ fn Wiring.places_with(self, anchor: Trail, others: [Trail]) -> List<Place> {
     if place is :socket(socket) { socket == anchor.socket() or was_heard_on(others, socket) }
   }
 
-  narrowed = @places_heard_by(simultaneous([anchor] + others).map(trail => trail.socket()))
+  agreed = @places_heard_by(simultaneous([anchor] + others).map(trail => trail.socket()))
 
   // Trails that agree in pairs may still fit no one place, as when two devices have one address.
-  if narrowed.is_empty() { @places_heard_by([anchor.socket()]) } else { narrowed }
+  if agreed.is_empty() { @places_heard_by([anchor.socket()]) } else { agreed }
 }
 
 // A device is next to some switch, and every other switch hears it from that one's side.
@@ -274,6 +280,5 @@ fn Wiring.places_at(self, socket: Socket) -> List<Place> {
     if @bearings.port_towards(socket.switch, switch) == socket.port { return [:unlisted(socket)] }
   }
 
-  if @crowds.get(socket) == :one { return [:socket(socket)] }
-  if @has_shared(socket) { [:unlisted(socket)] } else { [:socket(socket), :unlisted(socket)] }
+  if @crowds.get(socket) == :one { [:socket(socket)] } else { [:socket(socket), :unlisted(socket)] }
 }
