@@ -287,7 +287,7 @@ test "wherever a device is heard, it can't change the cables that the switches' 
     socket = at(switch, u32(rng.between(1, office.free_ports[switch])))
     for round in rng.below(4)..3 {
       time = time_of(round) - 1s * rng.below(30)
-      survey.add(Mac { bits: 0x2000 }, seen(socket, round, time, doubt: 0s))
+      survey.add([(Mac { bits: 0x2000 }, seen(socket, round, time, doubt: 0s))])
     }
   }
 

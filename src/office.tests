@@ -246,7 +246,7 @@ pub fn Office.read(
   rounds: Size,
 ) -> Tables {
   var survey = Survey { switches: @switches(), offline: @offline, router: @devices[0].mac }
-  var rows = List<Row>()
+  var rows = List<Row>(), sightings = List<(Mac, Sighting)>()
   for device in @senders() {
     for box in 0..@listed {
       if chance < 1.0 and rng.chance(0.2) { continue }
@@ -263,16 +263,13 @@ pub fn Office.read(
         }
 
         heard = if has_ages { (last - 1, last + 1) } else { (now - ageing, now) }
-        survey.add(device.mac, Sighting {
-          socket,
-          round,
-          page: round,
-          heard: Window { earliest: 1s * heard.0, latest: 1s * heard.1 },
-        })
+        window = Window { earliest: 1s * heard.0, latest: 1s * heard.1 }
+        sightings.push((device.mac, Sighting { socket, round, page: round, heard: window }))
       }
     }
   }
 
+  survey.add(sightings)
   Tables { rows, full_rounds: List.filled(@listed, List.filled_by(rounds, round => round)), survey }
 }
 
@@ -294,7 +291,10 @@ pub fn Tables.merged(self, devices: [Device], mac: Mac, edit rng: random.Rng) ->
   rows.sort_by(row => row.page)
   for row in rows {
     heard = Window { earliest: row.heard_at - row.doubt, latest: row.heard_at + row.doubt }
-    survey.add(mac, Sighting { socket: row.socket, round: row.round, page: row.page, heard })
+    survey.add([(mac, Sighting { socket: row.socket, round: row.round, page: row.page, heard })])
+
+    // It has whatever company that device had.
+    if survey.accompanied.has((row.mac, row.socket)) { survey.accompanied.add((mac, row.socket)) }
   }
 
   Tables { ..self, rows, survey }

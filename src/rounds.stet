@@ -1,6 +1,7 @@
 // Reads every switch's table several times over.
 import tasks
 import ./controller { Controller }
+import ./mac { Mac }
 import ./survey { Survey }
 import ./trails { Sighting, Socket }
 
@@ -34,17 +35,21 @@ pub fn read_tables(
     on_round(round)
     for at, switch in switches {
       edit reading = readings[at]
-      var has_skipped = false
+      var sightings = List<(Mac, Sighting)>(), has_skipped = false, has_failed = false
       controller.read_table(switch, survey.macs_of(switch), (rows, exchange) => {
         for row in rows {
           match row {
-            :entry(entry) => survey.add(entry.mac, Sighting {
-              socket: Socket { switch: at, port: entry.port },
-              round,
-              page: reading.pages,
-              heard: entry.heard(exchange, start, plan.ageing),
-              failed_rounds: reading.failed_rounds,
-            })
+            :entry(entry) => {
+              sighting = Sighting {
+                socket: Socket { switch: at, port: entry.port },
+                round,
+                page: reading.pages,
+                heard: entry.heard(exchange, start, plan.ageing),
+                failed_rounds: reading.failed_rounds,
+              }
+
+              sightings.push((entry.mac, sighting))
+            }
             :passed_over => {}
             :skipped(named, problem) => {
               if named is some(port) { survey.doubted.add(Socket { switch: at, port }) }
@@ -58,15 +63,15 @@ pub fn read_tables(
         reading.entries += rows.count(row => row is :entry(_))
       }) catch e {
         reading.problem = e.operator_message()
-        reading.failed_rounds += 1
-        continue
+        has_failed = true
       }
 
-      if not has_skipped { reading.complete_rounds += 1 }
+      survey.add(sightings)
+      if not has_failed and not has_skipped { reading.complete_rounds += 1 }
 
       // A skipped row doesn't excuse an address for being missing. Otherwise one that's always
       // there would join the trails of a laptop that was away, and so could show a cable.
-      reading.failed_rounds = 0
+      reading.failed_rounds = if has_failed { reading.failed_rounds + 1 } else { 0 }
     }
   }
 

@@ -43,6 +43,6 @@ pub fn survey_of(rows: [Seen], names: [Str] = ["A", "B"]) -> Survey {
     }),
   }
 
-  for (bits, sighting) in rows { survey.add(Mac { bits }, sighting) }
+  survey.add(rows.map(((bits, sighting)) => (Mac { bits }, sighting)))
   survey
 }

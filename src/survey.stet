@@ -29,10 +29,11 @@ pub data Survey {
   // Every address that the controller gives for a switch, whether or not it's shared or offline.
   given_macs: List<Mac> = [],
   addresses: Map<Mac, List<Trail>> = Map(),
-  // Each address, with each socket on which some round listed it together with another.
+  // Each address, with each socket on which some round listed it together with another. This goes
+  // by round, unlike the evidence for an unlisted switch (`Trail.was_listed_with`). It only says
+  // who was on a switch that has been found, and a table may put those devices on different pages.
+  // Trails can't say it, since one can span a round that failed before it listed the address.
   accompanied: Set<(Mac, Socket)> = Set(),
-  // The first address that each socket listed in each round.
-  first_listed: Map<(Socket, Size), Mac> = Map(),
   // The sockets that skipped rows named. Each may have heard an address that isn't known.
   doubted: Set<Socket> = Set(),
   router: Mac? = none,
@@ -91,13 +92,16 @@ pub fn Survey.macs_of(self, switch: Switch) -> List<Mac> {
     + @shared_macs.keys().filter(mac => @shared_macs[mac].any(each => each.id == switch.id))
 }
 
-// Some switches list their own address, on a port that isn't a socket.
-pub fn Survey.add(edit self, mac: Mac, sighting: Sighting) {
-  if mac.is_device()
-      and not @shared_macs.has(mac)
-      and not @switches[sighting.socket.switch].macs.has(mac) {
+// Adds rows, in the order they were read. All of a table's rows for a round have to come together.
+pub fn Survey.add(edit self, rows: [(Mac, Sighting)]) {
+  var first_listed = Map<(Socket, Size), Mac>()
+  for (mac, sighting) in rows {
+    // Some switches list their own address, on a port that isn't a socket.
+    is_own = @switches[sighting.socket.switch].macs.has(mac)
+    if is_own or @shared_macs.has(mac) or not mac.is_device() { continue }
+
     record(edit @addresses.get_or_insert(mac, []), sighting)
-    first = @first_listed.get_or_insert((sighting.socket, sighting.round), mac)
+    first = first_listed.get_or_insert((sighting.socket, sighting.round), mac)
     if first != mac {
       @accompanied.add((first, sighting.socket))
       @accompanied.add((mac, sighting.socket))

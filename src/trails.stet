@@ -102,7 +102,8 @@ pub fn Trail.is_after(self, other: Trail) -> Bool {
 }
 
 // Whether the switch listed both addresses at once. A switch forgets a socket's addresses when its
-// plug is pulled, so two that took turns on a socket are never listed together.
+// plug is pulled, so two that took turns on a socket are never listed together. This goes by
+// page, unlike `Survey.accompanied`, since it's evidence, and a plug may be pulled within a round.
 pub fn Trail.was_listed_with(self, other: Trail) -> Bool {
   @first.page <= other.last.page and other.first.page <= @last.page
 }
