@@ -5,6 +5,7 @@ import ./mac { Mac }
 import ./places { Place, Placement }
 import ./survey { Survey }
 import ./trails { Socket }
+import ./unlisted
 
 // A box, once its switch has been looked up. If that isn't one that was read, it has no socket.
 pub data Pin { name: Text, kind: Kind, mac: Mac?, socket: Socket? }
@@ -39,9 +40,8 @@ pub fn Legend.of(survey: Survey, chart: Chart, boxes: [KnownBox]) -> Legend {
   }
 
   pins = boxes.map(box => pin_of(survey, box))
-  on_links = chart.links.filter(link => link.has_unlisted).map(link => link.sockets()[0])
   var captions = Map<Socket, Caption>()
-  drawn = chart.unlisted + on_links
+  drawn = unlisted.drawn(chart)
   for at, socket in drawn {
     invariant every each: Socket {
       (captions.get(each) is some(:named(_, _)))
@@ -90,9 +90,8 @@ fn caption_of(chart: Chart, pins: [Pin], socket: Socket) -> Caption? {
     }
   }
 
-  link = chart.link_at(socket)
-  sockets: List<Socket> = if link is some(between) { between.sockets() } else { [socket] }
-  located = chart.devices.filter(device => device.location == :located(:unlisted(socket)))
+  sockets = unlisted.sockets_of(chart, socket)
+  located = unlisted.devices_on(chart, socket)
   here = pins.filter(pin => {
     (pin.mac is some(mac) and located.any(device => device.mac == mac))
       or (pin.socket is some(plug) and sockets.has(plug))
@@ -106,7 +105,7 @@ fn caption_of(chart: Chart, pins: [Pin], socket: Socket) -> Caption? {
   switches = here.filter(pin => pin.kind is :switch)
   if not switches.is_empty() { return :named(:switch, switches) }
   if here is [only]
-      and link is none
+      and chart.link_at(socket) is none
       and (only.kind is not :phone or located.size <= phone_devices) {
     return :named(only.kind, [only])
   }
@@ -152,10 +151,10 @@ fn Legend.is_wifi(self, place: Place) -> Bool {
 
 // The boxes that nothing on the chart may be.
 pub fn Legend.unseen(self, chart: Chart) -> List<Pin> {
+  leading_to_unlisted = unlisted.drawn(chart).flat_map(socket => unlisted.sockets_of(chart, socket))
   @pins.filter(pin => {
     socket = pin.socket else return not chart.devices.any(device => device.mac == pin.mac)
-    not chart.unlisted.has(socket)
-      and not chart.links.any(link => link.has_unlisted and link.has(socket))
+    not leading_to_unlisted.has(socket)
       and not chart.devices.any(device => device.location == :located(:socket(socket)))
   })
 }

@@ -15,6 +15,9 @@ pub fn Link.sockets(self) -> List<Socket> { @ends.filter_map(end => end.socket()
 
 pub fn Link.has(self, socket: Socket) -> Bool { @ends.any(end => end.socket() == socket) }
 
+// An unlisted switch on a link goes by the link's first socket, so that it has just one name.
+pub fn Link.unlisted_at(self) -> Socket { @sockets()[0] }
+
 // ## What the claims mean by a link
 
 // No listed switch is between these two: each of the others has both behind one socket.

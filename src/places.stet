@@ -271,9 +271,8 @@ fn Wiring.places_at(self, socket: Socket) -> List<Place> {
     if place is :socket(named) { named == socket }
   }
 
-  // An unlisted switch on a link goes by the link's first socket, so that it has just one name.
   if @links.first_where(link => link.has(socket)) is some(link) {
-    return [:unlisted(link.sockets()[0])]
+    return [:unlisted(link.unlisted_at())]
   }
 
   for switch in 0..@bearings.switch_count() {

@@ -4,22 +4,12 @@ import ./legend { Legend }
 import ./links { End, Link }
 import ./places { Place, Placement }
 import ./survey { Survey }
+import ./unlisted
 import ./visit { Joint, KnownDevice, KnownSwitch, Spot, Visit }
-import ./wording { between, device_name, distinct_name, socket_name, whereabouts }
+import ./wording { between, device_name, distinct_name, unlisted_position, whereabouts }
 
 pub fn record_of(survey: Survey, chart: Chart, legend: Legend, at: Moment) -> Visit {
   switch_macs = survey.switches.flat_map(switch => switch.macs) + survey.shared_macs.keys()
-  on_links = chart.links.filter(link => link.has_unlisted).map(link => Joint {
-    ..cable_of(survey, link),
-    is_named: legend.name_at(link.sockets()[0]) is not none,
-  })
-
-  on_sockets = chart.unlisted.map(socket => Joint {
-    spots: spots_of(survey, chart, :socket(socket)),
-    text: "on {socket_name(survey, socket)}",
-    is_named: legend.name_at(socket) is not none,
-  })
-
   Visit {
     at,
     switches: (survey.switches + survey.offline).map(switch => KnownSwitch {
@@ -30,7 +20,11 @@ pub fn record_of(survey: Survey, chart: Chart, legend: Legend, at: Moment) -> Vi
       is_nameless: switch.is_nameless,
     }),
     cables: chart.links.map(link => cable_of(survey, link)),
-    unlisted: on_links + on_sockets,
+    unlisted: unlisted.drawn(chart).map(socket => Joint {
+      spots: spots_of(survey, chart, :unlisted(socket)),
+      text: unlisted_position(survey, chart, socket),
+      is_named: legend.name_at(socket) is not none,
+    }),
     devices: chart.devices.map(device => device_of(survey, chart, legend, device)),
     switch_macs,
     other_macs: survey.given_macs.filter(mac => not switch_macs.has(mac)),

@@ -4,6 +4,7 @@ import ./legend { Legend, names }
 import ./links { End, Link }
 import ./survey { Survey }
 import ./trails { Port, Socket }
+import ./unlisted
 import ./wording { listed, socket_name, switch_name }
 
 data Node { text: Text, children: List<Node> = [] }
@@ -95,14 +96,14 @@ fn Drawing.link_node(edit self, link: Link, from: Size) -> Node {
   }
 
   if link.has_unlisted {
-    Node { text: @unlisted_text(link.sockets()[0]), children: far }
+    Node { text: @unlisted_text(link.unlisted_at()), children: far }
   } else {
     far[0]
   }
 }
 
 fn Drawing.unlisted_text(self, socket: Socket) -> Text {
-  devices = @chart.devices.filter(device => device.location == :located(:unlisted(socket)))
+  devices = unlisted.devices_on(@chart, socket)
   caption = @legend.captions.get(socket)
   if caption is some(:named(kind, pins)) {
     others = devices.count(device => pins.all(pin => pin.mac != device.mac))

@@ -39,6 +39,12 @@ pub fn between(survey: Survey, link: Link) -> Text {
   "between {listed(link.ends.map(end => end_name(survey, end)), "and")}"
 }
 
+// Where the unlisted switch that goes by this socket is.
+pub fn unlisted_position(survey: Survey, chart: Chart, socket: Socket) -> Text {
+  link = chart.link_at(socket) else return "on {socket_name(survey, socket)}"
+  between(survey, link)
+}
+
 pub fn whereabouts(survey: Survey, chart: Chart, legend: Legend, location: Location) -> Text {
   match location {
     :located(place) => place_name(survey, chart, legend, place, "the")
@@ -59,8 +65,7 @@ pub fn place_name(
     :switch(switch) => "somewhere on {switch_name(survey, switch)}"
     :unlisted(socket) => {
       name = legend.name_at(socket) else "{article} unlisted switch"
-      link = chart.link_at(socket) else return "{name} on {socket_name(survey, socket)}"
-      "{name} {between(survey, link)}"
+      "{name} {unlisted_position(survey, chart, socket)}"
     }
   }
 }
