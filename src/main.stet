@@ -7,17 +7,12 @@ import io
 import json
 import settings
 import system
-import time
 import web
 import ./api
 import ./boxes { KnownBox }
-import ./changes
-import ./chart { draw }
 import ./controller { Controller }
-import ./legend { Legend }
+import ./findings { Fieldwork, Findings }
 import ./memory
-import ./recording { record_of }
-import ./report
 import ./rounds { Plan, read_tables }
 import ./router { Router }
 import ./visit { Visit }
@@ -57,33 +52,36 @@ data Failure { outcome: Outcome, message: Text }
 claim never uses files except [files.read, finish]
 
 fn connect(trust: cli.File?) -> (Controller, Router) {
-  var network = web.Network {}
-  if trust is some(file) { network.add_roots(file.path()) }
+  {
+    var network = web.Network {}
+    if trust is some(file) { network.add_roots(file.path()) }
 
-  controller_url = settings.url("CONTROLLER_URL") else fail error.other("CONTROLLER_URL isn't set")
-  controller_auth = if settings.has("CONTROLLER_TOKEN") {
-    web.bearer_from_env("CONTROLLER_TOKEN", controller_url) catch _ { fail bad_token("CONTROLLER") }
-  } else {
-    none
+    (
+      Controller { api: client("CONTROLLER_URL", "CONTROLLER_TOKEN", network) },
+      Router { api: client("ROUTER_URL", "ROUTER_TOKEN", network) },
+    )
+  } catch e {
+    message = match e {
+      error.Error(reason) => reason.operator_message()
+      settings.Invalid(reason) => "{reason}"
+    }
+
+    fail Failure { outcome: :bad_setup, message }
   }
-
-  router_url = settings.url("ROUTER_URL") else fail error.other("ROUTER_URL isn't set")
-  router_auth = if settings.has("ROUTER_TOKEN") {
-    web.bearer_from_env("ROUTER_TOKEN", router_url) catch _ { fail bad_token("ROUTER") }
-  } else {
-    none
-  }
-
-  (
-    Controller { api: api.client(controller_url, controller_auth, network) },
-    Router { api: api.client(router_url, router_auth, network) },
-  )
 }
 
-fn bad_token(service: Literal) -> error.Error {
-  error.other(
-    "{service}_TOKEN has to be just the token, and needs {service}_URL to be https or on this machine"
-  )
+// A client for the service whose URL and token are in the settings with these names.
+fn client(url_name: Literal, token_name: Literal, network: web.Network) -> web.Client {
+  url = settings.url(url_name) else fail error.other("{url_name} isn't set")
+  if not settings.has(token_name) { return api.client(url, none, network) }
+
+  auth = web.bearer_from_env(token_name, url) catch _ {
+    fail error.other(
+      "{token_name} has to be just the token, and needs {url_name} to be https or on this machine"
+    )
+  }
+
+  api.client(url, auth, network)
 }
 
 fn last_visit(file: Path) -> Visit? {
@@ -110,13 +108,34 @@ fn read_boxes(file: Path) -> List<KnownBox> {
   }
 }
 
+fn read_office(controller: Controller, router: Router, plan: Plan) -> Fieldwork {
+  var survey = controller.switches() catch e {
+    message = "can't get the list of switches: {e.operator_message()}"
+    fail Failure { outcome: :no_switches, message }
+  }
+
+  if survey.switches.is_empty() {
+    fail Failure { outcome: :no_switches, message: "the controller has no switch that's online" }
+  }
+
+  readings = read_tables(controller, edit survey, plan, round => {
+    io.print_error("Reading round {round + 1} of {plan.rounds}")
+  })
+
+  // Names come last, so that a device that arrived during the rounds has one.
+  var router_problem: Text? = none
+  router.add_names(edit survey) catch e { router_problem = e.operator_message() }
+
+  Fieldwork { survey, readings, router_problem, at: Clock.now() }
+}
+
 fn run(options: Options) -> Outcome {
   // Unless it's asked for, only a visit with no gap replaces the record, and its warnings were
   // worked out against that record.
   claim before io.save(_, _, _) {
     options.save is :always or any last_visit(_) returned before {
-      any warnings.all(before: compared) returned found {
-        compared == before and not found.any(warning => warning.is_gap)
+      any warnings.all(before: compared) returned all {
+        compared == before and not all.any(warning => warning.is_gap)
       }
     }
   }
@@ -132,52 +151,17 @@ fn run(options: Options) -> Outcome {
 
   file: Path = if options.visit is some(named) { named.path() } else { "last-visit.json" }
   before = last_visit(file)
-  known = if options.boxes is some(named) { read_boxes(named.path()) } else { [] }
-  (controller, router) = connect(options.trust) catch e {
-    message = match e {
-      error.Error(reason) => reason.operator_message()
-      settings.Invalid(reason) => "{reason}"
-    }
-
-    fail Failure { outcome: :bad_setup, message }
+  known: List<KnownBox>? = if options.boxes is some(named) {
+    read_boxes(named.path())
+  } else {
+    none
   }
 
-  var survey = controller.switches() catch e {
-    message = "can't get the list of switches: {e.operator_message()}"
-    fail Failure { outcome: :no_switches, message }
-  }
-
-  if survey.switches.is_empty() {
-    fail Failure { outcome: :no_switches, message: "the controller has no switch that's online" }
-  }
-
+  (controller, router) = connect(options.trust)
   plan = Plan { rounds: options.rounds, pause: options.pause, ageing: options.ageing }
-  readings = read_tables(controller, edit survey, plan, round => {
-    io.print_error("Reading round {round + 1} of {plan.rounds}")
-  })
-
-  // Names come last, so that a device that arrived during the rounds has one.
-  var router_problem: Text? = none
-  router.add_names(edit survey) catch e { router_problem = e.operator_message() }
-
-  chart = draw(survey)
-  legend = Legend.of(survey, chart, known)
-  now = record_of(survey, chart, legend, Clock.now())
-  found = warnings.all(survey, chart, legend, readings, router_problem, before, now)
-  has_gaps = found.any(warning => warning.is_gap)
-  var sections = report.wiring(survey, chart, legend)
-  if before is some(last) {
-    lines = changes.between(last, now, has_boxes: options.boxes is not none)
-    sections.push(report.section("Changes since {time.date(last.at)}", lines))
-  }
-
-  if not found.is_empty() {
-    sections.push(report.section("Warnings", found.map(each => each.text)))
-  }
-
-  record = memory.to_save(before, now, survey)
-  finish(sections.join("\n"), record, file, options.save, has_gaps)
-  if has_gaps { :has_gaps } else { :complete }
+  found = Findings.of(read_office(controller, router, plan), known, before)
+  finish(found.report, found.record, file, options.save, found.has_gaps)
+  if found.has_gaps { :has_gaps } else { :complete }
 }
 
 // Saving comes last, since the changes can't be worked out again once the old record is gone.

@@ -1,14 +1,39 @@
 // Lays out what the technician reads.
 import printf
+import time
 import unicode
 import ./chart { Chart }
 import ./legend { Legend, names }
 import ./places { Placement }
 import ./survey { Survey }
 import ./tree
+import ./warnings { Warning }
 import ./wording { device_name, place_name, whereabouts }
 
-pub fn wiring(survey: Survey, chart: Chart, legend: Legend) -> List<Text> {
+// What has changed since the visit at this time.
+pub data Changes { since: Moment, lines: List<Text> }
+
+// `changes` is none at an office's first visit.
+pub fn whole(
+  survey: Survey,
+  chart: Chart,
+  legend: Legend,
+  changes: Changes?,
+  warnings: [Warning],
+) -> Text {
+  var sections = wiring(survey, chart, legend)
+  if changes is some(all) {
+    sections.push(section("Changes since {time.date(all.since)}", all.lines))
+  }
+
+  if not warnings.is_empty() {
+    sections.push(section("Warnings", warnings.map(each => each.text)))
+  }
+
+  sections.join("\n")
+}
+
+fn wiring(survey: Survey, chart: Chart, legend: Legend) -> List<Text> {
   var sections: List<Text> = [section("Switches", tree.lines(survey, chart, legend))]
   located = chart.devices.filter(device => device.location is :located(_))
   others = chart.devices.filter(device => device.location is not :located(_))
@@ -23,7 +48,7 @@ pub fn wiring(survey: Survey, chart: Chart, legend: Legend) -> List<Text> {
 }
 
 // Any device on the network can choose its own name, so no line may control the terminal.
-pub fn section(title: Str, lines: [Text]) -> Text {
+fn section(title: Str, lines: [Text]) -> Text {
   var text = "{title}\n"
   for line in lines { text += "  {printf.replace_control_chars(line)}\n" }
   if lines.is_empty() { text += "  none\n" }
