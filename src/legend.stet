@@ -151,10 +151,9 @@ fn Legend.is_wifi(self, place: Place) -> Bool {
 
 // The boxes that nothing on the chart may be.
 pub fn Legend.unseen(self, chart: Chart) -> List<Pin> {
-  leading_to_unlisted = unlisted.drawn(chart).flat_map(socket => unlisted.sockets_of(chart, socket))
   @pins.filter(pin => {
     socket = pin.socket else return not chart.devices.any(device => device.mac == pin.mac)
-    not leading_to_unlisted.has(socket)
+    not unlisted.is_plugged_into(chart, socket)
       and not chart.devices.any(device => device.location == :located(:socket(socket)))
   })
 }

@@ -9,12 +9,17 @@ pub fn drawn(chart: Chart) -> List<Socket> {
   chart.links.filter(link => link.has_unlisted).map(link => link.unlisted_at()) + chart.unlisted
 }
 
-// All the sockets that it's known to be plugged into.
+// Whether any of them is plugged into this socket, whichever socket it goes by.
+pub fn is_plugged_into(chart: Chart, socket: Socket) -> Bool {
+  chart.unlisted.has(socket) or chart.links.any(link => link.has_unlisted and link.has(socket))
+}
+
+// All the sockets that one is known to be plugged into.
 pub fn sockets_of(chart: Chart, socket: Socket) -> List<Socket> {
   if chart.link_at(socket) is some(link) { link.sockets() } else { [socket] }
 }
 
-// The devices that are located on it.
+// The devices that are located on one.
 pub fn devices_on(chart: Chart, socket: Socket) -> List<Placement> {
   chart.devices.filter(device => device.location == :located(:unlisted(socket)))
 }
