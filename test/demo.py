@@ -1,6 +1,9 @@
 #!/usr/bin/env python3
-# Visits the demo's office twice with the built program, over real sockets and in real time.
-from visits import Demo, changes_in, visit
+# Visits the demo's office twice with the built program, over real sockets and in real time. What
+# README.md shows has to be what they print.
+import textwrap
+
+from visits import Demo, changes_in, root, visit
 
 first = visit(Demo(is_later=False), "--pause", "2s")
 assert first == """\
@@ -31,3 +34,7 @@ assert changes_in(second) == [
     "New: scanner (02:00:00:00:00:09): Store socket 2",
     "Not heard this time: fax (02:00:00:00:00:08): was Store socket 2",
 ], second
+
+readme = (root / "README.md").read_text(encoding="utf-8")
+for shown in [first, "".join(second.splitlines(keepends=True)[-3:])]:
+    assert "\n\n" + textwrap.indent(shown, "    ") + "\n" in readme, shown
